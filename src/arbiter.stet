@@ -1,0 +1,69 @@
+// Which thread fetches in a cycle.
+import ./thread { Thread }
+
+pub table Policy | title: Str {
+  turns          | "turns"
+  fewest_waiting | "fewest-waiting"
+  priority       | "priority"
+}
+
+// A thread is eligible if it could fetch at least one instruction in this cycle.
+pub data Bid { is_eligible: Bool, backlog: Int }
+
+pub type Arbiter {
+  pub readonly policy: Policy,
+  pub readonly next_turn: Thread = :urgent,
+  pub readonly next_tie: Thread = :urgent,
+}
+
+pub fn Arbiter.new(policy: Policy) -> Arbiter { Arbiter { policy } }
+
+pub fn Arbiter.choose(edit self, urgent: Bid, background: Bid) -> Thread? {
+  // Fetch only goes to a thread that can use it, and is never wasted while one can.
+  claim if result == :urgent { urgent.is_eligible }
+  claim if result == :background { background.is_eligible }
+  claim (result is not none) == (urgent.is_eligible or background.is_eligible)
+
+  // Under fewest-waiting, the shorter backlog wins.
+  claim if @policy is :fewest_waiting and is_contest(urgent, background) {
+    (if urgent.backlog < background.backlog { result == :urgent })
+      and (if background.backlog < urgent.backlog { result == :background })
+  }
+
+  // Ties alternate: a tie's winner loses the next one, and nothing else changes who wins that.
+  claim if @policy is :fewest_waiting and is_tie(urgent, background) {
+    result == old @next_tie and result != @next_tie
+  } else {
+    @next_tie == old @next_tie
+  }
+
+  // By turns, a contest goes to the thread that didn't fetch last.
+  claim if result is some(winner) { @next_turn != winner } else { @next_turn == old @next_turn }
+  claim if @policy is :turns and is_contest(urgent, background) { result == old @next_turn }
+
+  claim if @policy is :priority and urgent.is_eligible { result == :urgent }
+  claim @policy == old @policy
+
+  chosen: Thread = match (urgent.is_eligible, background.is_eligible) {
+    (false, false) => return none
+    (true, false) => :urgent
+    (false, true) => :background
+    (true, true) => @settle_contest(urgent.backlog, background.backlog)
+  }
+
+  @next_turn = chosen.other()
+  chosen
+}
+
+spec fn is_contest(a: Bid, b: Bid) -> Bool { a.is_eligible and b.is_eligible }
+spec fn is_tie(a: Bid, b: Bid) -> Bool { is_contest(a, b) and a.backlog == b.backlog }
+
+fn Arbiter.settle_contest(edit self, urgent_backlog: Int, background_backlog: Int) -> Thread {
+  match @policy {
+    :turns => @next_turn
+    :priority => :urgent
+    :fewest_waiting if urgent_backlog < background_backlog => :urgent
+    :fewest_waiting if background_backlog < urgent_backlog => :background
+    :fewest_waiting => replace(edit @next_tie, @next_tie.other())
+  }
+}
