@@ -15,7 +15,7 @@ pub type Status = running | halted(u32) | faulted(u32, Fault)
 // What an instruction did, as far as it matters to timing.
 pub type Effect = went_on | jumped | accessed(Address) | stopped
 
-pub data Executed { instruction: Instruction, effect: Effect }
+pub data Executed { index: u32, instruction: Instruction, effect: Effect }
 
 pub type Machine {
   registers: [u32; register_count] = [0; register_count],
@@ -28,12 +28,13 @@ pub fn Machine.new() -> Machine { Machine {} }
 
 // Executes the next instruction. Only call it while the status is :running.
 pub inline fn Machine.step(edit self, program: [Instruction]) -> Executed {
-  instruction = program.get(@program_counter) else return Executed {
-    instruction: Instruction { opcode: :halt },
-    effect: @fault(:no_instruction),
+  index = @program_counter
+  instruction = program.get(index) else {
+    effect = @fault(:no_instruction)
+    return Executed { index, instruction: Instruction { opcode: :halt }, effect }
   }
 
-  Executed { instruction, effect: @execute(instruction) }
+  Executed { index, instruction, effect: @execute(instruction) }
 }
 
 // All arithmetic is on unsigned 32-bit words, and wraps.
