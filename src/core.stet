@@ -1,0 +1,128 @@
+// The core, a cycle at a time. In each cycle, instructions issue and leave the queue, and then one
+// thread fetches into it.
+//
+// An instruction's result is computed as it's fetched, by its thread's own Machine. The shared
+// parts only decide when things happen.
+import ./arbiter { Arbiter, Bid, Policy }
+import ./bytecode { Instruction }
+import ./calendar { Calendar, Width }
+import ./machine { Machine }
+import ./scoreboard { MissPenalty, Scoreboard }
+import ./thread { Thread }
+import ./waiting_queue { Limits, Queue }
+
+pub data Config {
+  policy: Policy,
+  limits: Limits,
+  fetch_width: Width,
+  issue_width: Width,
+  miss_penalty: MissPenalty,
+}
+
+pub data Counters {
+  issued: Int = 0,
+  entries_held: Int = 0,  // the sum of the thread's backlogs at the end of each cycle
+  shut_out: Int = 0,  // cycles in which it would have been eligible, but had no room in the queue
+  passed_over: Int = 0,  // cycles in which it was eligible, but the other thread fetched
+}
+
+// All that belongs to one thread.
+pub type Job {
+  program: List<Instruction>,
+  pub readonly machine: Machine,
+  scoreboard: Scoreboard,
+  pub readonly counters: Counters = Counters {},
+}
+
+pub type Core {
+  pub readonly jobs: [Job; 2],
+  pub readonly queue: Queue,
+  calendar: Calendar,
+  arbiter: Arbiter,
+  fetch_width: Width,
+}
+
+// How many instructions each thread issued and fetched in a cycle.
+pub data Activity { issued: [u8; 2], fetched: [u8; 2] }
+
+pub fn Core.new(config: Config, urgent: [Instruction], background: [Instruction]) -> Core {
+  with_jobs(config, [Job(config, urgent, Machine()), Job(config, background, Machine())])
+}
+
+// Runs the program as the urgent thread, with the whole queue to itself.
+pub fn Core.alone(config: Config, program: [Instruction]) -> Core {
+  unreserved = Config { ..config, limits: Limits { size: config.limits.size } }
+  with_jobs(unreserved, [Job(config, program, Machine()), Job(config, [], Machine.idle())])
+}
+
+fn Job.new(config: Config, program: [Instruction], take machine: Machine) -> Job {
+  Job { program, machine, scoreboard: Scoreboard(config.miss_penalty) }
+}
+
+fn with_jobs(config: Config, take jobs: [Job; 2]) -> Core {
+  // At worst, the queue is full of slow instructions that each wait for the one before.
+  horizon = config.limits.size * scoreboard.latency_bound(config.miss_penalty)
+  Core {
+    jobs,
+    queue: Queue(config.limits),
+    calendar: Calendar(config.issue_width, horizon),
+    arbiter: Arbiter(config.policy),
+    fetch_width: config.fetch_width,
+  }
+}
+
+// How many cycles have run.
+pub fn Core.cycles(self) -> Int { @calendar.now }
+
+// A job has finished once it has stopped, and all of its instructions have issued.
+pub fn Core.has_finished(self, thread: Thread) -> Bool {
+  @jobs[Int(thread)].machine.status is not :running and @queue.backlogs[Int(thread)] == 0
+}
+
+pub fn Core.is_idle(self) -> Bool { @has_finished(:urgent) and @has_finished(:background) }
+
+// Runs one cycle.
+pub fn Core.tick(edit self) -> Activity {
+  issued = @calendar.advance()
+  for thread in Thread.all {
+    @queue.leave(thread, issued[Int(thread)])
+    @jobs[Int(thread)].counters.issued += issued[Int(thread)]
+  }
+
+  var fetched = [u8(0); 2]
+  bids = [@bid(:urgent), @bid(:background)]
+  if @arbiter.choose(bids[0], bids[1]) is some(winner) {
+    fetched[Int(winner)] = @fetch(winner)
+    loser = Int(winner.other())
+    @jobs[loser].counters.passed_over += Int(bids[loser].is_eligible)
+  }
+
+  for at, backlog in @queue.backlogs { @jobs[at].counters.entries_held += backlog }
+
+  Activity { issued, fetched }
+}
+
+fn Core.bid(edit self, thread: Thread) -> Bid {
+  edit job = @jobs[Int(thread)]
+  wants_fetch = job.machine.status is :running and job.scoreboard.fetch_resumes <= @calendar.now
+  has_room = @queue.room(thread) > 0
+  job.counters.shut_out += Int(wants_fetch and not has_room)
+  Bid { is_eligible: wants_fetch and has_room, backlog: @queue.backlogs[Int(thread)] }
+}
+
+// Fetches as many instructions as fit, up to the first that jumps or stops. Returns how many.
+fn Core.fetch(edit self, thread: Thread) -> u8 {
+  edit job = @jobs[Int(thread)]
+  limit = min(@fetch_width, @queue.room(thread))
+  var count = 0
+  while count < limit {
+    executed = job.machine.step(job.program)
+    issue = @calendar.book(thread, job.scoreboard.inputs_ready(executed))
+    job.scoreboard.record(executed, issue)
+    count += 1
+    if executed.effect is :jumped | :stopped { break }
+  }
+
+  @queue.enter(thread, count)
+  u8(count)
+}

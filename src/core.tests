@@ -1,0 +1,54 @@
+import ./assembler
+
+const small = Config {
+  policy: :turns,
+  limits: Limits { size: 4 },
+  fetch_width: 4,
+  issue_width: 2,
+  miss_penalty: 2,
+}
+
+fn program(source: Str) -> List<Instruction> { assembler.assemble(source.replace("/", "\n")) }
+
+// Returns the two backlogs at the end of each cycle.
+fn backlogs(take core: Core) -> Text {
+  var words = List<Text>()
+  while not core.is_idle() {
+    _ = core.tick()
+    words.push("{core.queue.backlogs[0]}{core.queue.backlogs[1]}")
+  }
+
+  words.join(" ")
+}
+
+const hopper = "jump a / a: jump b / b: halt r0"
+const clogger = "load r1, r0, 0 / or r2, r1, 0 / or r2, r1, 0 / or r2, r1, 0 / halt r1"
+
+test "a job's timing alone, worked by hand" {
+  // The load issues in cycle 2 and takes 5. The other four then issue two at a time.
+  reserving = Config { ..small, limits: Limits { size: 4, reserved: [2, 2] } }
+  expect backlogs(Core.alone(each(small, reserving), program(clogger))) == "40 40 40 40 40 40 20 00"
+}
+
+test "a miss clogs the queue, and a reservation keeps room in it" {
+  expect backlogs(Core(small, program(clogger), program(hopper))) == "40 31 40 40 40 40 21 02 00"
+
+  reserving = Config { ..small, limits: Limits { size: 4, reserved: [0, 1] } }
+  expect backlogs(Core(reserving, program(clogger), program(hopper))) == "30 21 30 31 31 30 20 00"
+}
+
+test "the threads have their own registers and memory" {
+  source =
+    "store r1, r0, 9 / div r2, r1, 1 / jump on / on: load r3, r0, 9 / add r3, r3, r2 / halt r3"
+  var core = Core(small, program("set r1, 1 / {source}"), program("set r1, 20 / {source}"))
+  while not core.is_idle() { _ = core.tick() }
+  expect core.jobs[0].machine.status == :halted(2) and core.jobs[1].machine.status == :halted(40)
+}
+
+test "the longest chain of misses fits in the calendar" {
+  config = Config { ..small, limits: Limits { size: 256 }, miss_penalty: 1000 }
+  var core =
+    Core.alone(config, program("load r1, r0, 0 / load r1, r0, 1024 /".repeat(150) + "halt r1"))
+  while not core.is_idle() { _ = core.tick() }
+  expect core.cycles() == 2 + 300 * 1003
+}
