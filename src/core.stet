@@ -102,15 +102,20 @@ pub fn Core.tick(edit self) -> Activity {
   Activity { issued, fetched }
 }
 
+fn Job.wants_fetch(self, now: Int) -> Bool {
+  @machine.status is :running and @scoreboard.fetch_resumes <= now
+}
+
 fn Core.bid(edit self, thread: Thread) -> Bid {
   edit job = @jobs[Int(thread)]
-  wants_fetch = job.machine.status is :running and job.scoreboard.fetch_resumes <= @calendar.now
+  wants_fetch = job.wants_fetch(@calendar.now)
   has_room = @queue.room(thread) > 0
   job.counters.shut_out += Int(wants_fetch and not has_room)
   Bid { is_eligible: wants_fetch and has_room, backlog: @queue.backlogs[Int(thread)] }
 }
 
-// Fetches as many instructions as fit, up to the first that jumps or stops. Returns how many.
+// Fetches as many instructions as fit, up to the first that jumps, stops or is mispredicted.
+// Returns how many.
 fn Core.fetch(edit self, thread: Thread) -> u8 {
   edit job = @jobs[Int(thread)]
   limit = min(@fetch_width, @queue.room(thread))
@@ -120,7 +125,7 @@ fn Core.fetch(edit self, thread: Thread) -> u8 {
     issue = @calendar.book(thread, job.scoreboard.inputs_ready(executed))
     job.scoreboard.record(executed, issue)
     count += 1
-    if executed.effect is :jumped | :stopped { break }
+    if executed.effect is :jumped or not job.wants_fetch(@calendar.now) { break }
   }
 
   @queue.enter(thread, count)

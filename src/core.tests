@@ -1,4 +1,7 @@
+import random
 import ./assembler
+import ./bytecode { Opcode }
+import ./plain_core { PlainCore, PlainThread }
 
 const small = Config {
   policy: :turns,
@@ -37,6 +40,11 @@ test "a miss clogs the queue, and a reservation keeps room in it" {
   expect backlogs(Core(reserving, program(clogger), program(hopper))) == "30 21 30 31 31 30 20 00"
 }
 
+test "fetch stops at a mispredicted branch, even if it isn't taken" {
+  expect backlogs(Core.alone(small, program("top: bne r0, r0, top / halt r0")))
+    == "10 00 00 00 00 10 00"
+}
+
 test "the threads have their own registers and memory" {
   source =
     "store r1, r0, 9 / div r2, r1, 1 / jump on / on: load r3, r0, 9 / add r3, r3, r2 / halt r3"
@@ -51,4 +59,77 @@ test "the longest chain of misses fits in the calendar" {
     Core.alone(config, program("load r1, r0, 0 / load r1, r0, 1024 /".repeat(150) + "halt r1"))
   while not core.is_idle() { _ = core.tick() }
   expect core.cycles() == 2 + 300 * 1003
+}
+
+// As addresses, these collide in the cache and reach the memory's edge.
+const numbers: [u32] = [0, 1, 2, 7, 8, 33, 512, 1024, 1025, 2048, 65535]
+
+// Few registers are used, so that instructions often depend on each other.
+fn random_program(edit rng: random.Rng) -> List<Instruction> {
+  size = rng.below(40)
+  var instructions = List<Instruction>()
+  for index in 0..size {
+    opcode: Opcode = match rng.below(8) {
+      0 => :load
+      1 => :store
+      else => Opcode.all[1 + rng.below(Opcode.all.size - 1)]
+    }
+
+    form = opcode.form
+    number = if form is :branch | :jump {
+      u32(max(index - 2 + rng.below(8), 0))
+    } else {
+      numbers[rng.below(numbers.size)]
+    }
+
+    instructions.push(Instruction {
+      opcode,
+      d: if form.has_d { u8(rng.below(4)) } else { 0 },
+      a: if form.has_a { u8(rng.below(4)) } else { 0 },
+      b: if form.has_b { u8(rng.below(4)) } else { 0 },
+      number,
+    })
+  }
+
+  instructions + [Instruction { opcode: :halt, a: 1 }]
+}
+
+fn random_config(edit rng: random.Rng, policy: Policy) -> Config {
+  size = 1 + rng.below(12)
+  urgent = rng.below(size)
+  Config {
+    policy,
+    limits: Limits { size, reserved: [urgent, rng.below(min(size - urgent + 1, size))] },
+    fetch_width: 1 + rng.below(5),
+    issue_width: 1 + rng.below(4),
+    miss_penalty: rng.below(12),
+  }
+}
+
+fn expect_plain_behavior(seed: u64, policy: Policy) {
+  var rng = random.new(seed)
+  config = random_config(edit rng, policy)
+  programs = [random_program(edit rng), random_program(edit rng)]
+  var core = Core(config, programs[0], programs[1])
+  var plain = PlainCore { config, threads: programs.map(code => PlainThread { program: code }) }
+  for _ in 0..200 { expect core.tick() == plain.tick() }
+
+  for at, job in core.jobs {
+    expect job.counters == plain.threads[at].counters
+    expect job.machine.status == plain.threads[at].status
+    if job.machine.status is :running { continue }
+
+    var alone = Core.alone(config, programs[at])
+    while not alone.is_idle() { _ = alone.tick() }
+    expect alone.jobs[0].machine == job.machine
+  }
+}
+
+test "every cycle matches the plain core, and a job ends as it does alone" (seed: u64) {
+  for policy in Policy.all { expect_plain_behavior(seed, policy) }
+}
+
+// Generated seeds often repeat.
+test "the same holds for 300 different pairs of programs" {
+  for seed in 0..300 { expect_plain_behavior(u64(seed), Policy.all[seed % 3]) }
 }
