@@ -47,6 +47,8 @@ pub fn Calendar.advance(edit self) -> [u8; 2] {
   replace(edit @bookings[@position(@now)], [0, 0])
 }
 
+pub fn Calendar.is_next_cycle_empty(self) -> Bool { @bookings[@position(@now + 1)] == [0, 0] }
+
 fn Calendar.is_full(self, cycle: Int) -> Bool {
   [urgent, background] = @bookings[@position(cycle)]
   Int(urgent) + background >= @width

@@ -81,6 +81,9 @@ pub fn Core.has_finished(self, thread: Thread) -> Bool {
 
 pub fn Core.is_idle(self) -> Bool { @has_finished(:urgent) and @has_finished(:background) }
 
+// Whether there's work left, but nothing will issue in the next cycle.
+pub fn Core.is_stalled(self) -> Bool { not @is_idle() and @calendar.is_next_cycle_empty() }
+
 // Runs one cycle.
 pub fn Core.tick(edit self) -> Activity {
   issued = @calendar.advance()

@@ -1,0 +1,84 @@
+// Measures how much two jobs slow each other, by running them together and then each alone.
+import ./bytecode { Instruction }
+import ./core { Config, Core, Counters }
+import ./machine { Status }
+import ./thread { Thread }
+
+pub type Cycles = Int where it >= 1
+
+// No run goes past `max_cycles`, since a program may never stop.
+pub data Experiment { programs: [List<Instruction>; 2], config: Config, max_cycles: Cycles }
+
+// The cycles until the first job finished. After that, the other has nobody to slow it down.
+pub data Overlap { cycles: Int, shares: [Share; 2] }
+
+// What a job did during the overlap, and how long it takes to get as far alone.
+pub data Share { counters: Counters, cycles_alone: Int }
+
+// The status is :running if the job ran out of cycles.
+pub data Ending { cycle: Int, status: Status }
+
+pub data Results { overlap: Overlap, together: [Ending; 2], alone: [Ending; 2] }
+
+// Runs the jobs only as far as the overlap.
+pub fn Experiment.overlap(self) -> Overlap {
+  var cores = @cores()
+  cores.run_overlap(@max_cycles)
+}
+
+// Runs the jobs to their ends.
+pub fn Experiment.run(self) -> Results {
+  var cores = @cores()
+  overlap = cores.run_overlap(@max_cycles)
+
+  // The job that finished first has to be read before the core moves on.
+  first: Thread = if cores.together.has_finished(:urgent) { :urgent } else { :background }
+  early = finish(edit cores.together, first, @max_cycles)
+  late = finish(edit cores.together, first.other(), @max_cycles)
+
+  Results {
+    overlap,
+    together: if first is :urgent { [early, late] } else { [late, early] },
+    alone: [
+      finish(edit cores.alone[0], :urgent, @max_cycles),
+      finish(edit cores.alone[1], :urgent, @max_cycles),
+    ],
+  }
+}
+
+data Cores { together: Core, alone: [Core; 2] }
+
+fn Experiment.cores(self) -> Cores {
+  [urgent, background] = @programs
+  Cores {
+    together: Core(@config, urgent, background),
+    alone: [Core.alone(@config, urgent), Core.alone(@config, background)],
+  }
+}
+
+fn Cores.run_overlap(edit self, max_cycles: Cycles) -> Overlap {
+  while @together.cycles() < max_cycles and not Thread.all.any(t => @together.has_finished(t)) {
+    _ = @together.tick()
+  }
+
+  Overlap { cycles: @together.cycles(), shares: [@catch_up(:urgent), @catch_up(:background)] }
+}
+
+// Runs a job alone until it has issued as much as it has beside the other.
+fn Cores.catch_up(edit self, thread: Thread) -> Share {
+  counters = @together.jobs[Int(thread)].counters
+  edit alone = @alone[Int(thread)]
+  while alone.jobs[0].counters.issued < counters.issued { _ = alone.tick() }
+
+  // The overlap may end during a wait that the job has even alone. That isn't the other's doing.
+  while alone.cycles() < @together.cycles() and alone.is_stalled() { _ = alone.tick() }
+
+  Share { counters, cycles_alone: alone.cycles() }
+}
+
+fn finish(edit core: Core, thread: Thread, max_cycles: Cycles) -> Ending {
+  while core.cycles() < max_cycles and not core.has_finished(thread) { _ = core.tick() }
+
+  status = if core.has_finished(thread) { core.jobs[Int(thread)].machine.status } else { :running }
+  Ending { cycle: core.cycles(), status }
+}
