@@ -1,0 +1,78 @@
+// These tests run the real main on a simulated machine.
+import server/scenarios { CommandResult, run_command, write_file }
+
+fn with_tool(scene: fn()) {
+  scenarios.run(main, autostart: false, () => {
+    write_file("hop.s", "jump a\na: jump b\nb: halt r0")
+    write_file("clog.s", "load r1, r0, 0\n" + "or r2, r1, 7\n".repeat(3) + "halt r1")
+    scene()
+  })
+}
+
+fn refusal(message: Str) -> CommandResult {
+  CommandResult { exit_code: 2, stderr: "smt: {message}\n" }
+}
+
+// The core whose timing core.tests works out by hand.
+const small = "--queue 4 --issue-width 2 --miss-penalty 2"
+
+test "run prints a report" with scenarios {
+  expected = """
+    Core: fetch width 4, issue width 2, queue 4, miss penalty 2
+    Policy: turns. Reserved entries: 0 urgent, 0 background
+
+    While both ran                urgent  background
+      slowdown                     1.00x       4.00x
+      cycles                           8           8
+      cycles for that work alone       8           2
+      instructions issued              5           1
+      average queue entries          3.1         0.5
+      had no room in the queue      0.0%       37.5%
+      lost fetch to the other      12.5%       25.0%
+
+    The whole job
+      slowdown                     1.00x       2.25x
+      cycles together                  8           9
+      cycles alone                     8           4
+      answer together                  0           0
+      answer alone                     0           0
+
+    """
+  with_tool(() => {
+    expect run_command("run clog.s hop.s {small}") == CommandResult { stdout: expected }
+  })
+}
+
+test "a job that's cut off or faults has no answer" with scenarios {
+  with_tool(() => {
+    write_file("spin.s", "top: jump top")
+    write_file("zero.s", "set r1, 1\ndiv r1, r1, 0")
+    result = run_command("run spin.s zero.s --cycles 1000")
+    expect result.exit_code == 1
+    expect result.stderr == "smt: the background job faulted at instruction 1: it divided by zero\n"
+    words = result.stdout.words().list().join(" ")
+    expect words.contains("slowdown - 1.33x cycles together over 1,000 4")
+    expect words.contains("answer together unfinished fault at 1")
+  })
+}
+
+test "bad files and options are refused" with scenarios {
+  with_tool(() => {
+    expect run_command("run hop.s x") == refusal("\"x\": no such file or folder")
+    write_file("x", "\nfly")
+    expect run_command("run hop.s x") == refusal("x: line 2: there's no instruction 'fly'")
+    write_file("x", concat([bytecode.magic, "a"]))
+    expect run_command("run hop.s x") == refusal("x: the instruction at byte 4 is incomplete")
+    write_file("x", [0xFF])
+    expect run_command("run hop.s x") == refusal("x: it's neither a byte program nor UTF-8 text")
+
+    for reserved in ["--reserve-urgent 32", "--reserve-urgent 20 --reserve-background 13"] {
+      expect run_command("run hop.s hop.s {reserved}")
+        == refusal("the reserved entries have to fit in --queue, and leave each job one")
+    }
+
+    for option in ["--queue 0", "--issue-width 0", "--fetch-width 17", "--cycles 0", "--policy x"] {
+      expect run_command("run hop.s hop.s {option}").exit_code == 2
+    }
+  })
+}

@@ -1,0 +1,56 @@
+// The command line.
+import cli
+import ./arbiter { Policy }
+import ./calendar { Width }
+import ./core { Config }
+import ./experiment { Cycles }
+import ./scoreboard { MissPenalty }
+import ./waiting_queue { Entries, Limits, max_entries }
+
+// Runs two programs on one emulated core, and measures how much each slows the other.
+pub type Command =
+  | run(Jobs, Sharing, Hardware, Budget)  // report on one way to share the core
+
+pub data Jobs {
+  urgent: cli.File,      // a byte program, or its assembly
+  background: cli.File,  // another
+}
+
+pub data Sharing {
+  policy: Policy = :turns,          // how to choose the thread that fetches
+  reserve_urgent: Entries = 0,      // queue entries that only the urgent job may use
+  reserve_background: Entries = 0,  // queue entries that only the background job may use
+}
+
+pub type QueueSize = Int where 1 <= it <= max_entries
+
+pub data Hardware {
+  queue: QueueSize = 32,            // entries in the shared queue
+  fetch_width: Width = 4,           // instructions that one thread can fetch in a cycle
+  issue_width: Width = 4,           // shared issue slots in a cycle
+  miss_penalty: MissPenalty = 200,  // cycles that a cache miss adds
+}
+
+pub data Budget {
+  cycles: Cycles = 100_000_000,  // cut off a job that's still running after this many cycles
+}
+
+pub Command is cli.Cli
+pub Jobs is cli.Cli { urgent as "URGENT", background as "BACKGROUND" }
+pub Sharing is cli.Cli { policy as "--policy" }
+pub Hardware is cli.Cli
+pub Budget is cli.Cli
+
+// Returns none if the queue is too small for the reservations.
+pub fn Hardware.config(self, sharing: Sharing) -> Config? {
+  Sharing { policy, reserve_urgent, reserve_background } = sharing
+  if not waiting_queue.can_reserve(@queue, reserve_urgent, reserve_background) { return none }
+
+  Config {
+    policy,
+    limits: Limits { size: @queue, reserved: [reserve_urgent, reserve_background] },
+    fetch_width: @fetch_width,
+    issue_width: @issue_width,
+    miss_penalty: @miss_penalty,
+  }
+}

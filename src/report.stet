@@ -1,0 +1,82 @@
+// The text that the commands print.
+import unicode
+import ./core { Config }
+import ./experiment { Ending, Overlap, Results }
+import ./machine { Fault }
+
+pub fn run_text(config: Config, results: Results) -> Text {
+  Results { overlap, together, alone } = results
+  counters = overlap.shares.map(share => share.counters)
+  rows: List<List<Text>> = [
+    ["While both ran", "urgent", "background"],
+    row("slowdown", at => factor_text(overlap_slowdown(overlap, at))),
+    row("cycles", _ => overlap.cycles.with_commas()),
+    row("cycles for that work alone", at => overlap.shares[at].cycles_alone.with_commas()),
+    row("instructions issued", at => counters[at].issued.with_commas()),
+    row(
+      "average queue entries",
+      at => ratio(counters[at].entries_held, overlap.cycles).to_fixed(1),
+    ),
+    row("had no room in the queue", at => percent(counters[at].shut_out, overlap.cycles)),
+    row("lost fetch to the other", at => percent(counters[at].passed_over, overlap.cycles)),
+    ["", "", ""],
+    ["The whole job", "", ""],
+    row("slowdown", at => factor_text(whole_slowdown(together[at], alone[at]))),
+    row("cycles together", at => cycles_text(together[at])),
+    row("cycles alone", at => cycles_text(alone[at])),
+    row("answer together", at => answer_text(together[at])),
+    row("answer alone", at => answer_text(alone[at])),
+  ]
+
+  "{hardware_line(config)}\n{sharing_line(config)}\n\n"
+    + unicode.format_table(rows, [:left, :right, :right])
+}
+
+pub fn fault_text(fault: Fault) -> Text {
+  match fault {
+    :division_by_zero => "it divided by zero"
+    :bad_address(address) => "the address {address} is outside its memory"
+    :no_instruction => "that's past the end of its program"
+  }
+}
+
+fn hardware_line(config: Config) -> Text {
+  "Core: fetch width {config.fetch_width}, issue width {config.issue_width}, "
+    + "queue {config.limits.size}, miss penalty {config.miss_penalty}"
+}
+
+fn sharing_line(config: Config) -> Text {
+  [urgent, background] = config.limits.reserved
+  "Policy: {config.policy.title}. Reserved entries: {urgent} urgent, {background} background"
+}
+
+fn row(title: Str, cell: fn(Int) -> Text) -> List<Text> { ["  {title}", cell(0), cell(1)] }
+
+// A job that issued nothing has no speed to compare.
+fn overlap_slowdown(overlap: Overlap, at: Int) -> F64? {
+  share = overlap.shares[at]
+  if share.counters.issued == 0 { none } else { ratio(overlap.cycles, share.cycles_alone) }
+}
+
+fn whole_slowdown(together: Ending, alone: Ending) -> F64? {
+  if together.status is :running or alone.status is :running { return none }
+  ratio(together.cycle, alone.cycle)
+}
+
+fn factor_text(factor: F64?) -> Text { factor.map(known => "{known.to_fixed(2)}x") else "-" }
+
+fn cycles_text(ending: Ending) -> Text {
+  count = ending.cycle.with_commas()
+  if ending.status is :running { "over {count}" } else { count }
+}
+
+fn answer_text(ending: Ending) -> Text {
+  match ending.status {
+    :running => "unfinished"
+    :halted(answer) => "{answer}"
+    :faulted(index, _) => "fault at {index}"
+  }
+}
+
+fn ratio(part: Int, whole: Int) -> F64 { F64(part) / F64(whole) }
+fn percent(part: Int, whole: Int) -> Text { "{(100.0 * ratio(part, whole)).to_fixed(1)}%" }
