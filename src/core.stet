@@ -6,7 +6,7 @@
 import ./arbiter { Arbiter, Bid, Policy }
 import ./bytecode { Instruction }
 import ./calendar { Calendar, Width }
-import ./machine { Machine }
+import ./machine { Machine, Status }
 import ./scoreboard { MissPenalty, Scoreboard }
 import ./thread { Thread }
 import ./waiting_queue { Limits, Queue }
@@ -74,10 +74,12 @@ fn with_jobs(config: Config, take jobs: [Job; 2]) -> Core {
 // How many cycles have run.
 pub fn Core.cycles(self) -> Int { @calendar.now }
 
-// A job has finished once it has stopped, and all of its instructions have issued.
-pub fn Core.has_finished(self, thread: Thread) -> Bool {
-  @jobs[Int(thread)].machine.status is not :running and @queue.backlogs[Int(thread)] == 0
+// A job counts as running until all of its instructions have issued.
+pub fn Core.status(self, thread: Thread) -> Status {
+  if @queue.backlogs[Int(thread)] > 0 { :running } else { @jobs[Int(thread)].machine.status }
 }
+
+pub fn Core.has_finished(self, thread: Thread) -> Bool { @status(thread) is not :running }
 
 pub fn Core.is_idle(self) -> Bool { @has_finished(:urgent) and @has_finished(:background) }
 

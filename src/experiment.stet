@@ -1,8 +1,11 @@
 // Measures how much two jobs slow each other, by running them together and then each alone.
+import parallel
+import ./arbiter { Policy }
 import ./bytecode { Instruction }
 import ./core { Config, Core, Counters }
 import ./machine { Status }
 import ./thread { Thread }
+import ./waiting_queue { Limits }
 
 pub type Cycles = Int where it >= 1
 
@@ -13,15 +16,36 @@ pub data Experiment { programs: [List<Instruction>; 2], config: Config, max_cycl
 pub data Overlap { cycles: Int, shares: [Share; 2] }
 
 // What a job did during the overlap, and how long it takes to get as far alone.
-pub data Share { counters: Counters, cycles_alone: Int }
+pub data Share { counters: Counters, cycles_alone: Int, status: Status }
 
 // The status is :running if the job ran out of cycles.
 pub data Ending { cycle: Int, status: Status }
 
 pub data Results { overlap: Overlap, together: [Ending; 2], alone: [Ending; 2] }
 
+pub data Trial { config: Config, overlap: Overlap }
+
+// Tries each policy, with more and more of the queue reserved for the urgent job.
+pub fn Experiment.compare(self) -> List<Trial> {
+  size = @config.limits.size
+  var reservations = [0, 1, 2, 4, 6, 7].map(eighths => size * eighths / 8)
+  reservations.dedup()
+
+  var configs = List<Config>()
+  for policy in Policy.all {
+    for entries in reservations {
+      configs.push(Config { ..@config, policy, limits: Limits { size, reserved: [entries, 0] } })
+    }
+  }
+
+  parallel.map(configs, config => Trial {
+    config,
+    overlap: Experiment { ..self, config }.overlap(),
+  })
+}
+
 // Runs the jobs only as far as the overlap.
-pub fn Experiment.overlap(self) -> Overlap {
+fn Experiment.overlap(self) -> Overlap {
   var cores = @cores()
   cores.run_overlap(@max_cycles)
 }
@@ -73,12 +97,11 @@ fn Cores.catch_up(edit self, thread: Thread) -> Share {
   // The overlap may end during a wait that the job has even alone. That isn't the other's doing.
   while alone.cycles() < @together.cycles() and alone.is_stalled() { _ = alone.tick() }
 
-  Share { counters, cycles_alone: alone.cycles() }
+  Share { counters, cycles_alone: alone.cycles(), status: @together.status(thread) }
 }
 
 fn finish(edit core: Core, thread: Thread, max_cycles: Cycles) -> Ending {
   while core.cycles() < max_cycles and not core.has_finished(thread) { _ = core.tick() }
 
-  status = if core.has_finished(thread) { core.jobs[Int(thread)].machine.status } else { :running }
-  Ending { cycle: core.cycles(), status }
+  Ending { cycle: core.cycles(), status: core.status(thread) }
 }

@@ -55,3 +55,13 @@ test "a job has no answer until its halt has issued" {
   results = narrow(:turns, "load r1, r0, 0\nhalt r1", "halt r0", max_cycles: 50).run()
   expect results.together[0] == Ending { cycle: 50, status: :running }
 }
+
+test "a comparison tries each policy with each reservation" {
+  experiment = narrow(:turns, straight_line(40), "top: div r1, r1, 1\njump top")
+  trials = experiment.compare()
+  expect trials.map(trial => (trial.config.policy, Int(trial.config.limits.reserved[0])))
+    == Policy.all.flat_map(policy => [0, 1, 2, 4, 6, 7].map(entries => (policy, entries)))
+  for trial in trials {
+    expect trial.overlap == Experiment { ..experiment, config: trial.config }.run().overlap
+  }
+}

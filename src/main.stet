@@ -5,6 +5,7 @@ import system
 import ./assembler
 import ./bytecode { Instruction }
 import ./experiment { Cycles, Experiment }
+import ./machine { Status }
 import ./options { Command, Hardware, Jobs, Sharing }
 import ./report
 import ./thread { Thread }
@@ -39,10 +40,25 @@ fn prepare(jobs: Jobs, sharing: Sharing, hardware: Hardware, max_cycles: Cycles)
 fn run(setup: Experiment) -> u8 {
   results = setup.run()
   io.with_stdout(print => print(report.run_text(setup.config, results)))
+  report_faults(job => results.together[Int(job)].status)
+}
 
+fn compare(setup: Experiment) -> u8 {
+  trials = setup.compare()
+  io.with_stdout(print => print(report.comparison_text(setup.config, trials)))
+
+  // A job may reach its end in only some of the trials.
+  report_faults(job => {
+    statuses = trials.map(trial => trial.overlap.shares[Int(job)].status)
+    statuses.first_where(status => status is not :running) else :running
+  })
+}
+
+// Returns the exit code.
+fn report_faults(status_of: fn(Thread) -> Status) -> u8 {
   var exit_code = u8(0)
   for job in Thread.all {
-    if results.together[Int(job)].status is :faulted(index, fault) {
+    if status_of(job) is :faulted(index, fault) {
       message = "the {job.name} job faulted at instruction {index}: {report.fault_text(fault)}"
       exit_code = complain(exit_job_faulted, message)
     }
@@ -54,6 +70,7 @@ fn run(setup: Experiment) -> u8 {
 fn dispatch(command: Command) -> u8 {
   match command {
     :run(jobs, sharing, hardware, budget) => run(prepare(jobs, sharing, hardware, budget.cycles))
+    :compare(jobs, hardware, budget) => compare(prepare(jobs, Sharing {}, hardware, budget.cycles))
   }
 }
 

@@ -56,6 +56,37 @@ test "a job that's cut off or faults has no answer" with scenarios {
   })
 }
 
+test "compare prints a chart" with scenarios {
+  // With one entry, the jobs either take turns or one is shut out.
+  expected = """
+    Core: fetch width 4, issue width 4, queue 1, miss penalty 200
+    Slowdown while both ran, by the queue entries reserved for the urgent job
+    (#### is a doubling)
+
+    policy          reserved  urgent      background
+
+    turns                  0   1.50x  ##       2.00x  ####
+
+    fewest-waiting         0   1.50x  ##       2.00x  ####
+
+    priority               0   1.00x               -  issued nothing
+
+    """
+  with_tool(() => {
+    expect run_command("compare hop.s hop.s --queue 1") == CommandResult { stdout: expected }
+  })
+}
+
+test "compare says if a fault ended its trials" with scenarios {
+  with_tool(() => {
+    write_file("empty.s", "")
+    result = run_command("compare empty.s hop.s --queue 1")
+    expect result.exit_code == 1
+    expect result.stderr
+      == "smt: the urgent job faulted at instruction 0: that's past the end of its program\n"
+  })
+}
+
 test "bad files and options are refused" with scenarios {
   with_tool(() => {
     expect run_command("run hop.s x") == refusal("\"x\": no such file or folder")

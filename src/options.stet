@@ -10,6 +10,7 @@ import ./waiting_queue { Entries, Limits, max_entries }
 // Runs two programs on one emulated core, and measures how much each slows the other.
 pub type Command =
   | run(Jobs, Sharing, Hardware, Budget)  // report on one way to share the core
+  | compare(Jobs, Hardware, Budget)       // chart each policy against a range of reservations
 
 pub data Jobs {
   urgent: cli.File,      // a byte program, or its assembly

@@ -1,7 +1,7 @@
 // The text that the commands print.
 import unicode
 import ./core { Config }
-import ./experiment { Ending, Overlap, Results }
+import ./experiment { Ending, Overlap, Results, Trial }
 import ./machine { Fault }
 
 pub fn run_text(config: Config, results: Results) -> Text {
@@ -30,6 +30,46 @@ pub fn run_text(config: Config, results: Results) -> Text {
 
   "{hardware_line(config)}\n{sharing_line(config)}\n\n"
     + unicode.format_table(rows, [:left, :right, :right])
+}
+
+pub fn comparison_text(config: Config, trials: [Trial]) -> Text {
+  var rows: List<List<Text>> = [["policy", "reserved", "urgent", "", "background", ""]]
+  for trial in trials {
+    reserved = trial.config.limits.reserved[0]
+    if reserved == 0 { rows.push([]) }
+
+    var cells: List<Text> = [trial.config.policy.title, "{reserved}"]
+    for at in 0..2 {
+      factor = overlap_slowdown(trial.overlap, at)
+      cells.extend([factor_text(factor), bar(factor)])
+    }
+
+    rows.push(cells)
+  }
+
+  "{hardware_line(config)}\n"
+    + "Slowdown while both ran, by the queue entries reserved for the urgent job\n"
+    + "({"#".repeat(marks_per_doubling)} is a doubling)\n\n"
+    + unicode.format_table(rows, [:left, :right, :right, :left, :right, :left])
+}
+
+const marks_per_doubling = 4
+const longest_bar = 16
+
+fn bar(slowdown: F64?) -> Text {
+  factor = slowdown else return "issued nothing"
+  marks = (F64(marks_per_doubling) * factor.log2()).round()
+  drawn = "#".repeat(marks.to_int_clamped(0, longest_bar))
+  if marks > F64(longest_bar) { "{drawn}>" } else { drawn }
+}
+
+test bar {
+  0.9    => ""
+  1.0    => ""
+  2.0    => "####"
+  16.0   => "################"
+  1000.0 => "################>"
+  none   => "issued nothing"
 }
 
 pub fn fault_text(fault: Fault) -> Text {
