@@ -4,11 +4,13 @@ import io
 import system
 import ./assembler
 import ./bytecode { Instruction }
+import ./core { Config, Core }
 import ./experiment { Cycles, Experiment }
 import ./machine { Status }
-import ./options { Command, Hardware, Jobs, Sharing }
+import ./options { Command, Hardware, Jobs, Sharing, Window }
 import ./report
 import ./thread { Thread }
+import ./timeline
 
 const exit_job_faulted: u8 = 1
 const exit_refused: u8 = 2
@@ -29,11 +31,14 @@ fn bad_file(file: cli.File, reason: Str) -> Refusal {
   Refusal { message: "{file.text()}: {reason}" }
 }
 
-fn prepare(jobs: Jobs, sharing: Sharing, hardware: Hardware, max_cycles: Cycles) -> Experiment {
-  config = hardware.config(sharing) else fail Refusal {
+fn configure(sharing: Sharing, hardware: Hardware) -> Config {
+  hardware.config(sharing) else fail Refusal {
     message: "the reserved entries have to fit in --queue, and leave each job one",
   }
+}
 
+fn prepare(jobs: Jobs, sharing: Sharing, hardware: Hardware, max_cycles: Cycles) -> Experiment {
+  config = configure(sharing, hardware)
   Experiment { programs: [load(jobs.urgent), load(jobs.background)], config, max_cycles }
 }
 
@@ -54,6 +59,12 @@ fn compare(setup: Experiment) -> u8 {
   })
 }
 
+fn draw_timeline(jobs: Jobs, config: Config, window: Window) -> u8 {
+  var together = Core(config, load(jobs.urgent), load(jobs.background))
+  io.with_stdout(print => timeline.draw(edit together, config, window.from, window.count, print))
+  report_faults(job => together.status(job))
+}
+
 // Returns the exit code.
 fn report_faults(status_of: fn(Thread) -> Status) -> u8 {
   var exit_code = u8(0)
@@ -71,6 +82,9 @@ fn dispatch(command: Command) -> u8 {
   match command {
     :run(jobs, sharing, hardware, budget) => run(prepare(jobs, sharing, hardware, budget.cycles))
     :compare(jobs, hardware, budget) => compare(prepare(jobs, Sharing {}, hardware, budget.cycles))
+    :timeline(jobs, sharing, hardware, window) => {
+      draw_timeline(jobs, configure(sharing, hardware), window)
+    }
   }
 }
 

@@ -87,6 +87,31 @@ test "compare says if a fault ended its trials" with scenarios {
   })
 }
 
+test "timeline draws each cycle, or just those that are asked for" with scenarios {
+  expected = """
+    U urgent, b background, _ reserved and empty, . free
+
+        cycle  issue  fetch  queue
+            1  ..     UUU.   UUU_
+            2  U.     b...   UU.b
+            3  b.     U...   UUU_
+            4  ..     b...   UUUb
+            5  b.     b...   UUUb
+            6  b.     ....   UUU_
+            7  UU     U...   UU._
+            8  UU     ....   ..._
+    Both jobs had ended by cycle 8.
+
+    """
+  command = "timeline clog.s hop.s {small} --reserve-background 1"
+  lines = expected.lines()
+  with_tool(() => {
+    expect run_command(command) == CommandResult { stdout: expected }
+    expect run_command("{command} --from 4 --count 2").stdout.lines() == lines[..3] + lines[6..8]
+    expect run_command("{command} --from 99").stdout.lines() == lines[..3] + lines[11..]
+  })
+}
+
 test "bad files and options are refused" with scenarios {
   with_tool(() => {
     expect run_command("run hop.s x") == refusal("\"x\": no such file or folder")

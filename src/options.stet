@@ -9,8 +9,9 @@ import ./waiting_queue { Entries, Limits, max_entries }
 
 // Runs two programs on one emulated core, and measures how much each slows the other.
 pub type Command =
-  | run(Jobs, Sharing, Hardware, Budget)  // report on one way to share the core
-  | compare(Jobs, Hardware, Budget)       // chart each policy against a range of reservations
+  | run(Jobs, Sharing, Hardware, Budget)       // report on one way to share the core
+  | compare(Jobs, Hardware, Budget)            // chart each policy against a range of reservations
+  | timeline(Jobs, Sharing, Hardware, Window)  // draw the slots and the queue, cycle by cycle
 
 pub data Jobs {
   urgent: cli.File,      // a byte program, or its assembly
@@ -36,11 +37,17 @@ pub data Budget {
   cycles: Cycles = 100_000_000,  // cut off a job that's still running after this many cycles
 }
 
+pub data Window {
+  from: Cycles = 1,    // the first cycle to draw
+  count: Cycles = 40,  // how many cycles to draw
+}
+
 pub Command is cli.Cli
 pub Jobs is cli.Cli { urgent as "URGENT", background as "BACKGROUND" }
 pub Sharing is cli.Cli { policy as "--policy" }
 pub Hardware is cli.Cli
 pub Budget is cli.Cli
+pub Window is cli.Cli
 
 // Returns none if the queue is too small for the reservations.
 pub fn Hardware.config(self, sharing: Sharing) -> Config? {
