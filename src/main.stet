@@ -65,6 +65,13 @@ fn draw_timeline(jobs: Jobs, config: Config, window: Window) -> u8 {
   report_faults(job => together.status(job))
 }
 
+fn assemble(source: cli.File, out: Path) -> u8 {
+  if io.is_same_file(source.path(), out) { fail bad_file(source, "--out would overwrite it") }
+  bytes = bytecode.encode(load(source))
+  io.save_or_print(out, add => add(bytes))
+  0
+}
+
 // Returns the exit code.
 fn report_faults(status_of: fn(Thread) -> Status) -> u8 {
   var exit_code = u8(0)
@@ -80,6 +87,7 @@ fn report_faults(status_of: fn(Thread) -> Status) -> u8 {
 
 fn dispatch(command: Command) -> u8 {
   match command {
+    :assemble(assembly) => assemble(assembly.source, assembly.out.path())
     :run(jobs, sharing, hardware, budget) => run(prepare(jobs, sharing, hardware, budget.cycles))
     :compare(jobs, hardware, budget) => compare(prepare(jobs, Sharing {}, hardware, budget.cycles))
     :timeline(jobs, sharing, hardware, window) => {

@@ -1,5 +1,5 @@
 // These tests run the real main on a simulated machine.
-import server/scenarios { CommandResult, run_command, write_file }
+import server/scenarios { CommandResult, read_file_bytes, run_command, write_file }
 
 fn with_tool(scene: fn()) {
   scenarios.run(main, autostart: false, () => {
@@ -109,6 +109,23 @@ test "timeline draws each cycle, or just those that are asked for" with scenario
     expect run_command(command) == CommandResult { stdout: expected }
     expect run_command("{command} --from 4 --count 2").stdout.lines() == lines[..3] + lines[6..8]
     expect run_command("{command} --from 99").stdout.lines() == lines[..3] + lines[11..]
+  })
+}
+
+test "a byte program runs as its assembly does" with scenarios {
+  with_tool(() => {
+    expect run_command("assemble clog.s -o clog.smt") == CommandResult {}
+    expect read_file_bytes("clog.smt")?.size == 4 + 5 * 8
+    expect run_command("run clog.smt hop.s {small}") == run_command("run clog.s hop.s {small}")
+  })
+}
+
+test "assemble doesn't overwrite its source, or save a program with a mistake" with scenarios {
+  with_tool(() => {
+    expect run_command("assemble hop.s -o ./hop.s") == refusal("hop.s: --out would overwrite it")
+    write_file("x", "jump y")
+    expect run_command("assemble x -o x.smt") == refusal("x: line 1: there's no label 'y'")
+    expect read_file_bytes("x.smt") is none
   })
 }
 

@@ -12,6 +12,7 @@ pub type Command =
   | run(Jobs, Sharing, Hardware, Budget)       // report on one way to share the core
   | compare(Jobs, Hardware, Budget)            // chart each policy against a range of reservations
   | timeline(Jobs, Sharing, Hardware, Window)  // draw the slots and the queue, cycle by cycle
+  | assemble(Assembly)                         // save assembly as a byte program
 
 pub data Jobs {
   urgent: cli.File,      // a byte program, or its assembly
@@ -42,12 +43,18 @@ pub data Window {
   count: Cycles = 40,  // how many cycles to draw
 }
 
+pub data Assembly {
+  source: cli.File,  // the assembly text
+  out: cli.File,     // where to save the bytes
+}
+
 pub Command is cli.Cli
 pub Jobs is cli.Cli { urgent as "URGENT", background as "BACKGROUND" }
 pub Sharing is cli.Cli { policy as "--policy" }
 pub Hardware is cli.Cli
 pub Budget is cli.Cli
 pub Window is cli.Cli
+pub Assembly is cli.Cli { source as "SOURCE", out as "-o --out" }
 
 // Returns none if the queue is too small for the reservations.
 pub fn Hardware.config(self, sharing: Sharing) -> Config? {

@@ -22,6 +22,9 @@ for policy in turns fewest-waiting priority; do
     --reserve-urgent 24 --reserve-background 8
 done
 
+"$PROGRAM" assemble "$jobs/scan.s" -o scan.smt
+expect_answers $scan $scan scan.smt scan.smt
+
 # The smallest core, and the largest.
 expect_answers $requests $scan "$jobs/requests.s" "$jobs/scan.s" \
   --queue 1 --fetch-width 1 --issue-width 1 --miss-penalty 0
