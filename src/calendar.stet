@@ -16,6 +16,11 @@ pub type Calendar {
 
   // How many slots each thread has booked in each of the next cycles, as a ring.
   bookings: List<[u8; 2]>,
+
+  // The cycles in `full_from..full_until` are known to be full. When issue is the bottleneck, this
+  // saves each booking from searching a whole queue's worth of them again.
+  full_from: Int = 0,
+  full_until: Int = 0,
 }
   // No cycle issues more instructions than there are slots.
   claim every booked in @bookings { booked[0] + booked[1] <= @width }
@@ -31,7 +36,7 @@ pub fn Calendar.book(edit self, thread: Thread, ready: Int) -> Int {
   claim result >= ready and result > @now
 
   var cycle = max(ready, @now + 1)
-  while @is_full(cycle) { cycle += 1 }
+  if @is_full(cycle) { cycle = @skip_full_cycles(cycle) }
 
   if cycle - @now >= @bookings.size { panic("a booking is past the calendar's horizon") }
   @bookings[@position(cycle)][Int(thread)] += 1
@@ -48,6 +53,13 @@ pub fn Calendar.advance(edit self) -> [u8; 2] {
 }
 
 pub fn Calendar.is_next_cycle_empty(self) -> Bool { @bookings[@position(@now + 1)] == [0, 0] }
+
+// Returns the first cycle after a full one that has a free slot.
+fn Calendar.skip_full_cycles(edit self, full: Int) -> Int {
+  if not (@full_from <= full <= @full_until) { (@full_from, @full_until) = (full, full + 1) }
+  while @is_full(@full_until) { @full_until += 1 }
+  @full_until
+}
 
 fn Calendar.is_full(self, cycle: Int) -> Bool {
   [urgent, background] = @bookings[@position(cycle)]

@@ -30,3 +30,8 @@ expect_answers $requests $scan "$jobs/requests.s" "$jobs/scan.s" \
   --queue 1 --fetch-width 1 --issue-width 1 --miss-penalty 0
 expect_answers $scan $transcode "$jobs/scan.s" "$jobs/transcode.s" \
   --queue 256 --fetch-width 16 --issue-width 16 --miss-penalty 1000
+
+# Two jobs that never stop keep the largest queue full, in front of one issue slot.
+printf 'top: set r1, 1\nset r2, 2\nset r3, 3\njump top\n' > spin.s
+expect_answers unfinished unfinished spin.s spin.s --queue 256 --issue-width 1 --cycles 20000000
+grep -qE 'slowdown +2.00x +2.00x$' out
