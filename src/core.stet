@@ -1,12 +1,13 @@
 // The core, a cycle at a time. In each cycle, instructions issue and leave the queue, and then one
 // thread fetches into it.
 //
-// An instruction's result is computed as it's fetched, by its thread's own Machine. The shared
+// An instruction's result is computed as it's fetched, by its thread's own Process. The shared
 // parts only decide when things happen.
 import ./arbiter { Arbiter, Bid, Policy }
 import ./bytecode { Instruction }
 import ./calendar { Calendar, Width }
-import ./machine { Machine, Status }
+import ./machine { Status }
+import ./process { Process }
 import ./scoreboard { MissPenalty, Scoreboard }
 import ./thread { Thread }
 import ./waiting_queue { Limits, Queue }
@@ -28,8 +29,7 @@ pub data Counters {
 
 // All that belongs to one thread.
 pub type Job {
-  program: List<Instruction>,
-  pub readonly machine: Machine,
+  pub readonly process: Process,
   scoreboard: Scoreboard,
   pub readonly counters: Counters = Counters {},
 }
@@ -46,17 +46,23 @@ pub type Core {
 pub data Activity { issued: [u8; 2], fetched: [u8; 2] }
 
 pub fn Core.new(config: Config, urgent: [Instruction], background: [Instruction]) -> Core {
-  with_jobs(config, [Job(config, urgent, Machine()), Job(config, background, Machine())])
+  claim result.jobs[0].process.program == urgent and result.jobs[1].process.program == background
+  claim result.queue.limits == config.limits
+
+  with_jobs(config, [Job(config, Process(urgent)), Job(config, Process(background))])
 }
 
 // Runs the program as the urgent thread, with the whole queue to itself.
 pub fn Core.alone(config: Config, program: [Instruction]) -> Core {
+  claim result.jobs[0].process.program == program
+  claim result.queue.room(:urgent) == config.limits.size
+
   unreserved = Config { ..config, limits: Limits { size: config.limits.size } }
-  with_jobs(unreserved, [Job(config, program, Machine()), Job(config, [], Machine.idle())])
+  with_jobs(unreserved, [Job(config, Process(program)), Job(config, Process.idle())])
 }
 
-fn Job.new(config: Config, program: [Instruction], take machine: Machine) -> Job {
-  Job { program, machine, scoreboard: Scoreboard(config.miss_penalty) }
+fn Job.new(config: Config, take process: Process) -> Job {
+  Job { process, scoreboard: Scoreboard(config.miss_penalty) }
 }
 
 fn with_jobs(config: Config, take jobs: [Job; 2]) -> Core {
@@ -76,7 +82,11 @@ pub fn Core.cycles(self) -> Int { @calendar.now }
 
 // A job counts as running until all of its instructions have issued.
 pub fn Core.status(self, thread: Thread) -> Status {
-  if @queue.backlogs[Int(thread)] > 0 { :running } else { @jobs[Int(thread)].machine.status }
+  if @queue.backlogs[Int(thread)] > 0 {
+    :running
+  } else {
+    @jobs[Int(thread)].process.machine.status
+  }
 }
 
 pub fn Core.has_finished(self, thread: Thread) -> Bool { @status(thread) is not :running }
@@ -88,6 +98,9 @@ pub fn Core.is_stalled(self) -> Bool { not @is_idle() and @calendar.is_next_cycl
 
 // Runs one cycle.
 pub fn Core.tick(edit self) -> Activity {
+  claim every at in 0..2 { @jobs[at].process.program == (old @jobs)[at].process.program }
+  claim @queue.limits == old @queue.limits
+
   issued = @calendar.advance()
   for thread in Thread.all {
     @queue.leave(thread, issued[Int(thread)])
@@ -108,7 +121,7 @@ pub fn Core.tick(edit self) -> Activity {
 }
 
 fn Job.wants_fetch(self, now: Int) -> Bool {
-  @machine.status is :running and @scoreboard.fetch_resumes <= now
+  @process.machine.status is :running and @scoreboard.fetch_resumes <= now
 }
 
 fn Core.bid(edit self, thread: Thread) -> Bid {
@@ -122,11 +135,13 @@ fn Core.bid(edit self, thread: Thread) -> Bid {
 // Fetches as many instructions as fit, up to the first that jumps, stops or is mispredicted.
 // Returns how many.
 fn Core.fetch(edit self, thread: Thread) -> u8 {
+  proved require @jobs[Int(thread)].process.machine.status is :running
+
   edit job = @jobs[Int(thread)]
   limit = min(@fetch_width, @queue.room(thread))
   var count = 0
   while count < limit {
-    executed = job.machine.step(job.program)
+    executed = job.process.step()
     issue = @calendar.book(thread, job.scoreboard.inputs_ready(executed))
     job.scoreboard.record(executed, issue)
     count += 1

@@ -50,7 +50,8 @@ test "the threads have their own registers and memory" {
     "store r1, r0, 9 / div r2, r1, 1 / jump on / on: load r3, r0, 9 / add r3, r3, r2 / halt r3"
   var core = Core(small, program("set r1, 1 / {source}"), program("set r1, 20 / {source}"))
   while not core.is_idle() { _ = core.tick() }
-  expect core.jobs[0].machine.status == :halted(2) and core.jobs[1].machine.status == :halted(40)
+  expect core.jobs[0].process.machine.status == :halted(2)
+    and core.jobs[1].process.machine.status == :halted(40)
 }
 
 test "the longest chain of misses fits in the calendar" {
@@ -116,12 +117,12 @@ fn expect_plain_behavior(seed: u64, policy: Policy) {
 
   for at, job in core.jobs {
     expect job.counters == plain.threads[at].counters
-    expect job.machine.status == plain.threads[at].status
-    if job.machine.status is :running { continue }
+    expect job.process.machine.status == plain.threads[at].status
+    if job.process.machine.status is :running { continue }
 
     var alone = Core.alone(config, programs[at])
     while not alone.is_idle() { _ = alone.tick() }
-    expect alone.jobs[0].machine == job.machine
+    expect alone.jobs[0].process.machine == job.process.machine
   }
 }
 

@@ -26,9 +26,6 @@ pub type Machine {
 
 pub fn Machine.new() -> Machine { Machine {} }
 
-// For a thread that has no job.
-pub fn Machine.idle() -> Machine { Machine { status: :halted(0) } }
-
 // Executes the next instruction. Only call it while the status is :running.
 pub inline fn Machine.step(edit self, program: [Instruction]) -> Executed {
   index = @program_counter
