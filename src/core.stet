@@ -47,7 +47,7 @@ pub data Activity { issued: [u8; 2], fetched: [u8; 2] }
 
 pub fn Core.new(config: Config, urgent: [Instruction], background: [Instruction]) -> Core {
   claim result.jobs[0].process.program == urgent and result.jobs[1].process.program == background
-  claim result.queue.limits == config.limits
+  claim result.queue.limits == config.limits and result.arbiter.policy == config.policy
 
   with_jobs(config, [Job(config, Process(urgent)), Job(config, Process(background))])
 }
@@ -99,12 +99,38 @@ pub fn Core.is_stalled(self) -> Bool { not @is_idle() and @calendar.is_next_cycl
 // Runs one cycle.
 pub fn Core.tick(edit self) -> Activity {
   claim every at in 0..2 { @jobs[at].process.program == (old @jobs)[at].process.program }
-  claim @queue.limits == old @queue.limits
+  claim @queue.limits == old @queue.limits and @arbiter.policy == old @arbiter.policy
 
   issued = @calendar.advance()
   for thread in Thread.all {
     @queue.leave(thread, issued[Int(thread)])
     @jobs[Int(thread)].counters.issued += issued[Int(thread)]
+  }
+
+  fetched = @choose_and_fetch()
+  for at, backlog in @queue.backlogs { @jobs[at].counters.entries_held += backlog }
+
+  Activity { issued, fetched }
+}
+
+fn Core.choose_and_fetch(edit self) -> [u8; 2] {
+  // The result is what really entered the queue.
+  claim every at in 0..2 {
+    @queue.backlogs[at] == (old @queue).backlogs[at] + result[at]
+  }
+
+  // Exactly one thread fetches if any can, and it's one that can.
+  claim result[0] == 0 or result[1] == 0
+  claim every t: Thread {
+    if (old self).is_eligible(t) { result != [0, 0] } else { result[Int(t)] == 0 }
+  }
+
+  // Under fewest-waiting, an eligible thread never loses to one with a longer backlog.
+  claim every t: Thread {
+    is_shorter = (old @queue).backlogs[Int(t)] < (old @queue).backlogs[Int(t.other())]
+    if @arbiter.policy is :fewest_waiting and (old self).is_eligible(t) and is_shorter {
+      result[Int(t)] > 0
+    }
   }
 
   var fetched = [u8(0); 2]
@@ -115,9 +141,14 @@ pub fn Core.tick(edit self) -> Activity {
     @jobs[loser].counters.passed_over += Int(bids[loser].is_eligible)
   }
 
-  for at, backlog in @queue.backlogs { @jobs[at].counters.entries_held += backlog }
+  fetched
+}
 
-  Activity { issued, fetched }
+spec fn Core.is_eligible(self, thread: Thread) -> Bool {
+  job = @jobs[Int(thread)]
+  job.process.machine.status is :running
+    and job.scoreboard.fetch_resumes <= @calendar.now
+    and @queue.room(thread) > 0
 }
 
 fn Job.wants_fetch(self, now: Int) -> Bool {
