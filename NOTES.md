@@ -18,3 +18,18 @@
 5. No cycle issues more instructions than there are slots, and none issues before its inputs are ready.
 6. A slowdown compares the same work: the same instructions, on a core that the job has to itself.
 7. No program, however damaged, crashes the emulator or keeps it running forever.
+
+## Other rules
+- A job finishes in the cycle in which the last of its instructions issues.
+- Alone, a job has the same core and the whole queue, so its slowdown includes what a reservation
+  costs it.
+- A job's time alone is the cycles that it needs to issue as many instructions as it did while both
+  ran. If it then stalls even alone, that stall isn't blamed on the other job.
+- A job that issued nothing while both ran has no slowdown figure, and shows "-".
+- `run` and `compare` cut a job off after `--cycles`, which is 100 million unless it's given. That
+  isn't an error, since bulk work may loop forever. The job's answer is "unfinished".
+- A fault ends only the job that caused it, and the report is still printed.
+- Reservations have to fit in the queue together, and leave each thread at least one entry to use.
+- `compare` reserves 0, 1, 2, 4, 6 and 7 eighths of the queue for the urgent job, rounded down.
+- The queue has 1 to 256 entries, each width is 1 to 16, and a miss adds 0 to 1,000 cycles.
+- `assemble` refuses to overwrite its source.
