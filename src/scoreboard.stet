@@ -4,8 +4,8 @@ import ./bytecode { Opcode, register_count }
 import ./machine { Address, Executed }
 
 // The cache is direct-mapped, and starts empty.
-const cache_slots = 128
-const line_words = 8
+pub const cache_slots = 128
+pub const line_words = 8
 
 // The cycles from a mispredicted branch's issue until its thread may fetch again.
 const refill_cycles = 4

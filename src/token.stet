@@ -1,0 +1,29 @@
+// A token holds a few of a program's outcomes: the facts about its run that timing depends on, and
+// that can't be read from its code.
+//
+// The top byte has a 1, and below that a bit for each of up to seven outcomes, the first highest.
+// A conditional branch's bit says that it was taken, an access's that it missed, and a division's
+// is 0.
+//
+// The other bytes, lowest first, belong to up to three accesses. An access waits for the last
+// *writer* of its cache slot, which is a miss or a store, and the byte says how near that one is.
+// Counting writers from the token's start, the token's second has 255, its first 254, the one
+// before the token 253, and so on. 0 stands for all those that are too far back to name.
+pub type Token = u32
+
+// With no outcomes, this says that the next instruction that needs one halts or faults.
+pub const stop: Token = 1 << 24
+
+pub const max_outcomes = 7
+pub const max_accesses = 3
+
+const nearness_before_token = 253
+
+pub fn pack(outcomes: u32, accesses: u32) -> Token { (outcomes <<% 24) | accesses }
+
+// Writers are numbered in order, and `start` is the number of the last one before the token.
+pub fn nearness(writer: Int, start: Int) -> u8 {
+  u8(max(writer - start + nearness_before_token, 0))
+}
+
+pub fn writer_at(nearness: u8, start: Int) -> Int { start + nearness - nearness_before_token }

@@ -1,0 +1,50 @@
+// A program's tokens, in order, with long runs of the same token stored once.
+import ./token { Token }
+
+// Runs are looked for in groups of this many tokens, so a shorter one isn't noticed.
+const group_size = 32
+
+// Some tokens, after which the last of them comes `repeats` more times.
+pub data Stretch { tokens: List<Token> = [], repeats: Int = 0 }
+
+// Adds tokens to the end of a list of stretches.
+pub fn append(edit stretches: List<Stretch>, tokens: [Token]) {
+  var at = 0
+  while at < tokens.size {
+    if edit stretches.last() is some(last) and last.repeats > 0 {
+      more = run_size(tokens[at..], last.final_token())
+      last.repeats += more
+      at += more
+      if at == tokens.size { return }
+    }
+
+    if (stretches.last()?.repeats else 1) > 0 { stretches.push(Stretch {}) }
+    edit open = stretches[stretches.size - 1]
+    run_start = find_run(tokens[at..]) else {
+      open.tokens.extend(tokens[at..])
+      return
+    }
+
+    open.tokens.extend(tokens[at..at + run_start + 1])
+    open.repeats = 1
+    at += run_start + 2
+  }
+}
+
+pub fn Stretch.final_token(self) -> Token { @tokens[@tokens.size - 1] }
+
+fn run_size(tokens: [Token], token: Token) -> Size {
+  tokens.find_where(other => other != token) else tokens.size
+}
+
+// Returns the start of the first run that covers a whole group.
+fn find_run(tokens: [Token]) -> Int? {
+  for start in 0..tokens.size - group_size + 1 by group_size {
+    first = tokens[start]
+    if run_size(tokens[start..start + group_size], first) == group_size {
+      return (tokens[..start].find_last_where(other => other != first) else -1) + 1
+    }
+  }
+
+  none
+}
