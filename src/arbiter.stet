@@ -18,6 +18,20 @@ pub type Arbiter {
 
 pub fn Arbiter.new(policy: Policy) -> Arbiter { Arbiter { policy } }
 
+// The thread that would win if both bid with the same backlog. An arbiter remembers nothing else
+// that its policy uses.
+pub fn Arbiter.favorite(self) -> Thread {
+  match @policy {
+    :turns => @next_turn
+    :fewest_waiting => @next_tie
+    :priority => :urgent
+  }
+}
+
+pub fn Arbiter.favoring(policy: Policy, favorite: Thread) -> Arbiter {
+  Arbiter { policy, next_turn: favorite, next_tie: favorite }
+}
+
 pub fn Arbiter.choose(edit self, urgent: Bid, background: Bid) -> Thread? {
   // Fetch only goes to a thread that can use it, and is never wasted while one can.
   claim if result == :urgent { urgent.is_eligible }

@@ -8,7 +8,7 @@ pub const cache_slots = 128
 pub const line_words = 8
 
 // The cycles from a mispredicted branch's issue until its thread may fetch again.
-const refill_cycles = 4
+pub const refill_cycles = 4
 
 pub const max_miss_penalty = 1000
 

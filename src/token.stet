@@ -27,3 +27,18 @@ pub fn nearness(writer: Int, start: Int) -> u8 {
 }
 
 pub fn writer_at(nearness: u8, start: Int) -> Int { start + nearness - nearness_before_token }
+
+// Removes the first outcome and returns it. A token that has no more becomes 0.
+pub fn take_outcome(edit token: Token) -> Bool {
+  first = u32(1) << (token.bit_width() - 2)
+  outcome = token & first != 0
+  token = if first == stop { 0 } else { (token & (first - 1)) | first }
+  outcome
+}
+
+// Removes the first access's byte and returns it.
+pub fn take_access(edit token: Token) -> u8 {
+  nearness = u8.wrap(token)
+  token = pack(token >> 24, (token % (1 << 24)) >> 8)
+  nearness
+}

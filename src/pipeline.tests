@@ -1,0 +1,56 @@
+import random
+import ./arbiter { Policy }
+import ./core { Core, Counters }
+import ./samples { random_config, random_program }
+import ./tracer { Tracer }
+
+// Runs segments of random lengths, and compares the core's counters after each whole cycle.
+fn expect_core_timing(seed: Int) {
+  var rng = random.new(u64(seed))
+  config = Config {
+    ..random_config(edit rng, Policy.all[seed % 3]),
+    miss_penalty: [0, 5, 31, 32, 33, 70][rng.below(6)],
+  }
+
+  programs = [random_program(edit rng), random_program(edit rng)]
+  var tokens = programs.map(code => {
+    var tracer = Tracer()
+    tracer.run(code, 5000)
+      .flat_map(s => s.tokens + List.filled(s.repeats, s.final_token()))
+      .reversed()
+  })
+
+  var core = Core(config, programs[0], programs[1])
+  var pipeline = Pipeline(), states = States(config), counters = [Counters {}; 2]
+  var state = pipeline.start(edit states, [true, true]), now = 0, returning = Set<Int>()
+  while now < 400 and not core.is_idle() {
+    asker = Thread.all.find_where(thread => state & asks_bit(thread) != 0)
+    token = if asker is some(at) { tokens[at].pop() else 0 } else { 0 }
+    window = List.filled_by(horizon, n => Int(returning.has(now + n + 1)) << n).sum()
+    segment = pipeline.run(edit states, programs, state, token, u32(window), rng.below(horizon + 1))
+      else panic("a writer was too far back")
+
+    for n in 0..horizon {
+      if (segment.sent >> n) % 2 == 1 { returning.add(now + n + 1 + config.miss_penalty) }
+    }
+
+    for at, tally in segment.tallies {
+      counters[at].issued += segment.issued[at]
+      counters[at].entries_held += tally.entries_held
+      counters[at].shut_out += tally.shut_out
+      counters[at].passed_over += tally.passed_over
+    }
+
+    (state, now) = (segment.to, now + segment.cycles)
+    if state & 0b11 != 0 { continue }
+    while core.cycles() < now { _ = core.tick() }
+    for thread in Thread.all {
+      expect counters[Int(thread)] == core.jobs[Int(thread)].counters
+      expect (state & finished_bit(thread) != 0) == core.has_finished(thread)
+    }
+  }
+}
+
+test "the timing is the core's, wherever the state is saved" {
+  for seed in 0..300 { expect_core_timing(seed) }
+}
