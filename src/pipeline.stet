@@ -12,13 +12,13 @@ import ./token { Token }
 import ./waiting_queue { Queue }
 
 // A state's number, above what a replay has to know of it: 8 bits for the asker's least nearness, 2
-// for the threads that have finished, and 2 for the asker. A state in which a thread asks for a
-// token is in the middle of that thread's fetch, and any other is normally at the end of a cycle.
+// for the threads that have finished, and 2 for its phase.
 pub type State = u32
 
-pub const max_states = 1 << 20
+// A thread asks for a token in the middle of its fetch. One that's repeating a token needn't ask.
+pub type Phase = cycle_ended | urgent_asks | background_asks | repeater_fetches
 
-pub fn asks_bit(thread: Thread) -> State { 1 << Int(thread) }
+pub inline fn phase(state: State) -> Phase { Phase.all[state % 4] }
 pub fn finished_bit(thread: Thread) -> State { 4 << Int(thread) }
 pub fn least_nearness(state: State) -> u8 { u8.wrap(state >> 4) }
 
@@ -41,6 +41,9 @@ pub type States { config: Config, lanes: Interner = Interner(), states: Interner
 
 pub fn States.new(config: Config) -> States { States { config } }
 
+pub fn States.count(self) -> Int { @states.size() }
+pub fn States.bytes(self) -> Int { 8 * (@lanes.word_count() + @states.word_count()) }
+
 // A state that has been loaded, and is being run.
 pub type Pipeline {
   lanes: [Lane; 2] = [Lane(false), Lane(false)],
@@ -61,6 +64,9 @@ pub type Pipeline {
 }
 
 pub fn Pipeline.new() -> Pipeline { Pipeline {} }
+
+// How many instructions the last call had to look at.
+pub fn Pipeline.ops_handled(self) -> Int { @lanes[0].count + @lanes[1].count }
 
 // Returns the state before the first cycle. A thread that has no job has finished already.
 pub fn Pipeline.start(edit self, edit states: States, has_job: [Bool; 2]) -> State {
@@ -89,7 +95,7 @@ pub fn Pipeline.repeating(
 pub fn Pipeline.run(
   edit self,
   edit states: States,
-  programs: [List<Instruction>; 2],
+  programs: [List<Instruction>],
   from: State,
   token: Token,
   returning: u32,
@@ -249,7 +255,7 @@ fn Pipeline.save(edit self, edit states: States, returning: u32) -> State {
 
   @words.push(owners)
   state = (u32(states.states.add(@words)) << 12) | @finished
-  asker = @lanes[fetcher]
-  if not is_fetching or asker.repeated != 0 { return state }
-  state | (u32(asker.least_nearness()) << 4) | asks_bit(@fetcher)
+  if not is_fetching { return state }
+  if @lanes[fetcher].repeated != 0 { return state | u32(Int(Phase.repeater_fetches)) }
+  state | (u32(@lanes[fetcher].least_nearness()) << 4) | u32(Int(Phase.urgent_asks) + fetcher)
 }

@@ -1,17 +1,13 @@
 import random
 import ./arbiter { Policy }
 import ./core { Core, Counters }
-import ./samples { random_config, random_program }
+import ./samples { random_program, random_slow_config }
 import ./tracer { Tracer }
 
 // Runs segments of random lengths, and compares the core's counters after each whole cycle.
 fn expect_core_timing(seed: Int) {
   var rng = random.new(u64(seed))
-  config = Config {
-    ..random_config(edit rng, Policy.all[seed % 3]),
-    miss_penalty: [0, 5, 31, 32, 33, 70][rng.below(6)],
-  }
-
+  config = random_slow_config(edit rng, Policy.all[seed % 3])
   programs = [random_program(edit rng), random_program(edit rng)]
   var tokens = programs.map(code => {
     var tracer = Tracer()
@@ -24,7 +20,7 @@ fn expect_core_timing(seed: Int) {
   var pipeline = Pipeline(), states = States(config), counters = [Counters {}; 2]
   var state = pipeline.start(edit states, [true, true]), now = 0, returning = Set<Int>()
   while now < 400 and not core.is_idle() {
-    asker = Thread.all.find_where(thread => state & asks_bit(thread) != 0)
+    asker = [Phase.urgent_asks, :background_asks].find(phase(state))
     token = if asker is some(at) { tokens[at].pop() else 0 } else { 0 }
     window = List.filled_by(horizon, n => Int(returning.has(now + n + 1)) << n).sum()
     segment = pipeline.run(edit states, programs, state, token, u32(window), rng.below(horizon + 1))
@@ -42,7 +38,7 @@ fn expect_core_timing(seed: Int) {
     }
 
     (state, now) = (segment.to, now + segment.cycles)
-    if state & 0b11 != 0 { continue }
+    if phase(state) is not :cycle_ended { continue }
     while core.cycles() < now { _ = core.tick() }
     for thread in Thread.all {
       expect counters[Int(thread)] == core.jobs[Int(thread)].counters

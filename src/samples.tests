@@ -53,3 +53,33 @@ pub fn random_config(edit rng: random.Rng, policy: Policy) -> Config {
     miss_penalty: rng.below(12),
   }
 }
+
+// A loop of random instructions that mostly runs to its end, inside another. Its addresses and
+// branches depend on r4, which is random, or on r5, which counts.
+pub fn random_loop(edit rng: random.Rng, passes: Int) -> List<Instruction> {
+  var source = "set r7, {1 + rng.below(3)} / outer: set r5, {passes} / inner: "
+  for label in 0..rng.below(6) {
+    (d, a, b) = (1 + rng.below(3), rng.below(6), rng.below(6))
+    address = "mul r6, r{4 + rng.below(2)}, {[0, 1, 8, 1024][rng.below(4)]} / and r6, r6, 2047"
+    source.add(match rng.below(8) {
+      0 => "{address} / load r{d}, r6, 0"
+      1 => "{address} / store r{a}, r6, 0"
+      2 => "mul r4, r4, 1664525 / add r4, r4, 1013904223 / shr r{d}, r4, 30"
+      3 => "blt r{a}, r{b}, skip{label} / add r{d}, r{d}, 1 / skip{label}:"
+      4 => "div r{d}, r{a}, 3"
+      else => "{["add", "sub", "xor", "mul", "shl"][rng.below(5)]} r{d}, r{a}, r{b}"
+    })
+
+    source.add(" / ")
+  }
+
+  ending = ["halt r1", "div r1, r1, 0", "load r1, r0, 65536", ""][rng.below(4)]
+  program(
+    source + "sub r5, r5, 1 / bne r5, r0, inner / sub r7, r7, 1 / bne r7, r0, outer / {ending}"
+  )
+}
+
+// Penalties on both sides of the one at which a miss is sent away.
+pub fn random_slow_config(edit rng: random.Rng, policy: Policy) -> Config {
+  Config { ..random_config(edit rng, policy), miss_penalty: [0, 5, 31, 32, 33, 70][rng.below(6)] }
+}

@@ -42,3 +42,13 @@ pub fn take_access(edit token: Token) -> u8 {
   token = pack(token >> 24, (token % (1 << 24)) >> 8)
   nearness
 }
+
+// Clears each access whose writer is less near than `least`.
+pub inline fn without_far_writers(token: Token, least: u8) -> Token {
+  var kept = token
+  for shift in [0, 8, 16] {
+    if u8.wrap(token >> shift) < least { kept &= ~(u32(0xFF) << shift) }
+  }
+
+  kept
+}

@@ -7,6 +7,36 @@ const group_size = 32
 // Some tokens, after which the last of them comes `repeats` more times.
 pub data Stretch { tokens: List<Token> = [], repeats: Int = 0 }
 
+// The part of a trace that has been made, and that someone has yet to read. Stretches are numbered
+// from the start of the program.
+pub type Trace {
+  stretches: Deque<Stretch> = Deque(),
+  pub readonly first: Int = 0,
+  pub readonly bytes: Int = 0,
+}
+
+pub fn Trace.new() -> Trace { Trace {} }
+
+pub fn Trace.end(self) -> Int { @first + @stretches.size }
+
+pub fn Trace.get(self, number: Int) -> read Stretch? { @stretches.get(number - @first) }
+
+pub fn Trace.extend(edit self, take stretches: List<Stretch>) {
+  for stretch in take stretches {
+    @bytes += stretch.bytes()
+    @stretches.push_back(stretch)
+  }
+}
+
+pub fn Trace.forget_before(edit self, number: Int) {
+  while @first < number and @stretches.pop_front() is some(stretch) {
+    @bytes -= stretch.bytes()
+    @first += 1
+  }
+}
+
+fn Stretch.bytes(self) -> Int { 64 + 4 * @tokens.size }
+
 // Adds tokens to the end of a list of stretches.
 pub fn append(edit stretches: List<Stretch>, tokens: [Token]) {
   var at = 0
