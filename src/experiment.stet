@@ -1,9 +1,13 @@
 // Measures how much two jobs slow each other, by running them together and then each alone.
+//
+// The survey does that quickly. The code here does it on the Core, a cycle at a time, which defines
+// the answers, and takes over whenever the survey gives up.
 import parallel
 import ./arbiter { Policy }
 import ./bytecode { Instruction }
 import ./core { Config, Core, Counters }
 import ./machine { Status }
+import ./survey
 import ./thread { Thread }
 import ./waiting_queue { Limits }
 
@@ -38,20 +42,25 @@ pub fn Experiment.compare(self) -> List<Trial> {
     }
   }
 
-  parallel.map(configs, config => Trial {
-    config,
-    overlap: Experiment { ..self, config }.overlap(),
+  overlaps = survey.overlaps(@programs, configs, @max_cycles)
+  parallel.filled_by(configs.size, at => Trial {
+    config: configs[at],
+    overlap: overlaps[at] else Experiment { ..self, config: configs[at] }.plain_overlap(),
   })
-}
-
-// Runs the jobs only as far as the overlap.
-fn Experiment.overlap(self) -> Overlap {
-  var cores = @cores()
-  cores.run_overlap(@max_cycles)
 }
 
 // Runs the jobs to their ends.
 pub fn Experiment.run(self) -> Results {
+  survey.results(@programs, @config, @max_cycles) else @plain_run()
+}
+
+// Runs the jobs only as far as the overlap.
+fn Experiment.plain_overlap(self) -> Overlap {
+  var cores = @cores()
+  cores.run_overlap(@max_cycles)
+}
+
+fn Experiment.plain_run(self) -> Results {
   var cores = @cores()
   overlap = cores.run_overlap(@max_cycles)
 

@@ -1,5 +1,8 @@
+import arrays
+import random
 import ./arbiter { Policy }
 import ./assembler
+import ./samples { program, random_loop, random_program, random_slow_config }
 import ./waiting_queue { Limits }
 
 // This core fetches one instruction a cycle, so fetch is all that the jobs compete for.
@@ -22,7 +25,7 @@ fn straight_line(size: Size) -> Text { "add r1, r1, 1\n".repeat(size - 1) + "hal
 test "by turns, each job runs at half speed until the shorter one ends" {
   experiment = narrow(:turns, straight_line(300), straight_line(100))
   Results { overlap, together, alone } = experiment.run()
-  expect overlap == experiment.overlap()
+  expect overlap == experiment.plain_overlap()
   expect overlap.cycles == 201
   expect overlap.shares.all(share => share.counters.issued == 100 and share.cycles_alone == 101)
   expect together.map(ending => ending.cycle) == [401, 201]
@@ -40,7 +43,7 @@ test "priority can starve the background job" {
 }
 
 test "a job's own miss isn't blamed on the other" {
-  overlap = narrow(:priority, "load r1, r0, 0\nhalt r1", straight_line(50)).overlap()
+  overlap = narrow(:priority, "load r1, r0, 0\nhalt r1", straight_line(50)).run().overlap
   expect overlap.cycles == 53 and overlap.shares[0].cycles_alone == 53
 }
 
@@ -63,5 +66,60 @@ test "a comparison tries each policy with each reservation" {
     == Policy.all.flat_map(policy => [0, 1, 2, 4, 6, 7].map(entries => (policy, entries)))
   for trial in trials {
     expect trial.overlap == Experiment { ..experiment, config: trial.config }.run().overlap
+  }
+}
+
+fn expect_plain_results(experiment: Experiment) {
+  expect survey.results(experiment.programs, experiment.config, experiment.max_cycles)
+    == experiment.plain_run()
+}
+
+fn expect_plain_overlaps(experiment: Experiment) {
+  configs = experiment.compare().map(trial => trial.config)
+  for at, overlap in survey.overlaps(experiment.programs, configs, experiment.max_cycles) {
+    expect overlap == Experiment { ..experiment, config: configs[at] }.plain_overlap()
+  }
+}
+
+fn random_experiment(seed: u64) -> Experiment {
+  var rng = random.new(seed)
+  Experiment {
+    programs: arrays.map([0, 1], _ => {
+      if rng.below(3) == 0 {
+        random_program(edit rng)
+      } else {
+        random_loop(edit rng, 1 + rng.below(99))
+      }
+    }),
+    config: random_slow_config(edit rng, Policy.all[rng.below(3)]),
+    max_cycles: 1 + rng.below([40, 400, 4000][rng.below(3)]),
+  }
+}
+
+test "the survey finds what the core does" (seed: u64) {
+  expect_plain_results(random_experiment(seed))
+}
+
+// Generated seeds often repeat.
+test "the same holds for 200 different runs, and 20 comparisons" {
+  set_time_limit(120s)
+  for seed in 0..200 { expect_plain_results(random_experiment(u64(seed))) }
+  for seed in 0..20 { expect_plain_overlaps(random_experiment(u64(seed))) }
+}
+
+test "the core takes over if the survey gives up" {
+  // The last load may or may not wait for a miss, for all that its token can say.
+  source = "load r2, r0, 8 / beq r2, r0, on / on: load r3, r0, 0 / set r1, 300 /"
+    + "top: store r0, r0, 8 / sub r1, r1, 1 / bne r1, r0, top / load r3, r0, 0 / halt r3"
+  experiment = Experiment {
+    programs: [program(source), program("top: div r1, r1, 1 / jump top")],
+    config: Config { ..narrow(:turns, "", "").config, fetch_width: 4, miss_penalty: 1000 },
+    max_cycles: 2500,
+  }
+
+  expect survey.results(experiment.programs, experiment.config, experiment.max_cycles) is none
+  expect experiment.run() == experiment.plain_run()
+  for trial in experiment.compare() {
+    expect trial.overlap == Experiment { ..experiment, config: trial.config }.plain_overlap()
   }
 }
