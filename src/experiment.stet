@@ -20,12 +20,18 @@ pub data Experiment { programs: [List<Instruction>; 2], config: Config, max_cycl
 pub data Overlap { cycles: Int, shares: [Share; 2] }
 
 // What a job did during the overlap, and how long it takes to get as far alone.
-pub data Share { counters: Counters, cycles_alone: Int, status: Status }
+pub data Share { issued: Int, cycles_alone: Int, status: Status }
 
 // The status is :running if the job ran out of cycles.
 pub data Ending { cycle: Int, status: Status }
 
-pub data Results { overlap: Overlap, together: [Ending; 2], alone: [Ending; 2] }
+// The counters cover the overlap.
+pub data Results {
+  overlap: Overlap,
+  counters: [Counters; 2],
+  together: [Ending; 2],
+  alone: [Ending; 2],
+}
 
 pub data Trial { config: Config, overlap: Overlap }
 
@@ -63,6 +69,7 @@ fn Experiment.plain_overlap(self) -> Overlap {
 fn Experiment.plain_run(self) -> Results {
   var cores = @cores()
   overlap = cores.run_overlap(@max_cycles)
+  counters = [cores.together.jobs[0].counters, cores.together.jobs[1].counters]
 
   // The job that finished first has to be read before the core moves on.
   first: Thread = if cores.together.has_finished(:urgent) { :urgent } else { :background }
@@ -71,6 +78,7 @@ fn Experiment.plain_run(self) -> Results {
 
   Results {
     overlap,
+    counters,
     together: if first is :urgent { [early, late] } else { [late, early] },
     alone: [
       finish(edit cores.alone[0], :urgent, @max_cycles),
@@ -99,14 +107,14 @@ fn Cores.run_overlap(edit self, max_cycles: Cycles) -> Overlap {
 
 // Runs a job alone until it has issued as much as it has beside the other.
 fn Cores.catch_up(edit self, thread: Thread) -> Share {
-  counters = @together.jobs[Int(thread)].counters
+  issued = @together.jobs[Int(thread)].counters.issued
   edit alone = @alone[Int(thread)]
-  while alone.jobs[0].counters.issued < counters.issued { _ = alone.tick() }
+  while alone.jobs[0].counters.issued < issued { _ = alone.tick() }
 
   // The overlap may end during a wait that the job has even alone. That isn't the other's doing.
   while alone.cycles() < @together.cycles() and alone.is_stalled() { _ = alone.tick() }
 
-  Share { counters, cycles_alone: alone.cycles(), status: @together.status(thread) }
+  Share { issued, cycles_alone: alone.cycles(), status: @together.status(thread) }
 }
 
 fn finish(edit core: Core, thread: Thread, max_cycles: Cycles) -> Ending {

@@ -24,10 +24,10 @@ fn straight_line(size: Size) -> Text { "add r1, r1, 1\n".repeat(size - 1) + "hal
 
 test "by turns, each job runs at half speed until the shorter one ends" {
   experiment = narrow(:turns, straight_line(300), straight_line(100))
-  Results { overlap, together, alone } = experiment.run()
+  Results { overlap, together, alone, .. } = experiment.run()
   expect overlap == experiment.plain_overlap()
   expect overlap.cycles == 201
-  expect overlap.shares.all(share => share.counters.issued == 100 and share.cycles_alone == 101)
+  expect overlap.shares.all(share => share.issued == 100 and share.cycles_alone == 101)
   expect together.map(ending => ending.cycle) == [401, 201]
   expect alone.map(ending => ending.cycle) == [301, 101]
   expect together.map(ending => ending.status) == [:halted(299), :halted(99)]
@@ -38,7 +38,7 @@ test "priority can starve the background job" {
   results = narrow(:priority, straight_line(100), straight_line(100)).run()
   [urgent, background] = results.overlap.shares
   expect urgent.cycles_alone == results.overlap.cycles
-  expect background.counters.issued == 0 and background.counters.passed_over == 100
+  expect background.issued == 0 and results.counters[1].passed_over == 100
   expect results.together.map(ending => ending.cycle) == [101, 201]
 }
 

@@ -1,130 +1,150 @@
 // The segments that a core has run, so that it needn't run them again.
-import hint
 import ./core { Counters }
 import ./pipeline { Segment, State, Tally }
 import ./token { Token }
 
-// A memo takes 40 bytes for each edge, and up to 16 more in its table.
+// A memo this full takes 16 MB.
 pub const max_edges = 1 << 18
 
 // A segment from a state, given a token. It's right if the batches of misses that return in its
 // cycles are those in `returning`.
 //
-// The first edge that's learned for a state and a token has those as its key. If other batches
-// return, they and that edge's number are the key of the next one to try, and so on.
+// The first edge that's learned for a state and a token is filed under their hash. If other batches
+// return, those are hashed in to find the next edge to try, and so on.
 pub data Edge {
-  key: u64,
-  spent: u64,  // the 16-bit counts in `spending`
-  to: State,
-  returning: u32,
-  sent: u32,
-  cycles: u8,
-  visits: u16 = 0,  // since its tallies were last added up
+  key: u64 = 0,    // the token above the state, or 0 in an empty slot
+  spent: u64 = 0,  // the counts in `spending`
+  to: State = 0,
+  returning: u32 = 0,
+  sent: u32 = 0,
+  cycles: Span = 0,
+  hash_bytes: [u8; 3] = [0; 3],
+}
+
+// A hash has 24 bits.
+type Hash = u32 where it < 1 << 24
+
+type Span = u8 where it <= 32
+
+inline fn Edge.hash(self) -> Hash {
+  [low, middle, high] = @hash_bytes
+  u32(low) | (u32(middle) << 8) | (u32(high) << 16)
 }
 
 // Packs what each thread issues, and then how many repeats each uses.
-pub fn spending(issued: [Int; 2], repeats: [Int; 2]) -> u64 {
-  u64(issued[0] | (issued[1] << 16) | (repeats[0] << 32)) | (u64(repeats[1]) << 48)
+pub fn spending(issued: [u16; 2], repeats: [u16; 2]) -> u64 {
+  u64(issued[0]) | (u64(issued[1]) << 16) | (u64(repeats[0]) << 32) | (u64(repeats[1]) << 48)
 }
 
 pub fn issued_in(spent: u64, at: Int) -> Int { u16.wrap(spent >> (16 * at)) }
 pub fn repeats_in(spent: u64, at: Int) -> Int { u16.wrap(spent >> (32 + 16 * at)) }
 
-pub fn Edge.of(segment: Segment, key: u64, returning: u32) -> Edge {
-  Segment { to, cycles, sent, issued, repeats_used, .. } = segment
+// What a segment depends on.
+pub data Question { from: State, token: Token, returning: u32 }
+
+inline fn Question.key(self) -> u64 { (u64(@token) << 32) | u64(@from) }
+
+inline fn Question.returning_within(self, cycles: Span) -> u32 {
+  u32.wrap(u64(@returning) & ((u64(1) << cycles) - 1))
+}
+
+pub fn Edge.of(question: Question, segment: Segment) -> Edge {
   Edge {
-    key,
-    spent: spending([issued[0], issued[1]], [repeats_used[0], repeats_used[1]]),
-    to,
-    returning: within(returning, cycles),
-    sent,
-    cycles,
+    key: question.key(),
+    spent: spending(segment.issued, segment.repeats_used),
+    to: segment.to,
+    returning: question.returning_within(segment.cycles),
+    sent: segment.sent,
+    cycles: segment.cycles,
   }
 }
 
-inline fn within(returning: u32, cycles: u8) -> u32 {
-  u32.wrap(u64(returning) & ((u64(1) << (cycles % 64)) - 1))
-}
+// An edge's tallies, and how often it has been taken.
+pub data Visits { tallies: [Tally; 2] = [Tally {}; 2], count: Int = 0 }
 
 pub type Memo {
-  // Edge 0 isn't real. Empty slots name it, and no key matches it.
-  pub readonly edges: List<Edge> = [Edge.of(Segment {}, u64.max_value(), 0)],
-  tallies: List<[Tally; 2]> = [[Tally {}; 2]],
+  // A hash table that's at most half full. Its size is a power of two.
+  pub readonly edges: List<Edge>,
+  pub readonly size: Int = 0,
 
-  // A hash table of the edges' numbers. Its size is a power of two.
-  slots: List<u32> = List.filled(256, u32(0)),
-  totals: [Counters; 2] = [Counters {}; 2],
+  // This has an item for each slot, or none if nobody wants the tallies.
+  pub visits: List<Visits>,
 }
 
-pub fn Memo.new() -> Memo { Memo {} }
+const first_slots = 64
 
-// Returns the number of the edge that's right for these inputs. If there's none, returns 0 and the
-// key that it should have.
-pub inline fn Memo.find(self, from: State, token: Token, returning: u32) -> (Int, u64) {
-  var key = (u64(token) << 32) | u64(from)
-  var slot = first_slot(key)
+// A table that's smaller than this is kept emptier, since a clash on a busy edge is costly.
+const sparse_slots = 1 << 13
+
+pub fn Memo.new(keeps_tallies: Bool) -> Memo {
+  Memo {
+    edges: List.filled(first_slots, Edge {}),
+    visits: List.filled(first_slots * Int(keeps_tallies), Visits {}),
+  }
+}
+
+// Where a search ended. If the slot is empty, that's where the missing edge belongs.
+pub data Search { is_found: Bool, slot: Int, hash: Hash }
+
+pub inline fn find(edges: [Edge], question: Question) -> Search {
+  (key, mask) = (question.key(), edges.size - 1)
+  var hash = mix(key)
+  var slot = home(hash, edges.size), cycles_tried = 0
   loop {
-    number = @slots[slot & (@slots.size - 1)]
-    edge = @edges[number]
+    edge = edges[slot]
     if edge.key == key {
-      actual = within(returning, edge.cycles)
-      if actual == edge.returning { return (number, key) }
-      key = (u64(actual) << 32) | u64(number | follows_edge)
-      slot = first_slot(key)
-    } else if number == 0 {
-      return (0, key)
-    } else {
-      slot += 1
+      actual = question.returning_within(edge.cycles)
+      if actual == edge.returning { return Search { is_found: true, slot, hash } }
+
+      // Each edge in the chain is longer than the last, so no clash of hashes can make it a circle.
+      if edge.hash() == hash and edge.cycles > cycles_tried {
+        hash = mix((u64(hash) << 32) | u64(actual))
+        (slot, cycles_tried) = (home(hash, edges.size), edge.cycles)
+        continue
+      }
+    } else if edge.key == 0 {
+      return Search { is_found: false, slot, hash }
     }
+
+    slot = (slot + 1) & mask
   }
 }
 
-// No state has this bit, since there are fewer than twice `max_edges` of them.
-const follows_edge: u32 = 1 << 31
+inline fn mix(word: u64) -> Hash { u32((word *% 0x9E37_79B9_7F4A_7C15) >> 40) }
 
-inline fn first_slot(key: u64) -> Int { Int((key *% 0x9E37_79B9_7F4A_7C15) >> 40) }
+// Only a hash's top bits depend on all of the key.
+inline fn home(hash: Hash, slots: Int) -> Int { ((Int(hash) *% slots) >> 24) & (slots - 1) }
 
-pub fn Memo.add(edit self, edge: Edge, tallies: [Tally; 2]) -> Int {
-  @edges.push(edge)
-  @tallies.push(tallies)
-  if @edges.size * 2 > @slots.size {
-    @slots = List.filled(@slots.size * 2, u32(0))
-    for number in 1..@edges.size - 1 { @file(number) }
-  }
-
-  @file(@edges.size - 1)
-  @edges.size - 1
+// Returns the edge's slot.
+pub fn Memo.add(edit self, search: Search, edge: Edge, tallies: [Tally; 2]) -> Int {
+  @size += 1
+  if @size * (if @edges.size < sparse_slots { 8 } else { 2 }) > @edges.size { @grow() }
+  [low, middle, high, _] = search.hash.le_bytes()
+  filed = Edge { ..edge, hash_bytes: [low, middle, high] }
+  @file(filed, Visits { tallies })
 }
 
-fn Memo.file(edit self, number: Int) {
-  var slot = first_slot(@edges[number].key)
-  while @slots[slot & (@slots.size - 1)] != 0 { slot += 1 }
-  @slots[slot & (@slots.size - 1)] = u32(number)
-}
-
-// Counts an edge's tallies toward the totals.
-pub inline fn Memo.visit(edit self, number: Int) {
-  if @edges[number].visits == u16.max_value() {
-    hint.cold_path()
-    @count(@tallies[number], replace(edit @edges[number].visits, 0))
-  }
-
-  @edges[number].visits += 1
-}
-
-pub fn Memo.count(edit self, tallies: [Tally; 2], times: Int) {
-  for at, tally in tallies {
-    @totals[at].entries_held += times * tally.entries_held
-    @totals[at].shut_out += times * tally.shut_out
-    @totals[at].passed_over += times * tally.passed_over
+fn Memo.grow(edit self) {
+  edges = replace(edit @edges, List.filled(@edges.size * 2, Edge {}))
+  visits = replace(edit @visits, List.filled(@visits.size * 2, Visits {}))
+  for slot, edge in edges {
+    if edge.key != 0 { _ = @file(edge, visits.get(slot) else Visits {}) }
   }
 }
 
-// Returns all that has been counted, which leaves out `issued`.
-pub fn Memo.add_up(edit self) -> [Counters; 2] {
-  for number in 1..@edges.size {
-    @count(@tallies[number], replace(edit @edges[number].visits, 0))
-  }
+inline fn Memo.file(edit self, edge: Edge, visits: Visits) -> Int {
+  var slot = home(edge.hash(), @edges.size)
+  while @edges[slot].key != 0 { slot = (slot + 1) & (@edges.size - 1) }
+  @edges[slot] = edge
+  if not @visits.is_empty() { @visits[slot] = visits }
+  slot
+}
 
-  @totals
+// Adds the tallies to counters, once for each visit.
+pub fn Visits.add_to(self, edit counters: [Counters; 2]) {
+  for at, tally in @tallies {
+    counters[at].entries_held += @count * tally.entries_held
+    counters[at].shut_out += @count * tally.shut_out
+    counters[at].passed_over += @count * tally.passed_over
+  }
 }

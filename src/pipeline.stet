@@ -39,7 +39,12 @@ pub data Segment {
 // queue, oldest first, that says whose it is.
 pub type States { config: Config, lanes: Interner = Interner(), states: Interner = Interner() }
 
-pub fn States.new(config: Config) -> States { States { config } }
+pub fn States.new(config: Config) -> States {
+  // This takes the number 0, so that no State is 0.
+  var states = States { config }
+  _ = states.states.add([])
+  states
+}
 
 pub fn States.count(self) -> Int { @states.size() }
 pub fn States.bytes(self) -> Int { 8 * (@lanes.word_count() + @states.word_count()) }

@@ -1,14 +1,16 @@
 // Runs a core over its programs' traces, by following edges that it has learned before. Only a
 // segment that's new goes through the Pipeline.
 import arrays
+import ./away { Away }
 import ./bytecode { Instruction }
 import ./core { Config, Counters }
 import ./lane { horizon }
-import ./memo { Edge, Memo }
+import ./memo { Edge, Memo, Question, Visits }
 import ./pipeline { Pipeline, State, States }
 import ./thread { Thread }
 import ./token { Token }
 import ./trace { Trace }
+import ./walk { Budget, Walk, as_seen_from }
 
 pub data Inputs { programs: [List<Instruction>], traces: [Trace] }
 
@@ -32,7 +34,7 @@ pub type Cursor {
   pub readonly now: Int = 0,
   pub readonly issued: [Int; 2] = [0, 0],
   places: [Place; 2] = [Place {}; 2],
-  away: Away = Away {},
+  away: Away = Away(),
 }
 
 pub fn Cursor.has_finished(self, thread: Thread) -> Bool {
@@ -40,33 +42,6 @@ pub fn Cursor.has_finished(self, thread: Thread) -> Bool {
 }
 
 pub fn Cursor.stretch(self, thread: Thread) -> Int { @places[Int(thread)].stretch }
-
-// The batches of misses that are away, as a ring with a bit for each cycle. Bit n is set if one
-// returns in cycle n + 1. The ring is empty from the cycle `empty_from`.
-data Away { ring: [u32; ring_words] = [0; ring_words], empty_from: Int = 0 }
-
-// This covers the longest miss penalty and three segments.
-const ring_words = 64
-
-inline fn word_of(cycle: Int) -> Int { (cycle >> 5) & (ring_words - 1) }
-
-// Returns the bits for the cycles after `now`.
-inline fn Away.returning(self, now: Int) -> u32 {
-  if now >= @empty_from { return 0 }
-  both = u64(@ring[word_of(now)]) | (u64(@ring[(word_of(now) + 1) % ring_words]) << 32)
-  u32.wrap(both >> (now & 31))
-}
-
-// Takes a segment that starts after the cycle `now`.
-inline fn Away.pass(edit self, now: Int, edge: Edge, miss_penalty: Int) {
-  if (now >= @empty_from) & (edge.sent == 0) { return }
-  due = now + miss_penalty
-  both = u64(edge.sent) << (due & 31)
-  @ring[word_of(due)] |= u32.wrap(both)
-  @ring[(word_of(due) + 1) % ring_words] |= u32(both >> 32)
-  @ring[(word_of(now + edge.cycles) + ring_words - 1) % ring_words] = 0
-  @empty_from = max(@empty_from, (due + 3 * horizon) * Int(edge.sent != 0))
-}
 
 // Learning costs about as much for each op as the plain core does for a quarter of a cycle. So this
 // allowance is a few tens of milliseconds, and after that one op a cycle adds at most a quarter.
@@ -77,21 +52,28 @@ const max_state_bytes = 16 << 20
 pub type Replay {
   config: Config,
   states: States,
-  memo: Memo = Memo(),
+  memo: Memo,
+  short_tallies: [Counters; 2] = [Counters {}; 2],  // of the segments that aren't in the memo
   switches: Map<(State, Thread, Token), State> = Map(),
   work: Int = 0,
   pub cursor: Cursor,
 }
 
-pub fn Replay.new(config: Config, has_job: [Bool; 2], edit pipe: Pipeline) -> Replay {
+pub fn Replay.new(
+  config: Config,
+  has_job: [Bool; 2],
+  keeps_tallies: Bool,
+  edit pipe: Pipeline,
+) -> Replay {
   var states = States(config)
   state = pipe.start(edit states, has_job)
-  Replay { config, states, cursor: Cursor { state } }
+  Replay { config, states, memo: Memo(keeps_tallies), cursor: Cursor { state } }
 }
 
-// Only right if the cursor was never set back.
-pub fn Replay.counters(edit self) -> [Counters; 2] {
-  var counters = @memo.add_up()
+// Only right if it keeps tallies, and the cursor was never set back.
+pub fn Replay.counters(self) -> [Counters; 2] {
+  var counters = @short_tallies
+  for visits in @memo.visits { visits.add_to(edit counters) }
   for at in 0..2 { counters[at].issued = @cursor.issued[at] }
   counters
 }
@@ -118,51 +100,30 @@ fn finished_bits(goal: Goal) -> State {
     | (if goal.finished[1] { pipeline.finished_bit(:background) } else { 0 })
 }
 
-// The top bit of each count in a budget is set, until more is spent than the count allowed.
-const unspent: u64 = 0x8000_8000_8000_8000
-const max_budget = 0x7FFF
-
-// The hot loop. It stops before anything that's new, or that would reach the goal's issue count,
-// pass its cycle, or need another stretch of a trace.
+// Stops before anything that's new, or that would reach the goal's issue count, pass its cycle, or
+// need another stretch of a trace.
 fn Replay.follow_known_edges(edit self, goal: Goal, inputs: Inputs) {
   if @has_issued(goal) { return }
-  urgent = @unread_tokens(:urgent, inputs)
-  background = @unread_tokens(:background, inputs)
-  budget = unspent | memo.spending(
-    arrays.map([0, 1], at => min(goal.issued[at] - @cursor.issued[at] - 1, max_budget)),
-    arrays.map([0, 1], at => min(@repeats_left(Thread.all[at], inputs), max_budget)),
+  budget = Budget(
+    issued: arrays.map([0, 1], at => goal.issued[at] - @cursor.issued[at] - 1),
+    repeats: arrays.map(Thread.all, thread => @repeats_left(thread, inputs)),
   )
 
-  (finished, miss_penalty) = (finished_bits(goal), @config.miss_penalty)
-  var state = @cursor.state, now = @cursor.now, left = budget, urgent_read = 0, background_read = 0
-  while state & finished == 0 {
-    phase = pipeline.phase(state)
-    token = match phase {
-      :urgent_asks => urgent.get(urgent_read) else break
-      :background_asks => background.get(background_read) else break
-      :cycle_ended | :repeater_fetches => 0
-    }
-
-    (number, _) = @memo.find(state, as_seen_from(state, token), @cursor.away.returning(now))
-    edge = @memo.edges[number]
-    after = left -% edge.spent
-    if number == 0 or after & unspent != unspent or now + edge.cycles > goal.cycle { break }
-
-    @memo.visit(number)
-    @cursor.away.pass(now, edge, miss_penalty)
-    urgent_read += Int(phase is :urgent_asks)
-    background_read += Int(phase is :background_asks)
-    (state, now, left) = (edge.to, now + edge.cycles, after)
+  offset = @cursor.away.offset(@cursor.now)
+  var walk = Walk {
+    state: @cursor.state,
+    offset,
+    last_offset: goal.cycle - @cursor.away.base,
+    budget,
+    finished: finished_bits(goal),
+    miss_penalty: @config.miss_penalty,
+    is_quiet: @cursor.away.is_empty(offset),
   }
 
-  @cursor.places[0].tokens += urgent_read
-  @cursor.places[1].tokens += background_read
-  @cursor.move_to(state, now, spent: budget - left)
-}
-
-// Tokens that differ only in writers that are done share an edge.
-inline fn as_seen_from(state: State, whole: Token) -> Token {
-  token.without_far_writers(whole, pipeline.least_nearness(state))
+  unread = (@unread_tokens(:urgent, inputs), @unread_tokens(:background, inputs))
+  counts = walk.go(unread.0, unread.1, edit @memo, edit @cursor.away)
+  for at in 0..2 { @cursor.places[at].tokens += counts[at] }
+  @cursor.move_to(walk.state, @cursor.away.base + walk.offset, walk.budget.spent_since(budget))
 }
 
 fn Cursor.move_to(edit self, state: State, now: Int, spent: u64) {
@@ -218,7 +179,7 @@ fn Replay.step(edit self, goal: Goal, inputs: Inputs, edit pipe: Pipeline) -> Pr
 }
 
 fn Replay.is_full(self) -> Bool {
-  max(@memo.edges.size, @states.count()) > memo.max_edges
+  max(@memo.size, @states.count()) > memo.max_edges
     or @switches.size > memo.max_edges
     or @states.bytes() > max_state_bytes
 }
@@ -232,23 +193,29 @@ fn Replay.take_edge(
   edit pipe: Pipeline,
 ) -> Bool? {
   (from, now) = (@cursor.state, @cursor.now)
-  (token, returning) = (as_seen_from(from, whole_token), @cursor.away.returning(now))
-  (known, key) = @memo.find(from, token, returning)
-  var number = known
-  if number == 0 {
-    segment = try @run(token, horizon, inputs, edit pipe)
-    number = @memo.add(Edge.of(segment, key, returning), segment.tallies)
+  offset = @cursor.away.offset(now)
+  question = Question {
+    from,
+    token: as_seen_from(from, whole_token),
+    returning: @cursor.away.returning(offset),
   }
 
-  var edge = @memo.edges[number], short_tallies: [pipeline.Tally; 2]? = none
+  search = memo.find(@memo.edges, question)
+  var slot = search.slot
+  if not search.is_found {
+    segment = try @run(question, horizon, inputs, edit pipe)
+    slot = @memo.add(search, Edge.of(question, segment), segment.tallies)
+  }
+
+  var edge = @memo.edges[slot], short: Visits? = none
   reaches_issue = [0, 1].any(at => {
     memo.issued_in(edge.spent, at) >= goal.issued[at] - @cursor.issued[at]
   })
 
   // Near the goal, it goes a cycle at a time, and doesn't keep what it learns.
   if reaches_issue or now + edge.cycles > goal.cycle {
-    segment = try @run(token, Int(not @has_reached(goal)), inputs, edit pipe)
-    (edge, short_tallies) = (Edge.of(segment, key, returning), segment.tallies)
+    segment = try @run(question, Int(not @has_reached(goal)), inputs, edit pipe)
+    (edge, short) = (Edge.of(question, segment), Visits { tallies: segment.tallies, count: 1 })
   }
 
   for thread in Thread.all {
@@ -258,21 +225,26 @@ fn Replay.take_edge(
     }
   }
 
-  if short_tallies is some(tallies) { @memo.count(tallies, 1) } else { @memo.visit(number) }
-  @cursor.away.pass(now, edge, @config.miss_penalty)
+  if short is some(visits) {
+    visits.add_to(edit @short_tallies)
+  } else if edit @memo.visits.get(slot) is some(visits) {
+    visits.count += 1
+  }
+
+  @cursor.away.send(offset, edge.sent, @config.miss_penalty)
   @cursor.move_to(edge.to, now + edge.cycles, edge.spent)
   true
 }
 
 fn Replay.run(
   edit self,
-  token: Token,
+  question: Question,
   max_cycles: Int,
   inputs: Inputs,
   edit pipe: Pipeline,
 ) -> pipeline.Segment? {
-  returning = @cursor.away.returning(@cursor.now)
-  segment = pipe.run(edit @states, inputs.programs, @cursor.state, token, returning, max_cycles)
+  Question { from, token, returning } = question
+  segment = pipe.run(edit @states, inputs.programs, from, token, returning, max_cycles)
   @work += work_per_segment + pipe.ops_handled()
   segment
 }

@@ -16,7 +16,7 @@ data Rig {
 
 fn Rig.new(config: Config, programs: [List<Instruction>; 2]) -> Rig {
   var pipe = Pipeline()
-  Rig { programs, replay: Replay(config, [true, true], edit pipe) }
+  Rig { programs, replay: Replay(config, [true, true], keeps_tallies: true, edit pipe) }
 }
 
 fn Rig.advance(edit self, goal: Goal) -> Progress {
@@ -72,7 +72,7 @@ test "an edge is counted rightly however often it's taken" {
   spin = program("top: jump top")
   var rig = Rig(wide, [spin, spin])
   expect rig.advance(Goal { cycle: 5_000_000 }) == :arrived
-  expect rig.replay.memo.edges.size < 10
+  expect rig.replay.memo.size < 10
   expect rig.replay.counters()[1]
     == Counters { issued: 2_499_999, entries_held: 2_500_000, passed_over: 2_500_000 }
 }

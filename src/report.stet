@@ -5,8 +5,7 @@ import ./experiment { Ending, Overlap, Results, Trial }
 import ./machine { Fault }
 
 pub fn run_text(config: Config, results: Results) -> Text {
-  Results { overlap, together, alone } = results
-  counters = overlap.shares.map(share => share.counters)
+  Results { overlap, counters, together, alone } = results
   rows: List<List<Text>> = [
     ["While both ran", "urgent", "background"],
     row("slowdown", at => factor_text(overlap_slowdown(overlap, at))),
@@ -95,7 +94,7 @@ fn row(title: Str, cell: fn(Int) -> Text) -> List<Text> { ["  {title}", cell(0),
 // A job that issued nothing has no speed to compare.
 fn overlap_slowdown(overlap: Overlap, at: Int) -> F64? {
   share = overlap.shares[at]
-  if share.counters.issued == 0 { none } else { ratio(overlap.cycles, share.cycles_alone) }
+  if share.issued == 0 { none } else { ratio(overlap.cycles, share.cycles_alone) }
 }
 
 fn whole_slowdown(together: Ending, alone: Ending) -> F64? {

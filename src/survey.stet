@@ -41,6 +41,7 @@ pub fn results(programs: [List<Instruction>; 2], config: Config, max_cycles: Cyc
   early: Thread = if first.finished[0] { :urgent } else { :background }
   Results {
     overlap: try survey.overlap(0),
+    counters: survey.pairs[0].counters,
     together: arrays.map(Thread.all, job => {
       survey.ending(job, if job == early { first } else { last })
     }),
@@ -84,7 +85,7 @@ data Survey {
   solos: [Solo; 2],
 }
 
-fn Survey.new(configs: [Config]) -> Survey {
+fn Survey.new(configs: [Config], scope: Scope) -> Survey {
   var pipe = Pipeline()
   alone = Config {
     ..configs[0],
@@ -93,17 +94,19 @@ fn Survey.new(configs: [Config]) -> Survey {
   }
 
   Survey {
-    pairs: configs.map(config => Pair { replay: Replay(config, [true, true], edit pipe) }),
+    pairs: configs.map(config => Pair {
+      replay: Replay(config, [true, true], scope.runs_to_the_end, edit pipe),
+    }),
     solos: arrays.map(Thread.all, job => Solo {
       job,
-      replay: Replay(alone, [job is :urgent, job is :background], edit pipe),
+      replay: Replay(alone, only(job), keeps_tallies: false, edit pipe),
       cycles: List.filled(configs.size, none),
     }),
   }
 }
 
 fn carry_out(programs: [List<Instruction>; 2], configs: [Config], scope: Scope) -> Survey {
-  var survey = Survey(configs), budget = first_budget
+  var survey = Survey(configs, scope), budget = first_budget
   while survey.traces.sum(trace => trace.bytes) <= max_trace_bytes {
     places = arrays.map(Thread.all, job => survey.places(job))
     if places.all(stretches => stretches.is_empty()) { break }
@@ -242,7 +245,7 @@ fn Survey.overlap(self, trial: Int) -> Overlap? {
   Overlap {
     cycles: end.cycle,
     shares: arrays.map(Thread.all, job => Share {
-      counters: @pairs[trial].counters[Int(job)],
+      issued: @pairs[trial].counters[Int(job)].issued,
       cycles_alone: cycles_alone[Int(job)],
       status: @status(job, end),
     }),

@@ -9,6 +9,9 @@
 // *writer* of its cache slot, which is a miss or a store, and the byte says how near that one is.
 // Counting writers from the token's start, the token's second has 255, its first 254, the one
 // before the token 253, and so on. 0 stands for all those that are too far back to name.
+import arrays
+import hint
+
 pub type Token = u32
 
 // With no outcomes, this says that the next instruction that needs one halts or faults.
@@ -43,12 +46,23 @@ pub fn take_access(edit token: Token) -> u8 {
   nearness
 }
 
+// Added to the low 7 bits of each access, this carries if they reach those of `least`. That's no
+// test unless `least` is above 128, so the others set the top byte.
+const carry_if_near: [u32; 256] = arrays.filled_by<256, u32>(least => {
+  if least > 128 { u32(256 - least) * 0x010101 } else { 0xFF00_0000 }
+})
+
 // Clears each access whose writer is less near than `least`.
 pub inline fn without_far_writers(token: Token, least: u8) -> Token {
-  var kept = token
-  for shift in [0, 8, 16] {
-    if u8.wrap(token >> shift) < least { kept &= ~(u32(0xFF) << shift) }
+  // Most tokens keep none, and one sum can usually show that.
+  if ((token & 0x7F7F7F) +% carry_if_near[least]) & token & 0xFF80_8080 == 0 {
+    return token & 0xFF00_0000
   }
 
-  kept
+  hint.cold_path()
+  pack(token >> 24, if_near(token, 0, least) | if_near(token, 8, least) | if_near(token, 16, least))
+}
+
+inline fn if_near(token: Token, shift: Int, least: u8) -> u32 {
+  if u8.wrap(token >> shift) < least { 0 } else { token & (0xFF << shift) }
 }
