@@ -23,7 +23,7 @@ pub data Goal {
 
 // A replay gives up if it's learning too much to beat the plain core, or if a token can't name a
 // writer that's in flight.
-pub type Progress = arrived | needs_trace | gave_up
+pub type Progress = arrived | needs_trace(Thread, stretch: Int) | gave_up
 
 // How much of a trace has been read. `is_repeating` says that the state takes the repeats itself.
 data Place { stretch: Int = 0, tokens: Int = 0, repeats: Int = 0, is_repeating: Bool = false }
@@ -161,7 +161,8 @@ fn Replay.step(edit self, goal: Goal, inputs: Inputs, edit pipe: Pipeline) -> Pr
   }
 
   place = @cursor.places[Int(asker)]
-  stretch = inputs.traces[Int(asker)].get(place.stretch) else return :needs_trace
+  stretch =
+    inputs.traces[Int(asker)].get(place.stretch) else return :needs_trace(asker, place.stretch)
   if stretch.tokens.get(place.tokens) is some(token) {
     is_taken = @take_edge(token, goal, inputs, edit pipe) else return :gave_up
     @cursor.places[Int(asker)].tokens += Int(is_taken)

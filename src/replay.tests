@@ -23,7 +23,7 @@ fn Rig.advance(edit self, goal: Goal) -> Progress {
   var pipe = Pipeline()
   loop {
     progress = @replay.advance(goal, Inputs { programs: @programs, traces: @traces }, edit pipe)
-    if progress is not :needs_trace { return progress }
+    if progress is not :needs_trace(_, _) { return progress }
     for at in 0..2 { @traces[at].extend(@tracers[at].run(@programs[at], 700)) }
   }
 }

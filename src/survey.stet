@@ -1,27 +1,20 @@
 // The fast way to run an experiment's trials. Each program is traced once, and each job is replayed
 // alone once, however many trials there are.
 //
-// The work goes in rounds, so that it shares the processors and the traces needn't be kept whole.
-// In each round the tracers make a piece of their traces, while the replays read those before it.
+// Tracers and replays take turns on the processors, so a trace is read while it's being made, and
+// forgotten once everyone has read it. The order of the turns has no effect on the answers.
 import arrays
+import cores
 import parallel
 import ./bytecode { Instruction }
-import ./core { Config, Counters }
+import ./core { Config }
 import ./experiment { Cycles, Ending, Overlap, Results, Share }
 import ./machine { Status }
-import ./pipeline { Pipeline }
-import ./replay { Goal, Inputs, Progress, Replay }
+import ./measurement { Agenda, Mark, Measurement, Scope, Target }
+import ./replay { Inputs, Progress }
 import ./thread { Thread }
 import ./trace { Stretch, Trace }
 import ./tracer { Tracer }
-import ./waiting_queue { Limits }
-
-// The instructions in a piece start few, for a short job's sake, and double in each round.
-const first_budget = 1 << 10
-const max_budget = 1 << 22
-
-// The traces have to be kept from the slowest trial to the fastest.
-const max_trace_bytes = 128 << 20
 
 // Returns none for each trial whose replay gave up. The configs may differ only in how the core is
 // shared.
@@ -37,218 +30,227 @@ pub fn overlaps(
 // Returns none if a replay gave up.
 pub fn results(programs: [List<Instruction>; 2], config: Config, max_cycles: Cycles) -> Results? {
   survey = carry_out(programs, [config], Scope { max_cycles, runs_to_the_end: true })
-  (first, last) = (try survey.pairs[0].overlap_end, try survey.pairs[0].run_end)
+  together = survey.trials()[0].findings
+  (first, last) = (try together.overlap_end, try together.run_end)
   early: Thread = if first.finished[0] { :urgent } else { :background }
   Results {
     overlap: try survey.overlap(0),
-    counters: survey.pairs[0].counters,
+    counters: together.counters,
     together: arrays.map(Thread.all, job => {
       survey.ending(job, if job == early { first } else { last })
     }),
     alone: [
-      survey.ending(:urgent, try survey.solos[0].run_end),
-      survey.ending(:background, try survey.solos[1].run_end),
+      survey.ending(:urgent, try survey.readers[0].findings.run_end),
+      survey.ending(:background, try survey.readers[1].findings.run_end),
     ],
   }
 }
 
-data Scope { max_cycles: Cycles, runs_to_the_end: Bool }
+// The work in a tracer's turn starts small, for a short job's sake, and doubles each time.
+const first_budget = 1 << 10
+const max_budget = 1 << 20
 
-// Where a replay stood when it reached a goal.
-data Mark { cycle: Int, finished: [Bool; 2] }
+// How much of each trace a replay is given for a turn.
+const turn_bytes = 1 << 19
 
-fn mark(replay: Replay) -> Mark {
-  Mark {
-    cycle: replay.cursor.now,
-    finished: arrays.map(Thread.all, thread => replay.cursor.has_finished(thread)),
-  }
+// A trace is kept from its slowest reader to its fastest. Past the first of these sizes it only
+// grows if nobody can read, and at the second the survey gives up.
+const ample_trace_bytes = 16 << 20
+const max_trace_bytes = 128 << 20
+
+// The tracer is none during its turn. `latest` is the number of the first stretch that it made in
+// its last one, or none if it made none, as in a loop with no outcomes.
+data Source {
+  tracer: Tracer? = Tracer(),
+  status: Status = :running,
+  budget: Int = first_budget,
+  latest: Int? = 0,
 }
 
-// One trial's jobs together. It has no replay once it has ended or given up.
-data Pair {
-  replay: Replay?,
-  overlap_end: Mark? = none,
-  counters: [Counters; 2] = [Counters {}; 2],
-  run_end: Mark? = none,
+// The measurement is none during its turn, and once it has ended. The rest is as of its last turn.
+data Reader {
+  measurement: Measurement?,
+  has_ended: Bool = false,
+  progress: Progress? = none,
+  stretches: [Int; 2] = [0, 0],
+  issued: [Int; 2] = [0, 0],
+  findings: measurement.Findings = measurement.Findings {},
 }
 
-// A job alone, which follows the trials and finds how long it takes to get as far as each did.
-data Solo { job: Thread, replay: Replay?, cycles: List<Int?>, run_end: Mark? = none }
-
-// `latest` is the number of the first stretch in the piece that was made last.
-data Source { tracer: Tracer = Tracer(), piece: List<Stretch>? = none, latest: Int = 0 }
-
+// The readers are the two jobs alone, and then the trials.
 data Survey {
   sources: [Source; 2] = [Source {}, Source {}],
   traces: [Trace; 2] = [Trace(), Trace()],
-  pairs: List<Pair>,
-  solos: [Solo; 2],
+  readers: List<Reader>,
+  order: List<Int>,
 }
 
-fn Survey.new(configs: [Config], scope: Scope) -> Survey {
-  var pipe = Pipeline()
-  alone = Config {
-    ..configs[0],
-    policy: :priority,
-    limits: Limits { size: configs[0].limits.size },
-  }
+fn Survey.trials(self) -> [Reader] { @readers[2..] }
 
-  Survey {
-    pairs: configs.map(config => Pair {
-      replay: Replay(config, [true, true], scope.runs_to_the_end, edit pipe),
-    }),
-    solos: arrays.map(Thread.all, job => Solo {
-      job,
-      replay: Replay(alone, only(job), keeps_tallies: false, edit pipe),
-      cycles: List.filled(configs.size, none),
-    }),
-  }
-}
+type Turn =
+  | tracing(at: Int, Tracer, budget: Int)
+  | reading(at: Int, Measurement, Agenda, [Trace; 2])
+
+type Outcome = traced(at: Int, Tracer, List<Stretch>) | read_on(at: Int, Measurement, Progress)
 
 fn carry_out(programs: [List<Instruction>; 2], configs: [Config], scope: Scope) -> Survey {
-  var survey = Survey(configs, scope), budget = first_budget
-  while survey.traces.sum(trace => trace.bytes) <= max_trace_bytes {
-    places = arrays.map(Thread.all, job => survey.places(job))
-    if places.all(stretches => stretches.is_empty()) { break }
+  measurements = measurement.for_trials(configs, scope)
 
-    for at, stretches in places { survey.traces[at].forget_before(stretches.min() else 0) }
-    is_wanted = arrays.map([0, 1], at => places[at].any(n => n >= survey.sources[at].latest))
-    survey.run_round(programs, scope, arrays.map(is_wanted, wanted => budget * Int(wanted)))
-    budget = min(budget * 2, max_budget)
-  }
+  // A small reservation lets the jobs mix in more ways, so those trials take longest and go first.
+  order = List.filled_by(measurements.size, at => at).sorted_by(at => {
+    if at < 2 { Int.max_value() } else { Int(configs[at - 2].limits.reserved[0]) }
+  })
 
-  survey
-}
-
-// The stretch of the job's trace that each replay is at.
-fn Survey.places(self, job: Thread) -> List<Int> {
-  var stretches = @pairs.filter_map(pair => pair.replay?.cursor.stretch(job))
-  if @solos[Int(job)].replay is some(replay) { stretches.push(replay.cursor.stretch(job)) }
-  stretches
-}
-
-fn Survey.run_round(edit self, programs: [List<Instruction>; 2], scope: Scope, budgets: [Int; 2]) {
-  agendas = arrays.map(Thread.all, job => @agenda(job))
-  inputs = Inputs { programs, traces: @traces }
-  edit sources = @sources
-  edit solos = @solos
-  edit pairs = @pairs
-  _ = parallel.both_complete(
-    () => sources.parallel_each((at, edit source) => {
-      if budgets[at] > 0 { source.piece = source.tracer.run(programs[at], budgets[at]) }
-    }),
-    () => parallel.both_complete(
-      () => pairs.parallel_each((_, edit pair) => pair.go_on(scope, inputs)),
-      () => solos.parallel_each((at, edit solo) => solo.go_on(agendas[at], scope, inputs)),
-    ),
+  var readers = List<Reader>()
+  for measurement in take measurements { readers.push(Reader { measurement }) }
+  parallel.work_through(
+    Survey { readers, order },
+    at_once: cores.count(),
+    next: (edit survey) => survey.next_turn(),
+    run: (take turn) => take_turn(turn, programs),
+    finish: (edit survey, take outcome) => survey.record(outcome),
   )
+}
 
+fn take_turn(take turn: Turn, programs: [List<Instruction>; 2]) -> Outcome {
+  match take turn {
+    :tracing(at, given, budget) => {
+      var tracer = given
+      stretches = tracer.run(programs[at], budget)
+      :traced(at, tracer, stretches)
+    }
+    :reading(at, given, agenda, traces) => {
+      var measurement = given
+      progress = measurement.go_on(agenda, Inputs { programs, traces })
+      :read_on(at, measurement, progress)
+    }
+  }
+}
+
+fn Survey.next_turn(edit self) -> Turn? {
+  @tracing_turn(ample_trace_bytes) else @reading_turn() else @tracing_turn(max_trace_bytes)
+}
+
+// A tracer stays one turn ahead of its fastest reader.
+fn Survey.tracing_turn(edit self, max_bytes: Int) -> Turn? {
+  if @traces.sum(trace => trace.bytes) > max_bytes { return none }
   for at in 0..2 {
-    if @sources[at].piece.take() is some(piece) {
-      @sources[at].latest = @traces[at].end()
-      @traces[at].extend(piece)
-    }
-  }
-}
-
-fn Pair.go_on(edit self, scope: Scope, inputs: Inputs) {
-  edit replay = @replay else return
-  var pipe = Pipeline(), progress = Progress.arrived
-  if @overlap_end is none {
-    progress =
-      replay.advance(Goal { cycle: scope.max_cycles, finished: [true, true] }, inputs, edit pipe)
-    if progress is :arrived {
-      (@overlap_end, @counters) = (mark(replay), replay.counters())
+    edit source = @sources[at]
+    is_wanted = @readers.any(
+      reader => not reader.has_ended and match source.latest {
+        some(latest) => reader.reach(at) >= latest
+        none => reader.progress == :needs_trace(Thread.all[at], @traces[at].end())
+      }
+    )
+    if is_wanted and source.status is :running and source.tracer.take() is some(tracer) {
+      return :tracing(at, tracer, source.budget)
     }
   }
 
-  if scope.runs_to_the_end and @overlap_end is some(first) {
-    late = [not first.finished[0], first.finished[0]]
-    progress = replay.advance(Goal { cycle: scope.max_cycles, finished: late }, inputs, edit pipe)
-    if progress is :arrived { @run_end = mark(replay) }
-  }
-
-  if progress is not :needs_trace { @replay = none }
+  none
 }
 
-// A trial whose overlap ended in `cycle`, when the job had issued this many.
-data Target { trial: Int, issued: Int, cycle: Int }
+// The last stretch of a trace that the reader has asked for.
+fn Reader.reach(self, at: Int) -> Int {
+  match @progress {
+    some(:needs_trace(thread, stretch)) if Int(thread) == at => stretch
+    else => @stretches[at]
+  }
+}
 
-// What a Solo may do. It can't go back, so it mustn't pass a trial whose overlap hasn't ended.
-// `floor` is the least that the job has issued in any of those.
-data Agenda { targets: List<Target>, floor: Int? }
+fn Survey.reading_turn(edit self) -> Turn? {
+  for at in @order {
+    reader = @readers[at]
+    if reader.measurement is none { continue }
+    agenda = if at < 2 { @agenda(at) } else { Agenda {} }
+    can_go_on = match reader.progress {
+      none => true
+      some(:needs_trace(thread, stretch)) => stretch < @traces[Int(thread)].end()
+      some(:arrived) => agenda.has_work(reader.issued[at])
+      some(:gave_up) => false
+    }
 
-fn Survey.agenda(self, job: Thread) -> Agenda {
-  floor = @pairs
-    .filter_map(pair => {
-      if pair.overlap_end is none { pair.replay?.cursor.issued[Int(job)] } else { none }
+    if not can_go_on { continue }
+    traces = arrays.map([0, 1], job => {
+      @traces[job].part(reader.stretches[job], reader.reach(job), turn_bytes)
+    })
+
+    return :reading(at, try @readers[at].measurement.take(), agenda, traces)
+  }
+
+  none
+}
+
+fn Survey.agenda(self, job: Int) -> Agenda {
+  floor = @trials()
+    .filter_map(trial => {
+      if trial.has_ended or trial.findings.overlap_end is not none {
+        none
+      } else {
+        trial.issued[job]
+      }
     })
     .min()
 
   var targets = List<Target>()
-  for trial, pair in @pairs {
-    issued = pair.counters[Int(job)].issued
-    is_due = @solos[Int(job)].cycles[trial] is none and issued <= (floor else issued)
-    if is_due and pair.overlap_end is some(end) {
-      targets.push(Target { trial, issued, cycle: end.cycle })
+  for number, trial in @trials() {
+    issued = trial.findings.counters[job].issued
+    is_due = not @readers[job].findings.cycles_alone.has(number) and issued <= (floor else issued)
+    if is_due and trial.findings.overlap_end is some(end) {
+      targets.push(Target { trial: number, issued, cycle: end.cycle })
     }
   }
 
   Agenda { targets: targets.sorted_by(target => target.issued), floor }
 }
 
-fn Solo.go_on(edit self, agenda: Agenda, scope: Scope, inputs: Inputs) {
-  progress = @work_through(agenda, scope, inputs)
-  if progress is :gave_up or (progress is :arrived and agenda.floor is none) { @replay = none }
+fn Survey.record(edit self, take outcome: Outcome) {
+  match take outcome {
+    :traced(at, tracer, stretches) => {
+      budget = min(@sources[at].budget * 2, max_budget)
+      latest = if stretches.is_empty() { none } else { @traces[at].end() }
+      @sources[at] = Source { status: tracer.status, tracer, budget, latest }
+      @traces[at].extend(stretches)
+    }
+    :read_on(at, measurement, progress) => {
+      cursor = measurement.replay.cursor
+      @readers[at] = Reader {
+        has_ended: measurement.has_ended,
+        progress,
+        stretches: arrays.map(Thread.all, job => cursor.stretch(job)),
+        issued: cursor.issued,
+        findings: measurement.findings,
+        measurement: if measurement.has_ended { none } else { measurement },
+      }
+
+      for job in 0..2 { @traces[job].forget_before(@first_needed(job)) }
+    }
+  }
 }
 
-fn Solo.work_through(edit self, agenda: Agenda, scope: Scope, inputs: Inputs) -> Progress {
-  edit replay = @replay else return :arrived
-  var pipe = Pipeline()
-  for target in agenda.targets {
-    progress = replay.advance(issuing(@job, target.issued), inputs, edit pipe)
-    if progress is not :arrived { return progress }
-
-    // The overlap may end during a wait that the job has even alone. That isn't the other's doing.
-    caught_up = copy replay.cursor
-    issued = caught_up.issued[Int(@job)]
-    stall = Goal { ..issuing(@job, issued + 1), cycle: target.cycle, finished: only(@job) }
-    peeked = replay.advance(stall, inputs, edit pipe)
-    stall_end = replace(edit replay.cursor, caught_up)
-    if peeked is not :arrived { return peeked }
-    @cycles[target.trial] = stall_end.now - Int(stall_end.issued[Int(@job)] > issued)
+fn Survey.first_needed(self, job: Int) -> Int {
+  var first = @traces[job].end()
+  for at, reader in @readers {
+    if not reader.has_ended and at != 1 - job { first = min(first, reader.stretches[job]) }
   }
 
-  if agenda.floor is some(floor) {
-    return replay.advance(issuing(@job, floor), inputs, edit pipe)
-  }
-
-  if not scope.runs_to_the_end { return :arrived }
-
-  progress =
-    replay.advance(Goal { cycle: scope.max_cycles, finished: only(@job) }, inputs, edit pipe)
-  if progress is :arrived { @run_end = mark(replay) }
-  progress
-}
-
-fn only(job: Thread) -> [Bool; 2] { [job is :urgent, job is :background] }
-
-fn issuing(job: Thread, count: Int) -> Goal {
-  var goal = Goal {}
-  goal.issued[Int(job)] = count
-  goal
+  first
 }
 
 fn Survey.overlap(self, trial: Int) -> Overlap? {
-  end = try @pairs[trial].overlap_end
-  cycles_alone = [try @solos[0].cycles[trial], try @solos[1].cycles[trial]]
+  findings = @trials()[trial].findings
+  end = try findings.overlap_end
   Overlap {
     cycles: end.cycle,
-    shares: arrays.map(Thread.all, job => Share {
-      issued: @pairs[trial].counters[Int(job)].issued,
-      cycles_alone: cycles_alone[Int(job)],
-      status: @status(job, end),
-    }),
+    shares: [try @share(trial, :urgent, end), try @share(trial, :background, end)],
+  }
+}
+
+fn Survey.share(self, trial: Int, job: Thread, end: Mark) -> Share? {
+  Share {
+    issued: @trials()[trial].findings.counters[Int(job)].issued,
+    cycles_alone: try @readers[Int(job)].findings.cycles_alone.get(trial),
+    status: @status(job, end),
   }
 }
 
@@ -257,5 +259,5 @@ fn Survey.ending(self, job: Thread, end: Mark) -> Ending {
 }
 
 fn Survey.status(self, job: Thread, end: Mark) -> Status {
-  if end.finished[Int(job)] { @sources[Int(job)].tracer.status } else { :running }
+  if end.finished[Int(job)] { @sources[Int(job)].status } else { :running }
 }

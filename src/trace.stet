@@ -10,7 +10,7 @@ pub data Stretch { tokens: List<Token> = [], repeats: Int = 0 }
 // The part of a trace that has been made, and that someone has yet to read. Stretches are numbered
 // from the start of the program.
 pub type Trace {
-  stretches: Deque<Stretch> = Deque(),
+  stretches: Deque<Frozen<Stretch>> = Deque(),
   pub readonly first: Int = 0,
   pub readonly bytes: Int = 0,
 }
@@ -19,12 +19,24 @@ pub fn Trace.new() -> Trace { Trace {} }
 
 pub fn Trace.end(self) -> Int { @first + @stretches.size }
 
-pub fn Trace.get(self, number: Int) -> read Stretch? { @stretches.get(number - @first) }
+pub fn Trace.get(self, number: Int) -> read Stretch? { @stretches.get(number - @first)?.value }
+
+// Shares the stretches from `first` to at least `last`, and more while they fit in `max_bytes`.
+pub fn Trace.part(self, first: Int, last: Int, max_bytes: Int) -> Trace {
+  var part = Trace { first }
+  while (part.end() <= last or part.bytes < max_bytes)
+      and @stretches.get(part.end() - @first) is some(stretch) {
+    part.bytes += stretch.bytes()
+    part.stretches.push_back(stretch)
+  }
+
+  part
+}
 
 pub fn Trace.extend(edit self, take stretches: List<Stretch>) {
   for stretch in take stretches {
     @bytes += stretch.bytes()
-    @stretches.push_back(stretch)
+    @stretches.push_back(Frozen.of(stretch))
   }
 }
 
