@@ -123,3 +123,15 @@ test "the core takes over if the survey gives up" {
     expect trial.overlap == Experiment { ..experiment, config: trial.config }.plain_overlap()
   }
 }
+
+test "it holds for loops that are long enough for a kernel, too" {
+  set_time_limit(120s)
+  for seed in 0..30 {
+    var rng = random.new(u64(seed))
+    expect_plain_results(Experiment {
+      programs: [random_loop(edit rng, 600), random_loop(edit rng, 700)],
+      config: random_slow_config(edit rng, Policy.all[seed % 3]),
+      max_cycles: 20_000,
+    })
+  }
+}

@@ -1,38 +1,69 @@
 // Executes a program with no thought for time, and writes down its tokens. These are the same on
 // every core, so a program is executed once however many cores it's tried on.
 import hint
-import ./bytecode { Instruction, register_count }
+import ./bytecode { Instruction }
+import ./dataflow
+import ./guest { Guest }
+import ./kernel { Columns, Kernel }
 import ./machine { Address, Fault, Status, memory_words }
-import ./scoreboard { cache_slots, line_words }
 import ./token { Token, max_accesses, max_outcomes }
 import ./trace { Stretch }
 
-// Tokens are collected in batches of this many, before they're searched for runs.
-const batch_size = 1024
+// Instructions are interpreted for this many tokens, and then it looks for a loop where it stands.
+const batch_size = 256
 
-// A slot starts with a line that no address is in, and a writer that's too far back to name.
-data CacheSlot { line: u32 = memory_words, writer: Int = -256 }
+// If a kernel does fewer passes than this, it hasn't paid, and none is tried for some batches.
+const min_passes = 64
+const batches_to_skip = 16
+
+// A kernel's pass costs about as much as interpreting this many instructions.
+const pass_cost = 8
+const max_kernels = 256
 
 pub type Tracer {
-  registers: [u32; register_count] = [0; register_count],
-  memory: Box<[u32; memory_words]> = Box.of([0; memory_words]),
-  cache: [CacheSlot; cache_slots] = [CacheSlot {}; cache_slots],
+  guest: Guest = Guest {},
   program_counter: Size = 0,
-  writers: Int = 0,
   pub readonly status: Status = :running,
+
+  kernels: Map<Int, Kernel?> = Map(),  // by the loop's head
+  columns: Columns = Columns(),
+  skipping: Int = 0,
 }
 
 pub fn Tracer.new() -> Tracer { Tracer {} }
 
-// Executes about `budget` more instructions, and returns their tokens.
+// Does about as much work as `budget` instructions take, and returns the tokens.
 pub fn Tracer.run(edit self, program: [Instruction], budget: Int) -> List<Stretch> {
   var stretches = List<Stretch>(), batch = [u32(0); batch_size], fuel = budget
   while @status is :running and fuel > 0 {
     count = @fill(program, edit batch, edit fuel)
     trace.append(edit stretches, batch[..count])
+    if @status is not :running or count < batch_size - 1 { break }
+
+    if @skipping > 0 {
+      @skipping -= 1
+    } else {
+      passes = @run_kernel(program, max(fuel / pass_cost, 1), edit stretches)
+      fuel -= passes * pass_cost
+      if passes < min_passes { @skipping = batches_to_skip }
+    }
   }
 
   stretches
+}
+
+// Returns how many passes it did of the loop whose head is the next instruction.
+fn Tracer.run_kernel(
+  edit self,
+  program: [Instruction],
+  max_passes: Int,
+  edit stretches: List<Stretch>,
+) -> Int {
+  head = @program_counter
+  if @kernels.size == max_kernels { @kernels.clear() }
+  found = @kernels.get_or_insert_by(head, () => Kernel.of(try dataflow.of_loop(program, head)))
+  some(kernel) = found else return 0
+  kernel.run(edit @guest, edit @columns, max_passes, tokens => trace.append(edit stretches, tokens))
 }
 
 // The tokens of a batch, and the one that's being made, whose accesses count writers from `start`.
@@ -51,7 +82,7 @@ fn Tracer.fill(
   edit fuel: Int,
 ) -> Int {
   hint.no_inline()
-  var at: Size = @program_counter, draft = Draft { start: @writers }
+  var at: Size = @program_counter, draft = Draft { start: @guest.cache.writers }
 
   // Only jumps update this. The fuel that's left is `credit - at`.
   var credit = fuel + at
@@ -117,14 +148,14 @@ fn Tracer.fill(
       }
       :load => {
         address = @address(instruction, at - 1) else break
-        @write(instruction, @memory[address])
+        @write(instruction, @guest.memory[address])
         @access(edit draft, address, is_store: false)
         if draft.is_full() and @end_token(edit draft, edit batch) { break }
         continue
       }
       :store => {
         address = @address(instruction, at - 1) else break
-        @memory[address] = @right(instruction)
+        @guest.memory[address] = @right(instruction)
         @access(edit draft, address, is_store: true)
         if draft.is_full() and @end_token(edit draft, edit batch) { break }
         continue
@@ -159,16 +190,16 @@ fn Tracer.fill(
   draft.count + 1
 }
 
-inline fn Tracer.left(self, instruction: Instruction) -> u32 { @registers[instruction.a] }
-inline fn Tracer.right(self, instruction: Instruction) -> u32 { @registers[instruction.b] }
+inline fn Tracer.left(self, instruction: Instruction) -> u32 { @guest.registers[instruction.a] }
+inline fn Tracer.right(self, instruction: Instruction) -> u32 { @guest.registers[instruction.b] }
 
 inline fn Tracer.operand(self, instruction: Instruction) -> u32 {
   @right(instruction) +% instruction.number
 }
 
 inline fn Tracer.write(edit self, instruction: Instruction, value: u32) {
-  @registers[instruction.d] = value
-  @registers[0] = 0
+  @guest.registers[instruction.d] = value
+  @guest.registers[0] = 0
 }
 
 // Faults if it's outside the memory.
@@ -179,16 +210,12 @@ inline fn Tracer.address(edit self, instruction: Instruction, at: Int) -> Addres
 }
 
 inline fn Tracer.access(edit self, edit draft: Draft, address: Address, is_store: Bool) {
-  line = address / line_words
-  edit slot = @cache[line % cache_slots]
-  is_miss = slot.line != line
-  draft.accesses |= u32(token.nearness(slot.writer, draft.start)) <<% draft.shift
+  var writers = @guest.cache.writers
+  found = @guest.cache.look_up(address, is_store, draft.start, edit writers)
+  @guest.cache.writers = writers
+  draft.accesses |= (found / 2) <<% draft.shift
   draft.shift += 8
-  draft.add(is_miss)
-  if is_store or is_miss {
-    @writers += 1
-    slot = CacheSlot { line, writer: @writers }
-  }
+  draft.add(found % 2 == 1)
 }
 
 inline fn Draft.add(edit self, outcome: Bool) { @outcomes = @outcomes * 2 + u32(Int(outcome)) }
@@ -200,7 +227,7 @@ inline fn Draft.is_full(self) -> Bool {
 // Returns true if the batch is full, apart from a place for `token.stop`.
 inline fn Tracer.end_token(self, edit draft: Draft, edit batch: [Token; batch_size]) -> Bool {
   batch[draft.count] = token.pack(draft.outcomes, draft.accesses)
-  draft = Draft { count: draft.count + 1, start: @writers }
+  draft = Draft { count: draft.count + 1, start: @guest.cache.writers }
   draft.count == batch_size - 1
 }
 

@@ -1,6 +1,6 @@
 import random
 import ./machine { Machine }
-import ./samples { program, random_program }
+import ./samples { program, random_loop, random_program }
 
 fn tokens(source: Str) -> List<Token> {
   var tracer = Tracer()
@@ -39,4 +39,38 @@ test "a program ends as it does on the plain machine, wherever it's paused" {
     var rng = random.new(u64(seed))
     expect_same_end(random_program(edit rng), budget: 1 + rng.below(9))
   }
+}
+
+// Returns whether a kernel was used.
+fn expect_interpreted_result(code: [Instruction]) -> Bool {
+  var fast = Tracer(), plain = Tracer { skipping: Int.max_value() }
+  while fast.status is :running { _ = fast.run(code, 20_000) }
+  while plain.status is :running { _ = plain.run(code, 20_000) }
+  expect fast.status == plain.status and fast.guest == plain.guest
+  fast.kernels.any((_, kernel) => kernel is not none)
+}
+
+test "kernels leave the registers, the memory and the cache as the interpreter does" {
+  set_time_limit(120s)
+  with_kernels = List.filled_by(200, seed => seed).count(seed => {
+    var rng = random.new(u64(seed))
+    expect_interpreted_result(random_loop(edit rng, 250 + rng.below(600)))
+  })
+
+  expect with_kernels > 80
+}
+
+test "each way of carrying a value from pass to pass gives the interpreter's result" {
+  body = each(
+    "add r1, r1, r9 / shl r2, r2, 1 / sub r2, r9, r2 / add r3, r3, r1 / xor r4, r2, r4",
+    "add r3, r1, r2 / add r1, r2, 0 / add r2, r3, 1",
+    "add r2, r2, r1 / set r1, 5 / mul r3, r3, r3 / add r3, r3, r5",
+    "and r6, r5, 15 / load r1, r6, 0 / add r1, r1, r5 / store r1, r6, 1 / xor r2, r2, r1",
+    "and r6, r5, 3 / beq r6, r0, on / sub r1, r1, r5 / store r1, r5, 0 / on: load r2, r5, 1",
+    "mul r6, r5, 100 / sub r6, r0, r6 / load r1, r6, 120000",
+    "load r1, r5, 0 / bne r1, r0, top / set r2, 500 / beq r5, r2, out",
+  )
+
+  source = "set r9, 3 / set r5, 1200 / top: {body} / sub r5, r5, 1 / bne r5, r0, top / out: halt r1"
+  expect expect_interpreted_result(program(source))
 }
