@@ -1,52 +1,86 @@
-// One thread's part of a Pipeline: where it is in its program, and its instructions in flight.
+// One thread's part of a Pipeline: where it is in its program, and its *ops*, which are the
+// instructions that haven't issued or whose results aren't ready.
 //
 // Cycles are counted from when the lane was loaded, and so are the numbers of writers. What's saved
 // is therefore the same whenever the thread gets into the same situation.
-import ./bytecode { Instruction, Opcode, register_count }
-import ./scoreboard { MissPenalty, refill_cycles }
-import ./token { Token }
-
-// A lane is saved again within this many cycles, so later ones needn't be told apart.
-pub const horizon = 32
-pub const later = 100
-
-pub type Cycle = u8 where it <= later
-
-// There can be a full queue, and 16 more for each cycle of the longest latency and of the horizon.
-const position_bits = 11
-
-// Positions start at 1. Position 0 stands for any instruction that's done.
-pub type Position = u16 where it < 1 << position_bits
-
-// A mispredicted branch writes this register, and fetch waits for it.
-const fetch_register = register_count
-
-type Destination = u8 where it <= fetch_register
-
-// An instruction that hasn't issued, or whose result isn't ready.
 //
 // A miss with a penalty of `horizon` or more is *sent away* when it issues, in one batch with the
 // others of that cycle. Batches return in order, and the rest of the latency follows. The lane only
 // knows each batch's place in line, since their times would make nearly every situation a new one.
-pub data Op {
-  inputs: [Position; 3] = [0; 3],
-  destination: Destination = 0,
-  latency: u8 = 0,
-  goes_away: Bool = false,
-  is_writer: Bool = false,
-  batch: u16 = 0,    // its place in line, from 1, if it's away
-  writer: i16 = 0,   // its number, if it's a writer
-  issue: Cycle = 0,  // 0 if it had issued before the lane was loaded
-  done: Cycle = 0,
+import arrays
+import ./bytecode { Instruction, Opcode, register_count }
+import ./scoreboard { MissPenalty, refill_cycles }
+import ./slots { Cycle, Side, Slots, horizon, later }
+import ./token { Token }
+
+// There can be a full queue, a miss for each cache slot, and 16 more ops for each cycle of the
+// longest latency and of the horizon.
+const position_bits = 11
+const positions = 1 << position_bits
+
+// Positions start at 1. Position 0 stands for any instruction that's done.
+pub type Position = u16 where it < positions
+
+// An op is one word. It has the positions of its three inputs, and these fields above them.
+table Field  | shift: u8 | bits: u8 {
+  latency    | 33        | 6  // once it has issued, what's left of that
+  is_waiting | 39        | 1
+  goes_away  | 40        | 1   // when it issues
+  batch      | 41        | 9   // its place in line, from 1, if it's away
+  age        | 50        | 14  // if it's a writer, `newest` less its number, and otherwise 0
 }
 
-// The cycle in which each of the first batches in line returns.
-pub data Returns { cycles: [Cycle; horizon + 2] = [later; horizon + 2] }
+// Writers from before the lane was loaded have the numbers 0 and down, and later ones 1 and up.
+const newest = 512
+
+// A token can't name a writer this old, so older ones needn't be told apart.
+const max_age = newest + 256
+
+inline fn Field.of(self, op: u64) -> Int { Int((op >> @shift) & ((u64(1) << @bits) - 1)) }
+inline fn Field.holding(self, value: Int) -> u64 { u64.wrap(value) <<% @shift }
+inline fn Field.mask(self) -> u64 { @holding((1 << @bits) - 1) }
+
+inline fn input_of(op: u64, n: Int) -> Position { u16((op >> (n * position_bits)) % positions) }
+
+inline fn with_inputs(a: Position, b: Position, c: Position) -> u64 {
+  u64(a) | (u64(b) << position_bits) | (u64(c) << (2 * position_bits))
+}
+
+// A mispredicted branch writes this register, and fetch waits for it.
+const fetch_register = register_count
+
+// A saved lane starts with three words of its fields, and four that hold `last_writes`.
+const header_words = 7
+const per_word = 5
+
+// The cycle in which each batch returns, by its place in line. An op that isn't away has place 0.
+pub type Returns { cycles: [Cycle; 512] }
+
+pub fn Returns.new() -> Returns {
+  Returns { cycles: arrays.filled_by<512, u8>(place => u8(later * Int(place > 0))) }
+}
+
+// Bit n of `returning` is set if a batch returns in cycle n + 1.
+pub inline fn Returns.set(edit self, returning: u16) {
+  @cycles[1..=horizon].fill(later)
+  var rest = returning, place = 1
+  while rest != 0 {
+    @cycles[place] = u8(rest.trailing_zeros() + 1)
+    (rest, place) = (rest & (rest - 1), place + 1)
+  }
+}
 
 pub type Lane {
-  pub ops: [Op; 1 << position_bits] = [Op {}; 1 << position_bits],
+  ops: [u64; positions] = [0; positions],
+  issue: [Cycle; positions] = [0; positions],  // 0 if it had issued before the lane was loaded
+  done: [Cycle; positions] = [0; positions],
   pub readonly count: Position = 0,
-  last_writes: [Position; fetch_register + 1] = [0; fetch_register + 1],
+
+  // The ops that were waiting when the lane was loaded, oldest first.
+  pub readonly waiting: [Position; positions] = [0; positions],
+  pub readonly waiting_count: Position = 0,
+
+  last_writes: [Position; 4 * per_word] = [0; 4 * per_word],  // by register
   program_counter: u32 = 0,
   pub readonly is_stopped: Bool = false,
 
@@ -59,18 +93,38 @@ pub type Lane {
   token_start: Int = 0,
   oldest_writer: Int = 1,
   pub readonly last_batch: Int = 0,
+
+  moved_to: [Position; positions] = [0; positions],
+  saved: [u64; header_words + positions] = [0; header_words + positions],
 }
 
-pub fn Lane.new(is_stopped: Bool) -> Lane { Lane { is_stopped } }
+pub fn Lane.new() -> Lane { Lane {} }
 
-pub fn Lane.wants_fetch(self, now: Int) -> Bool {
-  not @is_stopped and @ops[@last_writes[fetch_register]].done <= now
+// What `save` would write before the first cycle.
+pub fn first_words(is_stopped: Bool) -> [u64; header_words] {
+  var words = [u64(0); header_words]
+  words[1] = u64(Int(is_stopped)) << 32
+  words
 }
 
-// Returns the first cycle in which all of the op's inputs are ready.
-pub inline fn Lane.inputs_ready(self, at: Position) -> Cycle {
-  [a, b, c] = @ops[at].inputs
-  max(max(@ops[a].done, @ops[b].done), @ops[c].done)
+pub inline fn Lane.wants_fetch(self, now: Int) -> Bool {
+  (not @is_stopped) & (@done[@last_writes[fetch_register]] <= now)
+}
+
+pub inline fn Lane.is_waiting(self, at: Position, now: Int) -> Bool { @issue[at] > now }
+
+// Books a waiting op's slot, in a cycle that isn't before `earliest`.
+pub inline fn Lane.book(edit self, thread: Side, at: Position, earliest: Cycle, edit slots: Slots) {
+  op = @ops[at]
+  ready = max(max(@done[input_of(op, 0)], @done[input_of(op, 1)]), @done[input_of(op, 2)])
+  issue = slots.book(thread, max(ready, earliest)) else {
+    (@issue[at], @done[at]) = (later, later)
+    return
+  }
+
+  goes_away = Field.goes_away.of(op)
+  slots.sent |= u32(goes_away) <<% (issue % 32)
+  (@issue[at], @done[at]) = (issue, u8(issue + Field.latency.of(op) + goes_away * later))
 }
 
 pub fn Lane.accept(edit self, token: Token) { (@rest, @token_start) = (token, @writers) }
@@ -83,162 +137,155 @@ pub inline fn Lane.fetch(edit self, program: [Instruction], miss_penalty: MissPe
   index = @program_counter
   instruction = program.get(index) else Instruction { opcode: :halt }
   Instruction { opcode, d, a, b, number } = instruction
-  var op = Op {
-    inputs: [@last_writes[a], @last_writes[b], 0],
-    destination: d,
-    latency: opcode.latency,
+  var op = with_inputs(@last_writes[a], @last_writes[b], 0) | fields_by_opcode[Int(opcode)]
+  if opcode.form is :constant | :arithmetic and opcode is not :divide {
+    return @push(op, d, index +% 1, :went_on)
   }
 
-  var result = Fetched.went_on, jumps = opcode is :jump
-  if needs_outcome(opcode) {
-    if @rest == 0 {
-      if @repeated == 0 { return :needs_token }
-      @accept(@repeated)
-      @repeats_used += 1
-    }
-
-    if @rest == token.stop {
-      (@is_stopped, result) = (true, :ended_group)
-    } else if opcode is :load | :store {
-      op.inputs[2] = @find_writer(token.take_access(edit @rest)) else return :too_far_back
-      is_miss = token.take_outcome(edit @rest)
-      op.goes_away = is_miss and miss_penalty >= horizon
-      if is_miss and not op.goes_away { op.latency += u8(miss_penalty) }
-      if is_miss or opcode is :store {
-        @writers += 1
-        (op.is_writer, op.writer) = (true, i16(@writers))
-      }
-    } else {
-      jumps = token.take_outcome(edit @rest)
-      if opcode is not :divide and jumps != (number <= index) {
-        (op.destination, op.latency, result) = (fetch_register, refill_cycles, :ended_group)
-      }
-    }
+  if opcode is :jump { return @push(op, 0, number, :ended_group) }
+  if @rest == 0 {
+    if @repeated == 0 { return :needs_token }
+    @accept(@repeated)
+    @repeats_used += 1
   }
 
-  @push(op)
-  @program_counter = if jumps { number } else { index +% 1 }
-  if jumps { :ended_group } else { result }
+  if @rest == token.stop {
+    @is_stopped = true
+    return @push(op, 0, index, :ended_group)
+  }
+
+  if opcode is :load | :store {
+    writer = @find_writer(token.take_access(edit @rest)) else return :too_far_back
+    op |= with_inputs(0, 0, writer)
+    is_miss = token.take_outcome(edit @rest)
+    if is_miss {
+      op +%= if miss_penalty < horizon {
+        Field.latency.holding(miss_penalty)
+      } else {
+        Field.goes_away.holding(1)
+      }
+    }
+
+    if is_miss or opcode is :store {
+      @writers += 1
+      op |= Field.age.holding(newest - @writers)
+    }
+
+    return @push(op, d, index +% 1, :went_on)
+  }
+
+  is_taken = token.take_outcome(edit @rest)
+  next = if is_taken { number } else { index +% 1 }
+  if opcode is not :divide and is_taken != (number <= index) {
+    mispredicted = (op & ~Field.latency.mask()) | Field.latency.holding(refill_cycles)
+    return @push(mispredicted, fetch_register, next, :ended_group)
+  }
+
+  @push(op, d, next, if is_taken { :ended_group } else { :went_on })
 }
 
-fn needs_outcome(opcode: Opcode) -> Bool {
-  opcode is :halt | :divide | :load | :store or opcode.form is :branch
-}
+const fields_by_opcode = arrays.map(Opcode.all, opcode => {
+  Field.latency.holding(opcode.latency) | Field.is_waiting.holding(1)
+})
 
-inline fn Lane.push(edit self, op: Op) {
-  @count += 1
-  @ops[@count] = op
-  @last_writes[op.destination] = @count
+inline fn Lane.push(edit self, op: u64, destination: u8, next: u32, result: Fetched) -> Fetched {
+  at = @count + 1
+  (@ops[at], @last_writes[destination], @count, @program_counter) = (op, at, at, next)
   @last_writes[0] = 0
+  result
 }
 
-fn Lane.find_writer(self, nearness: u8) -> Position? {
+inline fn Lane.find_writer(self, nearness: u8) -> Position? {
   wanted = token.writer_at(nearness, @token_start)
   if wanted < @oldest_writer { return 0 }
   if nearness == 0 { return none }
-
-  for at in reverse 1..=@count {
-    if @ops[at].is_writer and @ops[at].writer == wanted { return at }
-  }
-
-  0
+  u16(@ops[..=@count].find_last_where(op => Field.age.of(op) == newest - wanted) else 0)
 }
 
 // In the next token, a writer that's less near than this is done.
 pub fn Lane.least_nearness(self) -> u8 { token.nearness(@oldest_writer, @writers) }
 
-// A saved op is one word, with these fields above its three inputs.
-table Field   | shift: u8 | bits: u8 {
-  destination | 33        | 5
-  latency     | 38        | 6
-  goes_away   | 44        | 1
-  is_waiting  | 45        | 1
-  batch       | 46        | 9
-  writer_age  | 55        | 9
-}
+// Restores what `save` wrote, and leaves the waiting ops to be booked.
+pub inline fn Lane.load(edit self, words: [u64], returns: Returns) {
+  require header_words <= words.size < header_words + positions
 
-// A token can't name a writer this old, so older ones needn't be told apart.
-const max_writer_age = 511
-
-inline fn Field.of(self, word: u64) -> Int { Int((word >> @shift) & ((u64(1) << @bits) - 1)) }
-inline fn Field.holding(self, value: Int) -> u64 { u64(value) << @shift }
-
-inline fn input_of(word: u64, n: Int) -> Position {
-  u16((word >> (n * position_bits)) % (1 << position_bits))
-}
-
-// Restores what `save` wrote. The waiting ops are left to be booked, and `waiting` gets their
-// positions, oldest first.
-pub fn Lane.load(edit self, words: [u64], returns: Returns, edit waiting: List<Position>) {
   (@program_counter, @rest) = (u32.wrap(words[0]), u32(words[0] >> 32))
   (@repeated, @is_stopped) = (u32.wrap(words[1]), (words[1] >> 32) % 2 == 1)
-  (@writers, @token_start, @oldest_writer) = (0, -Int(words[1] >> 33), 1)
-  (@count, @repeats_used, @last_batch) = (0, 0, 0)
-  @last_writes.fill(0)
-  waiting.clear()
-
-  for word in words[2..] {
-    (batch, age) = (Field.batch.of(word), Field.writer_age.of(word))
-    latency = Field.latency.of(word)
-    back = if batch == 0 { 0 } else { Int(returns.cycles[min(batch, horizon + 1)]) }
-    @push(Op {
-      inputs: [input_of(word, 0), input_of(word, 1), input_of(word, 2)],
-      destination: u8(Field.destination.of(word)),
-      latency: u8(latency),
-      goes_away: Field.goes_away.of(word) == 1,
-      is_writer: age > 0,
-      batch: u16(batch),
-      writer: i16(1 - age),
-      done: u8(min(back + latency, later)),
-    })
-
-    @oldest_writer = min(@oldest_writer, 1 - age)
-    @last_batch = max(@last_batch, batch)
-    if Field.is_waiting.of(word) == 1 { waiting.push(@count) }
+  (@writers, @token_start, @repeats_used) = (0, -Int(words[1] >> 33), 0)
+  (@last_batch, @oldest_writer) = (u16.wrap(words[2]), 1 - Int(words[2] >> 16))
+  for register in 0..=fetch_register {
+    @last_writes[register] = input_of(words[3 + register / per_word], register % per_word)
   }
+
+  var waiting_count = 0
+  for index, op in words[header_words..] {
+    at = u16(index + 1)
+    (@ops[at], @issue[at], @waiting[waiting_count]) = (op, 0, at)
+    @done[at] = returns.cycles[Field.batch.of(op)] +% u8(Field.latency.of(op))
+    waiting_count += Field.is_waiting.of(op)
+  }
+
+  (@count, @waiting_count) = (u16(words.size - header_words), u16(waiting_count))
 }
 
 // What became of the batches of misses since the lane was loaded. Bit n of `sent` is set if one
-// left in cycle n + 1.
-pub data Batches { were_away: Int, returned: Int, sent: u32 }
+// left in cycle n.
+pub data Batches { were_away: u16, returned: u8, sent: u32 }
 
-// Writes the lane as it is in the cycle `now`, without the ops that can no longer delay anything.
-pub fn Lane.save(edit self, now: Int, batches: Batches, edit words: List<u64>) {
-  writers_in_token = if @rest == 0 { 0 } else { @writers - @token_start }
-  words.clear()
-  words.push(u64(@program_counter) | (u64(@rest) << 32))
-  words.push(u64(@repeated) | (u64(writers_in_token * 2 + Int(@is_stopped)) << 32))
-
-  var moved_to = [u16(0); 1 << position_bits]
-  @oldest_writer = @writers + 1
+// Returns the lane as it is in the cycle `now`, without the ops that can no longer delay anything.
+pub inline fn Lane.save(edit self, now: Cycle, batches: Batches) -> edit [u64] {
+  var kept: Position = 0, last_batch = 0, oldest_age = newest - 1
   for at in 1..=@count {
-    op = @ops[at]
-    var word = u64(0)
-    if op.issue > now {
-      for n, input in op.inputs { word |= u64(moved_to[input]) << (n * position_bits) }
-      word |= Field.is_waiting.holding(1) | Field.goes_away.holding(Int(op.goes_away))
-      word |= Field.latency.holding(op.latency)
-    } else if op.goes_away or op.batch > batches.returned {
-      batch = if op.goes_away {
-        batches.were_away + (u64(batches.sent) % (u64(1) << op.issue)).count_ones()
-      } else {
-        Int(op.batch)
+    var op = @ops[at]
+    if @issue[at] > now {
+      moved = with_inputs(
+        @moved_to[input_of(op, 0)],
+        @moved_to[input_of(op, 1)],
+        @moved_to[input_of(op, 2)],
+      )
+
+      op = (op & ~with_inputs(positions - 1, positions - 1, positions - 1)) | moved
+    } else if Int(@done[at]) <= Int(now) + 1 {
+      @moved_to[at] = 0
+      continue
+    } else {
+      var batch = Field.batch.of(op) - batches.returned
+      if Field.goes_away.of(op) == 1 {
+        batch += batches.were_away + (batches.sent <<% (31 - @issue[at] % 32)).count_ones()
       }
 
-      word = Field.batch.holding(batch - batches.returned) | Field.latency.holding(op.latency)
-    } else if op.done > now + 1 {
-      word = Field.latency.holding(op.done - now)
-    } else {
-      continue
+      last_batch = max(last_batch, batch)
+      op = (op & Field.age.mask())
+        | if batch > 0 {
+          Field.batch.holding(batch) | (op & Field.latency.mask())
+        } else {
+          Field.latency.holding(@done[at] - now)
+        }
     }
 
-    if @last_writes[op.destination] == at { word |= Field.destination.holding(op.destination) }
-    if op.is_writer {
-      word |= Field.writer_age.holding(min(@writers - op.writer + 1, max_writer_age))
-      @oldest_writer = min(@oldest_writer, op.writer)
+    if Field.age.of(op) != 0 {
+      age = min(Field.age.of(op) + @writers, max_age)
+      (op, oldest_age) = ((op & ~Field.age.mask()) | Field.age.holding(age), max(oldest_age, age))
     }
 
-    words.push(word)
-    moved_to[at] = u16(words.size - 2)
+    @saved[header_words + kept] = op
+    kept += 1
+    @moved_to[at] = kept
   }
+
+  writers_in_token = if @rest == 0 { 0 } else { @writers - @token_start }
+  @oldest_writer = @writers + newest - oldest_age
+  @saved[0] = u64(@program_counter) | (u64(@rest) << 32)
+  @saved[1] = u64(@repeated) | (u64(writers_in_token * 2 + Int(@is_stopped)) << 32)
+  @saved[2] = u64(last_batch) | (u64(oldest_age + 1 - newest) << 16)
+  for word in 0..4 {
+    var packed = u64(0)
+    for n in 0..per_word {
+      packed |= u64(@moved_to[@last_writes[word * per_word + n]]) << (n * position_bits)
+    }
+
+    @saved[3 + word] = packed
+  }
+
+  @saved[..header_words + kept]
 }

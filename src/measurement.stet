@@ -30,17 +30,16 @@ pub type Measurement {
 
 // Returns one for each job alone, and then one for each trial.
 pub fn for_trials(configs: [Config], scope: Scope) -> List<Measurement> {
-  var pipe = Pipeline()
   unreserved = Limits { size: configs[0].limits.size }
   alone = Config { ..configs[0], policy: :priority, limits: unreserved }
   var measurements = Thread.all.map(job => Measurement {
     scope,
     lone_job: job,
-    replay: Replay(alone, only(job), keeps_tallies: false, edit pipe),
+    replay: Replay(alone, only(job), keeps_tallies: false),
   })
 
   for config in configs {
-    replay = Replay(config, [true, true], keeps_tallies: scope.runs_to_the_end, edit pipe)
+    replay = Replay(config, [true, true], keeps_tallies: scope.runs_to_the_end)
     measurements.push(Measurement { scope, lone_job: none, replay })
   }
 

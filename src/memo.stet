@@ -1,7 +1,7 @@
 // The segments that a core has run, so that it needn't run them again.
 import ./core { Counters }
-import ./pipeline { Segment, State, Tally }
-import ./token { Token }
+import ./pipeline { Question, Segment, State, Tally }
+import ./slots { horizon }
 
 // A memo this full takes 16 MB.
 pub const max_edges = 1 << 18
@@ -15,21 +15,16 @@ pub data Edge {
   key: u64 = 0,    // the token above the state, or 0 in an empty slot
   spent: u64 = 0,  // the counts in `spending`
   to: State = 0,
-  returning: u32 = 0,
-  sent: u32 = 0,
+  returning: u16 = 0,
+  sent: u16 = 0,
+  hash: Hash = 0,
   cycles: Span = 0,
-  hash_bytes: [u8; 3] = [0; 3],
 }
 
 // A hash has 24 bits.
 type Hash = u32 where it < 1 << 24
 
-type Span = u8 where it <= 32
-
-inline fn Edge.hash(self) -> Hash {
-  [low, middle, high] = @hash_bytes
-  u32(low) | (u32(middle) << 8) | (u32(high) << 16)
-}
+type Span = u8 where it <= horizon
 
 // Packs what each thread issues, and then how many repeats each uses.
 pub fn spending(issued: [u16; 2], repeats: [u16; 2]) -> u64 {
@@ -39,21 +34,18 @@ pub fn spending(issued: [u16; 2], repeats: [u16; 2]) -> u64 {
 pub fn issued_in(spent: u64, at: Int) -> Int { u16.wrap(spent >> (16 * at)) }
 pub fn repeats_in(spent: u64, at: Int) -> Int { u16.wrap(spent >> (32 + 16 * at)) }
 
-// What a segment depends on.
-pub data Question { from: State, token: Token, returning: u32 }
+inline fn key_of(question: Question) -> u64 { (u64(question.token) << 32) | u64(question.from) }
 
-inline fn Question.key(self) -> u64 { (u64(@token) << 32) | u64(@from) }
-
-inline fn Question.returning_within(self, cycles: Span) -> u32 {
-  u32.wrap(u64(@returning) & ((u64(1) << cycles) - 1))
+inline fn within(returning: u16, cycles: Span) -> u16 {
+  u16.wrap(u32(returning) & ((u32(1) << cycles) - 1))
 }
 
 pub fn Edge.of(question: Question, segment: Segment) -> Edge {
   Edge {
-    key: question.key(),
+    key: key_of(question),
     spent: spending(segment.issued, segment.repeats_used),
     to: segment.to,
-    returning: question.returning_within(segment.cycles),
+    returning: within(question.returning, segment.cycles),
     sent: segment.sent,
     cycles: segment.cycles,
   }
@@ -87,17 +79,17 @@ pub fn Memo.new(keeps_tallies: Bool) -> Memo {
 pub data Search { is_found: Bool, slot: Int, hash: Hash }
 
 pub inline fn find(edges: [Edge], question: Question) -> Search {
-  (key, mask) = (question.key(), edges.size - 1)
+  (key, mask) = (key_of(question), edges.size - 1)
   var hash = mix(key)
   var slot = home(hash, edges.size), cycles_tried = 0
   loop {
     edge = edges[slot]
     if edge.key == key {
-      actual = question.returning_within(edge.cycles)
+      actual = within(question.returning, edge.cycles)
       if actual == edge.returning { return Search { is_found: true, slot, hash } }
 
       // Each edge in the chain is longer than the last, so no clash of hashes can make it a circle.
-      if edge.hash() == hash and edge.cycles > cycles_tried {
+      if edge.hash == hash and edge.cycles > cycles_tried {
         hash = mix((u64(hash) << 32) | u64(actual))
         (slot, cycles_tried) = (home(hash, edges.size), edge.cycles)
         continue
@@ -119,9 +111,7 @@ inline fn home(hash: Hash, slots: Int) -> Int { ((Int(hash) *% slots) >> 24) & (
 pub fn Memo.add(edit self, search: Search, edge: Edge, tallies: [Tally; 2]) -> Int {
   @size += 1
   if @size * (if @edges.size < sparse_slots { 8 } else { 2 }) > @edges.size { @grow() }
-  [low, middle, high, _] = search.hash.le_bytes()
-  filed = Edge { ..edge, hash_bytes: [low, middle, high] }
-  @file(filed, Visits { tallies })
+  @file(Edge { ..edge, hash: search.hash }, Visits { tallies })
 }
 
 fn Memo.grow(edit self) {
@@ -133,7 +123,7 @@ fn Memo.grow(edit self) {
 }
 
 inline fn Memo.file(edit self, edge: Edge, visits: Visits) -> Int {
-  var slot = home(edge.hash(), @edges.size)
+  var slot = home(edge.hash, @edges.size)
   while @edges[slot].key != 0 { slot = (slot + 1) & (@edges.size - 1) }
   @edges[slot] = edge
   if not @visits.is_empty() { @visits[slot] = visits }

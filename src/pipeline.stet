@@ -2,14 +2,18 @@
 //
 // It follows the same rules as core.stet, but reads tokens where that executes instructions, and
 // its states hold no absolute times. Loops therefore keep coming back to the same few states.
+import arrays
 import ./arbiter { Arbiter, Bid }
 import ./bytecode { Instruction }
+import ./calendar
 import ./core { Config }
 import ./interner { Interner }
-import ./lane { Batches, Cycle, Lane, Position, Returns, horizon, later }
+import ./lane { Batches, Fetched, Lane, Position, Returns }
+import ./scoreboard { MissPenalty }
+import ./slots { Cycle, Side, Slots, horizon }
 import ./thread { Thread }
 import ./token { Token }
-import ./waiting_queue { Queue }
+import ./waiting_queue { Limits, Queue, max_entries }
 
 // A state's number, above what a replay has to know of it: 8 bits for the asker's least nearness, 2
 // for the threads that have finished, and 2 for its phase.
@@ -29,7 +33,7 @@ pub data Tally { entries_held: u16 = 0, shut_out: u8 = 0, passed_over: u8 = 0 }
 pub data Segment {
   to: State = 0,
   cycles: u8 = 0,  // how many began
-  sent: u32 = 0,   // bit n is set if a batch of misses left in cycle n + 1
+  sent: u16 = 0,   // bit n is set if a batch of misses left in cycle n + 1
   issued: [u16; 2] = [0, 0],
   repeats_used: [u16; 2] = [0, 0],
   tallies: [Tally; 2] = [Tally {}; 2],
@@ -49,36 +53,40 @@ pub fn States.new(config: Config) -> States {
 pub fn States.count(self) -> Int { @states.size() }
 pub fn States.bytes(self) -> Int { 8 * (@lanes.word_count() + @states.word_count()) }
 
-// A state that has been loaded, and is being run.
+// Returns the state before the first cycle. A thread that has no job has finished already.
+pub fn States.first(edit self, has_job: [Bool; 2]) -> State {
+  numbers = arrays.map(has_job, has => u64(@lanes.add(lane.first_words(is_stopped: not has))))
+  finished = finished_bits([not has_job[0], not has_job[1]])
+  (u32(@states.add([numbers[0] | (numbers[1] << 32), u64(finished), 0])) << 12) | finished
+}
+
+pub inline fn finished_bits(finished: [Bool; 2]) -> State {
+  u32(4 * Int(finished[0]) + 8 * Int(finished[1]))
+}
+
+// An entry of the queue is the position of its op, doubled, plus its thread's index.
+const max_entries_booked = max_entries + (horizon + 1) * calendar.max_width
+
+// Room to run a state in.
 pub type Pipeline {
-  lanes: [Lane; 2] = [Lane(false), Lane(false)],
-  queue: Queue = Queue(waiting_queue.Limits { size: 1 }),
+  lanes: [Lane; 2] = [Lane(), Lane()],
+  returns: Returns = Returns(),
+  slots: Slots = Slots(1),
+  entries: [u16; max_entries_booked] = [0; max_entries_booked],  // oldest first
+  entry_count: Size = 0,
+
+  queue: Queue = Queue(Limits { size: 1 }),
   arbiter: Arbiter = Arbiter(:priority),
   fetcher: Thread = :urgent,
   fetch_slots: Int = 0,  // how many more the fetcher may fetch in this cycle
   finished: State = 0,
-
-  now: Int = 0,
-  bookings: [[u8; 2]; horizon + 1] = [[0, 0]; horizon + 1],
-  full_cycles: u64 = 0,
-  sent: u64 = 0,
-  entries: List<(Thread, Position)> = [],
-
-  waiting: [List<Position>; 2] = [[], []],
-  words: List<u64> = [],
+  now: Cycle = 0,
 }
 
 pub fn Pipeline.new() -> Pipeline { Pipeline {} }
 
 // How many instructions the last call had to look at.
 pub fn Pipeline.ops_handled(self) -> Int { @lanes[0].count + @lanes[1].count }
-
-// Returns the state before the first cycle. A thread that has no job has finished already.
-pub fn Pipeline.start(edit self, edit states: States, has_job: [Bool; 2]) -> State {
-  self = Pipeline { lanes: [Lane(not has_job[0]), Lane(not has_job[1])] }
-  @finished = @find_finished()
-  @save(edit states, returning: 0)
-}
 
 // Returns the same state, but with the thread taking `token` whenever it needs one, or if that's 0,
 // asking again.
@@ -94,41 +102,49 @@ pub fn Pipeline.repeating(
   @save(edit states, returning: 0)
 }
 
-// Runs until a thread asks for a token or finishes, or to the end of cycle `max_cycles`. `token` is
-// for the thread that's asking, and bit n of `returning` is set if a batch of misses returns in
-// cycle n + 1. Returns none if a token can't name a writer that's in flight.
-pub fn Pipeline.run(
+// What a segment depends on. `token` is for the thread that's asking, and bit n of `returning` is
+// set if a batch of misses returns in cycle n + 1.
+pub data Question { from: State, token: Token, returning: u16 }
+
+// Runs until a thread asks for a token or finishes, or to the end of cycle `max_cycles`. Returns
+// none if a token can't name a writer that's in flight.
+pub simd fn Pipeline.run(
   edit self,
   edit states: States,
   programs: [List<Instruction>],
-  from: State,
-  token: Token,
-  returning: u32,
+  question: Question,
   max_cycles: Int,
 ) -> Segment? {
   require max_cycles <= horizon
 
-  @load(states, from, returning)
-  if token != 0 { @lanes[Int(@fetcher)].accept(token) }
+  @load(states, question.from, question.returning)
+  if question.token != 0 { @lanes[Int(@fetcher)].accept(question.token) }
 
   var segment = Segment {}, is_mid_cycle = @fetch_slots > 0
-  while is_mid_cycle or (@now < max_cycles and @finished == from & 0b1100) {
+  while is_mid_cycle or (@now < max_cycles and @finished == question.from & 0b1100) {
     if not is_mid_cycle { @begin_cycle(states.config, edit segment) }
-    match @fetch(states.config, programs[Int(@fetcher)]) {
-      :needs_token => break
-      :too_far_back => return none
-      :went_on | :ended_group => {}
+    if @fetch_slots > 0 {
+      match @fetch(programs[Int(@fetcher)], states.config.miss_penalty) {
+        :needs_token => break
+        :too_far_back => return none
+        :went_on | :ended_group => @fetch_slots = 0
+      }
     }
 
     for at, backlog in @queue.backlogs { segment.tallies[at].entries_held += u16(backlog) }
-    (@finished, is_mid_cycle) = (@find_finished(), false)
+    if @lanes[0].is_stopped | @lanes[1].is_stopped {
+      @finished =
+        finished_bits(arrays.map([0, 1], at => @lanes[at].is_stopped & (@queue.backlogs[at] == 0)))
+    }
+
+    is_mid_cycle = false
   }
 
   Segment {
     ..segment,
-    to: @save(edit states, returning),
-    cycles: u8(@now),
-    sent: @sent_so_far(),
+    to: @save(edit states, question.returning),
+    cycles: @now,
+    sent: u16(@sent_so_far() >> 1),
     repeats_used: [u16(@lanes[0].repeats_used), u16(@lanes[1].repeats_used)],
   }
 }
@@ -136,17 +152,16 @@ pub fn Pipeline.run(
 // Issues, and chooses the thread that fetches.
 inline fn Pipeline.begin_cycle(edit self, config: Config, edit segment: Segment) {
   @now += 1
-  for thread in Thread.all {
-    issued = @bookings[@now][Int(thread)]
-    @queue.leave(thread, issued)
-    segment.issued[Int(thread)] += issued
-  }
+  [urgent, background] = @slots.booked[@now]
+  @queue.leave(:urgent, urgent)
+  @queue.leave(:background, background)
+  segment.issued = [segment.issued[0] + urgent, segment.issued[1] + background]
 
   bids = [@bid(:urgent, edit segment), @bid(:background, edit segment)]
   if @arbiter.choose(bids[0], bids[1]) is some(winner) {
     (@fetcher, @fetch_slots) = (winner, min(config.fetch_width, @queue.room(winner)))
-    loser = Int(winner.other())
-    segment.tallies[loser].passed_over += u8(Int(bids[loser].is_eligible))
+    is_contest = bids[0].is_eligible & bids[1].is_eligible
+    segment.tallies[Int(winner.other())].passed_over += u8(Int(is_contest))
   }
 }
 
@@ -157,109 +172,94 @@ inline fn Pipeline.bid(self, thread: Thread, edit segment: Segment) -> Bid {
   Bid { is_eligible: wants_fetch & has_room, backlog: @queue.backlogs[Int(thread)] }
 }
 
-inline fn Pipeline.fetch(edit self, config: Config, program: [Instruction]) -> lane.Fetched {
-  while @fetch_slots > 0 {
-    fetched = @lanes[Int(@fetcher)].fetch(program, config.miss_penalty)
-    if fetched is :needs_token | :too_far_back { return fetched }
-
-    @enter(config, @fetcher, @lanes[Int(@fetcher)].count)
-    @fetch_slots = if fetched is :ended_group { 0 } else { @fetch_slots - 1 }
+// Returns why it stopped.
+inline fn Pipeline.fetch(edit self, program: [Instruction], miss_penalty: MissPenalty) -> Fetched {
+  (side, earliest, limit) = (Int(@fetcher), @now + 1, @fetch_slots)
+  edit fetching = @lanes[side]
+  edit entries = @entries[@entry_count..]
+  var count = 0, fetched = Fetched.went_on
+  while count < limit and fetched is :went_on {
+    fetched = fetching.fetch(program, miss_penalty)
+    if fetched is :needs_token | :too_far_back { break }
+    fetching.book(side, fetching.count, earliest, edit @slots)
+    entries[count] = fetching.count * 2 + u16(side)
+    count += 1
   }
 
-  :ended_group
+  (@entry_count, @fetch_slots) = (@entry_count + count, limit - count)
+  @enter(@fetcher, count)
+  fetched
 }
 
-// Puts an op in the queue, and books the first free slot once its inputs are ready, as the
-// Calendar does.
-inline fn Pipeline.enter(edit self, config: Config, thread: Thread, at: Position) {
-  if @queue.room(thread) <= 0 { panic("the queue has no room for an instruction") }
-  @queue.enter(thread, 1)
-  @entries.push((thread, at))
-
-  ready = max(Int(@lanes[Int(thread)].inputs_ready(at)), @now + 1)
-  issue = if ready > horizon { ready } else { ready + (~@full_cycles >> ready).trailing_zeros() }
-  edit op = @lanes[Int(thread)].ops[at]
-  if issue > horizon {
-    (op.issue, op.done) = (later, later)
-    return
-  }
-
-  edit booked = @bookings[issue]
-  booked[Int(thread)] += 1
-  if booked[0] + booked[1] == config.issue_width { @full_cycles |= u64(1) << issue }
-  @sent |= u64(Int(op.goes_away)) << (issue - 1)
-  (op.issue, op.done) = (u8(issue), if op.goes_away { later } else { u8(issue) + op.latency })
+inline fn Pipeline.enter(edit self, thread: Thread, count: Int) {
+  if count > @queue.room(thread) { panic("the queue has no room for these instructions") }
+  @queue.enter(thread, count)
 }
 
-fn Pipeline.find_finished(self) -> State {
-  var finished = State(0)
-  for thread in Thread.all {
-    if @lanes[Int(thread)].is_stopped and @queue.backlogs[Int(thread)] == 0 {
-      finished |= finished_bit(thread)
-    }
-  }
+inline fn Pipeline.sent_so_far(self) -> u32 { @slots.sent & ((u32(2) << @now) - 1) }
 
-  finished
-}
-
-fn Pipeline.sent_so_far(self) -> u32 { u32(@sent % (u64(1) << @now)) }
-
-fn Pipeline.load(edit self, states: States, state: State, returning: u32) {
-  var returns = Returns {}, rest = returning, batch = 1
-  while rest != 0 {
-    returns.cycles[batch] = u8(rest.trailing_zeros() + 1)
-    (rest, batch) = (rest & (rest - 1), batch + 1)
-  }
-
+inline fn Pipeline.load(edit self, states: States, state: State, returning: u16) {
+  @returns.set(returning)
   words = states.states.get(state >> 12)
-  @lanes[0].load(states.lanes.get(u32.wrap(words[0])), returns, edit @waiting[0])
-  @lanes[1].load(states.lanes.get(Int(words[0] >> 32)), returns, edit @waiting[1])
+  for at in 0..2 {
+    @lanes[at].load(states.lanes.get(u32.wrap(words[0] >> (32 * at))), @returns)
+  }
 
   flags = Int(words[1])
   @arbiter = Arbiter.favoring(states.config.policy, Thread.all[flags % 2])
   (@fetcher, @finished, @fetch_slots) = (Thread.all[flags / 2 % 2], state & 0b1100, flags >> 4)
-  (@queue, @now, @full_cycles, @sent) = (Queue(states.config.limits), 0, 0, 0)
-  @bookings.fill([0, 0])
-  @entries.clear()
+  (@queue, @slots, @now) = (Queue(states.config.limits), Slots(states.config.issue_width), 0)
+  @enter(:urgent, @lanes[0].waiting_count)
+  @enter(:background, @lanes[1].waiting_count)
 
-  for entry in 0..@waiting[0].size + @waiting[1].size {
-    thread = Thread.all[Int((words[2 + entry / 64] >> (entry % 64)) % 2)]
-    @enter(states.config, thread, @waiting[Int(thread)][@queue.backlogs[Int(thread)]])
+  @entry_count = @lanes[0].waiting_count + @lanes[1].waiting_count
+  var urgent = 0
+  for entry in 0..@entry_count {
+    if (words[2 + entry / 64] >> (entry % 64)) % 2 == 0 {
+      @book_again(entry, 0, urgent)
+      urgent += 1
+    } else {
+      @book_again(entry, 1, entry - urgent)
+    }
   }
 }
 
-fn Pipeline.save(edit self, edit states: States, returning: u32) -> State {
+inline fn Pipeline.book_again(edit self, entry: Int, side: Side, nth: Int) {
+  at = @lanes[side].waiting[nth]
+  @lanes[side].book(side, at, 1, edit @slots)
+  @entries[entry] = at * 2 + u16(side)
+}
+
+inline fn Pipeline.save(edit self, edit states: States, returning: u16) -> State {
+  now = @now
   batches = Batches {
-    were_away: max(@lanes[0].last_batch, @lanes[1].last_batch),
-    returned: (u64(returning) % (u64(1) << @now)).count_ones(),
+    were_away: u16(max(@lanes[0].last_batch, @lanes[1].last_batch)),
+    returned: u8((u32(returning) & ((u32(1) << now) - 1)).count_ones()),
     sent: @sent_so_far(),
   }
 
-  var lane_numbers = u64(0)
+  var words = [u64(0); 3 + max_entries / 64]
   for at in 0..2 {
-    @lanes[at].save(@now, batches, edit @words)
-    lane_numbers |= u64(states.lanes.add(@words)) << (32 * at)
+    words[0] |= u64(states.lanes.add(@lanes[at].save(now, batches))) << (32 * at)
   }
 
   is_fetching = @fetch_slots > 0
   fetcher = if is_fetching { Int(@fetcher) } else { 0 }
-  @words.clear()
-  @words.push(lane_numbers)
-  @words.push(u64(Int(@arbiter.favorite()) + fetcher * 2 + Int(@finished) + @fetch_slots * 16))
+  words[1] = u64(Int(@arbiter.favorite()) + fetcher * 2 + Int(@finished) + @fetch_slots * 16)
 
-  var owners = u64(0), count = 0
-  for (thread, at) in @entries {
-    if @lanes[Int(thread)].ops[at].issue <= @now { continue }
-    owners |= u64(Int(thread)) << count
-    count += 1
+  var size = 2, owners = u64(0), count = 0
+  for entry in @entries[..@entry_count] {
+    is_waiting = Int(@lanes[entry % 2].is_waiting(entry / 2, now))
+    owners |= u64(is_waiting & entry) <<% (count % 64)
+    count += is_waiting
     if count == 64 {
-      @words.push(owners)
-      (owners, count) = (0, 0)
+      words[size] = owners
+      (size, owners, count) = (size + 1, 0, 0)
     }
   }
 
-  @words.push(owners)
-  state = (u32(states.states.add(@words)) << 12) | @finished
+  words[size] = owners
+  state = (u32(states.states.add(words[..=size])) << 12) | @finished
   if not is_fetching { return state }
   if @lanes[fetcher].repeated != 0 { return state | u32(Int(Phase.repeater_fetches)) }
   state | (u32(@lanes[fetcher].least_nearness()) << 4) | u32(Int(Phase.urgent_asks) + fetcher)

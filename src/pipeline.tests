@@ -18,12 +18,13 @@ fn expect_core_timing(seed: Int) {
 
   var core = Core(config, programs[0], programs[1])
   var pipeline = Pipeline(), states = States(config), counters = [Counters {}; 2]
-  var state = pipeline.start(edit states, [true, true]), now = 0, returning = Set<Int>()
+  var state = states.first([true, true]), now = 0, returning = Set<Int>()
   while now < 400 and not core.is_idle() {
     asker = [Phase.urgent_asks, :background_asks].find(phase(state))
     token = if asker is some(at) { tokens[at].pop() else 0 } else { 0 }
     window = List.filled_by(horizon, n => Int(returning.has(now + n + 1)) << n).sum()
-    segment = pipeline.run(edit states, programs, state, token, u32(window), rng.below(horizon + 1))
+    question = Question { from: state, token, returning: u16(window) }
+    segment = pipeline.run(edit states, programs, question, rng.below(horizon + 1))
       else panic("a writer was too far back")
 
     for n in 0..horizon {

@@ -4,9 +4,9 @@ import arrays
 import ./away { Away }
 import ./bytecode { Instruction }
 import ./core { Config, Counters }
-import ./lane { horizon }
-import ./memo { Edge, Memo, Question, Visits }
-import ./pipeline { Pipeline, State, States }
+import ./memo { Edge, Memo, Visits }
+import ./pipeline { Pipeline, Question, State, States, finished_bits }
+import ./slots { horizon }
 import ./thread { Thread }
 import ./token { Token }
 import ./trace { Trace }
@@ -59,14 +59,9 @@ pub type Replay {
   pub cursor: Cursor,
 }
 
-pub fn Replay.new(
-  config: Config,
-  has_job: [Bool; 2],
-  keeps_tallies: Bool,
-  edit pipe: Pipeline,
-) -> Replay {
+pub fn Replay.new(config: Config, has_job: [Bool; 2], keeps_tallies: Bool) -> Replay {
   var states = States(config)
-  state = pipe.start(edit states, has_job)
+  state = states.first(has_job)
   Replay { config, states, memo: Memo(keeps_tallies), cursor: Cursor { state } }
 }
 
@@ -88,16 +83,13 @@ pub fn Replay.advance(edit self, goal: Goal, inputs: Inputs, edit pipe: Pipeline
 }
 
 fn Replay.has_reached(self, goal: Goal) -> Bool {
-  @cursor.now >= goal.cycle or @cursor.state & finished_bits(goal) != 0 or @has_issued(goal)
+  @cursor.now >= goal.cycle
+    or @cursor.state & finished_bits(goal.finished) != 0
+    or @has_issued(goal)
 }
 
 fn Replay.has_issued(self, goal: Goal) -> Bool {
   @cursor.issued[0] >= goal.issued[0] or @cursor.issued[1] >= goal.issued[1]
-}
-
-fn finished_bits(goal: Goal) -> State {
-  (if goal.finished[0] { pipeline.finished_bit(:urgent) } else { 0 })
-    | (if goal.finished[1] { pipeline.finished_bit(:background) } else { 0 })
 }
 
 // Stops before anything that's new, or that would reach the goal's issue count, pass its cycle, or
@@ -115,7 +107,7 @@ fn Replay.follow_known_edges(edit self, goal: Goal, inputs: Inputs) {
     offset,
     last_offset: goal.cycle - @cursor.away.base,
     budget,
-    finished: finished_bits(goal),
+    finished: finished_bits(goal.finished),
     miss_penalty: @config.miss_penalty,
     is_quiet: @cursor.away.is_empty(offset),
   }
@@ -244,8 +236,7 @@ fn Replay.run(
   inputs: Inputs,
   edit pipe: Pipeline,
 ) -> pipeline.Segment? {
-  Question { from, token, returning } = question
-  segment = pipe.run(edit @states, inputs.programs, from, token, returning, max_cycles)
+  segment = pipe.run(edit @states, inputs.programs, question, max_cycles)
   @work += work_per_segment + pipe.ops_handled()
   segment
 }

@@ -15,8 +15,7 @@ data Rig {
 }
 
 fn Rig.new(config: Config, programs: [List<Instruction>; 2]) -> Rig {
-  var pipe = Pipeline()
-  Rig { programs, replay: Replay(config, [true, true], keeps_tallies: true, edit pipe) }
+  Rig { programs, replay: Replay(config, [true, true], keeps_tallies: true) }
 }
 
 fn Rig.advance(edit self, goal: Goal) -> Progress {

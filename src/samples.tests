@@ -81,5 +81,5 @@ pub fn random_loop(edit rng: random.Rng, passes: Int) -> List<Instruction> {
 
 // Penalties on both sides of the one at which a miss is sent away.
 pub fn random_slow_config(edit rng: random.Rng, policy: Policy) -> Config {
-  Config { ..random_config(edit rng, policy), miss_penalty: [0, 5, 31, 32, 33, 70][rng.below(6)] }
+  Config { ..random_config(edit rng, policy), miss_penalty: [0, 5, 15, 16, 17, 70][rng.below(6)] }
 }

@@ -2,8 +2,8 @@
 import arrays
 import hint
 import ./away { Away, max_offset }
-import ./memo { Edge, Memo, Question, Visits }
-import ./pipeline { Phase, State }
+import ./memo { Edge, Memo, Visits }
+import ./pipeline { Phase, Question, State }
 import ./scoreboard { MissPenalty }
 import ./token { Token }
 
