@@ -1,54 +1,35 @@
 // The segments that a core has run, so that it needn't run them again.
 import ./core { Counters }
 import ./pipeline { Question, Segment, State, Tally }
-import ./slots { horizon }
+import ./spent { Spent }
 
-// A memo this full takes 16 MB.
+// A memo this full takes 12 MB.
 pub const max_edges = 1 << 18
 
 // A segment from a state, given a token. It's right if the batches of misses that return in its
 // cycles are those in `returning`.
-//
-// The first edge that's learned for a state and a token is filed under their hash. If other batches
-// return, those are hashed in to find the next edge to try, and so on.
 pub data Edge {
-  key: u64 = 0,    // the token above the state, or 0 in an empty slot
-  spent: u64 = 0,  // the counts in `spending`
+  key: u64 = 0,  // the token above the state, or 0 in an empty slot
+  spent: Spent = Spent {},
   to: State = 0,
   returning: u16 = 0,
   sent: u16 = 0,
-  hash: Hash = 0,
-  cycles: Span = 0,
-}
-
-// A hash has 24 bits.
-type Hash = u32 where it < 1 << 24
-
-type Span = u8 where it <= horizon
-
-// Packs what each thread issues, and then how many repeats each uses.
-pub fn spending(issued: [u16; 2], repeats: [u16; 2]) -> u64 {
-  u64(issued[0]) | (u64(issued[1]) << 16) | (u64(repeats[0]) << 32) | (u64(repeats[1]) << 48)
-}
-
-pub fn issued_in(spent: u64, at: Int) -> Int { u16.wrap(spent >> (16 * at)) }
-pub fn repeats_in(spent: u64, at: Int) -> Int { u16.wrap(spent >> (32 + 16 * at)) }
-
-inline fn key_of(question: Question) -> u64 { (u64(question.token) << 32) | u64(question.from) }
-
-inline fn within(returning: u16, cycles: Span) -> u16 {
-  u16.wrap(u32(returning) & ((u32(1) << cycles) - 1))
 }
 
 pub fn Edge.of(question: Question, segment: Segment) -> Edge {
   Edge {
     key: key_of(question),
-    spent: spending(segment.issued, segment.repeats_used),
+    spent: Spent(segment.issued, segment.repeats_used, segment.cycles),
     to: segment.to,
     returning: within(question.returning, segment.cycles),
     sent: segment.sent,
-    cycles: segment.cycles,
   }
+}
+
+inline fn key_of(question: Question) -> u64 { (u64(question.token) << 32) | u64(question.from) }
+
+inline fn within(returning: u16, cycles: Int) -> u16 {
+  u16.wrap(u32(returning) & ((u32(1) << (cycles % 32)) - 1))
 }
 
 // An edge's tallies, and how often it has been taken.
@@ -75,43 +56,42 @@ pub fn Memo.new(keeps_tallies: Bool) -> Memo {
   }
 }
 
-// Where a search ended. If the slot is empty, that's where the missing edge belongs.
-pub data Search { is_found: Bool, slot: Int, hash: Hash }
-
-pub inline fn find(edges: [Edge], question: Question) -> Search {
-  (key, mask) = (key_of(question), edges.size - 1)
-  var hash = mix(key)
-  var slot = home(hash, edges.size), cycles_tried = 0
+// Returns the slot of the edge that answers the question.
+//
+// How many of the coming returns matter depends on how long the edge is. So it looks for one with
+// none of them, then for one with the first, and so on.
+pub inline fn find(edges: [Edge], question: Question) -> Int? {
+  key = key_of(question)
+  var returning = u16(0), rest = question.returning
+  if rest != 0 { edges.prefetch(home(key, rest & ~(rest - 1), edges.size)) }
   loop {
-    edge = edges[slot]
-    if edge.key == key {
-      actual = within(question.returning, edge.cycles)
-      if actual == edge.returning { return Search { is_found: true, slot, hash } }
-
-      // Each edge in the chain is longer than the last, so no clash of hashes can make it a circle.
-      if edge.hash == hash and edge.cycles > cycles_tried {
-        hash = mix((u64(hash) << 32) | u64(actual))
-        (slot, cycles_tried) = (home(hash, edges.size), edge.cycles)
-        continue
+    var slot = home(key, returning, edges.size)
+    loop {
+      edge = edges[slot]
+      if edge.key == key and within(question.returning, edge.spent.cycles()) == edge.returning {
+        return slot
       }
-    } else if edge.key == 0 {
-      return Search { is_found: false, slot, hash }
+
+      if edge.key == 0 or (edge.key == key and edge.returning == returning) { break }
+      slot = (slot + 1) & (edges.size - 1)
     }
 
-    slot = (slot + 1) & mask
+    if rest == 0 { return none }
+    rest &= rest - 1
+    returning = question.returning ^ rest
   }
 }
 
-inline fn mix(word: u64) -> Hash { u32((word *% 0x9E37_79B9_7F4A_7C15) >> 40) }
-
-// Only a hash's top bits depend on all of the key.
-inline fn home(hash: Hash, slots: Int) -> Int { ((Int(hash) *% slots) >> 24) & (slots - 1) }
+inline fn home(key: u64, returning: u16, slots: Int) -> Int {
+  hash = (key +% (u64(returning) << 40)) *% 0x9E37_79B9_7F4A_7C15
+  Int(hash >> ((64 - slots.trailing_zeros()) % 64))
+}
 
 // Returns the edge's slot.
-pub fn Memo.add(edit self, search: Search, edge: Edge, tallies: [Tally; 2]) -> Int {
+pub fn Memo.add(edit self, edge: Edge, tallies: [Tally; 2]) -> Int {
   @size += 1
   if @size * (if @edges.size < sparse_slots { 8 } else { 2 }) > @edges.size { @grow() }
-  @file(Edge { ..edge, hash: search.hash }, Visits { tallies })
+  @file(edge, Visits { tallies })
 }
 
 fn Memo.grow(edit self) {
@@ -123,7 +103,7 @@ fn Memo.grow(edit self) {
 }
 
 inline fn Memo.file(edit self, edge: Edge, visits: Visits) -> Int {
-  var slot = home(edge.hash, @edges.size)
+  var slot = home(edge.key, edge.returning, @edges.size)
   while @edges[slot].key != 0 { slot = (slot + 1) & (@edges.size - 1) }
   @edges[slot] = edge
   if not @visits.is_empty() { @visits[slot] = visits }

@@ -152,7 +152,7 @@ pub simd fn Pipeline.run(
 // Issues, and chooses the thread that fetches.
 inline fn Pipeline.begin_cycle(edit self, config: Config, edit segment: Segment) {
   @now += 1
-  [urgent, background] = @slots.booked[@now]
+  (urgent, background) = (@slots.booked[0][@now], @slots.booked[1][@now])
   @queue.leave(:urgent, urgent)
   @queue.leave(:background, background)
   segment.issued = [segment.issued[0] + urgent, segment.issued[1] + background]

@@ -7,10 +7,11 @@ import ./core { Config, Counters }
 import ./memo { Edge, Memo, Visits }
 import ./pipeline { Pipeline, Question, State, States, finished_bits }
 import ./slots { horizon }
+import ./spent { Budget, Spent }
 import ./thread { Thread }
 import ./token { Token }
 import ./trace { Trace }
-import ./walk { Budget, Walk, as_seen_from }
+import ./walk { Walk, as_seen_from }
 
 pub data Inputs { programs: [List<Instruction>], traces: [Trace] }
 
@@ -118,11 +119,11 @@ fn Replay.follow_known_edges(edit self, goal: Goal, inputs: Inputs) {
   @cursor.move_to(walk.state, @cursor.away.base + walk.offset, walk.budget.spent_since(budget))
 }
 
-fn Cursor.move_to(edit self, state: State, now: Int, spent: u64) {
+fn Cursor.move_to(edit self, state: State, now: Int, spent: Spent) {
   (@state, @now) = (state, now)
   for at in 0..2 {
-    @issued[at] += memo.issued_in(spent, at)
-    @places[at].repeats += memo.repeats_in(spent, at)
+    @issued[at] += spent.issued(at)
+    @places[at].repeats += spent.repeats(at)
   }
 }
 
@@ -193,26 +194,20 @@ fn Replay.take_edge(
     returning: @cursor.away.returning(offset),
   }
 
-  search = memo.find(@memo.edges, question)
-  var slot = search.slot
-  if not search.is_found {
-    segment = try @run(question, horizon, inputs, edit pipe)
-    slot = @memo.add(search, Edge.of(question, segment), segment.tallies)
-  }
-
+  slot = memo.find(@memo.edges, question) else try @learn(question, inputs, edit pipe)
   var edge = @memo.edges[slot], short: Visits? = none
   reaches_issue = [0, 1].any(at => {
-    memo.issued_in(edge.spent, at) >= goal.issued[at] - @cursor.issued[at]
+    edge.spent.issued(at) >= goal.issued[at] - @cursor.issued[at]
   })
 
   // Near the goal, it goes a cycle at a time, and doesn't keep what it learns.
-  if reaches_issue or now + edge.cycles > goal.cycle {
+  if reaches_issue or now + edge.spent.cycles() > goal.cycle {
     segment = try @run(question, Int(not @has_reached(goal)), inputs, edit pipe)
     (edge, short) = (Edge.of(question, segment), Visits { tallies: segment.tallies, count: 1 })
   }
 
   for thread in Thread.all {
-    if memo.repeats_in(edge.spent, Int(thread)) > @repeats_left(thread, inputs) {
+    if edge.spent.repeats(Int(thread)) > @repeats_left(thread, inputs) {
       @switch(thread, 0, edit pipe)
       return false
     }
@@ -225,8 +220,14 @@ fn Replay.take_edge(
   }
 
   @cursor.away.send(offset, edge.sent, @config.miss_penalty)
-  @cursor.move_to(edge.to, now + edge.cycles, edge.spent)
+  @cursor.move_to(edge.to, now + edge.spent.cycles(), edge.spent)
   true
+}
+
+// Returns the new edge's slot.
+fn Replay.learn(edit self, question: Question, inputs: Inputs, edit pipe: Pipeline) -> Int? {
+  segment = try @run(question, horizon, inputs, edit pipe)
+  @memo.add(Edge.of(question, segment), segment.tallies)
 }
 
 fn Replay.run(

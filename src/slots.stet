@@ -9,24 +9,25 @@ pub type Cycle = u8
 pub const later = 64
 
 pub type Slots {
-  pub readonly booked: [[u8; 2]; horizon + 1] = [[0, 0]; horizon + 1],  // by each thread
-  width: Width,
+  pub readonly booked: [[u8; horizon + 1]; 2] = [[0; horizon + 1]; 2],  // by thread, then cycle
+  free: [u8; horizon + 1],
   full_cycles: u64 = 0,
 
   // Bit n is set if a batch of misses leaves in cycle n.
   pub sent: u32 = 0,
 }
 
-pub fn Slots.new(width: Width) -> Slots { Slots { width } }
+pub fn Slots.new(width: Width) -> Slots { Slots { free: [u8(width); horizon + 1] } }
 
 // Books a slot in the first cycle that has one, from `ready` on. Returns none if that's past the
 // end.
 pub inline fn Slots.book(edit self, thread: Side, ready: Cycle) -> Cycle? {
   if ready > horizon { return none }
   cycle = ready + (~@full_cycles >> ready).trailing_zeros()
-  edit counts = @booked.get(cycle) else return none
-  counts[thread] += 1
-  @full_cycles |= u64(Int(Int(counts[0]) + counts[1] == @width)) << cycle
+  if cycle > horizon { return none }
+  @booked[thread][cycle] += 1
+  @free[cycle] -= 1
+  @full_cycles |= u64(Int(@free[cycle] == 0)) << cycle
   u8(cycle)
 }
 

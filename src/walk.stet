@@ -1,26 +1,11 @@
 // The hot loop of a replay, which follows edges that are in the memo.
-import arrays
 import hint
 import ./away { Away, max_offset }
 import ./memo { Edge, Memo, Visits }
 import ./pipeline { Phase, Question, State }
 import ./scoreboard { MissPenalty }
+import ./spent { Budget }
 import ./token { Token }
-
-// How much more each thread may issue and repeat, as the four counts of `memo.spending`. Each
-// starts just far enough below its top bit that overspending sets that bit.
-pub type Budget { counts: u64 }
-
-const max_count = 0x7FFF
-const overspent: u64 = 0x8000_8000_8000_8000
-
-pub fn Budget.new(issued: [Int; 2], repeats: [Int; 2]) -> Budget {
-  Budget { counts: memo.spending(arrays.map(issued, start_for), arrays.map(repeats, start_for)) }
-}
-
-fn start_for(allowed: Int) -> u16 { u16(max_count - min(allowed, max_count)) }
-
-pub fn Budget.spent_since(self, earlier: Budget) -> u64 { @counts - earlier.counts }
 
 // The offsets are cycles, counted as Away counts them. A walk is quiet if no miss is away.
 pub data Walk {
@@ -62,7 +47,7 @@ pub fn Walk.go(
 }
 
 // These two are compiled apart, so that each loop has the registers to itself.
-fn Walk.quietly(
+simd fn Walk.quietly(
   edit self,
   asking: Phase,
   tokens: [Token],
@@ -74,7 +59,7 @@ fn Walk.quietly(
   @follow(asking, tokens, edges, edit visits, edit strip, is_quiet: true)
 }
 
-fn Walk.with_misses(
+simd fn Walk.with_misses(
   edit self,
   asking: Phase,
   tokens: [Token],
@@ -100,7 +85,7 @@ inline fn Walk.follow(
 
   (wanted, watched, miss_penalty) = (u32(Int(asking)), @finished | 3, @miss_penalty)
   last_offset = min(@last_offset, if is_quiet { 1 << 40 } else { max_offset })
-  var state = @state, offset: Size = @offset, counts = @budget.counts, count: Size = 0
+  var state = @state, offset: Size = @offset, budget = @budget, count: Size = 0
   if offset > last_offset { return 0 }
   loop {
     var token = Token(0), next = count
@@ -112,19 +97,18 @@ inline fn Walk.follow(
     }
 
     returning = if is_quiet { 0 } else { strip.returning(offset) }
-    search = memo.find(edges, Question { from: state, token, returning })
-    if not search.is_found { break }
-
-    edge = edges[search.slot]
-    if (counts +% edge.spent) & overspent != 0 or offset + edge.cycles > last_offset { break }
+    slot = memo.find(edges, Question { from: state, token, returning }) else break
+    edge = edges[slot]
+    (budget_after, offset_after) = (budget.after(edge.spent), offset + edge.spent.cycles())
+    if budget_after.is_overspent() or offset_after > last_offset { break }
     if is_quiet and edge.sent != 0 { break }
 
     if not is_quiet { strip.send(offset, edge.sent, miss_penalty) }
-    if search.slot < visits.size { visits[search.slot].count += 1 }
-    (state, offset, counts, count) = (edge.to, offset + edge.cycles, counts +% edge.spent, next)
+    if slot < visits.size { visits[slot].count += 1 }
+    (state, offset, budget, count) = (edge.to, offset_after, budget_after, next)
   }
 
-  (@state, @offset, @budget) = (state, offset, Budget { counts })
+  (@state, @offset, @budget) = (state, offset, budget)
   count
 }
 
