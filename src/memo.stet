@@ -1,7 +1,9 @@
 // The segments that a core has run, so that it needn't run them again.
+import hint
 import ./core { Counters }
 import ./pipeline { Question, Segment, State, Tally }
 import ./spent { Spent }
+import ./token { Token }
 
 // A memo this full takes 12 MB.
 pub const max_edges = 1 << 18
@@ -12,17 +14,18 @@ pub data Edge {
   key: u64 = 0,  // the token above the state, or 0 in an empty slot
   spent: Spent = Spent {},
   to: State = 0,
-  returning: u16 = 0,
-  sent: u16 = 0,
+  misses: u32 = 0,  // `sent` above `returning`
 }
+
+pub inline fn Edge.returning(self) -> u16 { u16.wrap(@misses) }
+pub inline fn Edge.sent(self) -> u16 { u16(@misses >> 16) }
 
 pub fn Edge.of(question: Question, segment: Segment) -> Edge {
   Edge {
     key: key_of(question),
     spent: Spent(segment.issued, segment.repeats_used, segment.cycles),
     to: segment.to,
-    returning: within(question.returning, segment.cycles),
-    sent: segment.sent,
+    misses: (u32(segment.sent) << 16) | within(question.returning, segment.cycles),
   }
 }
 
@@ -68,11 +71,11 @@ pub inline fn find(edges: [Edge], question: Question) -> Int? {
     var slot = home(key, returning, edges.size)
     loop {
       edge = edges[slot]
-      if edge.key == key and within(question.returning, edge.spent.cycles()) == edge.returning {
+      if edge.key == key and within(question.returning, edge.spent.cycles()) == edge.returning() {
         return slot
       }
 
-      if edge.key == 0 or (edge.key == key and edge.returning == returning) { break }
+      if edge.key == 0 or (edge.key == key and edge.returning() == returning) { break }
       slot = (slot + 1) & (edges.size - 1)
     }
 
@@ -82,9 +85,22 @@ pub inline fn find(edges: [Edge], question: Question) -> Int? {
   }
 }
 
+// The same, for an edge in which no misses leave or return.
+pub inline fn find_quiet(edges: [Edge], from: State, token: Token) -> Int? {
+  key = key_of(Question { from, token, returning: 0 })
+  var slot = home(key, 0, edges.size)
+  while edges[slot].key != key or edges[slot].misses != 0 {
+    hint.cold_path()
+    if edges[slot].key == 0 { return none }
+    slot = (slot + 1) & (edges.size - 1)
+  }
+
+  slot
+}
+
 inline fn home(key: u64, returning: u16, slots: Int) -> Int {
   hash = (key +% (u64(returning) << 40)) *% 0x9E37_79B9_7F4A_7C15
-  Int(hash >> ((64 - slots.trailing_zeros()) % 64))
+  Int.wrap(hash >> ((64 - slots.trailing_zeros()) % 64))
 }
 
 // Returns the edge's slot.
@@ -103,7 +119,7 @@ fn Memo.grow(edit self) {
 }
 
 inline fn Memo.file(edit self, edge: Edge, visits: Visits) -> Int {
-  var slot = home(edge.key, edge.returning, @edges.size)
+  var slot = home(edge.key, edge.returning(), @edges.size)
   while @edges[slot].key != 0 { slot = (slot + 1) & (@edges.size - 1) }
   @edges[slot] = edge
   if not @visits.is_empty() { @visits[slot] = visits }

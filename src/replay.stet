@@ -96,7 +96,7 @@ fn Replay.has_issued(self, goal: Goal) -> Bool {
 // Stops before anything that's new, or that would reach the goal's issue count, pass its cycle, or
 // need another stretch of a trace.
 fn Replay.follow_known_edges(edit self, goal: Goal, inputs: Inputs) {
-  if @has_issued(goal) { return }
+  if @has_reached(goal) { return }
   budget = Budget(
     issued: arrays.map([0, 1], at => goal.issued[at] - @cursor.issued[at] - 1),
     repeats: arrays.map(Thread.all, thread => @repeats_left(thread, inputs)),
@@ -219,7 +219,7 @@ fn Replay.take_edge(
     visits.count += 1
   }
 
-  @cursor.away.send(offset, edge.sent, @config.miss_penalty)
+  @cursor.away.send(offset, edge.sent(), @config.miss_penalty)
   @cursor.move_to(edge.to, now + edge.spent.cycles(), edge.spent)
   true
 }

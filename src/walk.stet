@@ -36,29 +36,20 @@ pub fn Walk.go(
     }
 
     tokens = if is_urgent { urgent[counts[0]..] } else { background[counts[1]..] }
-    counts[Int(not is_urgent)] += if @is_quiet {
-      @quietly(asking, tokens, known.edges, edit known.visits, edit strip)
-    } else {
+    counts[Int(not is_urgent)] += if not @is_quiet {
       @with_misses(asking, tokens, known.edges, edit known.visits, edit strip)
+    } else if known.visits.is_empty() {
+      @quietly(asking, tokens, known.edges)
+    } else {
+      @quietly_with_visits(asking, tokens, known.edges, edit known.visits)
     }
 
     if pipeline.phase(@state) != other or @state & @finished != 0 { return counts }
   }
 }
 
-// These two are compiled apart, so that each loop has the registers to itself.
-simd fn Walk.quietly(
-  edit self,
-  asking: Phase,
-  tokens: [Token],
-  edges: [Edge],
-  edit visits: [Visits],
-  edit strip: Away,
-) -> Int {
-  hint.no_inline()
-  @follow(asking, tokens, edges, edit visits, edit strip, is_quiet: true)
-}
-
+// The three loops below read only one thread's tokens, and return how many. They're compiled apart,
+// so that each has the registers to itself.
 simd fn Walk.with_misses(
   edit self,
   asking: Phase,
@@ -67,48 +58,93 @@ simd fn Walk.with_misses(
   edit visits: [Visits],
   edit strip: Away,
 ) -> Int {
+  require edges.size.is_power_of_two()
+
   hint.no_inline()
-  @follow(asking, tokens, edges, edit visits, edit strip, is_quiet: false)
+
+  (last_offset, miss_penalty) = (min(@last_offset, max_offset), @miss_penalty)
+  if @offset > last_offset { return 0 }
+  var offset: Size = @offset, budget = @budget
+  count = follow(edit @state, asking, @finished, tokens, (from, token) => {
+    slot = try memo.find(edges, Question { from, token, returning: strip.returning(offset) })
+    edge = edges[slot]
+    (budget_after, offset_after) = (budget.after(edge.spent), offset + edge.spent.cycles())
+    if budget_after.is_overspent() or offset_after > last_offset { return none }
+
+    strip.send(offset, edge.sent(), miss_penalty)
+    if slot < visits.size { visits[slot].count += 1 }
+    (offset, budget) = (offset_after, budget_after)
+    edge.to
+  })
+
+  (@offset, @budget) = (offset, budget)
+  count
 }
 
-// Reads only one thread's tokens, and returns how many. A quiet walk can't send a miss away.
-inline fn Walk.follow(
+simd fn Walk.quietly(edit self, asking: Phase, tokens: [Token], edges: [Edge]) -> Int {
+  hint.no_inline()
+  @follow_quietly(asking, tokens, edges, _ => {})
+}
+
+simd fn Walk.quietly_with_visits(
   edit self,
   asking: Phase,
   tokens: [Token],
   edges: [Edge],
   edit visits: [Visits],
-  edit strip: Away,
-  is_quiet: Bool,
+) -> Int {
+  hint.no_inline()
+  @follow_quietly(asking, tokens, edges, slot => { visits[slot].count += 1 })
+}
+
+inline fn Walk.follow_quietly(
+  edit self,
+  asking: Phase,
+  tokens: [Token],
+  edges: [Edge],
+  visit: fn(Int),
 ) -> Int {
   require edges.size.is_power_of_two()
 
-  (wanted, watched, miss_penalty) = (u32(Int(asking)), @finished | 3, @miss_penalty)
-  last_offset = min(@last_offset, if is_quiet { 1 << 40 } else { max_offset })
-  var state = @state, offset: Size = @offset, budget = @budget, count: Size = 0
-  if offset > last_offset { return 0 }
+  var cycles_left: Size = min(@last_offset - @offset, 1 << 40), budget = @budget
+  allowed = cycles_left
+  count = follow(edit @state, asking, @finished, tokens, (from, token) => {
+    slot = try memo.find_quiet(edges, from, token)
+    edge = edges[slot]
+    if budget.after(edge.spent).is_overspent() or edge.spent.cycles() > cycles_left { return none }
+
+    visit(slot)
+    (cycles_left, budget) = (cycles_left - edge.spent.cycles(), budget.after(edge.spent))
+    edge.to
+  })
+
+  (@offset, @budget) = (@offset + allowed - cycles_left, budget)
+  count
+}
+
+// `step` takes an edge and returns where it leads, or returns none if it can't.
+inline fn follow(
+  edit last_state: State,
+  asking: Phase,
+  finished: State,
+  tokens: [Token],
+  step: fn(State, Token) -> State?,
+) -> Int {
+  (wanted, watched) = (u32(Int(asking)), finished | 3)
+  var state = last_state, count: Size = 0
   loop {
-    var token = Token(0), next = count
     if state & watched == wanted {
-      token = as_seen_from(state, tokens.get(count) else break)
-      next += 1
-    } else if state & watched != 0 and state & watched != 3 {
+      token = tokens.get(count) else break
+      state = step(state, as_seen_from(state, token)) else break
+      count += 1
+    } else if state & watched == 0 or state & watched == 3 {
+      state = step(state, 0) else break
+    } else {
       break
     }
-
-    returning = if is_quiet { 0 } else { strip.returning(offset) }
-    slot = memo.find(edges, Question { from: state, token, returning }) else break
-    edge = edges[slot]
-    (budget_after, offset_after) = (budget.after(edge.spent), offset + edge.spent.cycles())
-    if budget_after.is_overspent() or offset_after > last_offset { break }
-    if is_quiet and edge.sent != 0 { break }
-
-    if not is_quiet { strip.send(offset, edge.sent, miss_penalty) }
-    if slot < visits.size { visits[slot].count += 1 }
-    (state, offset, budget, count) = (edge.to, offset_after, budget_after, next)
   }
 
-  (@state, @offset, @budget) = (state, offset, budget)
+  last_state = state
   count
 }
 
