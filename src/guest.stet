@@ -2,7 +2,7 @@
 import ./bytecode { register_count }
 import ./machine { Address, memory_words }
 import ./scoreboard { cache_slots, line_words }
-import ./token
+import ./token { Writer }
 
 pub data Guest {
   registers: [u32; register_count] = [0; register_count],
@@ -14,8 +14,8 @@ pub data Guest {
 // that's too far back to name.
 pub data Cache {
   lines: [u32; cache_slots] = [memory_words; cache_slots],
-  last_writers: [Int; cache_slots] = [-256; cache_slots],
-  writers: Int = 0,
+  last_writers: [Writer; cache_slots] = [-256; cache_slots],
+  writers: Writer = 0,
 }
 
 // Returns twice the nearness of the slot's last writer, plus 1 for a miss. `start` is the number of
@@ -24,8 +24,8 @@ pub inline fn Cache.look_up(
   edit self,
   address: Address,
   is_store: Bool,
-  start: Int,
-  edit writers: Int,
+  start: Writer,
+  edit writers: Writer,
 ) -> u32 {
   line = address / line_words
   slot = line % cache_slots

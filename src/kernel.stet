@@ -2,23 +2,31 @@
 // value in each pass, and most columns can be computed whole, with vector instructions.
 //
 // What ties one pass to the next is the memory and the registers that are carried over. A register
-// that's only scaled and offset, or only summed, has a vector form too. The rest are interpreted a
-// pass at a time, between the columns that they need and those that need them.
+// that's only scaled and offset, or only folded into, has a vector form too. The rest are
+// interpreted a pass at a time, between the columns that they need and those that need them.
+part columns
+
 import hint
 import ./dataflow { Graph, Id, Node, Operator }
 import ./guest { Cache, Guest }
 import ./machine { Address, memory_words }
-import ./token { Token }
+import ./token { Token, Writer }
 
 pub const passes = 256
 
 type Column = [u32; passes]
 
+// A column for every Id.
+type Table = [Column; 256]
+
 // A register whose value at the start of a pass is the node `start`, and at its end `end`.
 data Carry { register: Int, start: Id, end: Id }
 
-// A register that only has `term` added to it in each pass, or xored into it.
-data Sum { register: Int, is_xor: Bool, term: Id }
+// A register that no pass reads, except to fold `term` into it.
+data Fold { register: Int, how: Folding, term: Id }
+
+// `replace` keeps the term of the last pass whose mask has the given value.
+type Folding = add | bit_xor | replace(mask: Id, is_set: Bool)
 
 // A step of the part that's interpreted, which sets the column `to`.
 data Step { action: Action, to: Id, a: Id, b: Id = 0, c: Id = 0 }
@@ -39,6 +47,9 @@ type Action =
   | store
   | carry
 
+// A load, one operation on its value, and a store of the result to the same address.
+data Update { address: Id, loaded: Id, operator: Operator, operand: Id, stored: Id }
+
 data Lookup { to: Id, address: Id, is_store: Bool }
 
 // The fields are in the order in which they're run.
@@ -49,9 +60,10 @@ pub type Kernel {
   early: List<Id> = [],
   carries: List<Carry> = [],
   steps: List<Step> = [],
+  update: Update? = none,  // in place of the steps, if that's all they do
   lookups: List<Lookup> = [],
   late: List<Id> = [],
-  sums: List<Sum> = [],
+  folds: List<Fold> = [],
   results: List<Int> = [],  // the other registers that change
 }
 
@@ -147,7 +159,21 @@ pub fn Kernel.of(take graph: Graph) -> Kernel? {
     kernel.steps.push(Step { action: :carry, to: carry.start, a: carry.end })
   }
 
+  kernel.update = as_update(kernel.steps)
   kernel
+}
+
+fn as_update(steps: [Step]) -> Update? {
+  [load, change, store] = steps else return none
+  operator = try Operator.all.get(Int(change.action))
+  is_update = load.action is :load
+    and store.action is :store
+    and store.a == load.a
+    and change.a == load.to
+    and change.b != load.to
+    and store.b == change.to
+  if not is_update { return none }
+  Update { address: load.a, loaded: load.to, operator, operand: change.b, stored: change.to }
 }
 
 // Decides how each register gets from pass to pass, and returns which nodes have to be computed.
@@ -162,9 +188,9 @@ fn Kernel.sort_registers(edit self, shapes: [Shape]) -> List<Bool> {
     :start(register) = node else continue
     (start, end) = (u8(id), @graph.ends[register])
     if end == start { continue }
-    if uses[start] == 1 and uses[end] == 1 and sum_of(register, start, nodes[end]) is some(sum) {
-      @sums.push(sum)
-      is_needed[sum.term] = true
+    if uses[start] == 1 and uses[end] == 1 and fold_of(register, start, nodes[end]) is some(fold) {
+      @folds.push(fold)
+      for input in nodes[end].inputs() { is_needed[input] = true }
       continue
     }
 
@@ -182,10 +208,16 @@ fn Kernel.sort_registers(edit self, shapes: [Shape]) -> List<Bool> {
   is_needed
 }
 
-fn sum_of(register: Int, start: Id, end: Node) -> Sum? {
-  :binary(operator, a, b) = end else return none
-  if operator is not :add | :bit_xor or (a != start and b != start) { return none }
-  Sum { register, is_xor: operator is :bit_xor, term: if a == start { b } else { a } }
+fn fold_of(register: Int, start: Id, end: Node) -> Fold? {
+  (how, a, b): (Folding, Id, Id) = match end {
+    :binary(:add, a, b) => (:add, a, b)
+    :binary(:bit_xor, a, b) => (:bit_xor, a, b)
+    :select(mask, a, b) => (:replace(mask, is_set: b == start), a, b)
+    else => return none
+  }
+
+  if a != start and b != start { return none }
+  Fold { register, how, term: if a == start { b } else { a } }
 }
 
 fn step_for(to: Id, node: Node) -> Step {
@@ -196,215 +228,4 @@ fn step_for(to: Id, node: Node) -> Step {
     :store(a, b, _) => Step { action: :store, to, a, b }
     :constant(_) | :start(_) | :lookup(_, _, _) => panic("this node is never a step")
   }
-}
-
-// Room for the columns, which all kernels can share.
-pub type Columns { all: List<Column> = [] }
-
-pub fn Columns.new() -> Columns { Columns {} }
-
-// Executes passes from the loop's head, until there have been about `max_passes` or the next would
-// leave the loop. Gives their tokens to `emit`, and returns how many there were.
-pub fn Kernel.run(
-  self,
-  edit guest: Guest,
-  edit columns: Columns,
-  max_passes: Int,
-  emit: fn([Token]),
-) -> Int {
-  columns.all.grow_to(@graph.nodes.size, [0; passes])
-  compute(@graph.nodes, @uniform, guest, edit columns.all)
-  (at_zero, at_one) = (@values_if_carried(0, guest), @values_if_carried(1, guest))
-  strides = @inductions.map(carry => Affine {
-    scale: at_one[carry.end] -% at_zero[carry.end],
-    offset: at_zero[carry.end],
-  })
-
-  var total = 0, count = passes
-  while count == passes and total < max_passes {
-    count = @run_batch(strides, edit guest, edit columns.all)
-    emit(columns.all[@graph.token][..count])
-    total += count
-  }
-
-  total
-}
-
-data Affine { scale: u32, offset: u32 }
-
-inline fn Affine.apply(self, value: u32) -> u32 { value *% @scale +% @offset }
-
-// Evaluates the affine nodes, as if each register that changes started with the same value.
-fn Kernel.values_if_carried(self, value: u32, guest: Guest) -> List<u32> {
-  var values = List<u32>()
-  for id, node in @graph.nodes {
-    values.push(match node {
-      :constant(number) => number
-      :start(register) => if @graph.ends[register] == id {
-        guest.registers[register]
-      } else {
-        value
-      }
-      :binary(operator, a, b) => operator.apply(values[a], values[b])
-      :select(mask, a, b) => if values[mask] != 0 { values[a] } else { values[b] }
-      :load(_, _) | :store(_, _, _) | :lookup(_, _, _) => 0
-    })
-  }
-
-  values
-}
-
-// Returns how many passes stayed in the loop. Only those take effect.
-fn Kernel.run_batch(self, strides: [Affine], edit guest: Guest, edit columns: [Column]) -> Int {
-  for at, carry in @inductions {
-    fill_induction(edit columns[carry.start], guest.registers[carry.register], strides[at])
-  }
-
-  compute(@graph.nodes, @early, guest, edit columns)
-  count = passes_before_leaving(columns[@graph.leaves])
-  if count == 0 { return 0 }
-
-  for carry in @carries { columns[carry.start][0] = guest.registers[carry.register] }
-  if not @steps.is_empty() { interpret(@steps, count, edit guest.memory, edit columns) }
-  if not @lookups.is_empty() { look_up(@lookups, count, edit guest.cache, edit columns) }
-  compute(@graph.nodes, @late, guest, edit columns)
-
-  for sum in @sums {
-    accumulate(edit guest.registers[sum.register], sum.is_xor, columns[sum.term][..count])
-  }
-
-  for register in @results {
-    guest.registers[register] = columns[@graph.ends[register]][count - 1]
-  }
-
-  count
-}
-
-// After this many passes of an induction, the rest can be computed that many at a time.
-const leap = 32
-
-simd fn fill_induction(edit column: Column, first: u32, stride: Affine) {
-  var row = [first; leap], by_leap = stride
-  for at in 1..leap { row[at] = stride.apply(row[at - 1]) }
-  for _ in 0..leap.trailing_zeros() {
-    by_leap = Affine {
-      scale: by_leap.scale *% by_leap.scale,
-      offset: by_leap.apply(by_leap.offset),
-    }
-  }
-
-  for start in 0..passes by leap {
-    for at in 0..leap { column[start + at] = row[at] }
-    for at in 0..leap { row[at] = by_leap.apply(row[at]) }
-  }
-}
-
-simd fn compute(nodes: [Node], ids: [Id], guest: Guest, edit columns: [Column]) {
-  for id in ids {
-    compute_column(nodes[id], guest, columns[..id], edit columns[id])
-  }
-}
-
-inline fn compute_column(node: Node, guest: Guest, earlier: [Column], edit out: Column) {
-  match node {
-    :constant(number) => out.fill(number)
-    :start(register) => out.fill(guest.registers[register])
-    :binary(operator, a, b) => {
-      (left, right) = (earlier[a], earlier[b])
-      match operator {
-        :add => combine(:add, left, right, edit out)
-        :subtract => combine(:subtract, left, right, edit out)
-        :multiply => combine(:multiply, left, right, edit out)
-        :bit_and => combine(:bit_and, left, right, edit out)
-        :bit_or => combine(:bit_or, left, right, edit out)
-        :bit_xor => combine(:bit_xor, left, right, edit out)
-        :shift_left => combine(:shift_left, left, right, edit out)
-        :shift_right => combine(:shift_right, left, right, edit out)
-        :equal => combine(:equal, left, right, edit out)
-        :less => combine(:less, left, right, edit out)
-      }
-    }
-    :select(mask, a, b) => {
-      (masks, left, right) = (earlier[mask], earlier[a], earlier[b])
-      for at in 0..passes { out[at] = selected(masks[at], left[at], right[at]) }
-    }
-    :load(address, _) => {
-      addresses = earlier[address]
-      for at in 0..passes { out[at] = loaded(guest.memory, addresses[at]) }
-    }
-    :store(_, _, _) | :lookup(_, _, _) => panic("this node has no vector form")
-  }
-}
-
-inline fn combine(operator: Operator, left: Column, right: Column, edit out: Column) {
-  for at in 0..passes { out[at] = operator.apply(left[at], right[at]) }
-}
-
-inline fn selected(mask: u32, a: u32, b: u32) -> u32 { (a & mask) | (b & ~mask) }
-
-inline fn loaded(memory: [u32; memory_words], address: u32) -> u32 {
-  if address < memory_words { memory[address] } else { 0 }
-}
-
-simd fn passes_before_leaving(leaves: Column) -> Int {
-  var any = u32(0)
-  for mask in leaves { any |= mask }
-  if any == 0 { passes } else { leaves.find_where(mask => mask != 0) else passes }
-}
-
-simd fn accumulate(edit register: u32, is_xor: Bool, terms: [u32]) {
-  var total = register
-  if is_xor {
-    for term in terms { total ^= term }
-  } else {
-    for term in terms { total +%= term }
-  }
-
-  register = total
-}
-
-type Count = Int where 1 <= it <= passes
-
-fn interpret(
-  steps: [Step],
-  count: Count,
-  edit memory: [u32; memory_words],
-  edit columns: [Column],
-) {
-  hint.no_inline()
-  for pass in 0..count {
-    for step in steps {
-      (a, b) = (columns[step.a][pass], columns[step.b][pass])
-      match step.action {
-        :add => columns[step.to][pass] = Operator.add.apply(a, b)
-        :subtract => columns[step.to][pass] = Operator.subtract.apply(a, b)
-        :multiply => columns[step.to][pass] = Operator.multiply.apply(a, b)
-        :bit_and => columns[step.to][pass] = Operator.bit_and.apply(a, b)
-        :bit_or => columns[step.to][pass] = Operator.bit_or.apply(a, b)
-        :bit_xor => columns[step.to][pass] = Operator.bit_xor.apply(a, b)
-        :shift_left => columns[step.to][pass] = Operator.shift_left.apply(a, b)
-        :shift_right => columns[step.to][pass] = Operator.shift_right.apply(a, b)
-        :equal => columns[step.to][pass] = Operator.equal.apply(a, b)
-        :less => columns[step.to][pass] = Operator.less.apply(a, b)
-        :select => columns[step.to][pass] = selected(columns[step.c][pass], a, b)
-        :load => columns[step.to][pass] = loaded(memory, a)
-        :store => if a < memory_words { memory[a] = b }
-        :carry => if pass + 1 < passes { columns[step.to][pass + 1] = a }
-      }
-    }
-  }
-}
-
-fn look_up(lookups: [Lookup], count: Count, edit cache: Cache, edit columns: [Column]) {
-  hint.no_inline()
-  var writers = cache.writers
-  for pass in 0..count {
-    start = writers
-    for lookup in lookups {
-      address = Address.of(columns[lookup.address][pass]) else continue
-      columns[lookup.to][pass] = cache.look_up(address, lookup.is_store, start, edit writers)
-    }
-  }
-
-  cache.writers = writers
 }

@@ -24,8 +24,11 @@ const nearness_before_token = 253
 
 pub fn pack(outcomes: u32, accesses: u32) -> Token { (outcomes <<% 24) | accesses }
 
-// Writers are numbered in order, and `start` is the number of the last one before the token.
-pub fn nearness(writer: Int, start: Int) -> u8 {
+// Writers are numbered in order. Those from before the count began have negative numbers.
+pub type Writer = Int where -(1 << 62) < it < 1 << 62
+
+// `start` is the last writer before the token.
+pub inline fn nearness(writer: Writer, start: Writer) -> u8 {
   u8(max(writer - start + nearness_before_token, 0))
 }
 

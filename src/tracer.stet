@@ -6,7 +6,7 @@ import ./dataflow
 import ./guest { Guest }
 import ./kernel { Columns, Kernel }
 import ./machine { Address, Fault, Status, memory_words }
-import ./token { Token, max_accesses, max_outcomes }
+import ./token { Token, Writer, max_accesses, max_outcomes }
 import ./trace { Stretch }
 
 // Instructions are interpreted for this many tokens, and then it looks for a loop where it stands.
@@ -67,7 +67,7 @@ fn Tracer.run_kernel(
 }
 
 // The tokens of a batch, and the one that's being made, whose accesses count writers from `start`.
-data Draft { count: Int = 0, outcomes: u32 = 1, accesses: u32 = 0, shift: Shift = 0, start: Int }
+data Draft { count: Int = 0, outcomes: u32 = 1, accesses: u32 = 0, shift: Shift = 0, start: Writer }
 
 type Shift = Int where 0 <= it <= 8 * max_accesses
 
@@ -210,7 +210,7 @@ inline fn Tracer.address(edit self, instruction: Instruction, at: Int) -> Addres
 }
 
 inline fn Tracer.access(edit self, edit draft: Draft, address: Address, is_store: Bool) {
-  var writers = @guest.cache.writers
+  var writers: Writer = @guest.cache.writers
   found = @guest.cache.look_up(address, is_store, draft.start, edit writers)
   @guest.cache.writers = writers
   draft.accesses |= (found / 2) <<% draft.shift

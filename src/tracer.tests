@@ -67,6 +67,9 @@ test "each way of carrying a value from pass to pass gives the interpreter's res
     "add r2, r2, r1 / set r1, 5 / mul r3, r3, r3 / add r3, r3, r5",
     "and r6, r5, 15 / load r1, r6, 0 / add r1, r1, r5 / store r1, r6, 1 / xor r2, r2, r1",
     "and r6, r5, 3 / beq r6, r0, on / sub r1, r1, r5 / store r1, r5, 0 / on: load r2, r5, 1",
+    "and r6, r5, 63 / load r1, r6, 0 / xor r1, r1, r5 / store r1, r6, 0 / add r2, r2, r1",
+    "and r6, r5, 6 / beq r6, r0, on / load r1, r6, 0 / add r3, r1, 1 / store r3, r6, 0 / on:",
+    "and r6, r5, 5 / beq r6, r0, on / add r1, r5, 9 / jump end / on: set r2, 4 / end:",
     "mul r6, r5, 100 / sub r6, r0, r6 / load r1, r6, 120000",
     "load r1, r5, 0 / bne r1, r0, top / set r2, 500 / beq r5, r2, out",
   )
