@@ -46,7 +46,7 @@ pub fn results(programs: [List<Instruction>; 2], config: Config, max_cycles: Cyc
   }
 }
 
-// The work in a tracer's turn starts small, for a short job's sake, and doubles each time.
+// The work in a tracer's turn starts small, for a short job's sake, and grows each time.
 const first_budget = 1 << 10
 const max_budget = 1 << 20
 
@@ -58,13 +58,15 @@ const turn_bytes = 1 << 19
 const ample_trace_bytes = 16 << 20
 const max_trace_bytes = 128 << 20
 
-// The tracer is none during its turn. `latest` is the number of the first stretch that it made in
-// its last one, or none if it made none, as in a loop with no outcomes.
+// How many turns a tracer may be ahead of its fastest reader.
+const max_lead = 4
+
+// The tracer is none during its turn. `starts` has the first stretch of each of its last turns.
 data Source {
   tracer: Tracer? = Tracer(),
   status: Status = :running,
   budget: Int = first_budget,
-  latest: Int? = 0,
+  starts: [Int; max_lead] = [0; max_lead],
 }
 
 // The measurement is none during its turn, and once it has ended. The rest is as of its last turn.
@@ -131,23 +133,24 @@ fn Survey.next_turn(edit self) -> Turn? {
   @tracing_turn(ample_trace_bytes) else @reading_turn() else @tracing_turn(max_trace_bytes)
 }
 
-// A tracer stays one turn ahead of its fastest reader.
 fn Survey.tracing_turn(edit self, max_bytes: Int) -> Turn? {
   if @traces.sum(trace => trace.bytes) > max_bytes { return none }
   for at in 0..2 {
     edit source = @sources[at]
-    is_wanted = @readers.any(
-      reader => not reader.has_ended and match source.latest {
-        some(latest) => reader.reach(at) >= latest
-        none => reader.progress == :needs_trace(Thread.all[at], @traces[at].end())
-      }
-    )
+    is_wanted =
+      @readers.any(reader => not reader.has_ended and source.is_wanted_by(reader, at, @traces[at]))
     if is_wanted and source.status is :running and source.tracer.take() is some(tracer) {
       return :tracing(at, tracer, source.budget)
     }
   }
 
   none
+}
+
+// A loop with no outcomes makes no stretches, so its tracer can't get ahead, and waits to be asked.
+fn Source.is_wanted_by(self, reader: Reader, at: Int, made: Trace) -> Bool {
+  if @starts[max_lead - 1] < made.end() { return reader.reach(at) >= @starts[0] }
+  reader.progress == :needs_trace(Thread.all[at], made.end())
 }
 
 // The last stretch of a trace that the reader has asked for.
@@ -207,9 +210,10 @@ fn Survey.agenda(self, job: Int) -> Agenda {
 fn Survey.record(edit self, take outcome: Outcome) {
   match take outcome {
     :traced(at, tracer, stretches) => {
-      budget = min(@sources[at].budget * 2, max_budget)
-      latest = if stretches.is_empty() { none } else { @traces[at].end() }
-      @sources[at] = Source { status: tracer.status, tracer, budget, latest }
+      budget = min(@sources[at].budget * 4, max_budget)
+      starts =
+        arrays.filled_by<max_lead, Int>(n => @sources[at].starts.get(n + 1) else @traces[at].end())
+      @sources[at] = Source { status: tracer.status, tracer, budget, starts }
       @traces[at].extend(stretches)
     }
     :read_on(at, measurement, progress) => {
