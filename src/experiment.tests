@@ -2,6 +2,7 @@ import arrays
 import random
 import ./arbiter { Policy }
 import ./assembler
+import ./plain_experiment { plain_overlap, plain_run }
 import ./samples { program, random_loop, random_program, random_slow_config }
 import ./waiting_queue { Limits }
 
@@ -25,7 +26,7 @@ fn straight_line(size: Size) -> Text { "add r1, r1, 1\n".repeat(size - 1) + "hal
 test "by turns, each job runs at half speed until the shorter one ends" {
   experiment = narrow(:turns, straight_line(300), straight_line(100))
   Results { overlap, together, alone, .. } = experiment.run()
-  expect overlap == experiment.plain_overlap()
+  expect overlap == plain_overlap(experiment)
   expect overlap.cycles == 201
   expect overlap.shares.all(share => share.issued == 100 and share.cycles_alone == 101)
   expect together.map(ending => ending.cycle) == [401, 201]
@@ -70,15 +71,18 @@ test "a comparison tries each policy with each reservation" {
 }
 
 fn expect_plain_results(experiment: Experiment) {
-  expect survey.results(experiment.programs, experiment.config, experiment.max_cycles)
-    == experiment.plain_run()
+  Experiment { programs, config, max_cycles } = experiment
+  expected = plain_run(experiment)
+  expect survey.results(programs, config, max_cycles) == expected
+  expect direct.results(programs, config, max_cycles) == expected
 }
 
 fn expect_plain_overlaps(experiment: Experiment) {
   configs = experiment.compare().map(trial => trial.config)
-  for at, overlap in survey.overlaps(experiment.programs, configs, experiment.max_cycles) {
-    expect overlap == Experiment { ..experiment, config: configs[at] }.plain_overlap()
-  }
+  expected = configs.map(config => plain_overlap(Experiment { ..experiment, config }))
+  expect survey.overlaps(experiment.programs, configs, experiment.max_cycles).filter_map(o => o)
+    == expected
+  expect direct.overlaps(experiment.programs, configs, experiment.max_cycles) == expected
 }
 
 fn random_experiment(seed: u64) -> Experiment {
@@ -96,7 +100,7 @@ fn random_experiment(seed: u64) -> Experiment {
   }
 }
 
-test "the survey finds what the core does" (seed: u64) {
+test "the survey and the direct runs find what the plain experiment does" (seed: u64) {
   expect_plain_results(random_experiment(seed))
 }
 
@@ -118,9 +122,9 @@ test "the core takes over if the survey gives up" {
   }
 
   expect survey.results(experiment.programs, experiment.config, experiment.max_cycles) is none
-  expect experiment.run() == experiment.plain_run()
+  expect experiment.run() == plain_run(experiment)
   for trial in experiment.compare() {
-    expect trial.overlap == Experiment { ..experiment, config: trial.config }.plain_overlap()
+    expect trial.overlap == plain_overlap(Experiment { ..experiment, config: trial.config })
   }
 }
 

@@ -44,9 +44,10 @@ pub fn Cursor.has_finished(self, thread: Thread) -> Bool {
 
 pub fn Cursor.stretch(self, thread: Thread) -> Int { @places[Int(thread)].stretch }
 
-// Learning costs about as much for each op as the plain core does for a quarter of a cycle. So this
-// allowance is a few tens of milliseconds, and after that one op a cycle adds at most a quarter.
-const allowance = 4_000_000
+// Work is counted in the ops that learning handles, two of which take less time than a cycle of the
+// Core. A replay may do that much for each cycle, and about 40 ms more to get started.
+const allowance = 1_500_000
+const work_per_cycle = 2
 const work_per_segment = 30
 const max_state_bytes = 16 << 20
 
@@ -143,7 +144,7 @@ fn Replay.repeats_left(self, thread: Thread, inputs: Inputs) -> Int {
 
 // Takes one step of any kind. Returns none if the replay can go on.
 fn Replay.step(edit self, goal: Goal, inputs: Inputs, edit pipe: Pipeline) -> Progress? {
-  if @work > allowance + @cursor.now or @is_full() { return :gave_up }
+  if (@work - allowance) / work_per_cycle > @cursor.now or @is_full() { return :gave_up }
 
   asker: Thread = match pipeline.phase(@cursor.state) {
     :urgent_asks => :urgent

@@ -85,6 +85,7 @@ data Survey {
   traces: [Trace; 2] = [Trace(), Trace()],
   readers: List<Reader>,
   order: List<Int>,
+  is_abandoned: Bool = false,
 }
 
 fn Survey.trials(self) -> [Reader] { @readers[2..] }
@@ -130,6 +131,7 @@ fn take_turn(take turn: Turn, programs: [List<Instruction>; 2]) -> Outcome {
 }
 
 fn Survey.next_turn(edit self) -> Turn? {
+  if @is_abandoned { return none }
   @tracing_turn(ample_trace_bytes) else @reading_turn() else @tracing_turn(max_trace_bytes)
 }
 
@@ -227,6 +229,9 @@ fn Survey.record(edit self, take outcome: Outcome) {
         measurement: if measurement.has_ended { none } else { measurement },
       }
 
+      // No trial can be finished without both jobs alone, and those are no use without a trial.
+      is_lost = @readers.map(reader => reader.progress == :gave_up)
+      @is_abandoned = is_lost[..2].has(true) or not is_lost[2..].has(false)
       for job in 0..2 { @traces[job].forget_before(@first_needed(job)) }
     }
   }
