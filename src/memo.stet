@@ -39,7 +39,7 @@ inline fn within(returning: u16, cycles: Int) -> u16 {
 pub data Visits { tallies: [Tally; 2] = [Tally {}; 2], count: Int = 0 }
 
 pub type Memo {
-  // A hash table that's at most half full. Its size is a power of two.
+  // A hash table, whose size is a power of two.
   pub readonly edges: List<Edge>,
   pub readonly size: Int = 0,
 
@@ -48,9 +48,6 @@ pub type Memo {
 }
 
 const first_slots = 64
-
-// A table that's smaller than this is kept emptier, since a clash on a busy edge is costly.
-const sparse_slots = 1 << 13
 
 pub fn Memo.new(keeps_tallies: Bool) -> Memo {
   Memo {
@@ -106,8 +103,14 @@ inline fn home(key: u64, returning: u16, slots: Int) -> Int {
 // Returns the edge's slot.
 pub fn Memo.add(edit self, edge: Edge, tallies: [Tally; 2]) -> Int {
   @size += 1
-  if @size * (if @edges.size < sparse_slots { 8 } else { 2 }) > @edges.size { @grow() }
+  if @size > capacity(@edges.size) { @grow() }
   @file(edge, Visits { tallies })
+}
+
+// A small table is kept nearly empty, since a clash on a busy edge is costly. The edges that come
+// late to a large one are seldom taken.
+fn capacity(slots: Int) -> Int {
+  if slots < 1 << 13 { slots / 8 } else if slots < 1 << 15 { slots / 2 } else { slots / 4 * 3 }
 }
 
 fn Memo.grow(edit self) {
