@@ -176,8 +176,12 @@ simd fn Fold.apply(self, edit register: u32, columns: Table, count: Count) {
 
 type Count = Int where 1 <= it <= passes
 
-fn interpret(steps: [Step], count: Count, edit memory: [u32; memory_words], edit columns: Table) {
-  hint.no_inline()
+simd fn interpret(
+  steps: [Step],
+  count: Count,
+  edit memory: [u32; memory_words],
+  edit columns: Table,
+) {
   for pass in 0..count {
     for step in steps {
       (a, b) = (columns[step.a][pass], columns[step.b][pass])
@@ -201,8 +205,7 @@ fn interpret(steps: [Step], count: Count, edit memory: [u32; memory_words], edit
   }
 }
 
-fn Update.run(self, count: Count, edit memory: [u32; memory_words], edit columns: Table) {
-  hint.no_inline()
+simd fn Update.run(self, count: Count, edit memory: [u32; memory_words], edit columns: Table) {
   match @operator {
     :add => @run_with(:add, count, edit memory, edit columns)
     else => @run_with(@operator, count, edit memory, edit columns)
@@ -225,8 +228,7 @@ inline fn Update.run_with(
   }
 }
 
-fn look_up<n>(lookups: [Lookup; n], count: Count, edit cache: Cache, edit columns: Table) {
-  hint.no_inline()
+simd fn look_up<n>(lookups: [Lookup; n], count: Count, edit cache: Cache, edit columns: Table) {
   var writers: Writer = cache.writers
   for pass in 0..count {
     start = writers

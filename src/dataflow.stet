@@ -1,6 +1,5 @@
 // One pass through a loop, as a graph of values with no branches. Both sides of a branch are
 // computed, and each register is selected where they meet.
-import arrays
 import ./bytecode { Instruction, Opcode, register_count }
 import ./machine { memory_words }
 import ./token { max_accesses, max_outcomes }
@@ -111,12 +110,9 @@ pub fn of_loop(program: [Instruction], head: Int) -> Graph? {
   fits = 1 <= builder.outcome_count <= max_outcomes and builder.access_count <= max_accesses
   if builder.is_too_large or not fits { return none }
 
-  Graph {
-    nodes: builder.nodes,
-    ends: arrays.filled_by<register_count, Id>(register => last.values[register]),
-    leaves: builder.leaves,
-    token,
-  }
+  var ends = [zero; register_count]
+  ends.copy_from(last.values[..register_count])
+  Graph { nodes: builder.nodes, ends, leaves: builder.leaves, token }
 }
 
 // Returns whether the instruction leads back to the head. A way that goes round an inner loop, or

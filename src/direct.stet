@@ -1,10 +1,9 @@
 // Runs an experiment's trials on the Core, a cycle at a time.
-import arrays
 import parallel
 import ./bytecode { Instruction }
 import ./core { Config, Core }
 import ./experiment { Cycles, Ending, Overlap, Results, Share }
-import ./thread { Thread }
+import ./thread { Thread, per_thread }
 
 // The configs may differ only in how the core is shared, so one run of each job alone serves all.
 pub fn overlaps(
@@ -68,7 +67,7 @@ fn run_overlap(edit together: Core, max_cycles: Cycles) -> Overlap {
 
   Overlap {
     cycles: together.cycles(),
-    shares: arrays.map(Thread.all, job => Share {
+    shares: per_thread(job => Share {
       issued: together.jobs[Int(job)].counters.issued,
       cycles_alone: 0,
       status: together.status(job),

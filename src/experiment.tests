@@ -1,9 +1,9 @@
-import arrays
 import random
 import ./arbiter { Policy }
 import ./assembler
 import ./plain_experiment { plain_overlap, plain_run }
 import ./samples { program, random_loop, random_program, random_slow_config }
+import ./thread { per_thread }
 import ./waiting_queue { Limits }
 
 // This core fetches one instruction a cycle, so fetch is all that the jobs compete for.
@@ -88,7 +88,7 @@ fn expect_plain_overlaps(experiment: Experiment) {
 fn random_experiment(seed: u64) -> Experiment {
   var rng = random.new(seed)
   Experiment {
-    programs: arrays.map([0, 1], _ => {
+    programs: per_thread(_ => {
       if rng.below(3) == 0 {
         random_program(edit rng)
       } else {

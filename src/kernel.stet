@@ -6,7 +6,6 @@
 // interpreted a pass at a time, between the columns that they need and those that need them.
 part columns
 
-import hint
 import ./dataflow { Graph, Id, Node, Operator }
 import ./guest { Cache, Guest }
 import ./machine { Address, memory_words }

@@ -7,7 +7,6 @@
 // A miss with a penalty of `horizon` or more is *sent away* when it issues, in one batch with the
 // others of that cycle. Batches return in order, and the rest of the latency follows. The lane only
 // knows each batch's place in line, since their times would make nearly every situation a new one.
-import arrays
 import ./bytecode { Instruction, Opcode, register_count }
 import ./scoreboard { MissPenalty, refill_cycles }
 import ./slots { Cycle, Side, Slots, horizon, later }
@@ -57,7 +56,9 @@ const per_word = 5
 pub type Returns { cycles: [Cycle; 512] }
 
 pub fn Returns.new() -> Returns {
-  Returns { cycles: arrays.filled_by<512, u8>(place => u8(later * Int(place > 0))) }
+  var returns = Returns { cycles: [later; 512] }
+  returns.cycles[0] = 0
+  returns
 }
 
 // Bit n of `returning` is set if a batch returns in cycle n + 1.
@@ -184,7 +185,7 @@ pub inline fn Lane.fetch(edit self, program: [Instruction], miss_penalty: MissPe
   @push(op, d, next, if is_taken { :ended_group } else { :went_on })
 }
 
-const fields_by_opcode = arrays.map(Opcode.all, opcode => {
+const fields_by_opcode = Opcode.all.map(opcode => {
   Field.latency.holding(opcode.latency) | Field.is_waiting.holding(1)
 })
 

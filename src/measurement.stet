@@ -1,11 +1,10 @@
 // What one replay has to find out, for a trial's two jobs together or for one job alone. It can be
 // left off whenever it runs out of trace.
-import arrays
 import ./core { Config, Counters }
 import ./experiment { Cycles }
 import ./pipeline { Pipeline }
 import ./replay { Goal, Inputs, Progress, Replay }
-import ./thread { Thread }
+import ./thread { Thread, per_thread }
 import ./waiting_queue { Limits }
 
 pub data Scope { max_cycles: Cycles, runs_to_the_end: Bool }
@@ -122,7 +121,7 @@ fn Measurement.run_to_the_end(
 
 fn Measurement.mark(self) -> Mark {
   cursor = @replay.cursor
-  Mark { cycle: cursor.now, finished: arrays.map(Thread.all, job => cursor.has_finished(job)) }
+  Mark { cycle: cursor.now, finished: per_thread(job => cursor.has_finished(job)) }
 }
 
 fn only(job: Thread) -> [Bool; 2] { [job is :urgent, job is :background] }

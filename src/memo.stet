@@ -1,5 +1,4 @@
 // The segments that a core has run, so that it needn't run them again.
-import hint
 import ./core { Counters }
 import ./pipeline { Question, Segment, State, Tally }
 import ./spent { Spent }
@@ -87,7 +86,6 @@ pub inline fn find_quiet(edges: [Edge], from: State, token: Token) -> Int? {
   key = key_of(Question { from, token, returning: 0 })
   var slot = home(key, 0, edges.size)
   while edges[slot].key != key or edges[slot].misses != 0 {
-    hint.cold_path()
     if edges[slot].key == 0 { return none }
     slot = (slot + 1) & (edges.size - 1)
   }

@@ -2,7 +2,6 @@
 //
 // It follows the same rules as core.stet, but reads tokens where that executes instructions, and
 // its states hold no absolute times. Loops therefore keep coming back to the same few states.
-import arrays
 import ./arbiter { Arbiter, Bid }
 import ./bytecode { Instruction }
 import ./calendar
@@ -11,7 +10,7 @@ import ./interner { Interner }
 import ./lane { Batches, Fetched, Lane, Position, Returns }
 import ./scoreboard { MissPenalty }
 import ./slots { Cycle, Side, Slots, horizon }
-import ./thread { Thread }
+import ./thread { Thread, per_thread }
 import ./token { Token }
 import ./waiting_queue { Limits, Queue, max_entries }
 
@@ -55,7 +54,7 @@ pub fn States.bytes(self) -> Int { 8 * (@lanes.word_count() + @states.word_count
 
 // Returns the state before the first cycle. A thread that has no job has finished already.
 pub fn States.first(edit self, has_job: [Bool; 2]) -> State {
-  numbers = arrays.map(has_job, has => u64(@lanes.add(lane.first_words(is_stopped: not has))))
+  numbers = per_thread(job => u64(@lanes.add(lane.first_words(is_stopped: not has_job[Int(job)]))))
   finished = finished_bits([not has_job[0], not has_job[1]])
   (u32(@states.add([numbers[0] | (numbers[1] << 32), u64(finished), 0])) << 12) | finished
 }
@@ -133,8 +132,7 @@ pub simd fn Pipeline.run(
 
     for at, backlog in @queue.backlogs { segment.tallies[at].entries_held += u16(backlog) }
     if @lanes[0].is_stopped | @lanes[1].is_stopped {
-      @finished =
-        finished_bits(arrays.map([0, 1], at => @lanes[at].is_stopped & (@queue.backlogs[at] == 0)))
+      @finished = finished_bits(per_thread(thread => @has_finished(thread)))
     }
 
     is_mid_cycle = false
@@ -147,6 +145,10 @@ pub simd fn Pipeline.run(
     sent: u16(@sent_so_far() >> 1),
     repeats_used: [u16(@lanes[0].repeats_used), u16(@lanes[1].repeats_used)],
   }
+}
+
+inline fn Pipeline.has_finished(self, thread: Thread) -> Bool {
+  @lanes[Int(thread)].is_stopped & (@queue.backlogs[Int(thread)] == 0)
 }
 
 // Issues, and chooses the thread that fetches.

@@ -1,6 +1,5 @@
 // Runs a core over its programs' traces, by following edges that it has learned before. Only a
 // segment that's new goes through the Pipeline.
-import arrays
 import ./away { Away }
 import ./bytecode { Instruction }
 import ./core { Config, Counters }
@@ -8,7 +7,7 @@ import ./memo { Edge, Memo, Visits }
 import ./pipeline { Pipeline, Question, State, States, finished_bits }
 import ./slots { horizon }
 import ./spent { Budget, Spent }
-import ./thread { Thread }
+import ./thread { Thread, per_thread }
 import ./token { Token }
 import ./trace { Trace }
 import ./walk { Walk, as_seen_from }
@@ -99,8 +98,8 @@ fn Replay.has_issued(self, goal: Goal) -> Bool {
 fn Replay.follow_known_edges(edit self, goal: Goal, inputs: Inputs) {
   if @has_reached(goal) { return }
   budget = Budget(
-    issued: arrays.map([0, 1], at => goal.issued[at] - @cursor.issued[at] - 1),
-    repeats: arrays.map(Thread.all, thread => @repeats_left(thread, inputs)),
+    issued: per_thread(thread => goal.issued[Int(thread)] - @cursor.issued[Int(thread)] - 1),
+    repeats: per_thread(thread => @repeats_left(thread, inputs)),
   )
 
   offset = @cursor.away.offset(@cursor.now)

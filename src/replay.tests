@@ -1,4 +1,3 @@
-import arrays
 import random
 import ./arbiter { Policy }
 import ./core { Core }
@@ -42,7 +41,7 @@ fn expect_core_timing(seed: Int) {
   while not core.is_idle() {
     goal = Goal {
       cycle: core.cycles() + rng.below(2000),
-      issued: arrays.map([0, 1], at => core.jobs[at].counters.issued + rng.below(1000)),
+      issued: per_thread(job => core.jobs[Int(job)].counters.issued + rng.below(1000)),
       finished: [not core.has_finished(:urgent), not core.has_finished(:background)],
     }
 

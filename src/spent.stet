@@ -1,5 +1,3 @@
-import arrays
-
 // What a segment uses up, packed in a word so that one addition keeps track of it all.
 //
 // From the bottom, it has what each thread issues in 16 bits, how many repeats each uses in 12, and
@@ -32,13 +30,15 @@ const top_bits = Spent([max_issued + 1; 2], [max_repeats + 1; 2], 0).word
 // It may allow less than it's given.
 pub fn Budget.new(issued: [Int; 2], repeats: [Int; 2]) -> Budget {
   start = Spent(
-    arrays.map(issued, allowed => u16(max_issued - min(allowed, max_issued))),
-    arrays.map(repeats, allowed => u16(max_repeats - min(allowed, max_repeats))),
+    [below(max_issued, issued[0]), below(max_issued, issued[1])],
+    [below(max_repeats, repeats[0]), below(max_repeats, repeats[1])],
     cycles: 0,
   )
 
   Budget { word: start.word }
 }
+
+fn below(limit: Int, allowed: Int) -> u16 { u16(limit - min(allowed, limit)) }
 
 pub inline fn Budget.after(self, spent: Spent) -> Budget { Budget { word: @word +% spent.word } }
 pub inline fn Budget.is_overspent(self) -> Bool { @word & top_bits != 0 }

@@ -1,5 +1,3 @@
-import arrays
-
 test "a budget is overspent as soon as any count passes what's allowed" {
   (at, allowed) = (each(0..4), each(0, 1, 700))
   var limits = [5000; 4], counts = [u16(0); 4]
@@ -13,5 +11,5 @@ test "a budget is overspent as soon as any count passes what's allowed" {
 
   spent = budget.spent_since(first)
   expect [spent.issued(0), spent.issued(1), spent.repeats(0), spent.repeats(1)]
-    == arrays.map(counts, count => count * allowed)
+    == counts.map(count => count * allowed)
 }

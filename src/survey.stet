@@ -3,7 +3,6 @@
 //
 // Tracers and replays take turns on the processors, so a trace is read while it's being made, and
 // forgotten once everyone has read it. The order of the turns has no effect on the answers.
-import arrays
 import cores
 import parallel
 import ./bytecode { Instruction }
@@ -12,7 +11,7 @@ import ./experiment { Cycles, Ending, Overlap, Results, Share }
 import ./machine { Status }
 import ./measurement { Agenda, Mark, Measurement, Scope, Target }
 import ./replay { Inputs, Progress }
-import ./thread { Thread }
+import ./thread { Thread, per_thread }
 import ./trace { Stretch, Trace }
 import ./tracer { Tracer }
 
@@ -36,7 +35,7 @@ pub fn results(programs: [List<Instruction>; 2], config: Config, max_cycles: Cyc
   Results {
     overlap: try survey.overlap(0),
     counters: together.counters,
-    together: arrays.map(Thread.all, job => {
+    together: per_thread(job => {
       survey.ending(job, if job == early { first } else { last })
     }),
     alone: [
@@ -176,8 +175,8 @@ fn Survey.reading_turn(edit self) -> Turn? {
     }
 
     if not can_go_on { continue }
-    traces = arrays.map([0, 1], job => {
-      @traces[job].part(reader.stretches[job], reader.reach(job), turn_bytes)
+    traces = per_thread(job => {
+      @traces[Int(job)].part(reader.stretches[Int(job)], reader.reach(Int(job)), turn_bytes)
     })
 
     return :reading(at, try @readers[at].measurement.take(), agenda, traces)
@@ -213,8 +212,8 @@ fn Survey.record(edit self, take outcome: Outcome) {
   match take outcome {
     :traced(at, tracer, stretches) => {
       budget = min(@sources[at].budget * 4, max_budget)
-      starts =
-        arrays.filled_by<max_lead, Int>(n => @sources[at].starts.get(n + 1) else @traces[at].end())
+      [_, second, third, fourth] = @sources[at].starts
+      starts = [second, third, fourth, @traces[at].end()]
       @sources[at] = Source { status: tracer.status, tracer, budget, starts }
       @traces[at].extend(stretches)
     }
@@ -223,7 +222,7 @@ fn Survey.record(edit self, take outcome: Outcome) {
       @readers[at] = Reader {
         has_ended: measurement.has_ended,
         progress,
-        stretches: arrays.map(Thread.all, job => cursor.stretch(job)),
+        stretches: per_thread(job => cursor.stretch(job)),
         issued: cursor.issued,
         findings: measurement.findings,
         measurement: if measurement.has_ended { none } else { measurement },

@@ -6,3 +6,6 @@ pub fn Thread.other(self) -> Thread {
 
   if self is :urgent { :background } else { :urgent }
 }
+
+// Makes an array with an item for each thread.
+pub inline fn per_thread<T>(item: fn(Thread) -> T) -> [T; 2] { [item(:urgent), item(:background)] }

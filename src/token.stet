@@ -9,8 +9,6 @@
 // *writer* of its cache slot, which is a miss or a store, and the byte says how near that one is.
 // Counting writers from the token's start, the token's second has 255, its first 254, the one
 // before the token 253, and so on. 0 stands for all those that are too far back to name.
-import arrays
-import hint
 
 pub type Token = u32
 
@@ -51,9 +49,13 @@ pub fn take_access(edit token: Token) -> u8 {
 
 // Added to the low 7 bits of each access, this carries if they reach those of `least`. That's no
 // test unless `least` is above 128, so the others set the top byte.
-const carry_if_near: [u32; 256] = arrays.filled_by<256, u32>(least => {
-  if least > 128 { u32(256 - least) * 0x010101 } else { 0xFF00_0000 }
-})
+const carry_if_near = carries()
+
+fn carries() -> [u32; 256] {
+  var addends = [u32(0xFF00_0000); 256]
+  for least in 129..256 { addends[least] = u32(256 - least) * 0x010101 }
+  addends
+}
 
 // Clears each access whose writer is less near than `least`.
 pub inline fn without_far_writers(token: Token, least: u8) -> Token {
@@ -62,7 +64,6 @@ pub inline fn without_far_writers(token: Token, least: u8) -> Token {
     return token & 0xFF00_0000
   }
 
-  hint.cold_path()
   pack(token >> 24, if_near(token, 0, least) | if_near(token, 8, least) | if_near(token, 16, least))
 }
 

@@ -1,6 +1,5 @@
 // Executes a program with no thought for time, and writes down its tokens. These are the same on
 // every core, so a program is executed once however many cores it's tried on.
-import hint
 import ./bytecode { Instruction }
 import ./dataflow
 import ./guest { Guest }
@@ -75,13 +74,13 @@ type Shift = Int where 0 <= it <= 8 * max_accesses
 // time around a loop tends to give the same ones.
 //
 // Each arm ends by itself, so that the compiler gives each its own jump to the next instruction's.
-fn Tracer.fill(
+// As a `simd fn` it isn't inlined, and so has the registers to itself.
+simd fn Tracer.fill(
   edit self,
   program: [Instruction],
   edit batch: [Token; batch_size],
   edit fuel: Int,
 ) -> Int {
-  hint.no_inline()
   var at: Size = @program_counter, draft = Draft { start: @guest.cache.writers }
 
   // Only jumps update this. The fuel that's left is `credit - at`.

@@ -1,5 +1,4 @@
 // The hot loop of a replay, which follows edges that are in the memo.
-import hint
 import ./away { Away, max_offset }
 import ./memo { Edge, Memo, Visits }
 import ./pipeline { Phase, Question, State }
@@ -48,8 +47,8 @@ pub fn Walk.go(
   }
 }
 
-// The three loops below read only one thread's tokens, and return how many. They're compiled apart,
-// so that each has the registers to itself.
+// The three loops below read only one thread's tokens, and return how many. A `simd fn` isn't
+// inlined, so each has the registers to itself.
 simd fn Walk.with_misses(
   edit self,
   asking: Phase,
@@ -59,8 +58,6 @@ simd fn Walk.with_misses(
   edit strip: Away,
 ) -> Int {
   require edges.size.is_power_of_two()
-
-  hint.no_inline()
 
   (last_offset, miss_penalty) = (min(@last_offset, max_offset), @miss_penalty)
   if @offset > last_offset { return 0 }
@@ -82,7 +79,6 @@ simd fn Walk.with_misses(
 }
 
 simd fn Walk.quietly(edit self, asking: Phase, tokens: [Token], edges: [Edge]) -> Int {
-  hint.no_inline()
   @follow_quietly(asking, tokens, edges, _ => {})
 }
 
@@ -93,7 +89,6 @@ simd fn Walk.quietly_with_visits(
   edges: [Edge],
   edit visits: [Visits],
 ) -> Int {
-  hint.no_inline()
   @follow_quietly(asking, tokens, edges, slot => { visits[slot].count += 1 })
 }
 
