@@ -18,6 +18,7 @@
 5. No cycle issues more instructions than there are slots, and none issues before its inputs are ready.
 6. A slowdown compares the same work: the same instructions, on a core that the job has to itself.
 7. No program, however damaged, crashes the emulator or keeps it running forever.
+8. A report is the same whether it came from a replay or from the Core, on any number of threads.
 
 ## Other rules
 - A job finishes in the cycle in which the last of its instructions issues.

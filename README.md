@@ -70,23 +70,57 @@ format is at the top of src/bytecode.stet.
 
 A job faults if it divides by zero, uses an address outside its memory or runs past its program's end.
 
+## How it's fast
+`timeline` runs the *Core* (src/core.stet), which emulates 10 to 60 million cycles a second. `run`
+and `compare` get the same answers by *replay*:
+
+1. Each program is executed once, whatever the number of trials, into a trace of its branches and
+   cache misses (src/tracer.stet). A hot loop runs 256 passes at a time, in vectors (src/kernel.stet).
+2. The core's timing is a function from one state to the next, up to 16 cycles later
+   (src/pipeline.stet). A state holds no absolute times, so loops keep coming back to the same ones.
+3. Each step is worked out once, and after that it's looked up (src/replay.stet).
+4. The tracers and the trials share the processors (src/survey.stet).
+
+Some jobs seldom repeat a state, such as those that miss the cache at random. A replay then gives
+up, and its trial runs on the Core (src/direct.stet). That only changes how long it takes.
+
+These are for 2 million requests beside 150 passes of the scan, or 5 million blocks of the
+transcoder, on four shared cores (test/load.sh):
+
+| | scan | transcoder |
+|-|-|-|
+| `run` | 0.09 s, 11 MB | 0.04 s, 7 MB |
+| `compare` | 0.65 s, 42 MB | 0.12 s, 16 MB |
+
 ## What's proved
+These are proved of the Core:
+
 - Any two runs of a program that stop have the same answer, registers and memory, whether it ran
   alone or beside another, under any policy and limits.
-- A thread never holds queue entries that are reserved for the other, it always has room to fill its
-  own reservation, and the queue never overflows.
 - If any thread is eligible, exactly one eligible thread fetches. Under fewest-waiting it never has a
   longer backlog than an eligible rival.
-- The arbiter follows the table of policies above, including that ties alternate.
 - No cycle issues more instructions than there are slots.
-- Decoding any bytes, and computing any instruction's result, can't panic.
+- Computing any instruction's result can't panic.
+
+These are proved of parts that the Core and the replay share:
+
+- A thread never holds queue entries that are reserved for the other, it always has room to fill its
+  own reservation, and the queue never overflows.
+- The arbiter follows the table of policies above, including that ties alternate.
+- Decoding any bytes can't panic.
 
 ## What's only tested, or checked at run time
-What each instruction computes, when it issues, and that the core follows the arbiter on turns,
+**That a replay gives the Core's answers is only tested,** and most reports come from a replay. That
+includes executing the program, and saving and restoring the queue and the arbiter. It's compared
+with the Core on random programs and cores (src/plain_experiment.tests), and on the large jobs above.
+A replay executes a program once, so its "answer together" and "answer alone" can only differ if one
+is unfinished.
+
+What each instruction computes, when it issues, and that the Core follows the arbiter on turns,
 priority and ties, are tested by hand-worked cases. They're also compared, cycle by cycle on random
 programs, with a plain core that searches its queue (src/plain_core.tests). The assembler, the
 slowdown figures, the cutoff and the reports are tested by examples.
 
-The real core books each instruction's issue slot in a calendar as it's fetched. That a booking fits
-in the calendar is checked at run time, as are the timing code's sums and indexes. It emulates about
-20 to 60 million cycles a second.
+The Core books each instruction's issue slot in a calendar as it's fetched. That a booking fits in
+the calendar is checked at run time. So are the sums and indexes of the timing code and the replay,
+and that the queue has room for what a replay puts in it.

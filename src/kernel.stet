@@ -30,6 +30,7 @@ type Folding = add | bit_xor | replace(mask: Id, is_set: Bool)
 // A step of the part that's interpreted, which sets the column `to`.
 data Step { action: Action, to: Id, a: Id, b: Id = 0, c: Id = 0 }
 
+// The first of these are the Operators, in the same order.
 type Action =
   | add
   | subtract

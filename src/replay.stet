@@ -21,7 +21,7 @@ pub data Goal {
   finished: [Bool; 2] = [false, false],
 }
 
-// A replay gives up if it's learning too much to beat the plain core, or if a token can't name a
+// A replay gives up if it's learning too much to beat the Core, or if a token can't name a
 // writer that's in flight.
 pub type Progress = arrived | needs_trace(Thread, stretch: Int) | gave_up
 

@@ -185,6 +185,7 @@ fn Survey.reading_turn(edit self) -> Turn? {
   none
 }
 
+// What there is for a job alone to do.
 fn Survey.agenda(self, job: Int) -> Agenda {
   floor = @trials()
     .filter_map(trial => {
@@ -236,6 +237,7 @@ fn Survey.record(edit self, take outcome: Outcome) {
   }
 }
 
+// The other job alone doesn't read this job's trace.
 fn Survey.first_needed(self, job: Int) -> Int {
   var first = @traces[job].end()
   for at, reader in @readers {
