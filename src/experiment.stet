@@ -8,12 +8,18 @@ import ./core { Config, Counters }
 import ./direct
 import ./machine { Status }
 import ./survey
+import ./tuning { Tuning }
 import ./waiting_queue { Limits }
 
 pub type Cycles = Int where it >= 1
 
 // No run goes past `max_cycles`, since a program may never stop.
-pub data Experiment { programs: [List<Instruction>; 2], config: Config, max_cycles: Cycles }
+pub data Experiment {
+  programs: [List<Instruction>; 2],
+  config: Config,
+  max_cycles: Cycles,
+  tuning: Tuning = Tuning {},
+}
 
 // The cycles until the first job finished. After that, the other has nobody to slow it down.
 pub data Overlap { cycles: Int, shares: [Share; 2] }
@@ -47,7 +53,7 @@ pub fn Experiment.compare(self) -> List<Trial> {
     }
   }
 
-  var overlaps = survey.overlaps(@programs, configs, @max_cycles)
+  var overlaps = survey.overlaps(@programs, configs, @max_cycles, @tuning)
   missing = List.filled_by(configs.size, at => at).filter(at => overlaps[at] is none)
   if not missing.is_empty() {
     found = direct.overlaps(@programs, missing.map(at => configs[at]), @max_cycles)
@@ -62,6 +68,6 @@ pub fn Experiment.compare(self) -> List<Trial> {
 
 // Runs the jobs to their ends.
 pub fn Experiment.run(self) -> Results {
-  survey.results(@programs, @config, @max_cycles)
+  survey.results(@programs, @config, @max_cycles, @tuning)
     else direct.results(@programs, @config, @max_cycles)
 }

@@ -71,7 +71,7 @@ test "a comparison tries each policy with each reservation" {
 }
 
 fn expect_plain_results(experiment: Experiment) {
-  Experiment { programs, config, max_cycles } = experiment
+  Experiment { programs, config, max_cycles, .. } = experiment
   expected = plain_run(experiment)
   expect survey.results(programs, config, max_cycles) == expected
   expect direct.results(programs, config, max_cycles) == expected
@@ -138,4 +138,71 @@ test "it holds for loops that are long enough for a kernel, too" {
       max_cycles: 20_000,
     })
   }
+}
+
+// The first misses the cache at random, and the second keeps counters in memory.
+const roamer = "top: mul r2, r2, 1664525 / add r2, r2, 1013904223 / shr r3, r2, 21 /"
+  + "load r4, r3, 0 / add r5, r5, r4 / jump top"
+
+const counter = "set r1, 1500 / top: and r2, r1, 63 / load r3, r2, 0 / add r3, r3, r1 /"
+  + "store r3, r2, 0 / sub r1, r1, 1 / bne r1, r0, top / halt r3"
+
+fn mixed(tuning: Tuning) -> Experiment {
+  Experiment {
+    programs: [program(counter), program(roamer)],
+    config: Config { ..narrow(:fewest_waiting, "", "").config, fetch_width: 4, miss_penalty: 20 },
+    max_cycles: 8000,
+    tuning,
+  }
+}
+
+fn Experiment.is_surveyed(self) -> Bool {
+  survey.results(@programs, @config, @max_cycles, @tuning) is not none
+}
+
+test "each of the survey's limits makes it give up, and the report is the same" {
+  tuning = each(
+    Tuning { max_edges: 100 },
+    Tuning { max_state_bytes: 10_000 },
+    Tuning { allowance: 1000 },
+    Tuning { max_trace_bytes: 500, max_budget: 300 },
+  )
+
+  expect mixed(Tuning {}).is_surveyed() and not mixed(tuning).is_surveyed()
+  expect mixed(tuning).run() == plain_run(mixed(tuning))
+}
+
+test "a chart is the same if only some of its trials give up" {
+  experiment = mixed(Tuning { max_edges: 900 })
+  trials = experiment.compare()
+  configs = trials.map(trial => trial.config)
+  surveyed = survey.overlaps(experiment.programs, configs, experiment.max_cycles, experiment.tuning)
+  expect 0 < surveyed.count(overlap => overlap is none) < trials.size
+  for trial in trials {
+    expect trial.overlap == plain_overlap(Experiment { ..experiment, config: trial.config })
+  }
+}
+
+// This stops a survey before, in and after the overlap, in a job alone, and not at all.
+test "a report is the same wherever the survey gives up" {
+  set_time_limit(120s)
+  var surveyed = 0
+  for seed in 0..120 {
+    var rng = random.new(u64(seed))
+    tuning = if seed % 2 == 0 {
+      Tuning { max_edges: rng.below(80) }
+    } else {
+      Tuning { max_trace_bytes: rng.below(1500), max_budget: 1 + rng.below(200) }
+    }
+
+    experiment = Experiment { ..random_experiment(u64(seed)), tuning }
+    surveyed += Int(experiment.is_surveyed())
+    expect experiment.run() == plain_run(experiment)
+    if seed % 5 != 0 { continue }
+    for trial in experiment.compare() {
+      expect trial.overlap == plain_overlap(Experiment { ..experiment, config: trial.config })
+    }
+  }
+
+  expect 20 < surveyed < 100
 }

@@ -5,9 +5,10 @@ import ./experiment { Cycles }
 import ./pipeline { Pipeline }
 import ./replay { Goal, Inputs, Progress, Replay }
 import ./thread { Thread, per_thread }
+import ./tuning { Tuning }
 import ./waiting_queue { Limits }
 
-pub data Scope { max_cycles: Cycles, runs_to_the_end: Bool }
+pub data Scope { max_cycles: Cycles, runs_to_the_end: Bool, tuning: Tuning }
 
 // Where a replay stood when it reached a goal.
 pub data Mark { cycle: Int, finished: [Bool; 2] }
@@ -34,11 +35,11 @@ pub fn for_trials(configs: [Config], scope: Scope) -> List<Measurement> {
   var measurements = Thread.all.map(job => Measurement {
     scope,
     lone_job: job,
-    replay: Replay(alone, only(job), keeps_tallies: false),
+    replay: Replay(alone, only(job), keeps_tallies: false, scope.tuning),
   })
 
   for config in configs {
-    replay = Replay(config, [true, true], keeps_tallies: scope.runs_to_the_end)
+    replay = Replay(config, [true, true], keeps_tallies: scope.runs_to_the_end, scope.tuning)
     measurements.push(Measurement { scope, lone_job: none, replay })
   }
 

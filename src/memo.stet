@@ -4,9 +4,6 @@ import ./pipeline { Question, Segment, State, Tally }
 import ./spent { Spent }
 import ./token { Token }
 
-// A memo this full takes 12 MB.
-pub const max_edges = 1 << 18
-
 // A segment from a state, given a token. It's right if the batches of misses that return in its
 // cycles are those in `returning`.
 pub data Edge {

@@ -10,6 +10,7 @@ import ./spent { Budget, Spent }
 import ./thread { Thread, per_thread }
 import ./token { Token }
 import ./trace { Trace }
+import ./tuning { Tuning }
 import ./walk { Walk, as_seen_from }
 
 pub data Inputs { programs: [List<Instruction>], traces: [Trace] }
@@ -44,14 +45,13 @@ pub fn Cursor.has_finished(self, thread: Thread) -> Bool {
 pub fn Cursor.stretch(self, thread: Thread) -> Int { @places[Int(thread)].stretch }
 
 // Work is counted in the ops that learning handles, two of which take less time than a cycle of the
-// Core. A replay may do that much for each cycle, and about 40 ms more to get started.
-const allowance = 1_500_000
+// Core. A replay may do that much for each cycle, and its allowance besides.
 const work_per_cycle = 2
 const work_per_segment = 30
-const max_state_bytes = 16 << 20
 
 pub type Replay {
   config: Config,
+  tuning: Tuning,
   states: States,
   memo: Memo,
   short_tallies: [Counters; 2] = [Counters {}; 2],  // of the segments that aren't in the memo
@@ -60,10 +60,15 @@ pub type Replay {
   pub cursor: Cursor,
 }
 
-pub fn Replay.new(config: Config, has_job: [Bool; 2], keeps_tallies: Bool) -> Replay {
+pub fn Replay.new(
+  config: Config,
+  has_job: [Bool; 2],
+  keeps_tallies: Bool,
+  tuning: Tuning,
+) -> Replay {
   var states = States(config)
   state = states.first(has_job)
-  Replay { config, states, memo: Memo(keeps_tallies), cursor: Cursor { state } }
+  Replay { config, tuning, states, memo: Memo(keeps_tallies), cursor: Cursor { state } }
 }
 
 // Only right if it keeps tallies, and the cursor was never set back.
@@ -143,7 +148,7 @@ fn Replay.repeats_left(self, thread: Thread, inputs: Inputs) -> Int {
 
 // Takes one step of any kind. Returns none if the replay can go on.
 fn Replay.step(edit self, goal: Goal, inputs: Inputs, edit pipe: Pipeline) -> Progress? {
-  if (@work - allowance) / work_per_cycle > @cursor.now or @is_full() { return :gave_up }
+  if @is_too_slow() or @is_full() { return :gave_up }
 
   asker: Thread = match pipeline.phase(@cursor.state) {
     :urgent_asks => :urgent
@@ -172,10 +177,12 @@ fn Replay.step(edit self, goal: Goal, inputs: Inputs, edit pipe: Pipeline) -> Pr
   none
 }
 
+fn Replay.is_too_slow(self) -> Bool { (@work - @tuning.allowance) / work_per_cycle > @cursor.now }
+
 fn Replay.is_full(self) -> Bool {
-  max(@memo.size, @states.count()) > memo.max_edges
-    or @switches.size > memo.max_edges
-    or @states.bytes() > max_state_bytes
+  max(@memo.size, @states.count()) > @tuning.max_edges
+    or @switches.size > @tuning.max_edges
+    or @states.bytes() > @tuning.max_state_bytes
 }
 
 // Returns false if it only stopped a thread from repeating, since too few repeats were left.

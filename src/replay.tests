@@ -14,7 +14,7 @@ data Rig {
 }
 
 fn Rig.new(config: Config, programs: [List<Instruction>; 2]) -> Rig {
-  Rig { programs, replay: Replay(config, [true, true], keeps_tallies: true) }
+  Rig { programs, replay: Replay(config, [true, true], keeps_tallies: true, Tuning {}) }
 }
 
 fn Rig.advance(edit self, goal: Goal) -> Progress {

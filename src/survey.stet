@@ -14,6 +14,7 @@ import ./replay { Inputs, Progress }
 import ./thread { Thread, per_thread }
 import ./trace { Stretch, Trace }
 import ./tracer { Tracer }
+import ./tuning { Tuning }
 
 // Returns none for each trial whose replay gave up. The configs may differ only in how the core is
 // shared.
@@ -21,14 +22,20 @@ pub fn overlaps(
   programs: [List<Instruction>; 2],
   configs: [Config],
   max_cycles: Cycles,
+  tuning: Tuning = Tuning {},
 ) -> List<Overlap?> {
-  survey = carry_out(programs, configs, Scope { max_cycles, runs_to_the_end: false })
+  survey = carry_out(programs, configs, Scope { max_cycles, runs_to_the_end: false, tuning })
   List.filled_by(configs.size, trial => survey.overlap(trial))
 }
 
 // Returns none if a replay gave up.
-pub fn results(programs: [List<Instruction>; 2], config: Config, max_cycles: Cycles) -> Results? {
-  survey = carry_out(programs, [config], Scope { max_cycles, runs_to_the_end: true })
+pub fn results(
+  programs: [List<Instruction>; 2],
+  config: Config,
+  max_cycles: Cycles,
+  tuning: Tuning = Tuning {},
+) -> Results? {
+  survey = carry_out(programs, [config], Scope { max_cycles, runs_to_the_end: true, tuning })
   together = survey.trials()[0].findings
   (first, last) = (try together.overlap_end, try together.run_end)
   early: Thread = if first.finished[0] { :urgent } else { :background }
@@ -47,15 +54,6 @@ pub fn results(programs: [List<Instruction>; 2], config: Config, max_cycles: Cyc
 
 // The work in a tracer's turn starts small, for a short job's sake, and grows each time.
 const first_budget = 1 << 10
-const max_budget = 1 << 20
-
-// How much of each trace a replay is given for a turn.
-const turn_bytes = 1 << 19
-
-// A trace is kept from its slowest reader to its fastest. Past the first of these sizes it only
-// grows if nobody can read, and at the second the survey gives up.
-const ample_trace_bytes = 16 << 20
-const max_trace_bytes = 128 << 20
 
 // How many turns a tracer may be ahead of its fastest reader.
 const max_lead = 4
@@ -80,6 +78,7 @@ data Reader {
 
 // The readers are the two jobs alone, and then the trials.
 data Survey {
+  tuning: Tuning,
   sources: [Source; 2] = [Source {}, Source {}],
   traces: [Trace; 2] = [Trace(), Trace()],
   readers: List<Reader>,
@@ -106,7 +105,7 @@ fn carry_out(programs: [List<Instruction>; 2], configs: [Config], scope: Scope) 
   var readers = List<Reader>()
   for measurement in take measurements { readers.push(Reader { measurement }) }
   parallel.work_through(
-    Survey { readers, order },
+    Survey { tuning: scope.tuning, readers, order },
     at_once: cores.count(),
     next: (edit survey) => survey.next_turn(),
     run: (take turn) => take_turn(turn, programs),
@@ -131,7 +130,8 @@ fn take_turn(take turn: Turn, programs: [List<Instruction>; 2]) -> Outcome {
 
 fn Survey.next_turn(edit self) -> Turn? {
   if @is_abandoned { return none }
-  @tracing_turn(ample_trace_bytes) else @reading_turn() else @tracing_turn(max_trace_bytes)
+  max_bytes = @tuning.max_trace_bytes
+  @tracing_turn(max_bytes / 8) else @reading_turn() else @tracing_turn(max_bytes)
 }
 
 fn Survey.tracing_turn(edit self, max_bytes: Int) -> Turn? {
@@ -176,7 +176,7 @@ fn Survey.reading_turn(edit self) -> Turn? {
 
     if not can_go_on { continue }
     traces = per_thread(job => {
-      @traces[Int(job)].part(reader.stretches[Int(job)], reader.reach(Int(job)), turn_bytes)
+      @traces[Int(job)].part(reader.stretches[Int(job)], reader.reach(Int(job)), @tuning.turn_bytes)
     })
 
     return :reading(at, try @readers[at].measurement.take(), agenda, traces)
@@ -212,7 +212,7 @@ fn Survey.agenda(self, job: Int) -> Agenda {
 fn Survey.record(edit self, take outcome: Outcome) {
   match take outcome {
     :traced(at, tracer, stretches) => {
-      budget = min(@sources[at].budget * 4, max_budget)
+      budget = min(@sources[at].budget * 4, @tuning.max_budget)
       [_, second, third, fourth] = @sources[at].starts
       starts = [second, third, fourth, @traces[at].end()]
       @sources[at] = Source { status: tracer.status, tracer, budget, starts }
