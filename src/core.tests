@@ -1,6 +1,6 @@
 import random
 import ./plain_core { PlainCore, PlainThread }
-import ./samples { program, random_config, random_program }
+import ./samples { program, random_config, random_large_config, random_program, random_wide_loop }
 
 const small = Config {
   policy: :turns,
@@ -62,10 +62,13 @@ test "the longest chain of misses fits in the calendar" {
 fn expect_plain_behavior(seed: u64, policy: Policy) {
   var rng = random.new(seed)
   config = random_config(edit rng, policy)
-  programs = [random_program(edit rng), random_program(edit rng)]
+  expect_plain_cycles(config, [random_program(edit rng), random_program(edit rng)], 200)
+}
+
+fn expect_plain_cycles(config: Config, programs: [List<Instruction>; 2], cycles: Int) {
   var core = Core(config, programs[0], programs[1])
   var plain = PlainCore { config, threads: programs.map(code => PlainThread { program: code }) }
-  for _ in 0..200 { expect core.tick() == plain.tick() }
+  for _ in 0..cycles { expect core.tick() == plain.tick() }
 
   for at, job in core.jobs {
     expect job.counters == plain.threads[at].counters
@@ -85,4 +88,14 @@ test "every cycle matches the plain core, and a job ends as it does alone" (seed
 // Generated seeds often repeat.
 test "the same holds for 300 different pairs of programs" {
   for seed in 0..300 { expect_plain_behavior(u64(seed), Policy.all[seed % 3]) }
+}
+
+test "the same holds for cores of every size, for longer than two misses take" {
+  set_time_limit(120s)
+  for seed in 0..24 {
+    var rng = random.new(u64(seed))
+    config = random_large_config(edit rng, Policy.all[seed % 3])
+    programs = [random_wide_loop(edit rng, 30), random_wide_loop(edit rng, 30)]
+    expect_plain_cycles(config, programs, 300 + 2 * config.miss_penalty)
+  }
 }

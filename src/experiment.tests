@@ -2,7 +2,9 @@ import random
 import ./arbiter { Policy }
 import ./assembler
 import ./plain_experiment { plain_overlap, plain_run }
-import ./samples { program, random_loop, random_program, random_slow_config }
+import ./samples {
+  program, random_large_config, random_loop, random_program, random_slow_config, random_wide_loop,
+}
 import ./thread { per_thread }
 import ./waiting_queue { Limits }
 
@@ -138,6 +140,31 @@ test "it holds for loops that are long enough for a kernel, too" {
       max_cycles: 20_000,
     })
   }
+}
+
+// Returns whether the survey answered. It's given all the time that it wants, so it only gives up
+// on a writer that's too far back.
+fn expect_plain_on_large_core(seed: u64) -> Bool {
+  var rng = random.new(seed)
+  experiment = Experiment {
+    programs: per_thread(_ => random_wide_loop(edit rng, 1 + rng.below(60))),
+    config: random_large_config(edit rng, Policy.all[rng.below(3)]),
+    max_cycles: 1 + rng.below(12_000),
+  }
+
+  Experiment { programs, config, max_cycles, .. } = experiment
+  expected = plain_run(experiment)
+  expect direct.results(programs, config, max_cycles) == expected
+  found = survey.results(programs, config, max_cycles, Tuning { allowance: 1 << 40 })
+  expect found is none or found == expected
+  found is not none
+}
+
+test "it holds on cores of every size" (seed: u64) { _ = expect_plain_on_large_core(seed) }
+
+test "it holds on 100 different cores of every size, and the survey seldom gives up" {
+  set_time_limit(120s)
+  expect List.filled_by(100, seed => u64(seed)).count(expect_plain_on_large_core) > 80
 }
 
 // The first misses the cache at random, and the second keeps counters in memory.

@@ -1,14 +1,16 @@
 import random
 import ./arbiter { Policy }
 import ./core { Core, Counters }
-import ./samples { random_program, random_slow_config }
+import ./samples { random_large_config, random_program, random_slow_config, random_wide_loop }
 import ./tracer { Tracer }
 
 // Runs segments of random lengths, and compares the core's counters after each whole cycle.
-fn expect_core_timing(seed: Int) {
-  var rng = random.new(u64(seed))
-  config = random_slow_config(edit rng, Policy.all[seed % 3])
-  programs = [random_program(edit rng), random_program(edit rng)]
+fn expect_core_timing(
+  config: Config,
+  programs: [List<Instruction>; 2],
+  cycles: Int,
+  edit rng: random.Rng,
+) {
   var tokens = programs.map(code => {
     var tracer = Tracer()
     tracer.run(code, 5000)
@@ -19,7 +21,7 @@ fn expect_core_timing(seed: Int) {
   var core = Core(config, programs[0], programs[1])
   var pipeline = Pipeline(), states = States(config), counters = [Counters {}; 2]
   var state = states.first([true, true]), now = 0, returning = Set<Int>()
-  while now < 400 and not core.is_idle() {
+  while now < cycles and not core.is_idle() {
     asker = [Phase.urgent_asks, :background_asks].find(phase(state))
     token = if asker is some(at) { tokens[at].pop() else 0 } else { 0 }
     window = List.filled_by(horizon, n => Int(returning.has(now + n + 1)) << n).sum()
@@ -49,5 +51,33 @@ fn expect_core_timing(seed: Int) {
 }
 
 test "the timing is the core's, wherever the state is saved" {
-  for seed in 0..300 { expect_core_timing(seed) }
+  for seed in 0..300 {
+    var rng = random.new(u64(seed))
+    config = random_slow_config(edit rng, Policy.all[seed % 3])
+    expect_core_timing(config, [random_program(edit rng), random_program(edit rng)], 400, edit rng)
+  }
+}
+
+test "the same holds for cores of every size" {
+  set_time_limit(120s)
+  for seed in 0..60 {
+    var rng = random.new(u64(seed))
+    config = random_large_config(edit rng, Policy.all[seed % 3])
+    programs = [random_wide_loop(edit rng, 6), random_wide_loop(edit rng, 6)]
+    expect_core_timing(config, programs, 3000, edit rng)
+  }
+}
+
+test "the same holds with a miss away for every cache slot of both threads" {
+  source = List.filled_by(300, n => "load r{1 + n % 15}, r0, {8 * n} /").join("") + "halt r1"
+  config = Config {
+    policy: each(Policy.all),
+    limits: Limits { size: 256 },
+    fetch_width: 16,
+    issue_width: each(1, 16),
+    miss_penalty: 1000,
+  }
+
+  var rng = random.new(1)
+  expect_core_timing(config, [samples.program(source), samples.program(source)], 4000, edit rng)
 }

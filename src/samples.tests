@@ -83,3 +83,54 @@ pub fn random_loop(edit rng: random.Rng, passes: Int) -> List<Instruction> {
 pub fn random_slow_config(edit rng: random.Rng, policy: Policy) -> Config {
   Config { ..random_config(edit rng, policy), miss_penalty: [0, 5, 15, 16, 17, 70][rng.below(6)] }
 }
+
+// One of the edges, or anything from the first of them to the last.
+fn edge_or_between(edit rng: random.Rng, edges: [Int]) -> Int {
+  (least, most) = (edges[0], edges[edges.size - 1])
+  if rng.below(3) == 0 { least + rng.below(most - least + 1) } else { edges[rng.below(edges.size)] }
+}
+
+// Any core that the options allow. A saved state has a word for each 64 entries of the queue.
+pub fn random_large_config(edit rng: random.Rng, policy: Policy) -> Config {
+  size = edge_or_between(edit rng, [1, 63, 64, 65, 128, 192, 255, 256, 256, 256])
+  urgent = rng.below(size) * rng.below(2)
+  background = rng.below(min(size - urgent + 1, size)) * rng.below(2)
+  Config {
+    policy,
+    limits: Limits { size, reserved: [urgent, background] },
+    fetch_width: edge_or_between(edit rng, [1, 15, 16, 16]),
+    issue_width: edge_or_between(edit rng, [1, 2, 16, 16]),
+    miss_penalty: edge_or_between(edit rng, [0, 15, 16, 17, 200, 999, 1000, 1000]),
+  }
+}
+
+// A long loop that can keep a large core busy: it has wide groups to fetch, many misses in flight
+// and long chains behind them. r13 holds an address, r14 is random and r15 counts.
+pub fn random_wide_loop(edit rng: random.Rng, passes: Int) -> List<Instruction> {
+  (registers, accesses, others) = (1 + rng.below(12), rng.below(12), rng.below(4))
+  stride = [0, 1, 8, 264, 1024][rng.below(5)]
+  var source = "set r15, {passes} / top: mul r14, r14, 1664525 / add r14, r14, 1013904223 /"
+    + "mul r13, r{14 + rng.below(2)}, {stride} / and r13, r13, 32767 /"
+  for label in 0..rng.below(70) {
+    [d, a, b] = [1 + rng.below(registers), rng.below(registers + 1), rng.below(16)]
+    place = "r{13 * rng.below(2)}, {[1, 8, 1024][rng.below(3)] * rng.below(30)}"
+    kind = rng.below(16)
+    source.add(
+      if kind < accesses {
+        if rng.below(3) == 0 { "store r{a}, {place}" } else { "load r{d}, {place}" }
+      } else if kind < accesses + others {
+        [
+          "div r{d}, r{a}, 3",
+          "jump on{label}",
+          "blt r{a}, r{b}, on{label} / set r{d}, 1",
+        ][rng.below(3)]
+      } else {
+        "{["add", "xor", "mul"][rng.below(3)]} r{d}, r{a}, r{b}"
+      }
+    )
+
+    source.add(" / on{label}: / ")
+  }
+
+  program(source + "sub r15, r15, 1 / bne r15, r0, top / halt r1")
+}
