@@ -35,19 +35,20 @@ pub fn results(
   max_cycles: Cycles,
   tuning: Tuning = Tuning {},
 ) -> Results? {
-  survey = carry_out(programs, [config], Scope { max_cycles, runs_to_the_end: true, tuning })
-  together = survey.trials()[0].findings
+  carry_out(programs, [config], Scope { max_cycles, runs_to_the_end: true, tuning }).results()
+}
+
+fn Survey.results(self) -> Results? {
+  together = @trials()[0].findings
   (first, last) = (try together.overlap_end, try together.run_end)
   early: Thread = if first.finished[0] { :urgent } else { :background }
   Results {
-    overlap: try survey.overlap(0),
+    overlap: try @overlap(0),
     counters: together.counters,
-    together: per_thread(job => {
-      survey.ending(job, if job == early { first } else { last })
-    }),
+    together: per_thread(job => @ending(job, if job == early { first } else { last })),
     alone: [
-      survey.ending(:urgent, try survey.readers[0].findings.run_end),
-      survey.ending(:background, try survey.readers[1].findings.run_end),
+      @ending(:urgent, try @readers[0].findings.run_end),
+      @ending(:background, try @readers[1].findings.run_end),
     ],
   }
 }
@@ -94,7 +95,7 @@ type Turn =
 
 type Outcome = traced(at: Int, Tracer, List<Stretch>) | read_on(at: Int, Measurement, Progress)
 
-fn carry_out(programs: [List<Instruction>; 2], configs: [Config], scope: Scope) -> Survey {
+fn Survey.new(configs: [Config], scope: Scope) -> Survey {
   measurements = measurement.for_trials(configs, scope)
 
   // A small reservation lets the jobs mix in more ways, so those trials take longest and go first.
@@ -104,8 +105,12 @@ fn carry_out(programs: [List<Instruction>; 2], configs: [Config], scope: Scope) 
 
   var readers = List<Reader>()
   for measurement in take measurements { readers.push(Reader { measurement }) }
+  Survey { tuning: scope.tuning, readers, order }
+}
+
+fn carry_out(programs: [List<Instruction>; 2], configs: [Config], scope: Scope) -> Survey {
   parallel.work_through(
-    Survey { tuning: scope.tuning, readers, order },
+    Survey(configs, scope),
     at_once: cores.count(),
     next: (edit survey) => survey.next_turn(),
     run: (take turn) => take_turn(turn, programs),
