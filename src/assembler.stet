@@ -72,6 +72,8 @@ fn define(edit labels: Labels, name: Str, index: u32) fails Problem {
 const blanks = ascii_set(" \t")
 
 fn parse_statement(statement: Str, labels: Labels) -> Instruction fails Problem {
+  claim if succeeds { result.is_well_formed() }
+
   end = statement.find_in(blanks) else statement.size
   mnemonic = statement[..end]
   opcode = Opcode.all.first_where(known => known.mnemonic == mnemonic)

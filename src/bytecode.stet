@@ -70,7 +70,7 @@ pub Damaged is Shown {
   }
 }
 
-fn Instruction.is_well_formed(self) -> Bool {
+pub fn Instruction.is_well_formed(self) -> Bool {
   form = @opcode.form
   (form.has_d or @d == 0)
     and (form.has_a or @a == 0)
@@ -89,6 +89,10 @@ pub fn encode(program: [Instruction]) -> List<u8> {
 }
 
 pub fn decode(bytes: [u8]) -> List<Instruction> fails Damaged {
+  claim if succeeds {
+    every instruction in result { instruction.is_well_formed() }
+  }
+
   if not bytes.starts_with(magic) { fail :no_magic }
 
   var program = List<Instruction>()

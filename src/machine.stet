@@ -18,9 +18,9 @@ pub type Effect = went_on | jumped | accessed(Address) | stopped
 pub data Executed { index: u32, instruction: Instruction, effect: Effect }
 
 pub type Machine {
-  registers: [u32; register_count] = [0; register_count],
-  memory: Box<[u32; memory_words]> = Box.of([0; memory_words]),
-  program_counter: u32 = 0,
+  pub readonly registers: [u32; register_count] = [0; register_count],
+  pub readonly memory: Box<[u32; memory_words]> = Box.of([0; memory_words]),
+  pub readonly program_counter: u32 = 0,
   pub readonly status: Status = :running,
 }
 

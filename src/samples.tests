@@ -134,3 +134,52 @@ pub fn random_wide_loop(edit rng: random.Rng, passes: Int) -> List<Instruction> 
 
   program(source + "sub r15, r15, 1 / bne r15, r0, top / halt r1")
 }
+
+const words: [u32] = [0, 1, 2, 3, 5, 8, 31, 32, 255, 1664525, 0x8000_0000, 0xFFFF_FFFF]
+
+// An endless loop of any shape: its branches may lead anywhere, and its registers feed each other
+// in any way. r7 holds an address, and r6 counts.
+pub fn random_tangle(edit rng: random.Rng) -> List<Instruction> {
+  (size, registers) = (1 + rng.below(10), 1 + rng.below(5))
+  var source = ""
+  for d in 1..=registers { source.add("set r{d}, {words[rng.below(words.size)]} / ") }
+  source.add("at0: add r6, r6, 1 / ")
+  for at in 1..=size {
+    [d, a, b] = [rng.below(registers + 1), rng.below(7), rng.below(7)]
+    operand = if rng.below(2) == 0 { "r{b}" } else { "{words[rng.below(words.size)]}" }
+    mnemonic = ["add", "add", "sub", "mul", "and", "or", "xor", "xor", "shl", "shr"][rng.below(10)]
+    target =
+      "at{if rng.below(4) == 0 { rng.below(size + 2) } else { at + 1 + rng.below(size + 1 - at) }}"
+    address = "and r7, r{[a, 6, 6][rng.below(3)]}, {[1, 63, 1032, 65535, 0x1_FFFF][rng.below(5)]}"
+    place = "r7, {[0, 0, 1, 65000][rng.below(4)]}"
+    source.add(
+      "at{at}: " + match rng.below(16) {
+        0 => "{address} / load r{d}, {place}"
+        1 => "{address} / store r{b}, {place}"
+        2 =>
+          "{address} / load r{d}, {place} / {mnemonic} r{d}, r{d}, {operand} / store r{d}, {place}"
+        3 | 4 => "{["beq", "bne", "blt"][rng.below(3)]} r{a}, r{b}, {target}"
+        5 => "and r7, r6, {1 + rng.below(7)} / bne r7, r0, {target}"
+        6 => ["jump {target}", "set r{d}, 9", "div r{d}, r{a}, {operand}"][rng.below(3)]
+        7..=10 => "{mnemonic} r{d}, r{d}, {operand}"
+        else => "{mnemonic} r{d}, r{a}, {operand}"
+      }
+    )
+
+    source.add(" / ")
+  }
+
+  program(source + "at{size + 1}: set r7, {300 + rng.below(400)} / bne r6, r7, at0 / jump at0")
+}
+
+// Decoding refuses an instruction that has one of these set.
+pub fn without_unused_fields(instruction: Instruction) -> Instruction {
+  form = instruction.opcode.form
+  Instruction {
+    opcode: instruction.opcode,
+    d: if form.has_d { instruction.d } else { 0 },
+    a: if form.has_a { instruction.a } else { 0 },
+    b: if form.has_b { instruction.b } else { 0 },
+    number: if form.has_number { instruction.number } else { 0 },
+  }
+}

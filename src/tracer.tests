@@ -1,6 +1,7 @@
 import random
 import ./machine { Machine }
-import ./samples { program, random_loop, random_program }
+import ./plain_trace { Auditor }
+import ./samples { program, random_loop, random_program, random_tangle }
 
 fn tokens(source: Str) -> List<Token> {
   var tracer = Tracer()
@@ -76,4 +77,74 @@ test "each way of carrying a value from pass to pass gives the interpreter's res
 
   source = "set r9, 3 / set r5, 1200 / top: {body} / sub r5, r5, 1 / bne r5, r0, top / out: halt r1"
   expect expect_interpreted_result(program(source))
+}
+
+fn Auditor.expect_step_with(edit self, tracer: Tracer, stretches: [Stretch]) {
+  for token in trace.expand(stretches) { @expect_token(token) }
+  if tracer.status is :running {
+    @expect_to_reach(tracer.program_counter, tracer.guest.registers)
+  }
+
+  expect tracer.status == @machine.status and tracer.guest.registers == @machine.registers
+}
+
+// Tries a kernel wherever the interpreter pauses, and returns how many passes those did.
+fn expect_true_trace(code: [Instruction], edit rng: random.Rng) -> Int {
+  var tracer = Tracer(), auditor = Auditor { program: code }, passes = 0
+  for _ in 0..8 {
+    interpreted = tracer.run(code, 1 + rng.below(60))
+    auditor.expect_step_with(tracer, interpreted)
+    if tracer.status is not :running { break }
+
+    var stretches = List<Stretch>()
+    passes += tracer.run_kernel(code, 1 + rng.below(400), edit stretches)
+    auditor.expect_step_with(tracer, stretches)
+    if passes > 1000 { break }
+  }
+
+  expect tracer.guest.memory == auditor.machine.memory
+  passes
+}
+
+test "a loop of any shape has the machine's tokens, registers and memory" (seed: u64) {
+  var rng = random.new(seed)
+  _ = expect_true_trace(random_tangle(edit rng), edit rng)
+}
+
+// Generated seeds often repeat.
+test "the same holds for 2,000 different loops, many of which run in a kernel" {
+  set_time_limit(120s)
+  with_kernels = List.filled_by(2000, seed => u64(seed)).count(seed => {
+    var rng = random.new(seed)
+    expect_true_trace(random_tangle(edit rng), edit rng) > 256
+  })
+
+  expect with_kernels > 800
+}
+
+test "the same holds for any program that decodes" (instructions: List<Instruction>, seed: u64) {
+  var rng = random.new(seed)
+  _ = expect_true_trace(instructions.map(samples.without_unused_fields), edit rng)
+}
+
+test "a loop whose graph would be too large is interpreted" {
+  body = List.filled_by(80, n => "mul r{1 + n % 15}, r{1 + n % 15}, {2 * n + 3} / ")
+  skips = List.filled_by(5, n => "blt r1, r2, a{n} / {body[16 * n..16 * n + 16].join("")} a{n}: / ")
+  code = program("set r1, 1 / top: {skips.join("")} jump top")
+  var rng = random.new(1)
+  expect expect_true_trace(code, edit rng) == 0
+}
+
+test "a tracer keeps only so many kernels" {
+  source =
+    List.filled_by(300, n => "set r1, 70 / a{n}: sub r1, r1, 1 / bne r1, r0, a{n} /").join("")
+  code = program(source + "halt r1")
+  var tracer = Tracer(), auditor = Auditor { program: code }
+  while tracer.status is :running {
+    var stretches = List<Stretch>()
+    _ = tracer.run_kernel(code, 1, edit stretches)
+    stretches.append(tracer.run(code, 1))
+    auditor.expect_step_with(tracer, stretches)
+    expect tracer.kernels.size <= max_kernels
+  }
 }
