@@ -18,6 +18,13 @@ pub data Cache {
   writers: Writer = 0,
 }
 
+// No slot names a writer that's yet to come.
+pub spec fn Cache.has_seen_only(self, writers: Int) -> Bool {
+  writers >= 0 and every writer in @last_writers { -256 <= writer <= writers }
+}
+
+pub spec fn Cache.is_sound(self) -> Bool { @has_seen_only(@writers) }
+
 // Returns twice the nearness of the slot's last writer, plus 1 for a miss. `start` is the number of
 // writers before the token, and `writers` stands in for the field, so that it can be in a register.
 pub inline fn Cache.look_up(

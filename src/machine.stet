@@ -26,6 +26,15 @@ pub type Machine {
 
 pub fn Machine.new() -> Machine { Machine {} }
 
+pub spec fn Machine.of(
+  registers: [u32; register_count],
+  memory: Box<[u32; memory_words]>,
+  program_counter: u32,
+  status: Status,
+) -> Machine {
+  Machine { registers, memory, program_counter, status }
+}
+
 // Executes the next instruction. Only call it while the status is :running.
 pub inline fn Machine.step(edit self, program: [Instruction]) -> Executed {
   index = @program_counter

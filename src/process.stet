@@ -43,6 +43,58 @@ pub proof fn runs_end_alike(a: Process, b: Process) {
   stays_stopped(a.program, min(a.steps.count, b.steps.count), max(a.steps.count, b.steps.count))
 }
 
+// Whether the program gets into this state, by nothing but its own steps.
+pub spec fn reaches(program: [Instruction], state: Machine) -> Bool {
+  opaque
+  any steps: Steps {
+    steps.count >= 0 and state_after(program, steps.count) == state
+  }
+}
+
+pub proof fn reaches_start(program: [Instruction]) {
+  claim reaches(program, Machine())
+
+  reaches_after(program, Steps { count: 0 })
+}
+
+pub proof fn reaches_next(program: [Instruction], state: Machine) {
+  require reaches(program, state), state.status is :running
+  claim reaches(program, stepped(state, program))
+  claim state.registers[0] == 0
+
+  prove every steps: Steps {
+    if steps.count >= 0 and state_after(program, steps.count) == state {
+      reaches(program, stepped(state, program)) and state.registers[0] == 0
+    }
+  } by {
+    reaches_after(program, Steps { count: steps.count + 1 })
+  }
+}
+
+// However a stopped state was reached, it's the one that a Process ends in.
+pub proof fn reaches_one_end(state: Machine, process: Process) {
+  require reaches(process.program, state)
+  require state.status is not :running, process.machine.status is not :running
+  claim state == process.machine
+
+  prove every steps: Steps {
+    if steps.count >= 0 and state_after(process.program, steps.count) == state {
+      state == process.machine
+    }
+  } by {
+    stays_stopped(
+      process.program,
+      min(steps.count, process.steps.count),
+      max(steps.count, process.steps.count),
+    )
+  }
+}
+
+proof fn reaches_after(program: [Instruction], steps: Steps) {
+  require steps.count >= 0
+  claim reaches(program, state_after(program, steps.count))
+}
+
 proof fn stays_stopped(program: [Instruction], earlier: Int, later: Int) {
   require 0 <= earlier <= later, state_after(program, earlier).status is not :running
   claim state_after(program, later) == state_after(program, earlier)
@@ -51,12 +103,14 @@ proof fn stays_stopped(program: [Instruction], earlier: Int, later: Int) {
 }
 
 spec fn state_after(program: [Instruction], steps: Int) -> Machine {
+  claim result.registers[0] == 0
+
   if steps <= 0 { return Machine() }
   before = state_after(program, steps - 1)
   if before.status is :running { stepped(before, program) } else { before }
 }
 
-fn stepped(take state: Machine, program: [Instruction]) -> Machine {
+pub fn stepped(take state: Machine, program: [Instruction]) -> Machine {
   _ = state.step(program)
   state
 }

@@ -4,7 +4,8 @@ import ./bytecode { Instruction }
 import ./dataflow
 import ./guest { Guest }
 import ./kernel { Columns, Kernel }
-import ./machine { Address, Fault, Status, memory_words }
+import ./machine { Address, Fault, Machine, Status, memory_words }
+import ./process { Process, reaches }
 import ./token { Token, Writer, max_accesses, max_outcomes }
 import ./trace { Stretch }
 
@@ -28,11 +29,49 @@ pub type Tracer {
   columns: Columns = Columns(),
   skipping: Int = 0,
 }
+  claim @guest.cache.is_sound() and @program_counter < 1 << 32
 
-pub fn Tracer.new() -> Tracer { Tracer {} }
+pub fn Tracer.new() -> Tracer {
+  claim every program: List<Instruction> { result.is_on_course(program) }
+
+  prove every program: List<Instruction> { reaches(program, Machine()) } by {
+    process.reaches_start(program)
+  }
+
+  Tracer {}
+}
+
+// Whether the proved Machine gets to the same instruction, registers, memory and status.
+pub spec fn Tracer.is_on_course(self, program: [Instruction]) -> Bool {
+  reaches(program, @as_machine(@program_counter))
+}
+
+// A tracer that's on course ends with the answer, registers and memory of any run on the Core.
+pub proof fn ends_as_on_the_core(tracer: Tracer, run: Process) {
+  require tracer.is_on_course(run.program)
+  require tracer.status is not :running, run.machine.status is not :running
+  claim tracer.status == run.machine.status
+  claim tracer.guest.registers == run.machine.registers
+    and tracer.guest.memory == run.machine.memory
+
+  process.reaches_one_end(tracer.as_machine(tracer.program_counter), run)
+}
+
+// `at` is the next instruction. A Machine that has stopped stays at the one that stopped it.
+spec fn Tracer.as_machine(self, at: Int) -> Machine {
+  index = match @status {
+    :running => u32.wrap(at)
+    :halted(_) => u32.wrap(at - 1)
+    :faulted(faulty, _) => faulty
+  }
+
+  Machine.of(@guest.registers, @guest.memory, index, @status)
+}
 
 // Does about as much work as `budget` instructions take, and returns the tokens.
 pub fn Tracer.run(edit self, program: [Instruction], budget: Int) -> List<Stretch> {
+  require program.size < 1 << 32 and budget < 1 << 32
+
   var stretches = List<Stretch>(), batch = [u32(0); batch_size], fuel = budget
   while @status is :running and fuel > 0 {
     count = @fill(program, edit batch, edit fuel)
@@ -81,11 +120,27 @@ simd fn Tracer.fill(
   edit batch: [Token; batch_size],
   edit fuel: Int,
 ) -> Int {
+  require @guest.cache.writers < 1 << 61
+  proved require @status is :running and program.size < 1 << 32 and 0 < fuel < 1 << 32
+  claim never panics
+  claim terminates
+  claim fuel <= old fuel
+  claim if (old self).is_on_course(program) { @is_on_course(program) }
+
+  spec was_on_course = @is_on_course(program)
   var at: Size = @program_counter, draft = Draft { start: @guest.cache.writers }
 
   // Only jumps update this. The fuel that's left is `credit - at`.
   var credit = fuel + at
   loop {
+    invariant if was_on_course { reaches(program, @as_machine(at)) }
+    invariant @status is :running and at < 1 << 32 and 0 < credit <= old fuel + at
+    invariant 0 <= draft.count < batch_size - 1 and not draft.is_full() and draft.shift % 8 == 0
+    invariant @guest.cache.is_sound() and 0 <= @guest.cache.writers - draft.start <= draft.shift / 8
+    invariant 0 <= draft.start <= old @guest.cache.writers + max_accesses * draft.count
+    decreases (batch_size - draft.count, max(credit - at, 0), (1 << 32) - at)
+
+    proof if was_on_course { process.reaches_next(program, @as_machine(at)) }
     instruction = program.get(at) else {
       @fault(at, :no_instruction)
       break
