@@ -29,6 +29,8 @@ pub fn Arbiter.favorite(self) -> Thread {
 }
 
 pub fn Arbiter.favoring(policy: Policy, favorite: Thread) -> Arbiter {
+  claim result.policy == policy and (policy is :priority or result.favorite() == favorite)
+
   Arbiter { policy, next_turn: favorite, next_tie: favorite }
 }
 

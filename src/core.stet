@@ -6,6 +6,7 @@
 import ./arbiter { Arbiter, Bid, Policy }
 import ./bytecode { Instruction }
 import ./calendar { Calendar, Width }
+import ./fetch_rules { Contest }
 import ./machine { Status }
 import ./process { Process }
 import ./scoreboard { MissPenalty, Scoreboard }
@@ -101,6 +102,23 @@ pub fn Core.tick(edit self) -> Activity {
   claim every at in 0..2 { @jobs[at].process.program == (old @jobs)[at].process.program }
   claim @queue.limits == old @queue.limits and @arbiter.policy == old @arbiter.policy
 
+  // The thread that the policy names fetches something, and the other fetches nothing.
+  spec contest = (old self).contest(old @cycles() + 1, result.issued)
+  claim every t: Thread { (result.fetched[Int(t)] > 0) == (contest.winner() == t) }
+  claim @arbiter.favorite() == contest.next_favorite()
+
+  // Ties alternate: if a thread fetches in one, the other is the next one's favorite.
+  claim if contest.is_tie() {
+    result.fetched[Int(contest.favorite)] > 0 and @arbiter.favorite() != contest.favorite
+  }
+
+  // The queue gains what was fetched and loses what issued, which is at most the width.
+  claim every at in 0..2 {
+    @queue.backlogs[at] == (old @queue).backlogs[at] - result.issued[at] + result.fetched[at]
+  }
+
+  claim result.issued[0] + result.issued[1] <= @calendar.width
+
   issued = @calendar.advance()
   for thread in Thread.all {
     @queue.leave(thread, issued[Int(thread)])
@@ -133,6 +151,10 @@ fn Core.choose_and_fetch(edit self) -> [u8; 2] {
     }
   }
 
+  spec contest = (old self).contest(old @cycles(), [0, 0])
+  claim every t: Thread { (result[Int(t)] > 0) == (contest.winner() == t) }
+  claim @arbiter.favorite() == contest.next_favorite()
+
   var fetched = [u8(0); 2]
   bids = [@bid(:urgent), @bid(:background)]
   if @arbiter.choose(bids[0], bids[1]) is some(winner) {
@@ -144,11 +166,22 @@ fn Core.choose_and_fetch(edit self) -> [u8; 2] {
   fetched
 }
 
+spec fn Core.contest(self, cycle: Int, issued: [u8; 2]) -> Contest {
+  Contest {
+    policy: @arbiter.policy,
+    limits: @queue.limits,
+    backlogs: [@queue.backlogs[0] - issued[0], @queue.backlogs[1] - issued[1]],
+    wants_fetch: [@jobs[0].can_fetch_in(cycle), @jobs[1].can_fetch_in(cycle)],
+    favorite: @arbiter.favorite(),
+  }
+}
+
+spec fn Job.can_fetch_in(self, cycle: Int) -> Bool {
+  @process.machine.status is :running and @scoreboard.fetch_resumes <= cycle
+}
+
 spec fn Core.is_eligible(self, thread: Thread) -> Bool {
-  job = @jobs[Int(thread)]
-  job.process.machine.status is :running
-    and job.scoreboard.fetch_resumes <= @calendar.now
-    and @queue.room(thread) > 0
+  @jobs[Int(thread)].can_fetch_in(@calendar.now) and @queue.room(thread) > 0
 }
 
 fn Job.wants_fetch(self, now: Int) -> Bool {
