@@ -116,6 +116,13 @@ pub inline fn Lane.is_waiting(self, at: Position, now: Int) -> Bool { @issue[at]
 
 // Books a waiting op's slot, in a cycle that isn't before `earliest`.
 pub inline fn Lane.book(edit self, thread: Side, at: Position, earliest: Cycle, edit slots: Slots) {
+  claim slots.width == old slots.width
+
+  // It doesn't issue until each of its inputs is done, unless that's left to a later segment.
+  claim @issue[at] == later
+    or (earliest <= @issue[at]
+      and every n in 0..3 { (old @done)[input_of(@ops[at], n)] <= @issue[at] })
+
   op = @ops[at]
   ready = max(max(@done[input_of(op, 0)], @done[input_of(op, 1)]), @done[input_of(op, 2)])
   issue = slots.book(thread, max(ready, earliest)) else {

@@ -115,12 +115,18 @@ pub simd fn Pipeline.run(
   max_cycles: Int,
 ) -> Segment? {
   require max_cycles <= horizon
+  claim if result is some(segment) {
+    segment.issued.sum() <= segment.cycles * states.config.issue_width
+  }
 
   @load(states, question.from, question.returning)
   if question.token != 0 { @lanes[Int(@fetcher)].accept(question.token) }
 
   var segment = Segment {}, is_mid_cycle = @fetch_slots > 0
   while is_mid_cycle or (@now < max_cycles and @finished == question.from & 0b1100) {
+    invariant @slots.width == states.config.issue_width
+    invariant segment.issued.sum() <= @now * states.config.issue_width
+
     if not is_mid_cycle { @begin_cycle(states.config, edit segment) }
     if @fetch_slots > 0 {
       match @fetch(programs[Int(@fetcher)], states.config.miss_penalty) {
@@ -153,6 +159,9 @@ inline fn Pipeline.has_finished(self, thread: Thread) -> Bool {
 
 // Issues, and chooses the thread that fetches.
 inline fn Pipeline.begin_cycle(edit self, config: Config, edit segment: Segment) {
+  // No cycle issues more instructions than there are slots.
+  claim segment.issued.sum() <= (old segment).issued.sum() + @slots.width and @now == old @now + 1
+
   @now += 1
   (urgent, background) = (@slots.booked[0][@now], @slots.booked[1][@now])
   @queue.leave(:urgent, urgent)
@@ -201,6 +210,8 @@ inline fn Pipeline.enter(edit self, thread: Thread, count: Int) {
 inline fn Pipeline.sent_so_far(self) -> u32 { @slots.sent & ((u32(2) << @now) - 1) }
 
 inline fn Pipeline.load(edit self, states: States, state: State, returning: u16) {
+  claim @slots.width == states.config.issue_width and @now == 0
+
   @returns.set(returning)
   words = states.states.get(state >> 12)
   for at in 0..2 {
