@@ -7,18 +7,35 @@ pub type Interner {
   // A hash table that's at most half full. Its size is a power of two.
   slots: List<Slot> = List.filled(16, Slot {}),
 }
+  claim @bounds.size > 0 and @bounds[@bounds.size - 1] == @words.size
+  claim every n in 0..@bounds.size - 1 { @bounds[n] <= @bounds[n + 1] <= @words.size }
 
 data Slot { hash: u32 = 0, number_after: u32 = 0 }
 
-pub fn Interner.new() -> Interner { Interner {} }
+pub fn Interner.new() -> Interner {
+  claim result.size() == 0
+
+  Interner {}
+}
 
 pub fn Interner.size(self) -> Int { @bounds.size - 1 }
 pub fn Interner.word_count(self) -> Int { @words.size }
 
-pub fn Interner.get(self, number: Int) -> [u64] { @words[@bounds[number]..@bounds[number + 1]] }
+pub fn Interner.get(self, number: Int) -> [u64] {
+  require 0 <= number < @size()
+  claim never panics
+
+  @words[@bounds[number]..@bounds[number + 1]]
+}
 
 // Returns the item's number, and adds it if it's new.
 pub fn Interner.add(edit self, item: [u64]) -> Int {
+  claim 0 <= result < @size() and @get(result) == item
+
+  // No other item is added or changed.
+  claim @size() == max(old @size(), result + 1) and result <= old @size()
+  claim every n in 0..old @size() { @get(n) == (old self).get(n) }
+
   (hash, mask) = (hash_of(item), @slots.size - 1)
   var at = hash & mask
   while @slots[at].number_after != 0 {

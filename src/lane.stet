@@ -142,6 +142,8 @@ pub type Fetched = went_on | ended_group | needs_token | too_far_back
 // Adds the next instruction, not yet booked. `too_far_back` means that it may or may not wait for
 // a writer in flight, and its token can't tell.
 pub inline fn Lane.fetch(edit self, program: [Instruction], miss_penalty: MissPenalty) -> Fetched {
+  claim @count == old @count + Int(result is :went_on | :ended_group)
+
   index = @program_counter
   instruction = program.get(index) else Instruction { opcode: :halt }
   Instruction { opcode, d, a, b, number } = instruction

@@ -2,17 +2,18 @@
 //
 // It follows the same rules as core.stet, but reads tokens where that executes instructions, and
 // its states hold no absolute times. Loops therefore keep coming back to the same few states.
-import ./arbiter { Arbiter, Bid }
 import ./bytecode { Instruction }
 import ./calendar
 import ./core { Config }
+import ./fetch_rules { Contest }
+import ./front_end { FrontEnd }
 import ./interner { Interner }
 import ./lane { Batches, Fetched, Lane, Position, Returns }
 import ./scoreboard { MissPenalty }
 import ./slots { Cycle, Side, Slots, horizon }
 import ./thread { Thread, per_thread }
 import ./token { Token }
-import ./waiting_queue { Limits, Queue, max_entries }
+import ./waiting_queue { Limits, max_entries }
 
 // A state's number, above what a replay has to know of it: 8 bits for the asker's least nearness, 2
 // for the threads that have finished, and 2 for its phase.
@@ -38,9 +39,34 @@ pub data Segment {
   tallies: [Tally; 2] = [Tally {}; 2],
 }
 
-// A state is saved as its two lanes' numbers, a word of flags, and a bit for each entry of the
-// queue, oldest first, that says whose it is.
+// A state is saved as its two lanes' numbers, its front end, and a bit for each entry of the queue,
+// oldest first, that says whose it is.
 pub type States { config: Config, lanes: Interner = Interner(), states: Interner = Interner() }
+  // Every state keeps to the queue's size and its reservations.
+  claim every n in 0..@states.size() {
+    @states.get(n).size < 2
+      or front_end.is_saved_from(@states.get(n)[1], @config.policy, @config.limits)
+  }
+
+spec fn States.front_end(self, state: State) -> u64? {
+  if state >> 12 < @states.size() { @states.get(state >> 12).get(1) } else { none }
+}
+
+// Whether all the earlier states are still as they were.
+spec fn States.extends(self, earlier: States) -> Bool {
+  @config == earlier.config and every state: State {
+    earlier.front_end(state) is none or @front_end(state) == earlier.front_end(state)
+  }
+}
+
+// Returns the state's number, in its place in a State.
+inline fn States.add(edit self, words: [u64]) -> State {
+  proved require words.size >= 2
+    and front_end.is_saved_from(words[1], @config.policy, @config.limits)
+  claim result % 4096 == 0 and @front_end(result) == words[1] and @extends(old self)
+
+  u32(@states.add(words)) << 12
+}
 
 pub fn States.new(config: Config) -> States {
   // This takes the number 0, so that no State is 0.
@@ -54,9 +80,12 @@ pub fn States.bytes(self) -> Int { 8 * (@lanes.word_count() + @states.word_count
 
 // Returns the state before the first cycle. A thread that has no job has finished already.
 pub fn States.first(edit self, has_job: [Bool; 2]) -> State {
+  claim @front_end(result) == FrontEnd(@config.policy, @config.limits).saved()
+
   numbers = per_thread(job => u64(@lanes.add(lane.first_words(is_stopped: not has_job[Int(job)]))))
   finished = finished_bits([not has_job[0], not has_job[1]])
-  (u32(@states.add([numbers[0] | (numbers[1] << 32), u64(finished), 0])) << 12) | finished
+  front = FrontEnd(@config.policy, @config.limits)
+  @add([numbers[0] | (numbers[1] << 32), front.saved(), 0]) + finished
 }
 
 pub inline fn finished_bits(finished: [Bool; 2]) -> State {
@@ -66,6 +95,8 @@ pub inline fn finished_bits(finished: [Bool; 2]) -> State {
 // An entry of the queue is the position of its op, doubled, plus its thread's index.
 const max_entries_booked = max_entries + (horizon + 1) * calendar.max_width
 
+type Finished = State where it < 16
+
 // Room to run a state in.
 pub type Pipeline {
   lanes: [Lane; 2] = [Lane(), Lane()],
@@ -74,11 +105,8 @@ pub type Pipeline {
   entries: [u16; max_entries_booked] = [0; max_entries_booked],  // oldest first
   entry_count: Size = 0,
 
-  queue: Queue = Queue(Limits { size: 1 }),
-  arbiter: Arbiter = Arbiter(:priority),
-  fetcher: Thread = :urgent,
-  fetch_slots: Int = 0,  // how many more the fetcher may fetch in this cycle
-  finished: State = 0,
+  front: FrontEnd = FrontEnd(:priority, Limits { size: 1 }),
+  finished: Finished = 0,
   now: Cycle = 0,
 }
 
@@ -96,6 +124,8 @@ pub fn Pipeline.repeating(
   thread: Thread,
   token: Token,
 ) -> State {
+  claim states.extends(old states) and states.front_end(result) == (old states).front_end(state)
+
   @load(states, state, returning: 0)
   @lanes[Int(thread)].repeated = token
   @save(edit states, returning: 0)
@@ -119,24 +149,30 @@ pub simd fn Pipeline.run(
     segment.issued.sum() <= segment.cycles * states.config.issue_width
   }
 
-  @load(states, question.from, question.returning)
-  if question.token != 0 { @lanes[Int(@fetcher)].accept(question.token) }
+  // It leaves the earlier states alone, and saves the front end as the last cycle left it.
+  claim states.extends(old states)
+  claim if result is some(segment) { states.front_end(segment.to) == @front.saved() }
 
-  var segment = Segment {}, is_mid_cycle = @fetch_slots > 0
+  @load(states, question.from, question.returning)
+  if question.token != 0 { @lanes[Int(@front.fetcher)].accept(question.token) }
+
+  var segment = Segment {}, is_mid_cycle = @front.fetch_slots > 0
   while is_mid_cycle or (@now < max_cycles and @finished == question.from & 0b1100) {
+    invariant @front.runs(states.config.policy, states.config.limits)
+    invariant is_mid_cycle or @front.fetch_slots == 0
     invariant @slots.width == states.config.issue_width
     invariant segment.issued.sum() <= @now * states.config.issue_width
 
     if not is_mid_cycle { @begin_cycle(states.config, edit segment) }
-    if @fetch_slots > 0 {
-      match @fetch(programs[Int(@fetcher)], states.config.miss_penalty) {
+    if @front.fetch_slots > 0 {
+      match @fetch(programs[Int(@front.fetcher)], states.config.miss_penalty) {
         :needs_token => break
         :too_far_back => return none
-        :went_on | :ended_group => @fetch_slots = 0
+        :went_on | :ended_group => @front.end_fetch()
       }
     }
 
-    for at, backlog in @queue.backlogs { segment.tallies[at].entries_held += u16(backlog) }
+    for at, backlog in @front.queue.backlogs { segment.tallies[at].entries_held += u16(backlog) }
     if @lanes[0].is_stopped | @lanes[1].is_stopped {
       @finished = finished_bits(per_thread(thread => @has_finished(thread)))
     }
@@ -154,38 +190,59 @@ pub simd fn Pipeline.run(
 }
 
 inline fn Pipeline.has_finished(self, thread: Thread) -> Bool {
-  @lanes[Int(thread)].is_stopped & (@queue.backlogs[Int(thread)] == 0)
+  @lanes[Int(thread)].is_stopped & (@front.queue.backlogs[Int(thread)] == 0)
 }
 
 // Issues, and chooses the thread that fetches.
 inline fn Pipeline.begin_cycle(edit self, config: Config, edit segment: Segment) {
+  proved require @front.fetch_slots == 0 and @now < horizon
+  claim @front.has_settled((old self).next_contest())
+
   // No cycle issues more instructions than there are slots.
   claim segment.issued.sum() <= (old segment).issued.sum() + @slots.width and @now == old @now + 1
 
   @now += 1
-  (urgent, background) = (@slots.booked[0][@now], @slots.booked[1][@now])
-  @queue.leave(:urgent, urgent)
-  @queue.leave(:background, background)
-  segment.issued = [segment.issued[0] + urgent, segment.issued[1] + background]
+  issued = [@slots.booked[0][@now], @slots.booked[1][@now]]
+  segment.issued = [segment.issued[0] + issued[0], segment.issued[1] + issued[1]]
 
-  bids = [@bid(:urgent, edit segment), @bid(:background, edit segment)]
-  if @arbiter.choose(bids[0], bids[1]) is some(winner) {
-    (@fetcher, @fetch_slots) = (winner, min(config.fetch_width, @queue.room(winner)))
-    is_contest = bids[0].is_eligible & bids[1].is_eligible
-    segment.tallies[Int(winner.other())].passed_over += u8(Int(is_contest))
+  wants_fetch = [@lanes[0].wants_fetch(@now), @lanes[1].wants_fetch(@now)]
+  is_eligible = @front.begin_cycle(issued, wants_fetch, config.fetch_width)
+  for at in 0..2 {
+    segment.tallies[at].shut_out += u8(Int(wants_fetch[at] & (not is_eligible[at])))
   }
+
+  is_contest = is_eligible[0] & is_eligible[1]
+  segment.tallies[Int(@front.fetcher.other())].passed_over += u8(Int(is_contest))
 }
 
-inline fn Pipeline.bid(self, thread: Thread, edit segment: Segment) -> Bid {
-  wants_fetch = @lanes[Int(thread)].wants_fetch(@now)
-  has_room = @queue.room(thread) > 0
-  segment.tallies[Int(thread)].shut_out += u8(Int(wants_fetch & (not has_room)))
-  Bid { is_eligible: wants_fetch & has_room, backlog: @queue.backlogs[Int(thread)] }
+// How things will stand in the next cycle, once its instructions have issued.
+spec fn Pipeline.next_contest(self) -> Contest {
+  require @now < horizon
+
+  @front.contest(
+    [@slots.booked[0][@now + 1], @slots.booked[1][@now + 1]],
+    [@lanes[0].wants_fetch(@now + 1), @lanes[1].wants_fetch(@now + 1)],
+  )
 }
 
 // Returns why it stopped.
 inline fn Pipeline.fetch(edit self, program: [Instruction], miss_penalty: MissPenalty) -> Fetched {
-  (side, earliest, limit) = (Int(@fetcher), @now + 1, @fetch_slots)
+  proved require @front.fetch_slots > 0
+  claim @front.arbiter == old @front.arbiter and @front.queue.limits == old @front.queue.limits
+  claim @front.fetcher == old @front.fetcher and @slots.width == old @slots.width
+
+  // Only the fetcher gains instructions, and each takes an entry of the queue and a fetch slot.
+  claim every at in 0..2 {
+    gained = @lanes[at].count - (old @lanes)[at].count
+    gained == @front.queue.backlogs[at] - (old @front).queue.backlogs[at]
+      and gained
+        == if at == Int(@front.fetcher) { old @front.fetch_slots - @front.fetch_slots } else { 0 }
+  }
+
+  // It can't end its fetch with nothing.
+  claim if result is :went_on | :ended_group { @front.fetch_slots < old @front.fetch_slots }
+
+  (side, earliest, limit) = (Int(@front.fetcher), @now + 1, @front.fetch_slots)
   edit fetching = @lanes[side]
   edit entries = @entries[@entry_count..]
   var count = 0, fetched = Fetched.went_on
@@ -197,20 +254,17 @@ inline fn Pipeline.fetch(edit self, program: [Instruction], miss_penalty: MissPe
     count += 1
   }
 
-  (@entry_count, @fetch_slots) = (@entry_count + count, limit - count)
-  @enter(@fetcher, count)
+  @entry_count += count
+  @front.enter(count)
   fetched
-}
-
-inline fn Pipeline.enter(edit self, thread: Thread, count: Int) {
-  if count > @queue.room(thread) { panic("the queue has no room for these instructions") }
-  @queue.enter(thread, count)
 }
 
 inline fn Pipeline.sent_so_far(self) -> u32 { @slots.sent & ((u32(2) << @now) - 1) }
 
 inline fn Pipeline.load(edit self, states: States, state: State, returning: u16) {
   claim @slots.width == states.config.issue_width and @now == 0
+  claim @front.runs(states.config.policy, states.config.limits)
+  claim states.front_end(state) == @front.saved()
 
   @returns.set(returning)
   words = states.states.get(state >> 12)
@@ -218,12 +272,8 @@ inline fn Pipeline.load(edit self, states: States, state: State, returning: u16)
     @lanes[at].load(states.lanes.get(u32.wrap(words[0] >> (32 * at))), @returns)
   }
 
-  flags = Int(words[1])
-  @arbiter = Arbiter.favoring(states.config.policy, Thread.all[flags % 2])
-  (@fetcher, @finished, @fetch_slots) = (Thread.all[flags / 2 % 2], state & 0b1100, flags >> 4)
-  (@queue, @slots, @now) = (Queue(states.config.limits), Slots(states.config.issue_width), 0)
-  @enter(:urgent, @lanes[0].waiting_count)
-  @enter(:background, @lanes[1].waiting_count)
+  @front = FrontEnd.restored(words[1], states.config.policy, states.config.limits)
+  (@finished, @slots, @now) = (state & 0b1100, Slots(states.config.issue_width), 0)
 
   @entry_count = @lanes[0].waiting_count + @lanes[1].waiting_count
   var urgent = 0
@@ -244,6 +294,9 @@ inline fn Pipeline.book_again(edit self, entry: Int, side: Side, nth: Int) {
 }
 
 inline fn Pipeline.save(edit self, edit states: States, returning: u16) -> State {
+  proved require @front.runs(states.config.policy, states.config.limits)
+  claim states.extends(old states) and states.front_end(result) == @front.saved()
+
   now = @now
   batches = Batches {
     were_away: u16(max(@lanes[0].last_batch, @lanes[1].last_batch)),
@@ -256,10 +309,6 @@ inline fn Pipeline.save(edit self, edit states: States, returning: u16) -> State
     words[0] |= u64(states.lanes.add(@lanes[at].save(now, batches))) << (32 * at)
   }
 
-  is_fetching = @fetch_slots > 0
-  fetcher = if is_fetching { Int(@fetcher) } else { 0 }
-  words[1] = u64(Int(@arbiter.favorite()) + fetcher * 2 + Int(@finished) + @fetch_slots * 16)
-
   var size = 2, owners = u64(0), count = 0
   for entry in @entries[..@entry_count] {
     is_waiting = Int(@lanes[entry % 2].is_waiting(entry / 2, now))
@@ -271,9 +320,16 @@ inline fn Pipeline.save(edit self, edit states: States, returning: u16) -> State
     }
   }
 
-  words[size] = owners
-  state = (u32(states.states.add(words[..=size])) << 12) | @finished
-  if not is_fetching { return state }
-  if @lanes[fetcher].repeated != 0 { return state | u32(Int(Phase.repeater_fetches)) }
-  state | (u32(@lanes[fetcher].least_nearness()) << 4) | u32(Int(Phase.urgent_asks) + fetcher)
+  (words[1], words[size]) = (@front.saved(), owners)
+  states.add(words[..=size]) + @state_bits()
+}
+
+// What a State has below its number.
+inline fn Pipeline.state_bits(self) -> u32 {
+  claim result < 1 << 12
+
+  fetcher = Int(@front.fetcher)
+  if @front.fetch_slots == 0 { return @finished }
+  if @lanes[fetcher].repeated != 0 { return @finished | u32(Int(Phase.repeater_fetches)) }
+  @finished | (u32(@lanes[fetcher].least_nearness()) << 4) | u32(Int(Phase.urgent_asks) + fetcher)
 }

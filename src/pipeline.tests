@@ -41,6 +41,12 @@ fn expect_core_timing(
     }
 
     (state, now) = (segment.to, now + segment.cycles)
+
+    // The saved backlogs are the ops that the saved lanes have waiting.
+    var restored = Pipeline()
+    restored.load(states, state, returning: 0)
+    expect [0, 1].all(at => restored.front.queue.backlogs[at] == restored.lanes[at].waiting_count)
+
     if phase(state) is not :cycle_ended { continue }
     while core.cycles() < now { _ = core.tick() }
     for thread in Thread.all {
