@@ -97,7 +97,7 @@ pub inline fn FrontEnd.saved(self) -> u64 {
   u64(Int(@arbiter.favorite()) + 2 * fetcher + 4 * @fetch_slots + 128 * backlogs)
 }
 
-inline fn favorite_in(word: u64) -> Thread { Thread.all[word % 2] }
+pub inline fn favorite_in(word: u64) -> Thread { Thread.all[word % 2] }
 inline fn fetcher_in(word: u64) -> Thread { Thread.all[word / 2 % 2] }
 inline fn fetch_slots_in(word: u64) -> Int { Int(word / 4 % 32) }
 

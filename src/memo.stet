@@ -17,12 +17,24 @@ pub inline fn Edge.returning(self) -> u16 { u16.wrap(@misses) }
 pub inline fn Edge.sent(self) -> u16 { u16(@misses >> 16) }
 
 pub fn Edge.of(question: Question, segment: Segment) -> Edge {
+  claim result.to == segment.to and result.sent() == segment.sent
+  claim if max(segment.repeats_used[0], segment.repeats_used[1]) < 1 << 12 {
+    result.answers(question)
+  }
+
   Edge {
     key: key_of(question),
     spent: Spent(segment.issued, segment.repeats_used, segment.cycles),
     to: segment.to,
     misses: (u32(segment.sent) << 16) | within(question.returning, segment.cycles),
   }
+}
+
+// Whether it leaves the same state, with the same token, and the same misses return in its cycles.
+pub spec fn Edge.answers(self, question: Question) -> Bool {
+  @key >> 32 == question.token
+    and @key % (1 << 32) == question.from
+    and @returning() == within(question.returning, @spent.cycles())
 }
 
 inline fn key_of(question: Question) -> u64 { (u64(question.token) << 32) | u64(question.from) }
@@ -57,6 +69,8 @@ pub fn Memo.new(keeps_tallies: Bool) -> Memo {
 // How many of the coming returns matter depends on how long the edge is. So it looks for one with
 // none of them, then for one with the first, and so on.
 pub inline fn find(edges: [Edge], question: Question) -> Int? {
+  claim if result is some(slot) { edges[slot].answers(question) }
+
   key = key_of(question)
   var returning = u16(0), rest = question.returning
   if rest != 0 { edges.prefetch(home(key, rest & ~(rest - 1), edges.size)) }
@@ -80,6 +94,10 @@ pub inline fn find(edges: [Edge], question: Question) -> Int? {
 
 // The same, for an edge in which no misses leave or return.
 pub inline fn find_quiet(edges: [Edge], from: State, token: Token) -> Int? {
+  claim if result is some(slot) {
+    edges[slot].answers(Question { from, token, returning: 0 }) and edges[slot].sent() == 0
+  }
+
   key = key_of(Question { from, token, returning: 0 })
   var slot = home(key, 0, edges.size)
   while edges[slot].key != key or edges[slot].misses != 0 {
@@ -97,6 +115,11 @@ inline fn home(key: u64, returning: u16, slots: Int) -> Int {
 
 // Returns the edge's slot.
 pub fn Memo.add(edit self, edge: Edge, tallies: [Tally; 2]) -> Int {
+  claim @edges[result] == edge
+
+  // It makes up no other edge, even as it grows.
+  claim every filed in @edges { filed.key == 0 or filed == edge or (old @edges).has(filed) }
+
   @size += 1
   if @size > capacity(@edges.size) { @grow() }
   @file(edge, Visits { tallies })
@@ -109,9 +132,13 @@ fn capacity(slots: Int) -> Int {
 }
 
 fn Memo.grow(edit self) {
+  claim every filed in @edges { filed.key == 0 or (old @edges).has(filed) }
+
   edges = replace(edit @edges, List.filled(@edges.size * 2, Edge {}))
   visits = replace(edit @visits, List.filled(@visits.size * 2, Visits {}))
   for slot, edge in edges {
+    invariant every filed in @edges { filed.key == 0 or edges.has(filed) }
+
     if edge.key != 0 { _ = @file(edge, visits.get(slot) else Visits {}) }
   }
 }

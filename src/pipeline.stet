@@ -6,7 +6,7 @@ import ./bytecode { Instruction }
 import ./calendar
 import ./core { Config }
 import ./fetch_rules { Contest }
-import ./front_end { FrontEnd }
+import ./front_end { FrontEnd, favorite_in }
 import ./interner { Interner }
 import ./lane { Batches, Fetched, Lane, Position, Returns }
 import ./scoreboard { MissPenalty }
@@ -108,6 +108,15 @@ pub type Pipeline {
   front: FrontEnd = FrontEnd(:priority, Limits { size: 1 }),
   finished: Finished = 0,
   now: Cycle = 0,
+
+  // The thread that fetched in each tie since the state was loaded.
+  tie_winners: ProofOnly<List<Thread>> = proof_only([]),
+}
+
+// Whether the ties have alternated from `first`, and the next one would too.
+spec fn Pipeline.ties_alternate(self, first: Thread) -> Bool {
+  turns = @tie_winners + [@front.arbiter.favorite()]
+  turns[0] == first and every n in 1..turns.size { turns[n] != turns[n - 1] }
 }
 
 pub fn Pipeline.new() -> Pipeline { Pipeline {} }
@@ -153,12 +162,19 @@ pub simd fn Pipeline.run(
   claim states.extends(old states)
   claim if result is some(segment) { states.front_end(segment.to) == @front.saved() }
 
+  // Ties alternate from the saved state on, and so from one segment to the next.
+  claim if states.config.policy is :fewest_waiting {
+    (old states).front_end(question.from) is some(word) and @ties_alternate(favorite_in(word))
+  }
+
   @load(states, question.from, question.returning)
+  spec first = @front.arbiter.favorite()
   if question.token != 0 { @lanes[Int(@front.fetcher)].accept(question.token) }
 
   var segment = Segment {}, is_mid_cycle = @front.fetch_slots > 0
   while is_mid_cycle or (@now < max_cycles and @finished == question.from & 0b1100) {
     invariant @front.runs(states.config.policy, states.config.limits)
+    invariant if states.config.policy is :fewest_waiting { @ties_alternate(first) }
     invariant is_mid_cycle or @front.fetch_slots == 0
     invariant @slots.width == states.config.issue_width
     invariant segment.issued.sum() <= @now * states.config.issue_width
@@ -196,7 +212,9 @@ inline fn Pipeline.has_finished(self, thread: Thread) -> Bool {
 // Issues, and chooses the thread that fetches.
 inline fn Pipeline.begin_cycle(edit self, config: Config, edit segment: Segment) {
   proved require @front.fetch_slots == 0 and @now < horizon
-  claim @front.has_settled((old self).next_contest())
+  spec contest = (old self).next_contest()
+  claim @front.has_settled(contest)
+  claim @tie_winners == old @tie_winners + if contest.is_tie() { [@front.fetcher] } else { [] }
 
   // No cycle issues more instructions than there are slots.
   claim segment.issued.sum() <= (old segment).issued.sum() + @slots.width and @now == old @now + 1
@@ -211,6 +229,7 @@ inline fn Pipeline.begin_cycle(edit self, config: Config, edit segment: Segment)
     segment.tallies[at].shut_out += u8(Int(wants_fetch[at] & (not is_eligible[at])))
   }
 
+  @tie_winners = proof_only(@tie_winners + if contest.is_tie() { [@front.fetcher] } else { [] })
   is_contest = is_eligible[0] & is_eligible[1]
   segment.tallies[Int(@front.fetcher.other())].passed_over += u8(Int(is_contest))
 }
@@ -264,9 +283,10 @@ inline fn Pipeline.sent_so_far(self) -> u32 { @slots.sent & ((u32(2) << @now) - 
 inline fn Pipeline.load(edit self, states: States, state: State, returning: u16) {
   claim @slots.width == states.config.issue_width and @now == 0
   claim @front.runs(states.config.policy, states.config.limits)
-  claim states.front_end(state) == @front.saved()
+  claim states.front_end(state) == @front.saved() and @tie_winners == []
 
   @returns.set(returning)
+  @tie_winners = proof_only([])
   words = states.states.get(state >> 12)
   for at in 0..2 {
     @lanes[at].load(states.lanes.get(u32.wrap(words[0] >> (32 * at))), @returns)

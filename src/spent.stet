@@ -2,9 +2,18 @@
 //
 // From the bottom, it has what each thread issues in 16 bits, how many repeats each uses in 12, and
 // the cycles in 8.
+import ./slots { Side }
+
 pub data Spent { word: u64 = 0 }
 
 pub fn Spent.new(issued: [u16; 2], repeats: [u16; 2], cycles: u8) -> Spent {
+  claim result.issued(0) == issued[0] and result.issued(1) == issued[1]
+  claim if max(repeats[0], repeats[1]) < 1 << 12 {
+    result.repeats(0) == repeats[0]
+      and result.repeats(1) == repeats[1]
+      and result.cycles() == cycles
+  }
+
   Spent {
     word: u64(issued[0])
       + (u64(issued[1]) << 16)
@@ -14,8 +23,8 @@ pub fn Spent.new(issued: [u16; 2], repeats: [u16; 2], cycles: u8) -> Spent {
   }
 }
 
-pub inline fn Spent.issued(self, at: Int) -> Int { u16.wrap(@word >> (16 * at)) }
-pub inline fn Spent.repeats(self, at: Int) -> Int { Int(@word >> (32 + 12 * at)) % (1 << 12) }
+pub inline fn Spent.issued(self, at: Side) -> Int { u16.wrap(@word >> (16 * at)) }
+pub inline fn Spent.repeats(self, at: Side) -> Int { Int(@word >> (32 + 12 * at)) % (1 << 12) }
 pub inline fn Spent.cycles(self) -> Int { Int(@word >> 56) }
 
 // How much more each thread may issue and repeat. Each count starts just far enough below its top
