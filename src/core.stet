@@ -34,6 +34,9 @@ pub type Job {
   scoreboard: Scoreboard,
   pub readonly counters: Counters = Counters {},
 }
+  // The scoreboard has timed each instruction that was executed, unless there's no job.
+  claim @scoreboard.history.map(issued => issued.executed) == @process.executed
+    or (@scoreboard.history == [] and @process.is_idle())
 
 pub type Core {
   pub readonly jobs: [Job; 2],
@@ -63,6 +66,8 @@ pub fn Core.alone(config: Config, program: [Instruction]) -> Core {
 }
 
 fn Job.new(config: Config, take process: Process) -> Job {
+  proved require process.executed == [] or process.is_idle()
+
   Job { process, scoreboard: Scoreboard(config.miss_penalty) }
 }
 

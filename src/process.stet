@@ -8,9 +8,14 @@ pub type Process {
   pub readonly program: List<Instruction>,
   pub readonly machine: Machine = Machine(),
   steps: ProofOnly<Steps> = proof_only(Steps { count: 0 }),
+  pub readonly executed: ProofOnly<List<Executed>> = proof_only([]),
 }
   // Only the program's own steps have ever changed the machine.
   claim @steps.count >= 0 and @machine == state_after(@program, @steps.count)
+  claim @executed.size == @steps.count
+  claim every n, executed in @executed {
+    executed == next_executed(state_after(@program, n), @program)
+  }
 
 pub fn Process.new(program: [Instruction]) -> Process {
   claim result.program == program
@@ -20,17 +25,31 @@ pub fn Process.new(program: [Instruction]) -> Process {
 
 // For a thread with no job: an empty program that has already stopped.
 pub fn Process.idle() -> Process {
+  claim result.is_idle()
+
   var process = Process([])
   _ = process.step()
   process
 }
 
+pub spec fn Process.is_idle(self) -> Bool {
+  @program.is_empty() and @machine.status is not :running
+}
+
 pub inline fn Process.step(edit self) -> Executed {
   proved require @machine.status is :running
-  claim @program == old @program
+  claim @program == old @program and @executed == old @executed + [result]
 
   @steps = proof_only(Steps { count: @steps.count + 1 })
-  @machine.step(@program)
+  executed = @machine.step(@program)
+  @executed = proof_only(@executed + [executed])
+  executed
+}
+
+// Any two runs of a program execute the same instructions in the same order, as far as both go.
+pub proof fn runs_do_the_same_work(a: Process, b: Process) {
+  require a.program == b.program
+  claim every n in 0..min(a.executed.size, b.executed.size) { a.executed[n] == b.executed[n] }
 }
 
 // Any two runs of a program that have stopped have the same answer, registers and memory. That
@@ -114,3 +133,5 @@ pub fn stepped(take state: Machine, program: [Instruction]) -> Machine {
   _ = state.step(program)
   state
 }
+
+fn next_executed(take state: Machine, program: [Instruction]) -> Executed { state.step(program) }

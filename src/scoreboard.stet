@@ -17,11 +17,70 @@ pub type MissPenalty = Int where 0 <= it <= max_miss_penalty
 // `ready` is the cycle in which the slot's last miss or store ends.
 data CacheSlot { line: u32? = none, ready: Int = 0 }
 
+// An instruction, and the cycle in which it issues.
+pub data Issued { executed: Executed, cycle: Int, is_miss: Bool }
+
 pub type Scoreboard {
-  miss_penalty: MissPenalty,
+  pub readonly miss_penalty: MissPenalty,
   register_ready: [Int; register_count] = [0; register_count],
   cache: [CacheSlot; cache_slots] = [CacheSlot {}; cache_slots],
   pub readonly fetch_resumes: Int = 0,
+  pub readonly history: ProofOnly<List<Issued>> = proof_only([]),  // in program order
+}
+  // No instruction issues before its inputs are ready.
+  claim every later in 0..@history.size {
+    every earlier in 0..later {
+      if is_input(@history, earlier, later) {
+        @history[earlier].done(@miss_penalty) <= @history[later].cycle
+      }
+    }
+  }
+
+  // The tables have all that a later instruction could wait for.
+  claim every at, issued in @history {
+    d = issued.executed.instruction.d
+    if is_unchanged(@history, at, @history.size) {
+      issued.done(@miss_penalty) <= @register_ready[d]
+    }
+  }
+
+  claim every issued in @history {
+    if issued.written_slot() is some(slot) { issued.done(@miss_penalty) <= @cache[slot].ready }
+  }
+
+// An instruction's inputs are the last write to each register that it reads, and every miss or
+// store in the cache slot that it uses.
+spec fn is_input(history: [Issued], earlier: Int, later: Int) -> Bool {
+  require 0 <= earlier < later < history.size
+
+  (writer, reader) = (history[earlier].executed.instruction, history[later].executed.instruction)
+  slot = history[earlier].written_slot()
+  (is_unchanged(history, earlier, later) and (writer.d == reader.a or writer.d == reader.b))
+    or (slot is not none and slot == history[later].used_slot())
+}
+
+// Whether the instruction wrote a register, and none before `until` wrote it again.
+spec fn is_unchanged(history: [Issued], at: Int, until: Int) -> Bool {
+  require 0 <= at < until <= history.size
+
+  d = history[at].executed.instruction.d
+  d != 0 and every between in at + 1..until { history[between].executed.instruction.d != d }
+}
+
+spec fn Issued.used_slot(self) -> Int? {
+  if @executed.effect is :accessed(address) {
+    Int(address) / line_words % cache_slots
+  } else {
+    none
+  }
+}
+
+spec fn Issued.written_slot(self) -> Int? {
+  if @is_miss or @executed.instruction.opcode is :store { @used_slot() } else { none }
+}
+
+spec fn Issued.done(self, miss_penalty: Int) -> Int {
+  @cycle + @executed.instruction.opcode.latency + if @is_miss { miss_penalty } else { 0 }
 }
 
 pub fn Scoreboard.new(miss_penalty: MissPenalty) -> Scoreboard { Scoreboard { miss_penalty } }
@@ -43,6 +102,11 @@ pub inline fn Scoreboard.inputs_ready(self, executed: Executed) -> Int {
 
 // Notes what will have to wait for an instruction that issues in the cycle `issue`.
 pub inline fn Scoreboard.record(edit self, executed: Executed, issue: Int) {
+  proved require issue >= @inputs_ready(executed)
+  claim @history
+    == old @history + [Issued { executed, cycle: issue, is_miss: (old self).misses(executed) }]
+
+  @history = proof_only(@history + [Issued { executed, cycle: issue, is_miss: @misses(executed) }])
   instruction = executed.instruction
   var done = issue + instruction.opcode.latency
   if executed.effect is :accessed(address) {
@@ -55,6 +119,10 @@ pub inline fn Scoreboard.record(edit self, executed: Executed, issue: Int) {
 
   if instruction.d != 0 { @register_ready[instruction.d] = done }
   if is_mispredicted(executed) { @fetch_resumes = issue + refill_cycles }
+}
+
+spec fn Scoreboard.misses(self, executed: Executed) -> Bool {
+  executed.effect is :accessed(address) and @cache[slot_of(address)].line != address / line_words
 }
 
 fn slot_of(address: Address) -> Int { address / line_words % cache_slots }
