@@ -5,7 +5,7 @@
 // parts only decide when things happen.
 import ./arbiter { Arbiter, Bid, Policy }
 import ./bytecode { Instruction }
-import ./calendar { Calendar, Width }
+import ./calendar { Calendar, Width, max_cycle }
 import ./fetch_rules { Contest }
 import ./machine { Status }
 import ./process { Process }
@@ -28,6 +28,9 @@ pub data Counters {
   passed_over: Int = 0,  // cycles in which it was eligible, but the other thread fetched
 }
 
+// This would only panic if a counter passed 2^63.
+inline fn add_to(edit counter: Int, amount: Int) { counter += amount }
+
 // All that belongs to one thread.
 pub type Job {
   pub readonly process: Process,
@@ -45,6 +48,27 @@ pub type Core {
   arbiter: Arbiter,
   fetch_width: Width,
 }
+  // The calendar has booked each instruction for the cycle that its scoreboard has.
+  claim every at in 0..2 {
+    @jobs[at].scoreboard.history.map(issued => issued.cycle) == @calendar.booked.cycles[at]
+  }
+
+  // An instruction is in the queue until that cycle, and is counted as issued from then on.
+  claim every at in 0..2 {
+    @queue.backlogs[at] == @calendar.booked_after(at, @calendar.now)
+      and @jobs[at].counters.issued == @calendar.booked.cycles[at].size - @queue.backlogs[at]
+  }
+
+  // At worst, the queue is full of slow instructions that each wait for the one before. Even then,
+  // the last of them fits in the calendar.
+  claim @jobs[0].scoreboard.miss_penalty == @jobs[1].scoreboard.miss_penalty
+  claim every job in @jobs {
+    job.scoreboard.is_done_by(@calendar.latest + job.longest_wait())
+  }
+  claim @calendar.has_no_gap_over(@jobs[0].longest_wait())
+  claim @queue.limits.size * @jobs[0].longest_wait() <= @calendar.reach()
+
+fn Job.longest_wait(self) -> Int { scoreboard.latency_bound(@scoreboard.miss_penalty) }
 
 // How many instructions each thread issued and fetched in a cycle.
 pub data Activity { issued: [u8; 2], fetched: [u8; 2] }
@@ -72,7 +96,13 @@ fn Job.new(config: Config, take process: Process) -> Job {
 }
 
 fn with_jobs(config: Config, take jobs: [Job; 2]) -> Core {
-  // At worst, the queue is full of slow instructions that each wait for the one before.
+  proved require every job in jobs {
+    job.scoreboard.history == []
+      and job.scoreboard.is_done_by(0)
+      and job.scoreboard.miss_penalty == config.miss_penalty
+      and job.counters == Counters {}
+  }
+
   horizon = config.limits.size * scoreboard.latency_bound(config.miss_penalty)
   Core {
     jobs,
@@ -104,6 +134,8 @@ pub fn Core.is_stalled(self) -> Bool { not @is_idle() and @calendar.is_next_cycl
 
 // Runs one cycle.
 pub fn Core.tick(edit self) -> Activity {
+  require @cycles() < max_cycle - 1
+  claim never panics except [add_to]
   claim every at in 0..2 { @jobs[at].process.program == (old @jobs)[at].process.program }
   claim @queue.limits == old @queue.limits and @arbiter.policy == old @arbiter.policy
 
@@ -124,19 +156,28 @@ pub fn Core.tick(edit self) -> Activity {
 
   claim result.issued[0] + result.issued[1] <= @calendar.width
 
+  // What issues is just what the scoreboards have for this cycle.
+  claim @cycles() == old @cycles() + 1 and every at in 0..2 {
+    result.issued[at]
+        == (old @jobs)[at].scoreboard.history.count(issued => issued.cycle == @cycles())
+      and @jobs[at].counters.issued == (old @jobs)[at].counters.issued + result.issued[at]
+  }
+
   issued = @calendar.advance()
   for thread in Thread.all {
     @queue.leave(thread, issued[Int(thread)])
-    @jobs[Int(thread)].counters.issued += issued[Int(thread)]
+    add_to(edit @jobs[Int(thread)].counters.issued, issued[Int(thread)])
   }
 
   fetched = @choose_and_fetch()
-  for at, backlog in @queue.backlogs { @jobs[at].counters.entries_held += backlog }
+  for at, backlog in @queue.backlogs { add_to(edit @jobs[at].counters.entries_held, backlog) }
 
   Activity { issued, fetched }
 }
 
 fn Core.choose_and_fetch(edit self) -> [u8; 2] {
+  proved require @cycles() < max_cycle
+
   // The result is what really entered the queue.
   claim every at in 0..2 {
     @queue.backlogs[at] == (old @queue).backlogs[at] + result[at]
@@ -165,7 +206,7 @@ fn Core.choose_and_fetch(edit self) -> [u8; 2] {
   if @arbiter.choose(bids[0], bids[1]) is some(winner) {
     fetched[Int(winner)] = @fetch(winner)
     loser = Int(winner.other())
-    @jobs[loser].counters.passed_over += Int(bids[loser].is_eligible)
+    add_to(edit @jobs[loser].counters.passed_over, Int(bids[loser].is_eligible))
   }
 
   fetched
@@ -197,7 +238,7 @@ fn Core.bid(edit self, thread: Thread) -> Bid {
   edit job = @jobs[Int(thread)]
   wants_fetch = job.wants_fetch(@calendar.now)
   has_room = @queue.room(thread) > 0
-  job.counters.shut_out += Int(wants_fetch and not has_room)
+  add_to(edit job.counters.shut_out, Int(wants_fetch and not has_room))
   Bid { is_eligible: wants_fetch and has_room, backlog: @queue.backlogs[Int(thread)] }
 }
 
@@ -205,11 +246,31 @@ fn Core.bid(edit self, thread: Thread) -> Bid {
 // Returns how many.
 fn Core.fetch(edit self, thread: Thread) -> u8 {
   proved require @jobs[Int(thread)].process.machine.status is :running
+  proved require @cycles() < max_cycle
+  claim never panics
 
   edit job = @jobs[Int(thread)]
   limit = min(@fetch_width, @queue.room(thread))
   var count = 0
   while count < limit {
+    invariant job.scoreboard.history.map(issued => issued.cycle)
+      == @calendar.booked.cycles[Int(thread)]
+    invariant @calendar.booked.cycles[1 - Int(thread)]
+      == (old @calendar).booked.cycles[1 - Int(thread)]
+    invariant every at in 0..2 {
+      @calendar.booked_after(at, @calendar.now)
+        == @queue.backlogs[at] + if at == Int(thread) { count } else { 0 }
+    }
+
+    invariant @calendar.booked.cycles[Int(thread)].size
+      == (old @calendar).booked.cycles[Int(thread)].size + count
+    invariant job.scoreboard.is_done_by(@calendar.latest + job.longest_wait())
+    invariant @calendar.has_no_gap_over(job.longest_wait())
+    invariant @calendar.latest >= old @calendar.latest
+      and @calendar.now == old @calendar.now
+      and @calendar.reach() == old @calendar.reach()
+
+    proof @calendar.has_room_for_gap(job.longest_wait(), @queue.limits.size)
     executed = job.process.step()
     issue = @calendar.book(thread, job.scoreboard.inputs_ready(executed))
     job.scoreboard.record(executed, issue)

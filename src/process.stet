@@ -38,6 +38,7 @@ pub spec fn Process.is_idle(self) -> Bool {
 
 pub inline fn Process.step(edit self) -> Executed {
   proved require @machine.status is :running
+  claim never panics
   claim @program == old @program and @executed == old @executed + [result]
 
   @steps = proof_only(Steps { count: @steps.count + 1 })

@@ -86,10 +86,14 @@ spec fn Issued.done(self, miss_penalty: Int) -> Int {
 pub fn Scoreboard.new(miss_penalty: MissPenalty) -> Scoreboard { Scoreboard { miss_penalty } }
 
 // No instruction takes longer than this from issue to result.
-pub fn latency_bound(miss_penalty: MissPenalty) -> Int {
-  var longest = 0
-  for opcode in Opcode.all { longest = max(longest, opcode.latency) }
-  longest + miss_penalty
+pub fn latency_bound(miss_penalty: MissPenalty) -> Int { longest_latency + miss_penalty }
+
+const longest_latency = Int(Opcode.all.map(opcode => opcode.latency).max() else 0)
+
+// Whether every result will be ready by this cycle.
+pub spec fn Scoreboard.is_done_by(self, cycle: Int) -> Bool {
+  (every ready in @register_ready { ready <= cycle })
+    and (every slot in @cache { slot.ready <= cycle })
 }
 
 // Returns the first cycle in which all of the instruction's inputs are ready.
@@ -103,6 +107,13 @@ pub inline fn Scoreboard.inputs_ready(self, executed: Executed) -> Int {
 // Notes what will have to wait for an instruction that issues in the cycle `issue`.
 pub inline fn Scoreboard.record(edit self, executed: Executed, issue: Int) {
   proved require issue >= @inputs_ready(executed)
+  claim @miss_penalty == old @miss_penalty
+  claim every cycle: Int {
+    if (old self).is_done_by(cycle) and issue + latency_bound(@miss_penalty) <= cycle {
+      @is_done_by(cycle)
+    }
+  }
+
   claim @history
     == old @history + [Issued { executed, cycle: issue, is_miss: (old self).misses(executed) }]
 
