@@ -21,6 +21,15 @@ pub data Config {
   miss_penalty: MissPenalty,
 }
 
+// The same hardware, for a job that has it all to itself.
+pub fn Config.unshared(self) -> Config {
+  claim result.limits.size == @limits.size and result.limits.reserved == [0, 0]
+  claim result.fetch_width == @fetch_width and result.issue_width == @issue_width
+  claim result.miss_penalty == @miss_penalty
+
+  Config { ..self, policy: :priority, limits: Limits { size: @limits.size } }
+}
+
 pub data Counters {
   issued: Int = 0,
   entries_held: Int = 0,  // the sum of the thread's backlogs at the end of each cycle
@@ -84,9 +93,10 @@ pub fn Core.new(config: Config, urgent: [Instruction], background: [Instruction]
 pub fn Core.alone(config: Config, program: [Instruction]) -> Core {
   claim result.jobs[0].process.program == program
   claim result.queue.room(:urgent) == config.limits.size
+  claim result.has_finished(:background) and result.cycles() == 0
+  claim result.jobs[0].counters.issued == 0
 
-  unreserved = Config { ..config, limits: Limits { size: config.limits.size } }
-  with_jobs(unreserved, [Job(config, Process(program)), Job(config, Process.idle())])
+  with_jobs(config.unshared(), [Job(config, Process(program)), Job(config, Process.idle())])
 }
 
 fn Job.new(config: Config, take process: Process) -> Job {
@@ -155,6 +165,8 @@ pub fn Core.tick(edit self) -> Activity {
   }
 
   claim result.issued[0] + result.issued[1] <= @calendar.width
+
+  claim if (old self).is_stalled() { result.issued == [0, 0] }
 
   // What issues is just what the scoreboards have for this cycle.
   claim @cycles() == old @cycles() + 1 and every at in 0..2 {

@@ -3,7 +3,28 @@ import parallel
 import ./bytecode { Instruction }
 import ./core { Config, Core }
 import ./experiment { Cycles, Ending, Overlap, Results, Share }
+import ./slots { Side }
+import ./solo { Solo, is_time_alone }
 import ./thread { Thread, per_thread }
+
+// Each job's time alone is that of its own program, for as many instructions as it issued in the
+// overlap, on the same hardware.
+spec fn compares_same_work(
+  programs: [List<Instruction>; 2],
+  config: Config,
+  overlap: Overlap,
+) -> Bool {
+  every job in 0..2 {
+    share = overlap.shares[job]
+    is_time_alone(
+      config.unshared(),
+      programs[job],
+      share.issued,
+      overlap.cycles,
+      share.cycles_alone,
+    )
+  }
+}
 
 // The configs may differ only in how the core is shared, so one run of each job alone serves all.
 pub fn overlaps(
@@ -11,32 +32,67 @@ pub fn overlaps(
   configs: [Config],
   max_cycles: Cycles,
 ) -> List<Overlap> {
-  var found = parallel.map(configs, config => {
+  proved require every config in configs { config.unshared() == configs[0].unshared() }
+  claim result.size == configs.size
+    and every at, config in configs { compares_same_work(programs, config, result[at]) }
+
+  found = parallel.map(configs, config => {
     var together = Core(config, programs[0], programs[1])
     run_overlap(edit together, max_cycles)
   })
 
-  cycles_alone = parallel.filled_by(2, job => {
-    var alone = Solo { core: Core.alone(configs[0], programs[job]) }
-    var cycles = List.filled(found.size, 0)
-    trials = List.filled_by(found.size, at => at)
-    for at in trials.sorted_by(at => found[at].shares[job].issued) {
-      cycles[at] = alone.catch_up(found[at], job)
-    }
+  alone = parallel.filled_by(2, job => times_alone(configs[0], programs[job], found, job))
+  List.filled_by(found.size, at => with_times(found[at], [alone[0][at], alone[1][at]]))
+}
 
-    cycles
-  })
-
-  for at, edit overlap in found {
-    for job in 0..2 { overlap.shares[job].cycles_alone = cycles_alone[job][at] }
+// Returns the job's time alone for each overlap.
+fn times_alone(config: Config, program: [Instruction], found: [Overlap], job: Side) -> List<Int> {
+  claim result.size == found.size and every at, overlap in found {
+    is_time_alone(
+      config.unshared(),
+      program,
+      overlap.shares[job].issued,
+      overlap.cycles,
+      result[at],
+    )
   }
 
-  found
+  var alone = Solo(config, program), cycles = List.filled(found.size, 0)
+  trials = List.filled_by(found.size, at => at).sorted_by(at => found[at].shares[job].issued)
+  for nth, at in trials {
+    invariant alone.config == config.unshared()
+      and alone.program() == program
+      and cycles.size == found.size
+    invariant every later in trials[nth..] { alone.goal <= found[later].shares[job].issued }
+    invariant every done in trials[..nth] {
+      is_time_alone(
+        alone.config,
+        program,
+        found[done].shares[job].issued,
+        found[done].cycles,
+        cycles[done],
+      )
+    }
+
+    cycles[at] = alone.catch_up(found[at].shares[job].issued, found[at].cycles)
+  }
+
+  cycles
+}
+
+fn with_times(take overlap: Overlap, cycles_alone: [Int; 2]) -> Overlap {
+  for job in 0..2 { overlap.shares[job].cycles_alone = cycles_alone[job] }
+  overlap
 }
 
 pub fn results(programs: [List<Instruction>; 2], config: Config, max_cycles: Cycles) -> Results {
+  claim compares_same_work(programs, config, result.overlap)
+  claim every job in 0..2 {
+    result.overlap.shares[job].issued == result.counters[job].issued
+  }
+
   var together = Core(config, programs[0], programs[1])
-  var overlap = run_overlap(edit together, max_cycles)
+  overlap = run_overlap(edit together, max_cycles)
   counters = [together.jobs[0].counters, together.jobs[1].counters]
 
   // The job that finished first has to be read before the core moves on.
@@ -45,14 +101,15 @@ pub fn results(programs: [List<Instruction>; 2], config: Config, max_cycles: Cyc
   (late, solos) = parallel.both_complete(
     () => finish(edit together, first.other(), max_cycles),
     () => parallel.filled_by(2, job => {
-      var alone = Solo { core: Core.alone(config, programs[job]) }
-      (alone.catch_up(overlap, job), finish(edit alone.core, :urgent, max_cycles))
+      var alone = Solo(config, programs[job])
+      cycles_alone = alone.catch_up(overlap.shares[job].issued, overlap.cycles)
+      var core = alone.into_core()
+      (cycles_alone, finish(edit core, :urgent, max_cycles))
     }),
   )
 
-  for job in 0..2 { overlap.shares[job].cycles_alone = solos[job].0 }
   Results {
-    overlap,
+    overlap: with_times(overlap, [solos[0].0, solos[1].0]),
     counters,
     together: if first is :urgent { [early, late] } else { [late, early] },
     alone: [solos[0].1, solos[1].1],
@@ -73,24 +130,6 @@ fn run_overlap(edit together: Core, max_cycles: Cycles) -> Overlap {
       status: together.status(job),
     }),
   }
-}
-
-// A job alone, and the last cycle in which it had to issue to catch up.
-data Solo { core: Core, caught_up: Int = 0 }
-
-// Runs until it has issued as much as the job did in the overlap, and returns the cycles that
-// takes.
-fn Solo.catch_up(edit self, overlap: Overlap, job: Int) -> Int {
-  while @core.jobs[0].counters.issued < overlap.shares[job].issued {
-    _ = @core.tick()
-    @caught_up = @core.cycles()
-  }
-
-  // The overlap may end during a wait that the job has even alone. That isn't the other's doing.
-  while @core.cycles() < overlap.cycles and @core.is_stalled() { _ = @core.tick() }
-
-  // An earlier trial may have ended later in the same wait.
-  max(@caught_up, min(@core.cycles(), overlap.cycles))
 }
 
 fn finish(edit core: Core, thread: Thread, max_cycles: Cycles) -> Ending {

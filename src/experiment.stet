@@ -25,7 +25,7 @@ pub data Experiment {
 pub data Overlap { cycles: Int, shares: [Share; 2] }
 
 // What a job did during the overlap, and how long it takes to get as far alone.
-pub data Share { issued: Int, cycles_alone: Int, status: Status }
+pub data Share { issued: Size, cycles_alone: Int, status: Status }
 
 // The status is :running if the job ran out of cycles.
 pub data Ending { cycle: Int, status: Status }

@@ -6,7 +6,6 @@ import ./pipeline { Pipeline }
 import ./replay { Goal, Inputs, Progress, Replay }
 import ./thread { Thread, per_thread }
 import ./tuning { Tuning }
-import ./waiting_queue { Limits }
 
 pub data Scope { max_cycles: Cycles, runs_to_the_end: Bool, tuning: Tuning }
 
@@ -30,12 +29,10 @@ pub type Measurement {
 
 // Returns one for each job alone, and then one for each trial.
 pub fn for_trials(configs: [Config], scope: Scope) -> List<Measurement> {
-  unreserved = Limits { size: configs[0].limits.size }
-  alone = Config { ..configs[0], policy: :priority, limits: unreserved }
   var measurements = Thread.all.map(job => Measurement {
     scope,
     lone_job: job,
-    replay: Replay(alone, only(job), keeps_tallies: false, scope.tuning),
+    replay: Replay(configs[0].unshared(), only(job), keeps_tallies: false, scope.tuning),
   })
 
   for config in configs {
