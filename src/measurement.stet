@@ -29,6 +29,18 @@ pub type Measurement {
 
 // Returns one for each job alone, and then one for each trial.
 pub fn for_trials(configs: [Config], scope: Scope) -> List<Measurement> {
+  claim result.size == 2 + configs.size
+  claim every at, config in configs { result[2 + at].replay.config == config }
+
+  // A job alone has the same hardware and the whole queue, and the other thread has no job.
+  claim every job: Thread {
+    alone = result[Int(job)]
+    alone.lone_job == job
+      and alone.replay.config == configs[0].unshared()
+      and alone.replay.cursor.has_finished(job.other())
+      and not alone.replay.cursor.has_finished(job)
+  }
+
   var measurements = Thread.all.map(job => Measurement {
     scope,
     lone_job: job,

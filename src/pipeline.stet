@@ -81,6 +81,7 @@ pub fn States.bytes(self) -> Int { 8 * (@lanes.word_count() + @states.word_count
 // Returns the state before the first cycle. A thread that has no job has finished already.
 pub fn States.first(edit self, has_job: [Bool; 2]) -> State {
   claim @front_end(result) == FrontEnd(@config.policy, @config.limits).saved()
+  claim result % 4096 == finished_bits([not has_job[0], not has_job[1]])
 
   numbers = per_thread(job => u64(@lanes.add(lane.first_words(is_stopped: not has_job[Int(job)]))))
   finished = finished_bits([not has_job[0], not has_job[1]])

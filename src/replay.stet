@@ -50,7 +50,7 @@ const work_per_cycle = 2
 const work_per_segment = 30
 
 pub type Replay {
-  config: Config,
+  pub readonly config: Config,
   tuning: Tuning,
   states: States,
   memo: Memo,
@@ -66,6 +66,9 @@ pub fn Replay.new(
   keeps_tallies: Bool,
   tuning: Tuning,
 ) -> Replay {
+  claim result.config == config and result.cursor.now == 0 and result.cursor.issued == [0, 0]
+  claim every t: Thread { result.cursor.has_finished(t) == not has_job[Int(t)] }
+
   var states = States(config)
   state = states.first(has_job)
   Replay { config, tuning, states, memo: Memo(keeps_tallies), cursor: Cursor { state } }
@@ -81,10 +84,18 @@ pub fn Replay.counters(self) -> [Counters; 2] {
 
 // After `needs_trace`, it may be called again once there's more.
 pub fn Replay.advance(edit self, goal: Goal, inputs: Inputs, edit pipe: Pipeline) -> Progress {
+  claim if result is :arrived { @cursor.meets(goal) }
+
   loop {
     @follow_known_edges(goal, inputs)
     if pipeline.phase(@cursor.state) is :cycle_ended and @has_reached(goal) { return :arrived }
     if @step(goal, inputs, edit pipe) is some(progress) { return progress }
+  }
+}
+
+spec fn Cursor.meets(self, goal: Goal) -> Bool {
+  @now >= goal.cycle or any t: Thread {
+    @issued[Int(t)] >= goal.issued[Int(t)] or (goal.finished[Int(t)] and @has_finished(t))
   }
 }
 

@@ -11,6 +11,7 @@ import ./experiment { Cycles, Ending, Overlap, Results, Share }
 import ./machine { Status }
 import ./measurement { Agenda, Mark, Measurement, Scope, Target }
 import ./replay { Inputs, Progress }
+import ./slots { Side }
 import ./thread { Thread, per_thread }
 import ./trace { Stretch, Trace }
 import ./tracer { Tracer }
@@ -191,7 +192,14 @@ fn Survey.reading_turn(edit self) -> Turn? {
 }
 
 // What there is for a job alone to do.
-fn Survey.agenda(self, job: Int) -> Agenda {
+fn Survey.agenda(self, job: Side) -> Agenda {
+  // It's timed on just as many instructions as it issued in that trial's overlap.
+  claim every target in result.targets {
+    @trials().get(target.trial) is some(trial)
+      and target.issued == trial.findings.counters[job].issued
+      and trial.findings.overlap_end?.cycle == target.cycle
+  }
+
   floor = @trials()
     .filter_map(trial => {
       if trial.has_ended or trial.findings.overlap_end is not none {
