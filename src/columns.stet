@@ -49,7 +49,7 @@ fn Kernel.values_if_carried(self, value: u32, guest: Guest) -> List<u32> {
       }
       :binary(operator, a, b) => operator.apply(values[a], values[b])
       :select(mask, a, b) => if values[mask] != 0 { values[a] } else { values[b] }
-      :load(_, _) | :store(_, _, _) | :lookup(_, _, _) => 0
+      :load(_) | :store(_, _) | :lookup(_, _, _) => 0
     })
   }
 
@@ -135,11 +135,11 @@ inline fn compute_column(node: Node, guest: Guest, earlier: [Column], edit out: 
       (masks, left, right) = (earlier[mask], earlier[a], earlier[b])
       for at in 0..passes { out[at] = selected(masks[at], left[at], right[at]) }
     }
-    :load(address, _) => {
+    :load(address) => {
       addresses = earlier[address]
       for at in 0..passes { out[at] = read_word(guest.memory, addresses[at]) }
     }
-    :store(_, _, _) | :lookup(_, _, _) => panic("this node has no vector form")
+    :store(_, _) | :lookup(_, _, _) => panic("this node has no vector form")
   }
 }
 

@@ -10,7 +10,7 @@ fn Graph.show(self, id: Id) -> Text {
     :start(register) => "r{register}"
     :binary(operator, _, _) => "{operator.name}({inputs})"
     :select(_, _, _) => "select({inputs})"
-    :load(_, _) | :store(_, _, _) | :lookup(_, _, _) => "access({inputs})"
+    :load(_) | :store(_, _) | :lookup(_, _, _) => "access({inputs})"
   }
 }
 

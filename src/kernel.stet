@@ -75,7 +75,7 @@ fn shapes_of(graph: Graph) -> List<Shape> {
   for id, node in graph.nodes {
     shape: Shape = match node {
       :start(register) => if graph.ends[register] == id { :uniform } else { :affine(register) }
-      :load(_, _) | :store(_, _, _) | :lookup(_, _, _) => :varying
+      :load(_) | :store(_, _) | :lookup(_, _, _) => :varying
       _ if node.inputs().all(input => shapes[input] is :uniform) => :uniform
       :binary(operator, a, b) => combined(operator, shapes[a], shapes[b])
       else => :varying
@@ -120,8 +120,8 @@ pub fn Kernel.of(take graph: Graph) -> Kernel? {
   shapes = shapes_of(kernel.graph)
   var is_needed = kernel.sort_registers(shapes)
 
-  has_store = nodes.any(node => node is :store(_, _, _))
-  var waits = nodes.map(node => has_store and node is :load(_, _) | :store(_, _, _))
+  has_store = nodes.any(node => node is :store(_, _))
+  var waits = nodes.map(node => has_store and node is :load(_) | :store(_, _))
   for carry in kernel.carries { waits[carry.start] = true }
   var is_step = copy waits
   for carry in kernel.carries { is_step[carry.end] = true }
@@ -182,7 +182,7 @@ fn Kernel.sort_registers(edit self, shapes: [Shape]) -> List<Bool> {
   var uses = List.filled(nodes.size, 0)
   for id in nodes.flat_map(node => node.inputs()) + @graph.ends[..] { uses[id] += 1 }
 
-  var is_needed = nodes.map(node => node is :store(_, _, _) | :lookup(_, _, _))
+  var is_needed = nodes.map(node => node is :store(_, _) | :lookup(_, _, _))
   (is_needed[@graph.leaves], is_needed[@graph.token]) = (true, true)
   for id, node in nodes {
     :start(register) = node else continue
@@ -224,8 +224,8 @@ fn step_for(to: Id, node: Node) -> Step {
   match node {
     :binary(operator, a, b) => Step { action: Action.all[Int(operator)], to, a, b }
     :select(mask, a, b) => Step { action: :select, to, a, b, c: mask }
-    :load(a, _) => Step { action: :load, to, a }
-    :store(a, b, _) => Step { action: :store, to, a, b }
+    :load(a) => Step { action: :load, to, a }
+    :store(a, b) => Step { action: :store, to, a, b }
     :constant(_) | :start(_) | :lookup(_, _, _) => panic("this node is never a step")
   }
 }

@@ -97,6 +97,8 @@ fn Tracer.run_kernel(
   max_passes: Int,
   edit stretches: List<Stretch>,
 ) -> Int {
+  proved require program.size < 1 << 32
+
   head = @program_counter
   if @kernels.size == max_kernels { @kernels.clear() }
   found = @kernels.get_or_insert_by(head, () => Kernel.of(try dataflow.of_loop(program, head)))
