@@ -60,13 +60,13 @@ fn Kernel.values_if_carried(self, value: u32, guest: Guest) -> List<u32> {
 fn Kernel.run_batch(self, edit guest: Guest, edit columns: Table) -> Int {
   compute(@graph.nodes, @early, guest, edit columns)
   count = passes_before_leaving(columns[@graph.leaves])
-  if count == 0 { return 0 }
+  if count == 0 or not @inductions.all(carry => is_carried(carry, guest, columns)) { return 0 }
 
   for carry in @carries { columns[carry.start][0] = guest.registers[carry.register] }
   if @update is some(update) {
     update.run(count, edit guest.memory, edit columns)
-  } else if not @steps.is_empty() {
-    interpret(@steps, count, edit guest.memory, edit columns)
+  } else if not (@steps.is_empty() and @carries.is_empty()) {
+    interpret(@steps, @carries, count, edit guest.memory, edit columns)
   }
 
   match @lookups[..] {
@@ -100,6 +100,13 @@ fn start_induction(edit column: Column, first: u32, stride: Affine) -> Affine {
   }
 
   leap
+}
+
+// Whether each pass starts with what the last one ended with. This stands in for a proof that an
+// induction's column was filled rightly.
+simd fn is_carried(carry: Carry, guest: Guest, columns: Table) -> Bool {
+  (starts, ends) = (columns[carry.start], columns[carry.end])
+  starts[0] == guest.registers[carry.register] and starts[1..] == ends[..passes - 1]
 }
 
 simd fn advance_induction(edit column: Column, leap: Affine) {
@@ -147,7 +154,9 @@ inline fn combine(operator: Operator, left: Column, right: Column, edit out: Col
   for at in 0..passes { out[at] = operator.apply(left[at], right[at]) }
 }
 
-inline fn selected(mask: u32, a: u32, b: u32) -> u32 { (a & mask) | (b & ~mask) }
+inline fn selected(mask: u32, a: u32, b: u32) -> u32 {
+  if mask != 0 { a } else { b }
+}
 
 inline fn read_word(memory: [u32; memory_words], address: u32) -> u32 {
   if address < memory_words { memory[address] } else { 0 }
@@ -178,6 +187,7 @@ type Count = Int where 1 <= it <= passes
 
 simd fn interpret(
   steps: [Step],
+  carries: [Carry],
   count: Count,
   edit memory: [u32; memory_words],
   edit columns: Table,
@@ -199,9 +209,11 @@ simd fn interpret(
         :select => columns[step.to][pass] = selected(columns[step.c][pass], a, b)
         :load => columns[step.to][pass] = read_word(memory, a)
         :store => if a < memory_words { memory[a] = b }
-        :carry => if pass + 1 < passes { columns[step.to][pass + 1] = a }
       }
     }
+
+    if pass + 1 == passes { break }
+    for carry in carries { columns[carry.start][pass + 1] = columns[carry.end][pass] }
   }
 }
 
@@ -221,10 +233,11 @@ inline fn Update.run_with(
 ) {
   Update { address, loaded, operand, stored, .. } = self
   for pass in 0..count {
-    at = Address.of(columns[address][pass]) else continue
-    value = memory[at]
+    at = columns[address][pass]
+    value = read_word(memory, at)
     changed = operator.apply(value, columns[operand][pass])
-    (memory[at], columns[loaded][pass], columns[stored][pass]) = (changed, value, changed)
+    if at < memory_words { memory[at] = changed }
+    (columns[loaded][pass], columns[stored][pass]) = (value, changed)
   }
 }
 

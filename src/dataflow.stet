@@ -63,6 +63,15 @@ pub fn Node.inputs(self) -> List<Id> {
   }
 }
 
+pub fn Node.follows_its_inputs(self, id: Int) -> Bool {
+  match self {
+    :constant(_) | :start(_) => true
+    :load(a) | :lookup(a, _, _) => a < id
+    :binary(_, a, b) | :store(a, b) => a < id and b < id
+    :select(mask, a, b) => mask < id and a < id and b < id
+  }
+}
+
 // `leaves` is a mask that's set if the pass would leave the loop or fault. The rest is then wrong.
 pub data Graph { nodes: List<Node>, ends: [Id; register_count], leaves: Id, token: Id }
 

@@ -4,9 +4,12 @@
 // What ties one pass to the next is the memory and the registers that are carried over. A register
 // that's only scaled and offset, or only folded into, has a vector form too. The rest are
 // interpreted a pass at a time, between the columns that they need and those that need them.
-part columns
+//
+// Nothing is proved of how this file plans that work. Each plan is checked before it's used.
+part columns, schedule
 
-import ./dataflow { Graph, Id, Node, Operator }
+import ./bytecode { Register, register_count }
+import ./dataflow { Graph, Id, Node, Operator, max_nodes }
 import ./guest { Cache, Guest }
 import ./machine { Address, memory_words }
 import ./token { Token, Writer }
@@ -16,13 +19,13 @@ pub const passes = 256
 type Column = [u32; passes]
 
 // A column for every Id.
-type Table = [Column; 256]
+type Table = [Column; max_nodes]
 
 // A register whose value at the start of a pass is the node `start`, and at its end `end`.
-data Carry { register: Int, start: Id, end: Id }
+data Carry { register: Register, start: Id, end: Id }
 
 // A register that no pass reads, except to fold `term` into it.
-data Fold { register: Int, how: Folding, term: Id }
+data Fold { register: Register, how: Folding, term: Id }
 
 // `replace` keeps the term of the last pass whose mask has the given value.
 type Folding = add | bit_xor | replace(mask: Id, is_set: Bool)
@@ -45,7 +48,6 @@ type Action =
   | select
   | load
   | store
-  | carry
 
 // A load, one operation on its value, and a store of the result to the same address.
 data Update { address: Id, loaded: Id, operator: Operator, operand: Id, stored: Id }
@@ -55,16 +57,17 @@ data Lookup { to: Id, address: Id, is_store: Bool }
 // The fields are in the order in which they're run.
 pub type Kernel {
   graph: Graph,
+  roles: [Role; max_nodes] = [:unused; max_nodes],
   uniform: List<Id> = [],  // the same in every pass
   inductions: List<Carry> = [],
   early: List<Id> = [],
-  carries: List<Carry> = [],
   steps: List<Step> = [],
+  carries: List<Carry> = [],
   update: Update? = none,  // in place of the steps, if that's all they do
   lookups: List<Lookup> = [],
   late: List<Id> = [],
   folds: List<Fold> = [],
-  results: List<Int> = [],  // the other registers that change
+  results: List<Register> = [],  // the other registers that change
 }
 
 // How a node depends on the registers at the start of its pass.
@@ -114,7 +117,14 @@ fn mark_users(graph: Graph, edit marks: [Bool]) {
 
 // Returns none if which way a pass leaves, or which addresses it uses, would only be known once the
 // earlier passes had changed the memory. They couldn't then be undone.
-pub fn Kernel.of(take graph: Graph) -> Kernel? {
+pub fn Kernel.of(graph: Graph) -> Kernel? {
+  claim if result is some(kernel) { kernel.is_sound() and kernel.graph == graph }
+
+  kernel = try plan(graph)
+  if kernel.is_sound() { kernel } else { none }
+}
+
+fn plan(take graph: Graph) -> Kernel? {
   var kernel = Kernel { graph }
   nodes = copy kernel.graph.nodes
   shapes = shapes_of(kernel.graph)
@@ -133,33 +143,38 @@ pub fn Kernel.of(take graph: Graph) -> Kernel? {
     if node is :lookup(address, _, is_store) {
       if waits[address] { return none }
       kernel.lookups.push(Lookup { to: u8(id), address, is_store })
-      waits[id] = true
     }
   }
 
-  mark_users(kernel.graph, edit waits)
+  var is_for_token = nodes.map(node => node is :lookup(_, _, _))
+  mark_users(kernel.graph, edit is_for_token)
   if waits[kernel.graph.leaves] { return none }
 
   for id, node in nodes {
-    if not is_needed[id] or node is :lookup(_, _, _) { continue }
-    if shapes[id] is :uniform {
+    if not is_needed[id] { continue }
+    if is_for_token[id] {
+      kernel.roles[id] = :for_token
+      if node is not :lookup(_, _, _) { kernel.late.push(u8(id)) }
+    } else if shapes[id] is :uniform {
+      kernel.roles[id] = :uniform
       kernel.uniform.push(u8(id))
     } else if node is :start(_) {
       continue
     } else if is_step[id] {
-      kernel.steps.push(step_for(u8(id), node))
+      kernel.roles[id] = if node is :store(_, _) { :store } else { :step }
+      kernel.steps.push(try step_for(u8(id), node))
     } else if waits[id] {
+      kernel.roles[id] = :late
       kernel.late.push(u8(id))
     } else {
+      kernel.roles[id] = :early
       kernel.early.push(u8(id))
     }
   }
 
-  for carry in kernel.carries {
-    kernel.steps.push(Step { action: :carry, to: carry.start, a: carry.end })
-  }
-
-  kernel.update = as_update(kernel.steps)
+  for carry in kernel.inductions { kernel.roles[carry.start] = :induction }
+  for carry in kernel.carries { kernel.roles[carry.start] = :carry }
+  if kernel.carries.is_empty() { kernel.update = as_update(kernel.steps) }
   kernel
 }
 
@@ -208,7 +223,7 @@ fn Kernel.sort_registers(edit self, shapes: [Shape]) -> List<Bool> {
   is_needed
 }
 
-fn fold_of(register: Int, start: Id, end: Node) -> Fold? {
+fn fold_of(register: Register, start: Id, end: Node) -> Fold? {
   (how, a, b): (Folding, Id, Id) = match end {
     :binary(:add, a, b) => (:add, a, b)
     :binary(:bit_xor, a, b) => (:bit_xor, a, b)
@@ -220,12 +235,12 @@ fn fold_of(register: Int, start: Id, end: Node) -> Fold? {
   Fold { register, how, term: if a == start { b } else { a } }
 }
 
-fn step_for(to: Id, node: Node) -> Step {
+fn step_for(to: Id, node: Node) -> Step? {
   match node {
     :binary(operator, a, b) => Step { action: Action.all[Int(operator)], to, a, b }
     :select(mask, a, b) => Step { action: :select, to, a, b, c: mask }
     :load(a) => Step { action: :load, to, a }
     :store(a, b) => Step { action: :store, to, a, b }
-    :constant(_) | :start(_) | :lookup(_, _, _) => panic("this node is never a step")
+    :constant(_) | :start(_) | :lookup(_, _, _) => none
   }
 }
