@@ -10,6 +10,8 @@ pub data Guest {
   cache: Cache = Cache {},
 }
 
+pub spec fn Guest.is_sound(self) -> Bool { @registers[0] == 0 and @cache.is_sound() }
+
 // Each slot's line and last writer. It starts with a line that no address is in, and a writer
 // that's too far back to name.
 pub data Cache {

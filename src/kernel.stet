@@ -6,12 +6,13 @@
 // interpreted a pass at a time, between the columns that they need and those that need them.
 //
 // Nothing is proved of how this file plans that work. Each plan is checked before it's used.
-part columns, schedule
+part columns, schedule, truth
 
-import ./bytecode { Register, register_count }
+import ./bytecode { Instruction, Register, register_count }
 import ./dataflow { Graph, Id, Node, Operator, max_nodes }
 import ./guest { Cache, Guest }
 import ./machine { Address, memory_words }
+import ./meaning { Memory, Pass, Registers, is_at, is_loop_of, is_run }
 import ./token { Token, Writer }
 
 pub const passes = 256

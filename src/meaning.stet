@@ -154,3 +154,82 @@ pub spec fn is_taken(opcode: bytecode.Opcode, left: u32, right: u32) -> Bool {
     else => left == right
   }
 }
+
+// Passes that follow each other, whether or not they stay in the loop.
+pub spec fn is_run(graph: Graph, run: [Pass]) -> Bool {
+  (every pass in run { pass.fits(graph.nodes) }) and every n in 1..run.size {
+    run[n].registers == run[n - 1].gather(graph.ends)
+      and run[n].memories[0] == run[n - 1].last_memory(graph.nodes)
+  }
+}
+
+pub spec fn is_in_order(nodes: [Node]) -> Bool {
+  nodes.size <= max_nodes and every id, node in nodes { node.follows_its_inputs(id) }
+}
+
+pub spec fn run_from(graph: Graph, registers: Registers, memory: Memory, count: Int) -> [Pass] {
+  opaque
+
+  require is_in_order(graph.nodes), count >= 1
+  claim result.size == count and is_run(graph, result)
+  claim result[0].registers == registers and result[0].memories[0] == memory
+
+  if count == 1 {
+    return [pass_from(graph.nodes, registers, memory, graph.nodes.size)]
+  }
+
+  earlier = run_from(graph, registers, memory, count - 1)
+  last = earlier[count - 2]
+  earlier + [
+    pass_from(
+      graph.nodes,
+      last.gather(graph.ends),
+      last.last_memory(graph.nodes),
+      graph.nodes.size,
+    ),
+  ]
+}
+
+// Evaluates the first `count` nodes.
+spec fn pass_from(nodes: [Node], registers: Registers, memory: Memory, count: Int) -> Pass {
+  opaque
+
+  require is_in_order(nodes), 0 <= count <= nodes.size
+  claim result.registers == registers and result.memories[0] == memory
+  claim every id in 0..count { result.obeys(id, nodes[id]) }
+
+  if count == 0 {
+    return Pass { registers, values: [0; max_nodes], memories: [memory; max_nodes + 1] }
+  }
+
+  id = count - 1
+  before = pass_from(nodes, registers, memory, id)
+  var pass = before
+  pass.values[id] = before.value_of(nodes[id], before.memories[id])
+  pass.memories[count] = before.memory_after(nodes[id], before.memories[id])
+  pass
+}
+
+pub proof fn only_stores_change_memory(nodes: [Node], pass: Pass, from: Int, to: Int) {
+  require pass.fits(nodes), 0 <= from <= to <= nodes.size
+  require every id in from..to { nodes[id] is not :store(_, _) }
+  claim pass.memories[to] == pass.memories[from]
+
+  if from < to { only_stores_change_memory(nodes, pass, from, to - 1) }
+}
+
+// If no pass before the nth leaves, the Machine gets to where that one starts.
+pub proof fn machine_follows_run(
+  graph: Graph,
+  program: [Instruction],
+  head: Int,
+  run: [Pass],
+  n: Int,
+) {
+  require is_loop_of(graph, program, head), is_run(graph, run), 0 <= n < run.size
+  require every earlier in 0..n { run[earlier].values[graph.leaves] == 0 }
+  require is_at(program, run[0].registers, run[0].memories[0], head)
+  claim is_at(program, run[n].registers, run[n].memories[0], head)
+
+  if n > 0 { machine_follows_run(graph, program, head, run, n - 1) }
+}

@@ -130,8 +130,8 @@ fn Kernel.has_sound_registers(self) -> Bool {
 
 fn Kernel.is_accounted_for(self, register: Register) -> Bool {
   end = @graph.ends[register]
+  if register == 0 { return @graph.nodes.get(end) == :constant(0) }
   @is_start(end, register)
-    or (register == 0 and @graph.nodes.get(end) == :constant(0))
     or @folds.any(fold => fold.register == register)
     or @results.has(register)
 }

@@ -29,7 +29,10 @@ pub type Tracer {
   columns: Columns = Columns(),
   skipping: Int = 0,
 }
-  claim @guest.cache.is_sound() and @program_counter < 1 << 32
+  claim @guest.is_sound() and @program_counter < 1 << 32
+  claim every _, found in @kernels {
+    if found is some(kernel) { kernel.is_sound() }
+  }
 
 pub fn Tracer.new() -> Tracer {
   claim every program: List<Instruction> { result.is_on_course(program) }
@@ -41,9 +44,12 @@ pub fn Tracer.new() -> Tracer {
   Tracer {}
 }
 
-// Whether the proved Machine gets to the same instruction, registers, memory and status.
+// Whether the proved Machine gets to the same instruction, registers, memory and status. The
+// kernels also have to be for this program.
 pub spec fn Tracer.is_on_course(self, program: [Instruction]) -> Bool {
-  reaches(program, @as_machine(@program_counter))
+  reaches(program, @as_machine(@program_counter)) and every head, found in @kernels {
+    if found is some(kernel) { kernel.is_for(program, head) }
+  }
 }
 
 // A tracer that's on course ends with the answer, registers and memory of any run on the Core.
@@ -71,9 +77,12 @@ spec fn Tracer.as_machine(self, at: Int) -> Machine {
 // Does about as much work as `budget` instructions take, and returns the tokens.
 pub fn Tracer.run(edit self, program: [Instruction], budget: Int) -> List<Stretch> {
   require program.size < 1 << 32 and budget < 1 << 32
+  claim if (old self).is_on_course(program) { @is_on_course(program) }
 
   var stretches = List<Stretch>(), batch = [u32(0); batch_size], fuel = budget
   while @status is :running and fuel > 0 {
+    invariant fuel <= budget and if (old self).is_on_course(program) { @is_on_course(program) }
+
     count = @fill(program, edit batch, edit fuel)
     trace.append(edit stretches, batch[..count])
     if @status is not :running or count < batch_size - 1 { break }
@@ -97,7 +106,8 @@ fn Tracer.run_kernel(
   max_passes: Int,
   edit stretches: List<Stretch>,
 ) -> Int {
-  proved require program.size < 1 << 32
+  proved require @status is :running and program.size < 1 << 32
+  claim result >= 0 and if (old self).is_on_course(program) { @is_on_course(program) }
 
   head = @program_counter
   if @kernels.size == max_kernels { @kernels.clear() }
