@@ -36,6 +36,8 @@ pub fn Kernel.run(
 // Fills their columns, and returns what a whole batch of passes does to each.
 fn Kernel.start_inductions(self, guest: Guest, edit columns: Table) -> List<Affine> {
   proved require @is_sound()
+  claim never panics
+  claim result.size == @inductions.size
   claim @keeps(0, old columns, columns)
 
   (at_zero, at_one) = (@values_if_carried(0, guest), @values_if_carried(1, guest))
@@ -51,7 +53,8 @@ fn Kernel.start_inductions(self, guest: Guest, edit columns: Table) -> List<Affi
 }
 
 fn Kernel.advance_inductions(self, leaps: [Affine], edit columns: Table) {
-  proved require @is_sound()
+  proved require @is_sound() and leaps.size == @inductions.size
+  claim never panics
   claim @keeps(0, old columns, columns)
 
   for at, carry in @inductions {
@@ -67,6 +70,10 @@ inline fn Affine.apply(self, value: u32) -> u32 { value *% @scale +% @offset }
 
 // Evaluates the affine nodes, as if each register that changes started with the same value.
 fn Kernel.values_if_carried(self, value: u32, guest: Guest) -> List<u32> {
+  proved require meaning.is_in_order(@graph.nodes)
+  claim never panics
+  claim result.size == @graph.nodes.size
+
   var values = List<u32>()
   for id, node in @graph.nodes {
     values.push(match node {
@@ -87,7 +94,10 @@ fn Kernel.values_if_carried(self, value: u32, guest: Guest) -> List<u32> {
 
 // Returns how many passes stayed in the loop. Only those take effect.
 fn Kernel.run_batch(self, edit guest: Guest, edit columns: Table) -> Int {
+  require guest.cache.writers < 1 << 61
   proved require @is_sound() and guest.is_sound() and @has_computed(:uniform, guest, columns)
+  claim never panics
+  claim terminates
   claim 0 <= result <= passes and @has_computed(:uniform, guest, columns)
   claim guest.is_sound() and @stays_on_course(old guest, guest)
 
@@ -151,7 +161,8 @@ fn Kernel.run_steps(
 }
 
 fn Kernel.run_lookups(self, count: Count, edit cache: Cache, edit columns: Table) {
-  proved require @is_sound() and cache.is_sound()
+  proved require @is_sound() and cache.is_sound() and cache.writers < 1 << 61
+  claim never panics
   claim cache.is_sound() and @keeps(3, old columns, columns)
 
   match @lookups[..] {
@@ -215,6 +226,8 @@ fn start_induction(edit column: Column, first: u32, stride: Affine) -> Affine {
   column[0] = first
   var leap = stride, filled = 1
   while filled < passes {
+    invariant filled is 1 | 2 | 4 | 8 | 16 | 32 | 64 | 128 | 256
+
     for at in 0..filled { column[filled + at] = leap.apply(column[at]) }
     (leap, filled) =
       (Affine { scale: leap.scale *% leap.scale, offset: leap.apply(leap.offset) }, filled * 2)
@@ -240,6 +253,8 @@ simd fn compute(nodes: [Node], ids: [Id], guest: Guest, edit columns: Table) {
   proved require meaning.is_in_order(nodes)
     and is_rising(ids)
     and every id in ids { id < nodes.size }
+  proved require every id in ids { nodes[id] is not :store(_, _) | :lookup(_, _, _) }
+  claim never panics
   claim every id in ids { is_computed(nodes[id], guest, columns, id) }
   claim every id in 0..max_nodes { ids.has(u8(id)) or columns[id] == (old columns)[id] }
 
@@ -473,7 +488,8 @@ inline fn Kernel.update_with(
 }
 
 simd fn look_up<n>(lookups: [Lookup; n], count: Count, edit cache: Cache, edit columns: Table) {
-  proved require cache.is_sound()
+  proved require n <= token.max_accesses and cache.is_sound() and cache.writers < 1 << 61
+  claim never panics
   claim cache.is_sound()
   claim every id in 0..max_nodes {
     lookups.any(lookup => lookup.to == id) or columns[id] == (old columns)[id]
@@ -481,8 +497,13 @@ simd fn look_up<n>(lookups: [Lookup; n], count: Count, edit cache: Cache, edit c
 
   var writers: Writer = cache.writers
   for pass in 0..count {
+    invariant cache.has_seen_only(writers)
+      and writers <= old cache.writers + token.max_accesses * pass
+
     start = writers
     for at in 0..n {
+      invariant cache.has_seen_only(writers) and start <= writers <= start + at
+
       Lookup { to, address, is_store } = lookups[at]
       if Address.of(columns[address][pass]) is some(valid) {
         columns[to][pass] = cache.look_up(valid, is_store, start, edit writers)

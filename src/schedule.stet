@@ -61,11 +61,15 @@ fn Kernel.has_sound_lists(self) -> Bool {
     and is_rising(@late)
     and (@uniform.all(id => @roles[id] is :uniform))
     and (@early.all(id => @roles[id] is :early))
-    and (@late.all(id => @roles[id] is :late | :for_token))
+    and (@late.all(id => @roles[id] is :late | :for_token and @has_vector_form(id)))
     and (@inductions.all(carry => @is_carry(carry, :induction)))
     and (@carries.all(carry => @is_carry(carry, :carry)))
     and (@lookups.all(lookup => @roles[lookup.to] is :for_token))
     and (every id in 0..max_nodes { @is_listed(u8(id)) })
+}
+
+fn Kernel.has_vector_form(self, id: Id) -> Bool {
+  @graph.nodes.get(id) is some(node) and node is not :store(_, _) | :lookup(_, _, _)
 }
 
 fn is_rising(ids: [Id]) -> Bool {
