@@ -149,3 +149,55 @@ test "bad files and options are refused" with scenarios {
     }
   })
 }
+
+fn words_of(result: CommandResult) -> Text { result.stdout.words().list().join(" ") }
+
+test "each option reaches the core" with scenarios {
+  policy = each("turns", "fewest-waiting", "priority")
+  options = "--policy {policy} --reserve-urgent 5 --reserve-background 6 --queue 20 "
+    + "--fetch-width 2 --issue-width 3 --miss-penalty 7"
+  with_tool(() => {
+    expect run_command("run hop.s hop.s {options}").stdout.lines()[..2] == [
+      "Core: fetch width 2, issue width 3, queue 20, miss penalty 7",
+      "Policy: {policy}. Reserved entries: 5 urgent, 6 background",
+    ]
+  })
+}
+
+test "a job may be cut off beside the other, and yet finish alone" with scenarios {
+  with_tool(() => {
+    write_file("spin.s", "top: jump top")
+    report = words_of(run_command("run spin.s hop.s --policy priority --cycles 50"))
+    expect report.contains("The whole job slowdown - - cycles together over 50 over 50")
+    expect report.ends_with("answer together unfinished unfinished answer alone unfinished 0")
+  })
+}
+
+test "compare reports a fault that only its later trials get to" with scenarios {
+  with_tool(() => {
+    // By turns, the background job ends first.
+    write_file("late.s", "jump a\na: jump b\nb: jump c\nc: load r1, r0, 65536")
+    expect run_command("run late.s hop.s --cycles 7").exit_code == 0
+    result = run_command("compare late.s hop.s")
+    expect result.exit_code == 1
+    expect result.stderr
+      == "smt: the urgent job faulted at instruction 3: the address 65536 is outside its memory\n"
+  })
+}
+
+test "timeline reports a fault, if it draws that far" with scenarios {
+  with_tool(() => {
+    write_file("zero.s", "div r1, r1, 0")
+    expect run_command("timeline hop.s zero.s --count 1").exit_code == 0
+    expect run_command("timeline hop.s zero.s").exit_code == 1
+  })
+}
+
+test "the largest --cycles, and a jump to the last address, crash nothing" with scenarios {
+  with_tool(() => {
+    write_file("far.smt", bytecode.encode([Instruction { opcode: :jump, number: 0xFFFF_FFFF }]))
+    result = run_command("{each("run", "compare")} far.smt clog.s --cycles {Int.max_value()}")
+    expect result.exit_code == 1
+    expect result.stderr.contains("at instruction 4294967295: that's past the end of its program")
+  })
+}

@@ -5,6 +5,7 @@ import ./calendar { Width }
 import ./core { Config }
 import ./experiment { Cycles }
 import ./scoreboard { MissPenalty }
+import ./thread { Thread }
 import ./waiting_queue { Entries, Limits, max_entries }
 
 // Runs two programs on one emulated core, and measures how much each slows the other.
@@ -58,6 +59,17 @@ pub Assembly is cli.Cli { source as "SOURCE", out as "-o --out" }
 
 // Returns none if the queue is too small for the reservations.
 pub fn Hardware.config(self, sharing: Sharing) -> Config? {
+  claim (result is not none)
+    == waiting_queue.can_reserve(@queue, sharing.reserve_urgent, sharing.reserve_background)
+  claim if result is some(config) {
+    config.policy == sharing.policy
+      and config.limits.reserved[Int(Thread.urgent)] == sharing.reserve_urgent
+      and config.limits.reserved[Int(Thread.background)] == sharing.reserve_background
+      and config.limits.size == @queue
+      and (config.fetch_width, config.issue_width) == (@fetch_width, @issue_width)
+      and config.miss_penalty == @miss_penalty
+  }
+
   Sharing { policy, reserve_urgent, reserve_background } = sharing
   if not waiting_queue.can_reserve(@queue, reserve_urgent, reserve_background) { return none }
 
