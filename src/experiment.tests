@@ -233,3 +233,32 @@ test "a report is the same wherever the survey gives up" {
 
   expect 20 < surveyed < 100
 }
+
+test "a trace is forgotten as it's read, so a job's length doesn't count against the limit" {
+  experiment = Experiment {
+    ..mixed(Tuning { max_trace_bytes: 8000, max_budget: 300 }),
+    max_cycles: 100_000,
+  }
+
+  expect experiment.is_surveyed()
+}
+
+test "any two programs that decode give the plain report" (
+  a: List<Instruction>,
+  b: List<Instruction>,
+  seed: u64,
+) {
+  programs = [a.map(samples.without_unused_fields), b.map(samples.without_unused_fields)]
+  experiment = Experiment { ..random_experiment(seed), programs }
+  expect experiment.run() == plain_run(experiment)
+}
+
+test "so do 150 pairs of loops of any shape" {
+  set_time_limit(120s)
+  for seed in 0..150 {
+    var rng = random.new(u64(seed))
+    programs = per_thread(_ => samples.random_tangle(edit rng))
+    experiment = Experiment { ..random_experiment(u64(seed)), programs, max_cycles: 12_000 }
+    expect experiment.run() == plain_run(experiment)
+  }
+}

@@ -87,3 +87,23 @@ test "the same holds with a miss away for every cache slot of both threads" {
   var rng = random.new(1)
   expect_core_timing(config, [samples.program(source), samples.program(source)], 4000, edit rng)
 }
+
+// The urgent thread first fills most of the queue behind a miss. Then 16 divisions pass through the
+// rest of it in each cycle, and each stays in the lane for 20.
+test "the same holds with the most ops that a lane and a segment can have" {
+  source = "load r1, r0, 0 /"
+    + "add r2, r1, 1 /".repeat(230)
+    + each("div r3, r0, 1 /", "set r3, 1 /").repeat(900)
+  config = Config {
+    policy: :priority,
+    limits: Limits { size: 256 },
+    fetch_width: 16,
+    issue_width: 16,
+    miss_penalty: 1000,
+  }
+
+  for seed in 0..10 {
+    var rng = random.new(u64(seed))
+    expect_core_timing(config, [samples.program(source + "halt r2"), []], 1100, edit rng)
+  }
+}

@@ -37,6 +37,10 @@ fn expect_core_timing(seed: Int) {
   var rng = random.new(u64(seed))
   config = random_slow_config(edit rng, Policy.all[seed % 3])
   programs = [random_loop(edit rng, 1 + rng.below(150)), random_loop(edit rng, 1 + rng.below(150))]
+  expect_same_stops(config, programs, edit rng)
+}
+
+fn expect_same_stops(config: Config, programs: [List<Instruction>; 2], edit rng: random.Rng) {
   var core = Core(config, programs[0], programs[1]), rig = Rig(config, programs)
   while not core.is_idle() {
     goal = Goal {
@@ -80,4 +84,38 @@ test "it gives up if a miss is in flight for more writers than a token can name"
     + "top: store r0, r0, 8 / sub r1, r1, 1 / bne r1, r0, top / load r3, r0, 0 / halt r3"
   var rig = Rig(wide, [program(source), []])
   expect rig.advance(Goal { finished: [true, false] }) == :gave_up
+}
+
+test "the same holds where both threads' runs of one token end together" {
+  set_time_limit(120s)
+  for seed in 0..200 {
+    var rng = random.new(u64(seed))
+    config = Config { ..wide, policy: Policy.all[seed % 3], fetch_width: 1 + rng.below(4) }
+    programs = per_thread(
+      _ => program(
+        "set r2, 4 / outer: set r1, {100 + rng.below(6)} / top: sub r1, r1, 1 / bne r1, r0, top /"
+          + "sub r2, r2, 1 / bne r2, r0, outer / halt r0"
+      )
+    )
+
+    expect_same_stops(config, programs, edit rng)
+  }
+}
+
+test "it's full once its edges, its states or its switches pass the limit" {
+  var replay = Replay(wide, [true, true], keeps_tallies: false, Tuning { max_edges: 10 })
+  growing = each(0..3)
+  for n in 1..=11 {
+    match growing {
+      0 => _ = replay.memo.add(Edge { key: u64(n) }, [pipeline.Tally {}; 2])
+      1 => replay.switches[(u32(n), :urgent, 0)] = 0
+      else => if n > 2 {
+        // It began with two states.
+        var pipe = Pipeline()
+        _ = pipe.repeating(edit replay.states, replay.cursor.state, :urgent, u32(n))
+      }
+    }
+
+    expect replay.is_full() == (n == 11)
+  }
 }

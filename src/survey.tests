@@ -104,3 +104,9 @@ test "a survey that gives up on some trials is right about the others, in any or
 
   expect 100 < answered < 500
 }
+
+test "a job alone is woken for a trial whose overlap ends where it stands" {
+  agenda = Agenda { targets: [Target { trial: 0, issued: 5, cycle: 9 }], floor: 5 }
+  expect agenda.has_work(issued: 5)
+  expect not Agenda { floor: 5 }.has_work(issued: 5) and Agenda { floor: 6 }.has_work(issued: 5)
+}
