@@ -85,6 +85,7 @@ pub data Activity { issued: [u8; 2], fetched: [u8; 2] }
 pub fn Core.new(config: Config, urgent: [Instruction], background: [Instruction]) -> Core {
   claim result.jobs[0].process.program == urgent and result.jobs[1].process.program == background
   claim result.queue.limits == config.limits and result.arbiter.policy == config.policy
+  claim result.has_hardware_of(config)
 
   with_jobs(config, [Job(config, Process(urgent)), Job(config, Process(background))])
 }
@@ -94,9 +95,16 @@ pub fn Core.alone(config: Config, program: [Instruction]) -> Core {
   claim result.jobs[0].process.program == program
   claim result.queue.room(:urgent) == config.limits.size
   claim result.has_finished(:background) and result.cycles() == 0
-  claim result.jobs[0].counters.issued == 0
+  claim result.jobs[0].counters.issued == 0 and result.has_hardware_of(config)
 
   with_jobs(config.unshared(), [Job(config, Process(program)), Job(config, Process.idle())])
+}
+
+spec fn Core.has_hardware_of(self, config: Config) -> Bool {
+  @calendar.width == config.issue_width
+    and @fetch_width == config.fetch_width
+    and @queue.limits.size == config.limits.size
+    and every job in @jobs { job.scoreboard.miss_penalty == config.miss_penalty }
 }
 
 fn Job.new(config: Config, take process: Process) -> Job {
@@ -148,6 +156,9 @@ pub fn Core.tick(edit self) -> Activity {
   claim never panics except [add_to]
   claim every at in 0..2 { @jobs[at].process.program == (old @jobs)[at].process.program }
   claim @queue.limits == old @queue.limits and @arbiter.policy == old @arbiter.policy
+  claim every config: Config {
+    if (old self).has_hardware_of(config) { @has_hardware_of(config) }
+  }
 
   // The thread that the policy names fetches something, and the other fetches nothing.
   spec contest = (old self).contest(old @cycles() + 1, result.issued)

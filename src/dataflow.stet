@@ -342,9 +342,24 @@ fn Builder.access(edit self, at: Int, take path: Path) -> Path {
   Instruction { opcode, d, a, b, number } = @program[at]
   address = @address(path.mask, path.values[a], number)
   @look_up(edit path, address, is_store: opcode is :store)
-  if opcode is :load { return path.writing(d, @add_new(:load(address))) }
-  _ = @add_new(:store(address, path.values[b]))
+  if opcode is :load { return path.writing(d, @load(address)) }
+  @store(address, path.values[b])
   path
+}
+
+fn Builder.load(edit self, address: Id) -> Id {
+  claim @has_added(old self, result, :load(address))
+
+  @add_new(:load(address))
+}
+
+fn Builder.store(edit self, address: Id, value: Id) {
+  claim every pass: Pass {
+    after = stored((old self).memory(pass), pass.values[address], pass.values[value])
+    if @allows(pass) { (old self).allows(pass) and @memory(pass) == after }
+  }
+
+  _ = @add_new(:store(address, value))
 }
 
 // A pass leaves if it would use an address outside the memory. If it doesn't come this way, it's

@@ -159,6 +159,9 @@ pub simd fn Pipeline.run(
     segment.issued.sum() <= segment.cycles * states.config.issue_width
   }
 
+  // The next cycle can't begin until a fetch has ended, and only `fetch` ends one.
+  claim never uses FrontEnd.end_fetch except [Pipeline.fetch]
+
   // It leaves the earlier states alone, and saves the front end as the last cycle left it.
   claim states.extends(old states)
   claim if result is some(segment) { states.front_end(segment.to) == @front.saved() }
@@ -185,7 +188,7 @@ pub simd fn Pipeline.run(
       match @fetch(programs[Int(@front.fetcher)], states.config.miss_penalty) {
         :needs_token => break
         :too_far_back => return none
-        :went_on | :ended_group => @front.end_fetch()
+        :went_on | :ended_group => {}
       }
     }
 
@@ -251,16 +254,18 @@ inline fn Pipeline.fetch(edit self, program: [Instruction], miss_penalty: MissPe
   claim @front.arbiter == old @front.arbiter and @front.queue.limits == old @front.queue.limits
   claim @front.fetcher == old @front.fetcher and @slots.width == old @slots.width
 
-  // Only the fetcher gains instructions, and each takes an entry of the queue and a fetch slot.
+  // Only the fetcher gains instructions, and each takes an entry of the queue.
   claim every at in 0..2 {
     gained = @lanes[at].count - (old @lanes)[at].count
     gained == @front.queue.backlogs[at] - (old @front).queue.backlogs[at]
-      and gained
-        == if at == Int(@front.fetcher) { old @front.fetch_slots - @front.fetch_slots } else { 0 }
+      and 0 <= gained <= if at == Int(@front.fetcher) { old @front.fetch_slots } else { 0 }
   }
 
-  // It can't end its fetch with nothing.
-  claim if result is :went_on | :ended_group { @front.fetch_slots < old @front.fetch_slots }
+  // It can't end its fetch with nothing. If it's interrupted, the fetch is still under way.
+  claim (@front.fetch_slots == 0) == (result is :went_on | :ended_group)
+  claim if @front.fetch_slots == 0 {
+    @lanes[Int(@front.fetcher)].count > (old @lanes)[Int(@front.fetcher)].count
+  }
 
   (side, earliest, limit) = (Int(@front.fetcher), @now + 1, @front.fetch_slots)
   edit fetching = @lanes[side]
@@ -276,6 +281,7 @@ inline fn Pipeline.fetch(edit self, program: [Instruction], miss_penalty: MissPe
 
   @entry_count += count
   @front.enter(count)
+  if fetched is :went_on | :ended_group { @front.end_fetch() }
   fetched
 }
 
