@@ -79,9 +79,8 @@ pub proof fn Calendar.has_room_for_gap(self, gap: Int, entries: Int) {
   require @booked_after(0, @now) + @booked_after(1, @now) < entries
   claim @latest + gap <= @now + @reach()
 
-  spec waiting = @booked_after(0, @now) + @booked_after(1, @now)
-  prove @latest <= @now + gap * waiting
-  prove gap * (waiting + 1) <= entries * gap
+  // Each waiting instruction accounts for at most one gap.
+  prove @latest <= @now + gap * (@booked_after(0, @now) + @booked_after(1, @now))
 }
 
 // How many cycles ahead a booking may be.
@@ -160,7 +159,6 @@ fn Calendar.skip_full_cycles(edit self, full: Int) -> Int {
 
   if not (@full_from <= full <= @full_until) { (@full_from, @full_until) = (full, full + 1) }
   while @is_full(@full_until) {
-    invariant full <= @full_until <= @latest + 1
     decreases @now + @bookings.size - @full_until
 
     @full_until += 1

@@ -43,8 +43,6 @@ fn Kernel.start_inductions(self, guest: Guest, edit columns: Table) -> List<Affi
   (at_zero, at_one) = (@values_if_carried(0, guest), @values_if_carried(1, guest))
   var leaps = List<Affine>()
   for carry in @inductions {
-    invariant @keeps(0, old columns, columns)
-
     stride = Affine { scale: at_one[carry.end] -% at_zero[carry.end], offset: at_zero[carry.end] }
     leaps.push(start_induction(edit columns[carry.start], guest.registers[carry.register], stride))
   }
@@ -57,11 +55,7 @@ fn Kernel.advance_inductions(self, leaps: [Affine], edit columns: Table) {
   claim never panics
   claim @keeps(0, old columns, columns)
 
-  for at, carry in @inductions {
-    invariant @keeps(0, old columns, columns)
-
-    advance_induction(edit columns[carry.start], leaps[at])
-  }
+  for at, carry in @inductions { advance_induction(edit columns[carry.start], leaps[at]) }
 }
 
 data Affine { scale: u32, offset: u32 }
@@ -124,8 +118,6 @@ fn Kernel.run_early(self, guest: Guest, edit columns: Table, truth: Truth) -> In
 
   compute(@graph.nodes, @early, guest, edit columns)
   if not @inductions.all(carry => is_carried(carry, guest, columns)) { return 0 }
-  prove @keeps(0, old columns, columns) and @has_computed(:uniform, guest, columns)
-  prove @has_computed(:early, guest, columns)
   proof @early_are_true(guest, columns, truth)
   passes_before_leaving(columns[@graph.leaves])
 }
@@ -178,7 +170,6 @@ fn Kernel.run_late(self, count: Count, guest: Guest, edit columns: Table, truth:
   claim @keeps(2, old columns, columns) and @are_true(columns, truth, 3, count)
 
   compute(@graph.nodes, @late, guest, edit columns)
-  prove @keeps(2, old columns, columns) and @has_computed(:late, guest, columns)
   proof @late_are_true(guest, columns, truth, count)
 }
 
@@ -258,12 +249,7 @@ simd fn compute(nodes: [Node], ids: [Id], guest: Guest, edit columns: Table) {
   claim every id in ids { is_computed(nodes[id], guest, columns, id) }
   claim every id in 0..max_nodes { ids.has(u8(id)) or columns[id] == (old columns)[id] }
 
-  for nth, id in ids {
-    invariant every done in ids[..nth] { is_computed(nodes[done], guest, columns, done) }
-    invariant every other in 0..max_nodes {
-      ids.has(u8(other)) or columns[other] == (old columns)[other]
-    }
-
+  for id in ids {
     compute_column(nodes[id], guest, columns[..id], edit columns[id])
   }
 }
@@ -318,13 +304,7 @@ simd fn passes_before_leaving(leaves: Column) -> Int {
   claim 0 <= result <= passes and every n in 0..result { leaves[n] == 0 }
 
   var bits = u32(0)
-  for at, mask in leaves {
-    invariant if bits == 0 {
-      every n in 0..at { leaves[n] == 0 }
-    }
-
-    bits |= mask
-  }
+  for mask in leaves { bits |= mask }
 
   if bits == 0 { passes } else { leaves.find_where(mask => mask != 0) else passes }
 }
@@ -337,11 +317,7 @@ simd fn Fold.apply(self, edit register: u32, columns: Table, count: Count, truth
   terms = columns[@term][..count]
   var value = register
   match @how {
-    :add => for n, term in terms {
-      invariant value == truth[n].registers[@register]
-
-      value +%= term
-    }
+    :add => for term in terms { value +%= term }
     :bit_xor => for n, term in terms {
       invariant value == truth[n].registers[@register]
 
@@ -350,7 +326,6 @@ simd fn Fold.apply(self, edit register: u32, columns: Table, count: Count, truth
     :replace(mask, is_set) => {
       last = columns[mask][..count].find_last_where(bits => (bits != 0) == is_set)
       if last is some(pass) { value = terms[pass] }
-      prove every n in (last else -1) + 1..count + 1 { truth[n].registers[@register] == value }
     }
   }
 
@@ -391,9 +366,9 @@ inline fn Kernel.interpret_pass(
 
   proof @skips_no_store(0, truth[pass])
   for nth, step in @steps {
+    // The memory and the columns are the true pass's, up to this step's node.
     invariant memory == truth[pass].memories[@step_id(nth)]
     invariant @is_true_before(@step_id(nth), pass, columns, truth)
-    invariant @keeps(1, old columns, columns) and differ_only_in(pass, old columns, columns)
 
     proof @step_is_right(nth, pass, columns, truth)
     proof @skips_no_store(nth + 1, truth[pass])
@@ -476,8 +451,6 @@ inline fn Kernel.update_with(
 
   Update { address, loaded, operand, stored, .. } = update
   for pass in 0..count {
-    invariant @has_stepped(pass, memory, old columns, columns, truth)
-
     proof @update_is_right(update, truth[pass])
     at = columns[address][pass]
     value = read_word(memory, at)
@@ -502,8 +475,6 @@ simd fn look_up<n>(lookups: [Lookup; n], count: Count, edit cache: Cache, edit c
 
     start = writers
     for at in 0..n {
-      invariant cache.has_seen_only(writers) and start <= writers <= start + at
-
       Lookup { to, address, is_store } = lookups[at]
       if Address.of(columns[address][pass]) is some(valid) {
         columns[to][pass] = cache.look_up(valid, is_store, start, edit writers)

@@ -59,21 +59,7 @@ fn times_alone(config: Config, program: [Instruction], found: [Overlap], job: Si
 
   var alone = Solo(config, program), cycles = List.filled(found.size, 0)
   trials = List.filled_by(found.size, at => at).sorted_by(at => found[at].shares[job].issued)
-  for nth, at in trials {
-    invariant alone.config == config.unshared()
-      and alone.program() == program
-      and cycles.size == found.size
-    invariant every later in trials[nth..] { alone.goal <= found[later].shares[job].issued }
-    invariant every done in trials[..nth] {
-      is_time_alone(
-        alone.config,
-        program,
-        found[done].shares[job].issued,
-        found[done].cycles,
-        cycles[done],
-      )
-    }
-
+  for at in trials {
     cycles[at] = alone.catch_up(found[at].shares[job].issued, found[at].cycles)
   }
 

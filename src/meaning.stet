@@ -132,7 +132,6 @@ pub proof fn machine_goes_on(
   require is_at(program, registers, memory, at), 0 <= at < program.size < 1 << 32
   claim goes_on(program, registers, memory, at)
 
-  unfold is_at(program, registers, memory, at)
   process.reaches_next(program, Machine.of(registers, Box.of(memory), u32(at), :running))
 }
 
@@ -142,9 +141,6 @@ pub proof fn r0_is_zero(program: [Instruction], registers: Registers, memory: Me
   require is_at(program, registers, memory, at)
 
   claim registers[0] == 0
-
-  unfold is_at(program, registers, memory, at)
-  process.reaches_next(program, Machine.of(registers, Box.of(memory), u32(at), :running))
 }
 
 pub spec fn is_taken(opcode: bytecode.Opcode, left: u32, right: u32) -> Bool {

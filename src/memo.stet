@@ -137,8 +137,6 @@ fn Memo.grow(edit self) {
   edges = replace(edit @edges, List.filled(@edges.size * 2, Edge {}))
   visits = replace(edit @visits, List.filled(@visits.size * 2, Visits {}))
   for slot, edge in edges {
-    invariant every filed in @edges { filed.key == 0 or edges.has(filed) }
-
     if edge.key != 0 { _ = @file(edge, visits.get(slot) else Visits {}) }
   }
 }

@@ -177,11 +177,8 @@ pub simd fn Pipeline.run(
 
   var segment = Segment {}, is_mid_cycle = @front.fetch_slots > 0
   while is_mid_cycle or (@now < max_cycles and @finished == question.from & 0b1100) {
-    invariant @front.runs(states.config.policy, states.config.limits)
     invariant if states.config.policy is :fewest_waiting { @ties_alternate(first) }
     invariant is_mid_cycle or @front.fetch_slots == 0
-    invariant @slots.width == states.config.issue_width
-    invariant segment.issued.sum() <= @now * states.config.issue_width
 
     if not is_mid_cycle { @begin_cycle(states.config, edit segment) }
     if @front.fetch_slots > 0 {

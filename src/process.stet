@@ -71,12 +71,6 @@ pub spec fn reaches(program: [Instruction], state: Machine) -> Bool {
   }
 }
 
-pub proof fn reaches_start(program: [Instruction]) {
-  claim reaches(program, Machine())
-
-  reaches_after(program, Steps { count: 0 })
-}
-
 pub proof fn reaches_next(program: [Instruction], state: Machine) {
   require reaches(program, state), state.status is :running
   claim reaches(program, stepped(state, program))

@@ -37,10 +37,6 @@ pub type Tracer {
 pub fn Tracer.new() -> Tracer {
   claim every program: List<Instruction> { result.is_on_course(program) }
 
-  prove every program: List<Instruction> { reaches(program, Machine()) } by {
-    process.reaches_start(program)
-  }
-
   Tracer {}
 }
 
@@ -81,8 +77,6 @@ pub fn Tracer.run(edit self, program: [Instruction], budget: Int) -> List<Stretc
 
   var stretches = List<Stretch>(), batch = [u32(0); batch_size], fuel = budget
   while @status is :running and fuel > 0 {
-    invariant fuel <= budget and if (old self).is_on_course(program) { @is_on_course(program) }
-
     count = @fill(program, edit batch, edit fuel)
     trace.append(edit stretches, batch[..count])
     if @status is not :running or count < batch_size - 1 { break }

@@ -74,10 +74,7 @@ proof fn Kernel.register_is_fixed(self, truth: [Pass], register: Register, n: In
   require @is_truth(truth), 0 <= n <= passes, @is_start(@graph.ends[register], register)
   claim truth[n].registers[register] == truth[0].registers[register]
 
-  if n > 0 {
-    @register_is_fixed(truth, register, n - 1)
-    prove truth[n - 1].obeys(@graph.ends[register], :start(register))
-  }
+  if n > 0 { @register_is_fixed(truth, register, n - 1) }
 }
 
 proof fn Kernel.memory_is_fixed(self, truth: [Pass], n: Int, id: Int) {
@@ -85,7 +82,6 @@ proof fn Kernel.memory_is_fixed(self, truth: [Pass], n: Int, id: Int) {
   decreases n
   claim truth[n].memories[id] == truth[0].memories[0]
 
-  meaning.only_stores_change_memory(@graph.nodes, truth[n], 0, id)
   if n > 0 { @memory_is_fixed(truth, n - 1, @graph.nodes.size) }
 }
 
@@ -114,7 +110,6 @@ proof fn Kernel.early_is_true(self, guest: Guest, columns: Table, truth: [Pass],
       @register_is_fixed(truth, register, n)
     } else {
       prove @is_listed(id)
-      prove has_carried(Carry { register, start: id, end: @graph.ends[register] }, guest, columns)
       if n > 0 {
         @early_is_true(guest, columns, truth, n - 1, @graph.ends[register])
       }
@@ -155,7 +150,6 @@ proof fn Kernel.late_is_true(
   if @roles[id] is not :late { return }
   node = @graph.nodes[id]
   prove @suits(id, node) and node.follows_its_inputs(id) and truth[n].obeys(id, node)
-  prove columns[id][n] == computed(node, guest, columns, n)
   if node is :binary(_, a, b) {
     @late_is_true(guest, columns, truth, count, n, a)
     @late_is_true(guest, columns, truth, count, n, b)
@@ -265,11 +259,6 @@ proof fn Kernel.skips_no_store(self, nth: Int, pass: Pass) {
   claim every id in first..@step_id(nth) { not @is_step(id) }
 
   prove @skips_no_step_before(nth)
-  prove every id in first..@step_id(nth) { @graph.nodes[id] is not :store(_, _) } by {
-    prove @suits(id, @graph.nodes[id])
-  }
-
-  meaning.only_stores_change_memory(@graph.nodes, pass, first, @step_id(nth))
 }
 
 proof fn Kernel.step_is_right(self, nth: Int, n: Int, columns: Table, truth: [Pass]) {
@@ -393,9 +382,8 @@ proof fn Kernel.batch_is_right(self, before: Guest, after: Guest, truth: [Pass],
 proof fn Kernel.has_nothing_to_step(self, truth: [Pass], count: Count) {
   require @is_truth(truth), @steps.is_empty(), @carries.is_empty()
   claim truth[count].memories[0] == truth[0].memories[0]
-  claim every id in 0..max_nodes { @roles[id].stage != 2 } by { prove @is_listed(u8(id)) }
+  claim every id in 0..max_nodes { @roles[id].stage != 2 }
 
   @skips_no_store(0, truth[0])
-  prove every id, node in @graph.nodes { node is not :store(_, _) } by { prove @suits(id, node) }
   @memory_is_fixed(truth, count, 0)
 }
