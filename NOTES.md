@@ -6,6 +6,9 @@
   figure for the whole job.
 - **Do ties alternate with the last tie, or with the last fetch?** With the last tie, whatever was
   fetched in between. The first goes to the urgent thread.
+- **Is "the same work" the same instructions, or as many?** Instructions issue out of order, so when
+  the overlap ends, a few of those that have issued may not be the ones that issue first alone. The
+  job alone runs the same instructions, and is timed until as many have issued.
 - **May the programs share data?** No. The spec shares only issue slots and the queue, so each thread
   has its own memory and cache.
 

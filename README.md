@@ -93,34 +93,65 @@ transcoder, on four shared cores (test/load.sh):
 | `compare` | 0.65 s, 42 MB | 0.12 s, 16 MB |
 
 ## What's proved
-These are proved of the Core:
+**Answers,** for every command:
 
 - Any two runs of a program that stop have the same answer, registers and memory, whether it ran
-  alone or beside another, under any policy and limits.
-- If any thread is eligible, exactly one eligible thread fetches. Under fewest-waiting it never has a
-  longer backlog than an eligible rival.
-- No cycle issues more instructions than there are slots.
-- Computing any instruction's result can't panic.
+  alone or beside another, under any policy and limits. That includes a replay's one execution, both
+  where it's interpreted and where a hot loop runs in vectors. So "answer together" and "answer
+  alone", which a replay prints from that execution, are both the Core's answer.
+- Executing an instruction can't panic, in any of those three ways. Nor can decoding any bytes.
 
-These are proved of parts that the Core and the replay share:
+How a hot loop's vector work is planned isn't proved. Each plan is checked before it's used, and so
+are its counters in each batch, and the proof rests on those checks. A loop that fails one is
+interpreted.
 
+**Each cycle,** on the Core and wherever a replay works one out:
+
+- If any thread is eligible, exactly one fetches, and it's the one that the table of policies names.
+  So under fewest-waiting the shorter backlog wins, and ties alternate.
 - A thread never holds queue entries that are reserved for the other, it always has room to fill its
-  own reservation, and the queue never overflows.
-- The arbiter follows the table of policies above, including that ties alternate.
-- Decoding any bytes can't panic.
+  own reservation, and the queue has room for all that's fetched.
+- No cycle issues more instructions than there are slots.
+- A replay's saved state gives back the same backlogs, the same next turn or tie, and any fetch that
+  was under way. So these rules also hold from one step to the next. A step that's looked up is one
+  that was filed for the same state, token and returning misses.
+
+**On the Core alone,** which runs `timeline` and any trial whose replay gave up:
+
+- No instruction issues before the last write to each register that it reads is done, or before any
+  earlier miss or store in its cache slot. It leaves the queue in just the cycle that it booked.
+- Every booking fits in the calendar, and a cycle can't panic.
+- A slowdown compares the same work. The job alone runs the same instructions in the same order, on
+  the same hardware with the whole queue. Its time is when it has issued as many as it did in the
+  overlap, plus any stall that follows before the overlap's end.
+
+"Can't panic" leaves out counts that no run could reach: 2^54 cycles, 2^61 misses and stores, a
+counter of 2^63, and a program of 2^32 instructions. Those are checked at run time.
 
 ## What's only tested, or checked at run time
-**That a replay gives the Core's answers is only tested,** and most reports come from a replay. That
-includes executing the program, and saving and restoring the queue and the arbiter. It's compared
-with the Core on random programs and cores (src/plain_experiment.tests), and on the large jobs above.
-A replay executes a program once, so its "answer together" and "answer alone" can only differ if one
-is unfinished.
+**That a replay's timing is the Core's is only tested,** and most reports come from a replay. The
+proofs above stop at these, in a replay:
 
-What each instruction computes, when it issues, and that the Core follows the arbiter on turns,
-priority and ties, are tested by hand-worked cases. They're also compared, cycle by cycle on random
-programs, with a plain core that searches its queue (src/plain_core.tests). The assembler, the
-slowdown figures, the cutoff and the reports are tested by examples.
+- The tokens, which say which branches were taken and which accesses missed. They're checked one by
+  one against the proved machine, on loops of any shape (src/plain_trace.tests).
+- Which instructions are waiting, and when their inputs are ready. It's proved that one is booked
+  after the inputs that it has recorded, but not that those are the right ones, or survive saving.
+  The same goes for whether a thread has halted or is recovering from a misprediction.
+- Following the steps that are looked up, adding up their cycles and counters, and where it stops.
+  It's proved that a job alone has the whole queue, and is given its trial's count of instructions to
+  issue, but not that the time found is right.
+- Giving each tracer its own program, and passing its answer on to the report.
 
-The Core books each instruction's issue slot in a calendar as it's fetched. That a booking fits in
-the calendar is checked at run time. So are the sums and indexes of the timing code and the replay,
-and that the queue has room for what a replay puts in it.
+Whole reports are compared with the Core's on random programs and cores, up to the limit of every
+option (src/experiment.tests), with the turns ending in any order (src/survey.tests), and on large
+jobs (test/). Each way of giving up is tested with a small limit. A full memo is also tested at its
+real size, and so is 128 MB of trace, by slow/long_trace.sh, which the gate doesn't run.
+
+What each instruction computes, which accesses miss, which branches are mispredicted, and that an
+instruction issues as early as it may, are tested by hand-worked cases. They're also compared, cycle
+by cycle on random programs, with a plain core that searches its queue (src/plain_core.tests). The
+assembler, the cutoff, the exit codes and the reports' arithmetic and text are tested by examples.
+
+The sums and indexes of the rest of the replay are checked at run time, as is that it takes no more
+from the queue than is there. So are those of the code that plans a hot loop. That a whole run ends
+is only tested.
