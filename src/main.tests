@@ -201,3 +201,14 @@ test "the largest --cycles, and a jump to the last address, crash nothing" with 
     expect result.stderr.contains("at instruction 4294967295: that's past the end of its program")
   })
 }
+
+test "run reports a fault that a job only gets to alone" with scenarios {
+  with_tool(() => {
+    write_file("spin.s", "top: jump top")
+    write_file("zero.s", "set r1, 1\ndiv r1, r1, 0")
+    result = run_command("run spin.s zero.s --policy priority --cycles 1000")
+    expect words_of(result).ends_with("unfinished unfinished answer alone unfinished fault at 1")
+    expect result.exit_code == 1
+    expect result.stderr == "smt: the background job faulted at instruction 1: it divided by zero\n"
+  })
+}
