@@ -1,5 +1,8 @@
 // These tests run the real main on a simulated machine.
+import random
 import server/scenarios { CommandResult, read_file_bytes, run_command, write_file }
+import ./arbiter { Policy }
+import ./samples { random_program }
 
 fn with_tool(scene: fn()) {
   scenarios.run(main, autostart: false, () => {
@@ -210,5 +213,36 @@ test "run reports a fault that a job only gets to alone" with scenarios {
     expect words_of(result).ends_with("unfinished unfinished answer alone unfinished fault at 1")
     expect result.exit_code == 1
     expect result.stderr == "smt: the background job faulted at instruction 1: it divided by zero\n"
+  })
+}
+
+// Returns the index of the fault that any of a report's answers shows for the job.
+fn fault_shown(report: Str, job: Thread) -> Text? {
+  for line in report.lines().filter(line => line.starts_with("  answer")) {
+    cells = line.split_text("  ").map(cell => cell.trim()).filter(cell => not cell.is_empty())
+    if cells[1 + Int(job)].strip_prefix("fault at ") is some(index) { return index }
+  }
+
+  none
+}
+
+test "run explains each fault that it shows, once, and exits with 1 just then" with scenarios {
+  set_time_limit(120s)
+  with_tool(() => {
+    for seed in 0..150 {
+      var rng = random.new(u64(seed))
+      for job in Thread.all {
+        write_file("{job.name}", bytecode.encode(random_program(edit rng)))
+      }
+
+      options = "--policy {Policy.all[seed % 3].title} --cycles {1 + rng.below(40)} {small}"
+      result = run_command("run urgent background {options}")
+      expected = Thread.all.filter_map(job => {
+        "smt: the {job.name} job faulted at instruction {try fault_shown(result.stdout, job)}"
+      })
+
+      expect result.stderr.lines().map(line => "{line.cut_last(':').0}") == expected
+      expect result.exit_code == u8(Int(not expected.is_empty()))
+    }
   })
 }
