@@ -32,7 +32,8 @@
 - A job that issued nothing while both ran has no slowdown figure, and shows "-".
 - `run` and `compare` cut a job off after `--cycles`, which is 100 million unless it's given. That
   isn't an error, since bulk work may loop forever. The job's answer is "unfinished".
-- A fault ends only the job that caused it, and the report is still printed.
+- A fault ends only the job that caused it, and the report is still printed. `run` also reports one
+  that a job only gets to alone.
 - Reservations have to fit in the queue together, and leave each thread at least one entry to use.
 - `compare` reserves 0, 1, 2, 4, 6 and 7 eighths of the queue for the urgent job, rounded down.
 - The queue has 1 to 256 entries, each width is 1 to 16, and a miss adds 0 to 1,000 cycles.

@@ -45,24 +45,19 @@ fn prepare(jobs: Jobs, sharing: Sharing, hardware: Hardware, max_cycles: Cycles)
 fn run(setup: Experiment) -> u8 {
   results = setup.run()
   io.with_stdout(print => print(report.run_text(setup.config, results)))
-  report_faults(job => results.together[Int(job)].status)
+  report_faults(job => [results.together[Int(job)].status, results.alone[Int(job)].status])
 }
 
 fn compare(setup: Experiment) -> u8 {
   trials = setup.compare()
   io.with_stdout(print => print(report.comparison_text(setup.config, trials)))
-
-  // A job may reach its end in only some of the trials.
-  report_faults(job => {
-    statuses = trials.map(trial => trial.overlap.shares[Int(job)].status)
-    statuses.first_where(status => status is not :running) else :running
-  })
+  report_faults(job => trials.map(trial => trial.overlap.shares[Int(job)].status))
 }
 
 fn draw_timeline(jobs: Jobs, config: Config, window: Window) -> u8 {
   var together = Core(config, load(jobs.urgent), load(jobs.background))
   io.with_stdout(print => timeline.draw(edit together, config, window.from, window.count, print))
-  report_faults(job => together.status(job))
+  report_faults(job => [together.status(job)])
 }
 
 fn assemble(source: cli.File, out: Path) -> u8 {
@@ -72,11 +67,13 @@ fn assemble(source: cli.File, out: Path) -> u8 {
   0
 }
 
-// Returns the exit code.
-fn report_faults(status_of: fn(Thread) -> Status) -> u8 {
+// Takes a job's status in each of its runs, since only some of them may get to its end. Returns the
+// exit code.
+fn report_faults(statuses_of: fn(Thread) -> List<Status>) -> u8 {
   var exit_code = u8(0)
   for job in Thread.all {
-    if status_of(job) is :faulted(index, fault) {
+    statuses = statuses_of(job)
+    if statuses.first_where(status => status is not :running) is some(:faulted(index, fault)) {
       message = "the {job.name} job faulted at instruction {index}: {report.fault_text(fault)}"
       exit_code = complain(exit_job_faulted, message)
     }

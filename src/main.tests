@@ -180,7 +180,8 @@ test "compare reports a fault that only its later trials get to" with scenarios 
   with_tool(() => {
     // By turns, the background job ends first.
     write_file("late.s", "jump a\na: jump b\nb: jump c\nc: load r1, r0, 65536")
-    expect run_command("run late.s hop.s --cycles 7").exit_code == 0
+    expect words_of(run_command("run late.s hop.s --cycles 7"))
+      .contains("answer together unfinished 0")
     result = run_command("compare late.s hop.s")
     expect result.exit_code == 1
     expect result.stderr
