@@ -262,3 +262,18 @@ test "so do 150 pairs of loops of any shape" {
     expect experiment.run() == plain_run(experiment)
   }
 }
+
+test "a job that's faster beside the other is still cut off in time alone" {
+  experiment = Experiment {
+    programs: [
+      program("top: add r3, r3, 1 / div r1, r2, 3 / add r3, r1, 1 / jump top"),
+      program("top: jump top"),
+    ],
+    config: Config { ..narrow(:turns, "", "").config, fetch_width: 4 },
+    max_cycles: 1000,
+  }
+
+  results = experiment.run()
+  expect results.overlap.shares[0].cycles_alone > 1000
+  expect results.alone[0] == Ending { cycle: 1000, status: :running }
+}
