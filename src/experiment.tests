@@ -1,6 +1,7 @@
 import random
 import ./arbiter { Policy }
 import ./assembler
+import ./core { Core }
 import ./plain_experiment { plain_overlap, plain_run }
 import ./samples {
   program, random_large_config, random_loop, random_program, random_slow_config, random_wide_loop,
@@ -276,4 +277,62 @@ test "a job that's faster beside the other is still cut off in time alone" {
   results = experiment.run()
   expect results.overlap.shares[0].cycles_alone > 1000
   expect results.alone[0] == Ending { cycle: 1000, status: :running }
+}
+
+// The cycles by which a job has issued more beside the other than it has alone.
+fn cycles_with_a_job_ahead(experiment: Experiment) -> List<Int> {
+  Experiment { programs, config, max_cycles, .. } = experiment
+  var together = Core(config, programs[0], programs[1]), cycles = List<Int>()
+  var alone = per_thread(job => Core.alone(config, programs[Int(job)]))
+  while together.cycles() < max_cycles {
+    _ = together.tick()
+    for edit core in alone { _ = core.tick() }
+    if [0, 1].any(at => together.jobs[at].counters.issued > alone[at].jobs[0].counters.issued) {
+      cycles.push(together.cycles())
+    }
+  }
+
+  cycles
+}
+
+// On a small core, such a loop falls into a rhythm that needn't be its best, and a job that takes
+// some of the fetch may shake it into a better one.
+fn random_rhythm(seed: Int) -> Experiment {
+  var rng = random.new(u64(seed))
+  body = ["add", "div", "add"].map(name => "{name} r{1 + rng.below(3)}, r{rng.below(4)}, 3 /")
+  ending = ["jump top", "add r4, r4, 1 / blt r4, r5, top / halt r1"][rng.below(2)]
+  var programs = [
+    program("set r5, {rng.below(40)} / top: {body.join("")} {ending}"),
+    program("top: jump top"),
+  ]
+
+  programs.swap(0, rng.below(2))
+  Experiment {
+    programs,
+    config: Config {
+      policy: Policy.all[rng.below(3)],
+      limits: Limits { size: 4 + rng.below(5) },
+      fetch_width: 4,
+      issue_width: 1 + rng.below(2),
+      miss_penalty: 0,
+    },
+    max_cycles: 400,
+  }
+}
+
+test "a report is the plain one if the cutoff comes while a job is ahead of its run alone" {
+  set_time_limit(120s)
+  var ahead = List<(Int, Status)>()
+  for seed in 0..4000 {
+    var experiment = random_rhythm(seed)
+    experiment.max_cycles = cycles_with_a_job_ahead(experiment).last() else continue
+    expect_plain_results(experiment)
+    for at, share in plain_overlap(experiment).shares {
+      if share.cycles_alone > experiment.max_cycles { ahead.push((at, share.status)) }
+    }
+  }
+
+  // That has happened to each job, and to one that had finished.
+  expect ahead.has((0, :running)) and ahead.has((1, :running))
+  expect ahead.any(((_, status)) => status is :halted(_))
 }

@@ -1,8 +1,8 @@
-// The slow and obvious way to run an experiment, to test the others against. Each trial has three
-// cores of its own.
+// The slow and obvious way to run an experiment, to test the others against. Each thing that it
+// times has a core of its own.
 import ./core { Core }
 import ./experiment { Cycles, Ending, Experiment, Overlap, Results, Share }
-import ./thread { Thread }
+import ./thread { Thread, per_thread }
 
 // Runs the jobs only as far as the overlap.
 pub fn plain_overlap(setup: Experiment) -> Overlap {
@@ -24,10 +24,10 @@ pub fn plain_run(setup: Experiment) -> Results {
     overlap,
     counters,
     together: if first is :urgent { [early, late] } else { [late, early] },
-    alone: [
-      finish(edit cores.alone[0], :urgent, setup.max_cycles),
-      finish(edit cores.alone[1], :urgent, setup.max_cycles),
-    ],
+    alone: per_thread(job => {
+      var alone = Core.alone(setup.config, setup.programs[Int(job)])
+      finish(edit alone, :urgent, setup.max_cycles)
+    }),
   }
 }
 
