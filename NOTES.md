@@ -31,7 +31,9 @@
   ran. If it then stalls even alone, that stall isn't blamed on the other job.
 - A job that issued nothing while both ran has no slowdown figure, and shows "-".
 - `run` and `compare` cut a job off after `--cycles`, which is 100 million unless it's given. That
-  isn't an error, since bulk work may loop forever. The job's answer is "unfinished".
+  isn't an error, since bulk work may loop forever. The job's answer is "unfinished". Only its
+  time alone for the overlap's work is measured past the cutoff.
+- A slowdown can be below 1, since the other job may shake a loop out of a poor rhythm of fetch.
 - A fault ends only the job that caused it, and the report is still printed. `run` also reports one
   that a job only gets to alone.
 - Reservations have to fit in the queue together, and leave each thread at least one entry to use.

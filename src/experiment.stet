@@ -13,7 +13,7 @@ import ./waiting_queue { Limits }
 
 pub type Cycles = Int where it >= 1
 
-// No run goes past `max_cycles`, since a program may never stop.
+// A job is cut off after `max_cycles`, since a program may never stop.
 pub data Experiment {
   programs: [List<Instruction>; 2],
   config: Config,
@@ -29,6 +29,12 @@ pub data Share { issued: Size, cycles_alone: Int, status: Status }
 
 // The status is :running if the job ran out of cycles.
 pub data Ending { cycle: Int, status: Status }
+
+// A job may be faster beside the other. Alone, it may then have to run past the cutoff to catch up
+// with the overlap, and that doesn't count towards the whole job.
+pub fn Ending.cut_off(self, max_cycles: Cycles) -> Ending {
+  if @cycle > max_cycles { Ending { cycle: max_cycles, status: :running } } else { self }
+}
 
 // The counters cover the overlap.
 pub data Results {

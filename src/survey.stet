@@ -48,8 +48,8 @@ fn Survey.results(self) -> Results? {
     counters: together.counters,
     together: per_thread(job => @ending(job, if job == early { first } else { last })),
     alone: [
-      @ending(:urgent, try @readers[0].findings.run_end),
-      @ending(:background, try @readers[1].findings.run_end),
+      @ending(:urgent, try @readers[0].findings.run_end).cut_off(@max_cycles),
+      @ending(:background, try @readers[1].findings.run_end).cut_off(@max_cycles),
     ],
   }
 }
@@ -80,6 +80,7 @@ data Reader {
 
 // The readers are the two jobs alone, and then the trials.
 data Survey {
+  max_cycles: Cycles,
   tuning: Tuning,
   sources: [Source; 2] = [Source {}, Source {}],
   traces: [Trace; 2] = [Trace(), Trace()],
@@ -106,7 +107,7 @@ fn Survey.new(configs: [Config], scope: Scope) -> Survey {
 
   var readers = List<Reader>()
   for measurement in take measurements { readers.push(Reader { measurement }) }
-  Survey { tuning: scope.tuning, readers, order }
+  Survey { max_cycles: scope.max_cycles, tuning: scope.tuning, readers, order }
 }
 
 fn carry_out(programs: [List<Instruction>; 2], configs: [Config], scope: Scope) -> Survey {
