@@ -247,3 +247,12 @@ test "run explains each fault that it shows, once, and exits with 1 just then" w
     }
   })
 }
+
+test "a file of zeros is refused in a line that can be read" with scenarios {
+  with_tool(() => {
+    write_file("x", List.filled(100_000, u8(0)))
+    result = run_command("run hop.s x")
+    expect result.exit_code == 2 and result.stderr.size < 400
+    expect result.stderr.starts_with("smt: x: line 1: there's no instruction '\\x00")
+  })
+}
