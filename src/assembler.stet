@@ -19,6 +19,9 @@ pub Mistake is Shown {
 }
 
 fn describe(problem: Problem) -> Text {
+  // Whatever the file holds, its mistake is short enough to read.
+  claim result.size <= 200
+
   match problem {
     :unknown_mnemonic(word) => "there's no instruction '{word}'"
     :wrong_operands(opcode) => "expected '{opcode.mnemonic} {opcode.form.syntax}'"
