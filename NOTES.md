@@ -40,3 +40,4 @@
 - `compare` reserves 0, 1, 2, 4, 6 and 7 eighths of the queue for the urgent job, rounded down.
 - The queue has 1 to 256 entries, each width is 1 to 16, and a miss adds 0 to 1,000 cycles.
 - `assemble` refuses to overwrite its source.
+- A message about a mistake in assembly quotes at most 60 bytes of the word.

@@ -23,13 +23,23 @@ fn describe(problem: Problem) -> Text {
   claim result.size <= 200
 
   match problem {
-    :unknown_mnemonic(word) => "there's no instruction '{word}'"
+    :unknown_mnemonic(word) => "there's no instruction {quoted(word)}"
     :wrong_operands(opcode) => "expected '{opcode.mnemonic} {opcode.form.syntax}'"
-    :bad_register(word) => "'{word}' isn't a register from r0 to r15"
-    :bad_number(word) => "'{word}' isn't a number that fits in 32 bits"
-    :bad_label(word) => "the label '{word}' isn't made of letters, digits and underscores"
-    :repeated_label(word) => "the label '{word}' is already defined"
-    :unknown_label(word) => "there's no label '{word}'"
+    :bad_register(word) => "{quoted(word)} isn't a register from r0 to r15"
+    :bad_number(word) => "{quoted(word)} isn't a number that fits in 32 bits"
+    :bad_label(word) => "the label {quoted(word)} isn't made of letters, digits and underscores"
+    :repeated_label(word) => "the label {quoted(word)} is already defined"
+    :unknown_label(word) => "there's no label {quoted(word)}"
+  }
+}
+
+const max_quoted_bytes = 60
+
+fn quoted(word: Str) -> Text {
+  if word.size <= max_quoted_bytes {
+    "'{word}'"
+  } else {
+    "'{word.first_bytes(max_quoted_bytes)}'..."
   }
 }
 
