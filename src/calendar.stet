@@ -60,6 +60,7 @@ pub type Calendar {
   }
 
   claim @full_until <= @latest + 1
+  claim @now <= max_cycle
 
 // How many of a thread's instructions issue after the cycle.
 pub spec fn Calendar.booked_after(self, side: Side, cycle: Int) -> Int {

@@ -148,7 +148,11 @@ pub fn Core.has_finished(self, thread: Thread) -> Bool { @status(thread) is not 
 pub fn Core.is_idle(self) -> Bool { @has_finished(:urgent) and @has_finished(:background) }
 
 // Whether there's work left, but nothing will issue in the next cycle.
-pub fn Core.is_stalled(self) -> Bool { not @is_idle() and @calendar.is_next_cycle_empty() }
+pub fn Core.is_stalled(self) -> Bool {
+  claim never panics
+
+  not @is_idle() and @calendar.is_next_cycle_empty()
+}
 
 // Runs one cycle.
 pub fn Core.tick(edit self) -> Activity {
@@ -177,7 +181,7 @@ pub fn Core.tick(edit self) -> Activity {
 
   claim result.issued[0] + result.issued[1] <= @calendar.width
 
-  claim if (old self).is_stalled() { result.issued == [0, 0] }
+  claim (old self).is_stalled() == (not (old self).is_idle() and result.issued == [0, 0])
 
   // What issues is just what the scoreboards have for this cycle.
   claim @cycles() == old @cycles() + 1 and every at in 0..2 {

@@ -4,7 +4,7 @@ import ./core { Config, Core }
 
 // Whether `cycles` is the job's time alone for this many instructions, if they took `together`
 // cycles beside the other. By then it has issued them all. If it had done so any earlier, it has
-// only stalled since, and for no longer than both ran.
+// only stalled since, and for no longer than both ran. If both ran for longer, its stall is over.
 pub spec fn is_time_alone(
   config: Config,
   program: [Instruction],
@@ -13,7 +13,8 @@ pub spec fn is_time_alone(
   cycles: Int,
 ) -> Bool {
   done = issued_alone(config, program, cycles)
-  cycles >= 0 and done >= issued and every earlier in 0..cycles {
+  is_past_stall = cycles >= together or alone_after(config, program, cycles)?.is_stalled() == false
+  cycles >= 0 and done >= issued and is_past_stall and every earlier in 0..cycles {
     before = issued_alone(config, program, earlier)
     before < issued or (before == done and cycles <= together)
   }
