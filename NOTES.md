@@ -1,6 +1,11 @@
 # Notes
 
 ## Open questions
+- **How much of a stall should be forgiven at the overlap's end?** Now it's all of it, even if the
+  job only got there in the last cycle. So a job of one missing load, shut out of fetch for 120 of
+  127 cycles, shows 1.00x. It could be forgiven only as much as it had sat through, which a replay
+  doesn't record. The difference is about one miss at most, so it matters in short runs, or to a
+  starved job.
 - **What is a job's slowdown when the other job ends first?** The rest of its run would hide the
   harm. So the main figure covers only the cycles in which both jobs ran, and `run` also shows the
   figure for the whole job.
@@ -8,7 +13,9 @@
   fetched in between. The first goes to the urgent thread.
 - **Is "the same work" the same instructions, or as many?** Instructions issue out of order, so when
   the overlap ends, a few of those that have issued may not be the ones that issue first alone. The
-  job alone runs the same instructions, and is timed until as many have issued.
+  job alone runs the same instructions, and is timed until as many have issued. Timing the very same
+  ones made a cycle's difference to the sample jobs, but can make thousands behind a chain of
+  misses.
 - **May the programs share data?** No. The spec shares only issue slots and the queue, so each thread
   has its own memory and cache.
 
@@ -39,5 +46,7 @@
 - Reservations have to fit in the queue together, and leave each thread at least one entry to use.
 - `compare` reserves 0, 1, 2, 4, 6 and 7 eighths of the queue for the urgent job, rounded down.
 - The queue has 1 to 256 entries, each width is 1 to 16, and a miss adds 0 to 1,000 cycles.
+- In assembly, a decimal number may be negative, down to -2^31, and wraps.
+- In a byte program, an arithmetic instruction may have both rB and N. Its operand is their sum.
 - `assemble` refuses to overwrite its source.
 - A message about a mistake in assembly quotes at most 60 bytes of the word.

@@ -123,7 +123,8 @@ interpreted.
 - Every booking fits in the calendar, and a cycle can't panic.
 - A slowdown compares the same work. The job alone runs the same instructions in the same order, on
   the same hardware with the whole queue. Its time is when it has issued as many as it did in the
-  overlap, plus any stall that follows before the overlap's end.
+  overlap, plus any stall that follows before the overlap's end. Reading that count and the
+  overlap's length from the right trial is only tested.
 
 "Can't panic" leaves out counts that no run could reach: 2^54 cycles, 2^61 misses and stores, a
 counter of 2^63, and a program of 2^32 instructions. Those are checked at run time.
