@@ -1,23 +1,8 @@
 # Notes
 
 ## Open questions
-- **How much of a stall should be forgiven at the overlap's end?** Now it's all of it, even if the
-  job only got there in the last cycle. So a job of one missing load, shut out of fetch for 120 of
-  127 cycles, shows 1.00x. It could be forgiven only as much as it had sat through, which a replay
-  doesn't record. The difference is about one miss at most, so it matters in short runs, or to a
-  starved job.
-- **What is a job's slowdown when the other job ends first?** The rest of its run would hide the
-  harm. So the main figure covers only the cycles in which both jobs ran, and `run` also shows the
-  figure for the whole job.
-- **Do ties alternate with the last tie, or with the last fetch?** With the last tie, whatever was
-  fetched in between. The first goes to the urgent thread.
-- **Is "the same work" the same instructions, or as many?** Instructions issue out of order, so when
-  the overlap ends, a few of those that have issued may not be the ones that issue first alone. The
-  job alone runs the same instructions, and is timed until as many have issued. Timing the very same
-  ones made a cycle's difference to the sample jobs, but can make thousands behind a chain of
-  misses.
-- **May the programs share data?** No. The spec shares only issue slots and the queue, so each thread
-  has its own memory and cache.
+- **Do `serve`'s counts of requests have commas?** The ticket's cases stop at 120 requests. They do,
+  as in "Requests: 10,000", like every other count in a report.
 
 ## Rules that must always hold
 1. A program computes the same answer beside another as it does alone.
@@ -29,13 +14,22 @@
 6. A slowdown compares the same work: the same instructions, on a core that the job has to itself.
 7. No program, however damaged, crashes the emulator or keeps it running forever.
 8. A report is the same whether it came from a replay or from the Core, on any number of threads.
+9. Every request counts exactly once, and its latency includes all its waiting. None starts before it
+   arrives, or before the one ahead has finished.
+10. The best setting meets the target, and no qualifying setting slows the background job less.
+11. A served request has the same answer under every setting as it has alone.
 
 ## Other rules
 - A job finishes in the cycle in which the last of its instructions issues.
 - Alone, a job has the same core and the whole queue, so its slowdown includes what a reservation
   costs it.
+- A slowdown covers only the cycles in which both jobs ran. `run` also shows the whole job's.
 - A job's time alone is the cycles that it needs to issue as many instructions as it did while both
-  ran. If it then stalls even alone, that stall isn't blamed on the other job.
+  ran, even if they aren't the very same ones. If it then stalls even alone, none of that stall is
+  blamed on the other job, however late it got there.
+- Ties alternate with the last tie, whatever was fetched in between. The first goes to the urgent
+  thread.
+- The programs share no data. Each thread has its own memory and cache.
 - A job that issued nothing while both ran has no slowdown figure, and shows "-".
 - `run` and `compare` cut a job off after `--cycles`, which is 100 million unless it's given. That
   isn't an error, since bulk work may loop forever. The job's answer is "unfinished". Only its
@@ -50,3 +44,27 @@
 - In a byte program, an arithmetic instruction may have both rB and N. Its operand is their sum.
 - `assemble` refuses to overwrite its source.
 - A message about a mistake in assembly quotes at most 60 bytes of the word.
+
+## Other rules of `serve`
+- An arrival is a cycle from 1 to 10^18 in decimal digits, with no sign, and is never less than the
+  one before. Blank lines and ASCII whitespace around a number are ignored. Anything else is refused
+  by its file and line, and so is a file with no requests.
+- A request is one run of the urgent program, and is served if it halts. It may be fetched from its
+  arrival on, but not before the cycle after the one ahead finished. Until then its thread keeps its
+  reservation. Its latency counts both the cycle of its arrival and that of its finish.
+- The background job starts in cycle 1, and may be fetched again in the cycle after each time that it
+  finishes by halting.
+- Registers, memory, the cache, results on their way, turns and ties carry over from run to run.
+- A trial ends when the last request, or one that faults, finishes, or after `--cycles`.
+- A fault ends its job for good, and is reported from any row. As in `compare`, it only counts once
+  the job has finished, so a trial that ends before then has no fault.
+- The row `alone` has the whole core, whatever is reserved. The settings are `compare`'s, narrowed by
+  `--policy` and `--reserve-urgent`. Those whose reservations don't fit are left out, and the command
+  is refused if none is left.
+- The median, p99 and worst have the ranks n/2, 99n/100 and n, rounded up, among all n requests.
+  Unserved requests rank last, and show "-". The answer is the last served request's.
+- The background job's slowdown covers the whole trial, or until it finishes by a fault. Alone it
+  repeats too, and waiting to start again is a stall.
+- A setting qualifies for `--target` if it served every request, neither job faulted, and its p99 is
+  at most the target. The best has the least exact slowdown, with "-" as the greatest, then the lower
+  p99, then the earlier row. "Best: none" isn't an error.
