@@ -154,6 +154,17 @@ pub fn Core.is_stalled(self) -> Bool {
   not @is_idle() and @calendar.is_next_cycle_empty()
 }
 
+// If the job has finished by halting, it may be fetched from its first instruction in the next
+// cycle. All else carries over, including results that are still on their way.
+pub fn Core.restart_if_halted(edit self, thread: Thread) {
+  if @status(thread) is :halted(_) { @jobs[Int(thread)].process.restart() }
+}
+
+// The thread isn't eligible before the cycle `until`, but keeps its reservation.
+pub fn Core.hold(edit self, thread: Thread, until: Int) {
+  @jobs[Int(thread)].scoreboard.hold_fetch(until)
+}
+
 // Runs one cycle.
 pub fn Core.tick(edit self) -> Activity {
   require @cycles() < max_cycle - 1

@@ -51,6 +51,44 @@ test "the threads have their own registers and memory" {
     and core.jobs[1].process.machine.status == :halted(40)
 }
 
+test "a thread that's held fetches nothing until then, and keeps its reservation" {
+  reserving = Config { ..small, limits: Limits { size: 4, reserved: [1, 0] } }
+  var core = Core(reserving, program("halt r0"), program(clogger))
+  core.hold(:urgent, until: 5)
+  expect backlogs(core) == "03 03 03 03 13 03 02 00"
+}
+
+// Returns the cycle in which each of a job's first three runs finishes, and how.
+fn three_runs(source: Str) -> List<(Int, Status)> {
+  var core = Core.alone(Config { ..small, miss_penalty: 50 }, program(source))
+  var endings = List<(Int, Status)>()
+  for _ in 0..3 {
+    while not core.is_idle() { _ = core.tick() }
+    endings.push((core.cycles(), core.status(:urgent)))
+    core.restart_if_halted(:urgent)
+  }
+
+  endings
+}
+
+test "a job runs again with its registers, memory and cache" {
+  expect three_runs("add r1, r1, 1 / halt r1")
+    == [(3, :halted(1)), (6, :halted(2)), (9, :halted(3))]
+  expect three_runs("load r1, r0, 0 / add r1, r1, 5 / store r1, r0, 0 / halt r1")
+    == [(56, :halted(5)), (62, :halted(10)), (68, :halted(15))]
+}
+
+test "a run waits for a result that the one before left on its way" {
+  expect three_runs("add r1, r2, 1 / load r2, r0, 0 / halt r0").map(ending => ending.0)
+    == [3, 55, 58]
+}
+
+test "a job that faulted doesn't run again" {
+  fault: Status = :faulted(1, :division_by_zero)
+  expect three_runs("xor r1, r1, 1 / div r2, r1, r1 / halt r1")
+    == [(3, :halted(1)), (6, fault), (6, fault)]
+}
+
 test "the longest chain of misses fits in the calendar" {
   config = Config { ..small, limits: Limits { size: 256 }, miss_penalty: 1000 }
   var core =

@@ -35,6 +35,9 @@ pub spec fn Machine.of(
   Machine { registers, memory, program_counter, status }
 }
 
+// Goes back to the first instruction, with the same registers and memory.
+pub fn Machine.restart(edit self) { (@program_counter, @status) = (0, :running) }
+
 // Executes the next instruction. Only call it while the status is :running.
 pub inline fn Machine.step(edit self, program: [Instruction]) -> Executed {
   index = @program_counter

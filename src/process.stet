@@ -47,6 +47,13 @@ pub inline fn Process.step(edit self) -> Executed {
   executed
 }
 
+// A fault ends a program for good, so it can only run again if it halted.
+pub fn Process.restart(edit self) {
+  proved require @machine.status is :halted(_)
+
+  @machine.restart()
+}
+
 // Any two runs of a program execute the same instructions in the same order, as far as both go.
 pub proof fn runs_do_the_same_work(a: Process, b: Process) {
   require a.program == b.program

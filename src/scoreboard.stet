@@ -85,6 +85,8 @@ spec fn Issued.done(self, miss_penalty: Int) -> Int {
 
 pub fn Scoreboard.new(miss_penalty: MissPenalty) -> Scoreboard { Scoreboard { miss_penalty } }
 
+pub fn Scoreboard.hold_fetch(edit self, until: Int) { @fetch_resumes = max(@fetch_resumes, until) }
+
 // No instruction takes longer than this from issue to result.
 pub fn latency_bound(miss_penalty: MissPenalty) -> Int { longest_latency + miss_penalty }
 
