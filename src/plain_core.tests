@@ -69,7 +69,7 @@ fn PlainCore.was_issued(self, id: Int, cycles_ago: Int) -> Bool {
   @history[id].issued_in is some(cycle) and cycle + cycles_ago <= @cycle
 }
 
-fn PlainCore.backlog(self, t: Int) -> Int { @queue.count(id => @history[id].thread == t) }
+pub fn PlainCore.backlog(self, t: Int) -> Int { @queue.count(id => @history[id].thread == t) }
 
 fn PlainCore.wants_fetch(self, t: Int) -> Bool {
   if @threads[t].mispredicted is some(id) and not @was_issued(id, cycles_ago: 4) { return false }

@@ -1,6 +1,7 @@
 // Programs and cores for tests.
 import random
 import ./arbiter { Policy }
+import ./arrivals { Arrivals }
 import ./assembler
 import ./bytecode { Instruction, Opcode }
 import ./core { Config }
@@ -182,4 +183,39 @@ pub fn without_unused_fields(instruction: Instruction) -> Instruction {
     b: if form.has_b { instruction.b } else { 0 },
     number: if form.has_number { instruction.number } else { 0 },
   }
+}
+
+// Takes cycles that are separated by spaces.
+pub fn arriving(cycles: Str) -> Arrivals { arrivals.parse(cycles.replace(" ", "\n")) }
+
+// Some come together, some soon after each other and some after a lull.
+pub fn random_arrivals(edit rng: random.Rng) -> Arrivals {
+  var cycle = 1, cycles = ""
+  for _ in 0..=rng.below(12) {
+    cycle += rng.below([1, 8, 120][rng.below(3)])
+    cycles.add("{cycle} ")
+  }
+
+  arriving(cycles)
+}
+
+// A short job whose runs differ, since r5 counts them. It may leave results on their way as it
+// halts, and may fault in one of its later runs.
+pub fn random_handler(edit rng: random.Rng) -> List<Instruction> {
+  var source = "add r5, r5, 1 / "
+  for label in 0..rng.below(7) {
+    (d, a, b) = (1 + rng.below(3), rng.below(6), rng.below(6))
+    address = "mul r6, r5, {[0, 1, 8, 1024][rng.below(4)]} / and r6, r6, 2047"
+    source.add(match rng.below(12) {
+      0 | 1 => "{address} / load r{d}, r6, 0"
+      2 | 3 => "{address} / store r{a}, r6, 0"
+      4 | 5 => "blt r{a}, r{b}, skip{label} / add r{d}, r{d}, 1 / skip{label}:"
+      6 => "sub r6, r5, {1 + rng.below(20)} / div r{d}, r{a}, r6"
+      else => "{["add", "xor", "mul"][rng.below(3)]} r{d}, r{a}, r{b}"
+    })
+
+    source.add(" / ")
+  }
+
+  program(source + "halt r{rng.below(4)}")
 }
