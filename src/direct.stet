@@ -3,8 +3,7 @@ import parallel
 import ./bytecode { Instruction }
 import ./core { Config, Core }
 import ./experiment { Cycles, Ending, Overlap, Results, Share }
-import ./slots { Side }
-import ./solo { Solo, is_time_alone }
+import ./solo { Solo, Work, is_time_alone }
 import ./thread { Thread, per_thread }
 
 // Each job's time alone is that of its own program, for as many instructions as it issued in the
@@ -19,6 +18,7 @@ spec fn compares_same_work(
     is_time_alone(
       config.unshared(),
       programs[job],
+      :once,
       share.issued,
       overlap.cycles,
       share.cycles_alone,
@@ -41,29 +41,13 @@ pub fn overlaps(
     run_overlap(edit together, max_cycles)
   })
 
-  alone = parallel.filled_by(2, job => times_alone(configs[0], programs[job], found, job))
+  alone = parallel.filled_by(2, job => {
+    works =
+      found.map(overlap => Work { issued: overlap.shares[job].issued, cycles: overlap.cycles })
+    solo.times_alone(configs[0], programs[job], :once, works)
+  })
+
   List.filled_by(found.size, at => with_times(found[at], [alone[0][at], alone[1][at]]))
-}
-
-// Returns the job's time alone for each overlap.
-fn times_alone(config: Config, program: [Instruction], found: [Overlap], job: Side) -> List<Int> {
-  claim result.size == found.size and every at, overlap in found {
-    is_time_alone(
-      config.unshared(),
-      program,
-      overlap.shares[job].issued,
-      overlap.cycles,
-      result[at],
-    )
-  }
-
-  var alone = Solo(config, program), cycles = List.filled(found.size, 0)
-  trials = List.filled_by(found.size, at => at).sorted_by(at => found[at].shares[job].issued)
-  for at in trials {
-    cycles[at] = alone.catch_up(found[at].shares[job].issued, found[at].cycles)
-  }
-
-  cycles
 }
 
 fn with_times(take overlap: Overlap, cycles_alone: [Int; 2]) -> Overlap {
@@ -87,7 +71,7 @@ pub fn results(programs: [List<Instruction>; 2], config: Config, max_cycles: Cyc
   (late, solos) = parallel.both_complete(
     () => finish(edit together, first.other(), max_cycles),
     () => parallel.filled_by(2, job => {
-      var alone = Solo(config, programs[job])
+      var alone = Solo(config, programs[job], :once)
       cycles_alone = alone.catch_up(overlap.shares[job].issued, overlap.cycles)
       var core = alone.into_core()
       (cycles_alone, finish(edit core, :urgent, max_cycles).cut_off(max_cycles))

@@ -2,38 +2,61 @@
 import ./bytecode { Instruction }
 import ./core { Config, Core }
 
+// A job that runs repeatedly starts again whenever it halts, so the wait to start again is a stall.
+pub type Runs = once | repeatedly
+
+// Beside the other, a job issued this many instructions in this many cycles.
+pub data Work { issued: Size, cycles: Int }
+
+// Returns the job's time alone for each amount of work.
+pub fn times_alone(config: Config, program: [Instruction], runs: Runs, works: [Work]) -> List<Int> {
+  claim result.size == works.size and every at, work in works {
+    is_time_alone(config.unshared(), program, runs, work.issued, work.cycles, result[at])
+  }
+
+  var alone = Solo(config, program, runs), cycles = List.filled(works.size, 0)
+  for at in List.filled_by(works.size, at => at).sorted_by(at => works[at].issued) {
+    cycles[at] = alone.catch_up(works[at].issued, works[at].cycles)
+  }
+
+  cycles
+}
+
 // Whether `cycles` is the job's time alone for this many instructions, if they took `together`
 // cycles beside the other. By then it has issued them all. If it had done so any earlier, it has
 // only stalled since, and for no longer than both ran. If both ran for longer, its stall is over.
 pub spec fn is_time_alone(
   config: Config,
   program: [Instruction],
+  runs: Runs,
   issued: Int,
   together: Int,
   cycles: Int,
 ) -> Bool {
-  done = issued_alone(config, program, cycles)
-  is_past_stall = cycles >= together or alone_after(config, program, cycles)?.is_stalled() == false
+  done = issued_alone(config, program, runs, cycles)
+  is_past_stall =
+    cycles >= together or alone_after(config, program, runs, cycles)?.is_stalled() == false
   cycles >= 0 and done >= issued and is_past_stall and every earlier in 0..cycles {
-    before = issued_alone(config, program, earlier)
+    before = issued_alone(config, program, runs, earlier)
     before < issued or (before == done and cycles <= together)
   }
 }
 
-spec fn issued_alone(config: Config, program: [Instruction], cycles: Int) -> Int {
-  alone_after(config, program, cycles)?.jobs[0].counters.issued else 0
+spec fn issued_alone(config: Config, program: [Instruction], runs: Runs, cycles: Int) -> Int {
+  alone_after(config, program, runs, cycles)?.jobs[0].counters.issued else 0
 }
 
-spec fn alone_after(config: Config, program: [Instruction], cycles: Int) -> Core? {
+spec fn alone_after(config: Config, program: [Instruction], runs: Runs, cycles: Int) -> Core? {
   if cycles <= 0 { return started(config, program) }
-  ticked(try alone_after(config, program, cycles - 1))
+  ticked(try alone_after(config, program, runs, cycles - 1), runs)
 }
 
 // To a proof, these are none if the call doesn't return.
 fn started(config: Config, program: [Instruction]) -> Core? { Core.alone(config, program) }
 
-fn ticked(take core: Core) -> Core? {
+fn ticked(take core: Core, runs: Runs) -> Core? {
   _ = core.tick()
+  if runs is :repeatedly { core.restart_if_halted(:urgent) }
   core
 }
 
@@ -42,21 +65,23 @@ pub type Solo {
   core: Core,
   caught_up: Int = 0,
   pub readonly config: Config,
+  pub readonly runs: Runs,
   pub readonly goal: Int = 0,
 }
-  claim alone_after(@config, @program(), @core.cycles()) == @core
+  claim alone_after(@config, @program(), @runs, @core.cycles()) == @core
   claim 0 <= @caught_up <= @core.cycles()
   claim every cycle in 0..@core.cycles() + 1 {
-    issued = issued_alone(@config, @program(), cycle)
+    issued = issued_alone(@config, @program(), @runs, cycle)
     if cycle < @caught_up { issued < @goal } else { issued == @core.jobs[0].counters.issued }
   }
 
 pub spec fn Solo.program(self) -> [Instruction] { @core.jobs[0].process.program }
 
-pub fn Solo.new(config: Config, program: [Instruction]) -> Solo {
+pub fn Solo.new(config: Config, program: [Instruction], runs: Runs) -> Solo {
   claim result.config == config.unshared() and result.program() == program and result.goal == 0
+  claim result.runs == runs
 
-  Solo { core: Core.alone(config.unshared(), program), config: config.unshared() }
+  Solo { core: Core.alone(config.unshared(), program), config: config.unshared(), runs }
 }
 
 pub fn Solo.into_core(take self) -> Core { take @core }
@@ -65,8 +90,9 @@ pub fn Solo.into_core(take self) -> Core { take @core }
 // the cycles that takes. It can't go back.
 pub fn Solo.catch_up(edit self, issued: Int, together: Int) -> Int {
   proved require issued >= @goal
-  claim is_time_alone(@config, @program(), issued, together, result)
+  claim is_time_alone(@config, @program(), @runs, issued, together, result)
   claim @goal == issued and @config == old @config and @program() == (old self).program()
+  claim @runs == old @runs
 
   @goal = issued
   while @core.jobs[0].counters.issued < issued { @tick() }
@@ -81,9 +107,11 @@ pub fn Solo.catch_up(edit self, issued: Int, together: Int) -> Int {
 inline fn Solo.tick(edit self) {
   proved require @core.jobs[0].counters.issued < @goal or @core.is_stalled()
   claim @goal == old @goal and @config == old @config and @program() == (old self).program()
+  claim @runs == old @runs
   claim @core.jobs[0].counters.issued >= (old @core).jobs[0].counters.issued
 
   is_behind = @core.jobs[0].counters.issued < @goal
   _ = @core.tick()
+  if @runs is :repeatedly { @core.restart_if_halted(:urgent) }
   if is_behind { @caught_up = @core.cycles() }
 }
