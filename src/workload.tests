@@ -1,0 +1,129 @@
+import random
+import ./arbiter { Policy }
+import ./plain_service { PlainService }
+import ./samples {
+  arriving, program, random_arrivals, random_config, random_handler, random_large_config,
+  random_program, random_slow_config, random_wide_loop,
+}
+import ./waiting_queue { Limits }
+
+fn Workload.plain_trial(self, config: Config, background: [Instruction]?) -> PlainService {
+  var plain = PlainService(config, @programs[0], background, @arrivals.cycles.map(at => Int(at)))
+  while not plain.has_ended() and plain.core.cycle < @max_cycles { plain.tick() }
+  plain
+}
+
+fn plain_outcome(plain: PlainService) -> Outcome {
+  (served, n) = (plain.served(), plain.arrivals.size)
+  var ranked: List<Int?> = []
+  for (latency, _) in served.sorted() { ranked.push(latency) }
+  ranked.grow_to(n, none)
+
+  Outcome {
+    served: served.size,
+    latencies: Latencies {
+      median: ranked[(n + 1) / 2 - 1],
+      p99: ranked[(99 * n + 99) / 100 - 1],
+      worst: ranked[n - 1],
+    },
+    answer: served.last()?.1,
+    status: if plain.has_ended() {
+      plain.finished[0][plain.finished[0].size - 1].1
+    } else {
+      :running
+    },
+  }
+}
+
+fn whole_core(config: Config) -> Config {
+  Config { ..config, limits: Limits { size: config.limits.size } }
+}
+
+fn Workload.plain_setting(self, config: Config) -> Setting {
+  together = @plain_trial(config, @programs[1])
+  (cycles, status) = together.fault(1) else (together.core.cycle, :running)
+  issued = together.core.threads[1].counters.issued
+
+  // Alone, it has no requests beside it.
+  var alone = PlainService(whole_core(config), [], @programs[1], [])
+  while alone.core.threads[1].counters.issued < issued { alone.tick() }
+
+  var cycles_alone = alone.core.cycle
+  caught_up = alone.core.threads[1].counters.issued
+  while cycles_alone < cycles and alone.fault(1) is none {
+    alone.tick()
+    if alone.core.threads[1].counters.issued > caught_up { break }
+    cycles_alone += 1
+  }
+
+  background = Share { issued, cycles_alone, status }
+  Setting { config, outcome: plain_outcome(together), cycles, background }
+}
+
+fn expect_plain_sweep(workload: Workload) -> Sweep {
+  sweep = workload.serve()
+  expect sweep.requests == workload.arrivals.cycles.size
+  expect sweep.alone == plain_outcome(workload.plain_trial(whole_core(workload.configs[0]), none))
+  expect sweep.settings == workload.configs.map(config => workload.plain_setting(config))
+  sweep
+}
+
+// Each policy, with and without the reservations.
+fn variations(config: Config) -> List<Config> {
+  [config, whole_core(config)].flat_map(base => Policy.all.map(policy => Config { ..base, policy }))
+}
+
+fn random_workload(seed: u64) -> Workload {
+  var rng = random.new(seed)
+  background = if rng.below(3) == 0 { random_program(edit rng) } else { random_handler(edit rng) }
+  Workload {
+    programs: [random_handler(edit rng), background],
+    arrivals: random_arrivals(edit rng),
+    configs: variations(random_slow_config(edit rng, :turns)),
+    max_cycles: 1 + rng.below([40, 600][rng.below(2)]),
+  }
+}
+
+test "a sweep is the one that the plain service finds" (seed: u64) {
+  _ = expect_plain_sweep(random_workload(seed))
+}
+
+test "the same holds for 150 different sweeps, whose trials end in every way" {
+  set_time_limit(120s)
+  settings = List
+    .filled_by(150, seed => u64(seed))
+    .flat_map(seed => expect_plain_sweep(random_workload(seed)).settings)
+
+  expect settings.any(setting => setting.outcome.status is :running)
+  expect settings.any(setting => setting.outcome.status is :halted(_))
+  expect settings.any(setting => setting.outcome.status is :faulted(_, _))
+  expect settings.any(setting => setting.background.status is :faulted(_, _))
+  expect settings.any(setting => setting.background.issued == 0)
+}
+
+test "the same holds on cores of every size" {
+  set_time_limit(120s)
+  for seed in 0..10 {
+    var rng = random.new(u64(seed))
+    _ = expect_plain_sweep(Workload {
+      programs: [random_handler(edit rng), random_wide_loop(edit rng, 2)],
+      arrivals: random_arrivals(edit rng),
+      configs: [random_large_config(edit rng, Policy.all[seed % 3])],
+      max_cycles: 1200,
+    })
+  }
+}
+
+test "a request that finishes in the last cycle is served, and a later one isn't" {
+  max_cycles = each(1..14)
+  var rng = random.new(1)
+  sweep = Workload {
+    programs: [program("halt r0"), program("halt r0")],
+    arrivals: arriving("10 1000000000000000000"),
+    configs: [random_config(edit rng, :priority)],
+    max_cycles,
+  }.serve()
+
+  expect sweep.alone.served == Int(max_cycles >= 11)
+  expect sweep.settings[0].cycles == max_cycles
+}
