@@ -9,7 +9,7 @@ import ./direct
 import ./machine { Status }
 import ./survey
 import ./tuning { Tuning }
-import ./waiting_queue { Limits }
+import ./waiting_queue { Entries, Limits }
 
 pub type Cycles = Int where it >= 1
 
@@ -46,15 +46,19 @@ pub data Results {
 
 pub data Trial { config: Config, overlap: Overlap }
 
-// Tries each policy, with more and more of the queue reserved for the urgent job.
+// More and more of a queue, to reserve for the urgent job.
+pub fn reservations(size: Entries) -> List<Entries> {
+  var entries: List<Entries> = [0, 1, 2, 4, 6, 7].map(eighths => size * eighths / 8)
+  entries.dedup()
+  entries
+}
+
+// Tries each policy with each reservation.
 pub fn Experiment.compare(self) -> List<Trial> {
   size = @config.limits.size
-  var reservations = [0, 1, 2, 4, 6, 7].map(eighths => size * eighths / 8)
-  reservations.dedup()
-
   var configs = List<Config>()
   for policy in Policy.all {
-    for entries in reservations {
+    for entries in reservations(size) {
       configs.push(Config { ..@config, policy, limits: Limits { size, reserved: [entries, 0] } })
     }
   }

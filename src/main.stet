@@ -2,15 +2,17 @@
 import cli
 import io
 import system
+import ./arrivals { Arrivals }
 import ./assembler
 import ./bytecode { Instruction }
 import ./core { Config, Core }
 import ./experiment { Cycles, Experiment }
 import ./machine { Status }
-import ./options { Command, Hardware, Jobs, Sharing, Window }
+import ./options { Command, Hardware, Jobs, Requests, Search, Sharing, Window }
 import ./report
 import ./thread { Thread }
 import ./timeline
+import ./workload { Workload }
 
 const exit_job_faulted: u8 = 1
 const exit_refused: u8 = 2
@@ -27,14 +29,21 @@ fn load(file: cli.File) -> List<Instruction> {
   assembler.assemble(source) catch mistake { fail bad_file(file, "{mistake}") }
 }
 
+fn load_arrivals(file: cli.File) -> Arrivals {
+  bytes = io.reader(file.path()).read_all()
+  arrivals.parse(bytes) catch mistake { fail bad_file(file, "{mistake}") }
+}
+
 fn bad_file(file: cli.File, reason: Str) -> Refusal {
   Refusal { message: "{file.text()}: {reason}" }
 }
 
+fn bad_reservations() -> Refusal {
+  Refusal { message: "the reserved entries have to fit in --queue, and leave each job one" }
+}
+
 fn configure(sharing: Sharing, hardware: Hardware) -> Config {
-  hardware.config(sharing) else fail Refusal {
-    message: "the reserved entries have to fit in --queue, and leave each job one",
-  }
+  hardware.config(sharing) else fail bad_reservations()
 }
 
 fn prepare(jobs: Jobs, sharing: Sharing, hardware: Hardware, max_cycles: Cycles) -> Experiment {
@@ -52,6 +61,23 @@ fn compare(setup: Experiment) -> u8 {
   trials = setup.compare()
   io.with_stdout(print => print(report.comparison_text(setup.config, trials)))
   report_faults(job => trials.map(trial => trial.overlap.shares[Int(job)].status))
+}
+
+fn serve(
+  jobs: Jobs,
+  requests: Requests,
+  search: Search,
+  hardware: Hardware,
+  max_cycles: Cycles,
+) -> u8 {
+  configs = hardware.configs(search)
+  if configs.is_empty() { fail bad_reservations() }
+
+  programs = [load(jobs.urgent), load(jobs.background)]
+  setup = Workload { programs, arrivals: load_arrivals(requests.arrivals), configs, max_cycles }
+  sweep = setup.serve()
+  io.with_stdout(print => print(report.sweep_text(configs[0], sweep)))
+  report_faults(job => sweep.statuses(job))
 }
 
 fn draw_timeline(jobs: Jobs, config: Config, window: Window) -> u8 {
@@ -73,7 +99,7 @@ fn report_faults(statuses_of: fn(Thread) -> List<Status>) -> u8 {
   var exit_code = u8(0)
   for job in Thread.all {
     statuses = statuses_of(job)
-    if statuses.first_where(status => status is not :running) is some(:faulted(index, fault)) {
+    if statuses.first_where(status => status is :faulted(_, _)) is some(:faulted(index, fault)) {
       message = "the {job.name} job faulted at instruction {index}: {report.fault_text(fault)}"
       exit_code = complain(exit_job_faulted, message)
     }
@@ -87,6 +113,9 @@ fn dispatch(command: Command) -> u8 {
     :assemble(assembly) => assemble(assembly.source, assembly.out.path())
     :run(jobs, sharing, hardware, budget) => run(prepare(jobs, sharing, hardware, budget.cycles))
     :compare(jobs, hardware, budget) => compare(prepare(jobs, Sharing {}, hardware, budget.cycles))
+    :serve(jobs, requests, search, hardware, budget) => {
+      serve(jobs, requests, search, hardware, budget.cycles)
+    }
     :timeline(jobs, sharing, hardware, window) => {
       draw_timeline(jobs, configure(sharing, hardware), window)
     }

@@ -256,3 +256,109 @@ test "a file of zeros is refused in a line that can be read" with scenarios {
     expect result.stderr.starts_with("smt: x: line 1: there's no instruction '\\x00")
   })
 }
+
+// Takes assembly whose lines are separated by slashes, and arrivals that are separated by spaces.
+fn run_serve(urgent: Str, background: Str, cycles: Str, options: Str) -> CommandResult {
+  write_file("u.s", urgent.replace("/", "\n"))
+  write_file("b.s", background.replace("/", "\n"))
+  write_file("arrivals", cycles.replace(" ", "\n"))
+  run_command("serve u.s b.s arrivals {options}")
+}
+
+const counter = "add r1, r1, 1 / halt r1"
+const spinner = "top: jump top"
+
+test "serve prints a report" with scenarios {
+  expected = """
+    Core: fetch width 4, issue width 4, queue 32, miss penalty 200
+    Requests: 3. Reserved for the background job: 0
+
+    policy    reserved  served  median  p99  worst  background  answer
+    alone            -       3       3    6      6           -       3
+    priority         0       3       3    6      6       1.16x       3
+
+    """
+  with_tool(() => {
+    expect run_serve(counter, spinner, "5 5 20", "--policy priority --reserve-urgent 0")
+      == CommandResult { stdout: expected }
+  })
+}
+
+test "a request that faults ends each trial" with scenarios {
+  stdout = """
+    Core: fetch width 4, issue width 4, queue 32, miss penalty 200
+    Requests: 4. Reserved for the background job: 0
+
+    policy          reserved  served  median  p99  worst  background  answer
+    alone                  -       2       4    -      -           -       2
+    turns                  2       2       4    -      -       1.03x       2
+    fewest-waiting         2       2       5    -      -       1.03x       2
+    priority               2       2       4    -      -       1.03x       2
+
+    """
+  stderr = "smt: the urgent job faulted at instruction 2: it divided by zero\n"
+  handler = "add r1, r1, 1 / sub r2, r1, 3 / div r3, r1, r2 / halt r1"
+  with_tool(() => {
+    expect run_serve(handler, spinner, "1 50 100 150", "--reserve-urgent 2")
+      == CommandResult { exit_code: 1, stdout, stderr }
+  })
+}
+
+test "serve reports a fault that only some rows get to" with scenarios {
+  with_tool(() => {
+    // Beside the other job, the division is fetched a cycle later.
+    alone = run_serve("jump a / a: div r1, r1, 0", spinner, "1", "--policy turns --cycles 3")
+    expect alone.exit_code == 1
+    expect alone.stderr == "smt: the urgent job faulted at instruction 1: it divided by zero\n"
+
+    // Priority keeps the background job from ever being fetched.
+    starved = run_serve(spinner, "div r1, r1, 0", "1", "--policy priority --cycles 9")
+    expect starved.exit_code == 0 and words_of(starved).ends_with("priority 28 0 - - - - -")
+    expect run_serve(spinner, "div r1, r1, 0", "1", "--cycles 9").stderr
+      == "smt: the background job faulted at instruction 0: it divided by zero\n"
+  })
+}
+
+// Returns the policy and the reservation in each row below `alone`.
+fn settings_tried(options: Str) -> List<Text> {
+  rows = run_serve(counter, spinner, "1", options).stdout.lines()
+  rows[5..].map(row => row.words().list()[..2].join(" "))
+}
+
+test "serve tries the settings that were asked for, if they fit" with scenarios {
+  with_tool(() => {
+    expect settings_tried("--queue 2")
+      == ["turns 0", "turns 1", "fewest-waiting 0", "fewest-waiting 1", "priority 0", "priority 1"]
+    expect settings_tried("--reserve-urgent 5") == ["turns 5", "fewest-waiting 5", "priority 5"]
+    expect settings_tried("--policy turns --reserve-background 24")
+      == ["turns 0", "turns 4", "turns 8"]
+
+    for reserved in [
+      "--reserve-urgent 32",
+      "--reserve-background 32",
+      "--reserve-urgent 20 --reserve-background 13",
+    ] {
+      expect run_serve(counter, spinner, "1", reserved)
+        == refusal("the reserved entries have to fit in --queue, and leave each job one")
+    }
+  })
+}
+
+test "serve refuses bad arrivals, by their file and line" with scenarios {
+  with_tool(() => {
+    expect run_serve(counter, spinner, "10  30 20", "--cycles 9")
+      == refusal("arrivals: line 4: the arrival is earlier than the one before")
+    expect run_serve(counter, spinner, " ", "--cycles 9") == refusal("arrivals: it has no requests")
+    expect run_command("serve u.s b.s x") == refusal("\"x\": no such file or folder")
+  })
+}
+
+test "counts have commas, and answers don't" with scenarios {
+  with_tool(() => {
+    options = "--policy priority --reserve-urgent 0 --fetch-width 2 --issue-width 3"
+    report = words_of(run_serve(counter, spinner, "1 ".repeat(1000), options))
+    expect report.starts_with("Core: fetch width 2, issue width 3, queue 32, miss penalty 200")
+    expect report.contains("Requests: 1,000.")
+    expect report.contains("alone - 1,000 1,500 2,970 3,000 - 1000 priority")
+  })
+}

@@ -10,10 +10,11 @@ import ./waiting_queue { Entries, Limits, max_entries }
 
 // Runs two programs on one emulated core, and measures how much each slows the other.
 pub type Command =
-  | run(Jobs, Sharing, Hardware, Budget)       // report on one way to share the core
-  | compare(Jobs, Hardware, Budget)            // chart each policy against a range of reservations
+  | run(Jobs, Sharing, Hardware, Budget)  // report on one way to share the core
+  | compare(Jobs, Hardware, Budget)  // chart each policy against a range of reservations
+  | serve(Jobs, Requests, Search, Hardware, Budget)  // serve requests under each setting
   | timeline(Jobs, Sharing, Hardware, Window)  // draw the slots and the queue, cycle by cycle
-  | assemble(Assembly)                         // save assembly as a byte program
+  | assemble(Assembly)  // save assembly as a byte program
 
 pub data Jobs {
   urgent: cli.File,      // a byte program, or its assembly
@@ -23,6 +24,16 @@ pub data Jobs {
 pub data Sharing {
   policy: Policy = :turns,          // how to choose the thread that fetches
   reserve_urgent: Entries = 0,      // queue entries that only the urgent job may use
+  reserve_background: Entries = 0,  // queue entries that only the background job may use
+}
+
+pub data Requests {
+  arrivals: cli.File,  // the cycle in which each request arrives, one on each line
+}
+
+pub data Search {
+  policy: Policy?,                  // try only this way to choose the thread that fetches
+  reserve_urgent: Entries?,         // try only this many queue entries for the urgent job
   reserve_background: Entries = 0,  // queue entries that only the background job may use
 }
 
@@ -52,6 +63,8 @@ pub data Assembly {
 pub Command is cli.Cli
 pub Jobs is cli.Cli { urgent as "URGENT", background as "BACKGROUND" }
 pub Sharing is cli.Cli { policy as "--policy" }
+pub Requests is cli.Cli { arrivals as "ARRIVALS" }
+pub Search is cli.Cli { policy as "--policy" }
 pub Hardware is cli.Cli
 pub Budget is cli.Cli
 pub Window is cli.Cli
@@ -80,4 +93,18 @@ pub fn Hardware.config(self, sharing: Sharing) -> Config? {
     issue_width: @issue_width,
     miss_penalty: @miss_penalty,
   }
+}
+
+// The settings that `compare` tries, or those that were asked for, if their reservations fit.
+pub fn Hardware.configs(self, search: Search) -> List<Config> {
+  policies = Policy.all.filter(policy => search.policy is none or search.policy == policy)
+  reservations: List<Entries> = if search.reserve_urgent is some(only) {
+    [only]
+  } else {
+    experiment.reservations(@queue)
+  }
+
+  policies.flat_map(policy => reservations.filter_map(reserve_urgent => {
+    @config(Sharing { policy, reserve_urgent, reserve_background: search.reserve_background })
+  }))
 }

@@ -1,14 +1,16 @@
 // The text that the commands print.
 import unicode
 import ./core { Config }
-import ./experiment { Ending, Overlap, Results, Trial }
+import ./experiment { Ending, Results, Share, Trial }
+import ./latency { Latencies }
 import ./machine { Fault }
+import ./workload { Outcome, Sweep }
 
 pub fn run_text(config: Config, results: Results) -> Text {
   Results { overlap, counters, together, alone } = results
   rows: List<List<Text>> = [
     ["While both ran", "urgent", "background"],
-    row("slowdown", at => factor_text(overlap_slowdown(overlap, at))),
+    row("slowdown", at => factor_text(share_slowdown(overlap.shares[at], overlap.cycles))),
     row("cycles", _ => overlap.cycles.with_commas()),
     row("cycles for that work alone", at => overlap.shares[at].cycles_alone.with_commas()),
     row("instructions issued", at => counters[at].issued.with_commas()),
@@ -39,7 +41,7 @@ pub fn comparison_text(config: Config, trials: [Trial]) -> Text {
 
     var cells: List<Text> = [trial.config.policy.title, "{reserved}"]
     for at in 0..2 {
-      factor = overlap_slowdown(trial.overlap, at)
+      factor = share_slowdown(trial.overlap.shares[at], trial.overlap.cycles)
       cells.extend([factor_text(factor), bar(factor)])
     }
 
@@ -51,6 +53,40 @@ pub fn comparison_text(config: Config, trials: [Trial]) -> Text {
     + "({"#".repeat(marks_per_doubling)} is a doubling)\n\n"
     + unicode.format_table(rows, [:left, :right, :right, :left, :right, :left])
 }
+
+pub fn sweep_text(config: Config, sweep: Sweep) -> Text {
+  var rows: List<List<Text>> = [
+    ["policy", "reserved", "served", "median", "p99", "worst", "background", "answer"],
+    outcome_row("alone", "-", sweep.alone, none),
+  ]
+
+  for setting in sweep.settings {
+    (policy, reserved) = (setting.config.policy, setting.config.limits.reserved[0])
+    slowdown = share_slowdown(setting.background, setting.cycles)
+    rows.push(outcome_row(policy.title, "{reserved}", setting.outcome, slowdown))
+  }
+
+  "{hardware_line(config)}\n"
+    + "Requests: {sweep.requests.with_commas()}. "
+    + "Reserved for the background job: {config.limits.reserved[1]}\n\n"
+    + unicode.format_table(rows, [:left, :right, :right, :right, :right, :right, :right, :right])
+}
+
+fn outcome_row(policy: Str, reserved: Str, outcome: Outcome, slowdown: F64?) -> List<Text> {
+  Latencies { median, p99, worst } = outcome.latencies
+  [
+    policy,
+    reserved,
+    outcome.served.with_commas(),
+    latency_text(median),
+    latency_text(p99),
+    latency_text(worst),
+    factor_text(slowdown),
+    outcome.answer.map(answer => "{answer}") else "-",
+  ]
+}
+
+fn latency_text(latency: Int?) -> Text { latency.map(cycles => cycles.with_commas()) else "-" }
 
 const marks_per_doubling = 4
 const longest_bar = 16
@@ -92,9 +128,8 @@ fn sharing_line(config: Config) -> Text {
 fn row(title: Str, cell: fn(Int) -> Text) -> List<Text> { ["  {title}", cell(0), cell(1)] }
 
 // A job that issued nothing has no speed to compare.
-fn overlap_slowdown(overlap: Overlap, at: Int) -> F64? {
-  share = overlap.shares[at]
-  if share.issued == 0 { none } else { ratio(overlap.cycles, share.cycles_alone) }
+fn share_slowdown(share: Share, cycles: Int) -> F64? {
+  if share.issued == 0 { none } else { ratio(cycles, share.cycles_alone) }
 }
 
 fn whole_slowdown(together: Ending, alone: Ending) -> F64? {

@@ -8,6 +8,7 @@ import ./latency { Latencies }
 import ./machine { Status }
 import ./service { Service }
 import ./solo { Work }
+import ./thread { Thread }
 
 // The configs may differ only in how the core is shared.
 pub data Workload {
@@ -24,6 +25,14 @@ pub data Outcome { served: Int, latencies: Latencies, answer: u32?, status: Stat
 pub data Setting { config: Config, outcome: Outcome, cycles: Int, background: Share }
 
 pub data Sweep { requests: Int, alone: Outcome, settings: List<Setting> }
+
+// A job's status at the end of each trial that it was in.
+pub fn Sweep.statuses(self, job: Thread) -> List<Status> {
+  match job {
+    :urgent => [@alone.status] + @settings.map(setting => setting.outcome.status)
+    :background => @settings.map(setting => setting.background.status)
+  }
+}
 
 pub fn Workload.serve(self) -> Sweep {
   (alone, trials) = parallel.both_complete(
