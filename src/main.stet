@@ -76,7 +76,7 @@ fn serve(
   programs = [load(jobs.urgent), load(jobs.background)]
   setup = Workload { programs, arrivals: load_arrivals(requests.arrivals), configs, max_cycles }
   sweep = setup.serve()
-  io.with_stdout(print => print(report.sweep_text(configs[0], sweep)))
+  io.with_stdout(print => print(report.sweep_text(configs[0], sweep, search.target)))
   report_faults(job => sweep.statuses(job))
 }
 

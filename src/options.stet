@@ -32,9 +32,10 @@ pub data Requests {
 }
 
 pub data Search {
-  policy: Policy?,                  // try only this way to choose the thread that fetches
-  reserve_urgent: Entries?,         // try only this many queue entries for the urgent job
+  policy: Policy?,  // try only this way to choose the thread that fetches
+  reserve_urgent: Entries?,  // try only this many queue entries for the urgent job
   reserve_background: Entries = 0,  // queue entries that only the background job may use
+  target: Cycles?,  // name the best setting whose p99 latency is at most this many cycles
 }
 
 pub type QueueSize = Int where 1 <= it <= max_entries

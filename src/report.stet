@@ -4,6 +4,7 @@ import ./core { Config }
 import ./experiment { Ending, Results, Share, Trial }
 import ./latency { Latencies }
 import ./machine { Fault }
+import ./target
 import ./workload { Outcome, Sweep }
 
 pub fn run_text(config: Config, results: Results) -> Text {
@@ -54,7 +55,7 @@ pub fn comparison_text(config: Config, trials: [Trial]) -> Text {
     + unicode.format_table(rows, [:left, :right, :right, :left, :right, :left])
 }
 
-pub fn sweep_text(config: Config, sweep: Sweep) -> Text {
+pub fn sweep_text(config: Config, sweep: Sweep, max_p99: Int?) -> Text {
   var rows: List<List<Text>> = [
     ["policy", "reserved", "served", "median", "p99", "worst", "background", "answer"],
     outcome_row("alone", "-", sweep.alone, none),
@@ -70,6 +71,13 @@ pub fn sweep_text(config: Config, sweep: Sweep) -> Text {
     + "Requests: {sweep.requests.with_commas()}. "
     + "Reserved for the background job: {config.limits.reserved[1]}\n\n"
     + unicode.format_table(rows, [:left, :right, :right, :right, :right, :right, :right, :right])
+    + if max_p99 is some(cycles) { "\nBest: {best_text(sweep, cycles)}\n" } else { "" }
+}
+
+fn best_text(sweep: Sweep, max_p99: Int) -> Text {
+  at = target.best(sweep, max_p99) else return "none"
+  config = sweep.settings[at].config
+  "{config.policy.title}, reserved {config.limits.reserved[0]}"
 }
 
 fn outcome_row(policy: Str, reserved: Str, outcome: Outcome, slowdown: F64?) -> List<Text> {

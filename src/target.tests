@@ -1,0 +1,66 @@
+import ./core { Config }
+import ./experiment { Share }
+import ./latency { Latencies }
+import ./waiting_queue { Limits }
+import ./workload { Outcome }
+
+const requests = 100
+
+// It served every request, and slowed the background job by `cycles / cycles_alone`.
+fn setting(p99: Int, cycles: Int, cycles_alone: Int) -> Setting {
+  Setting {
+    config: Config {
+      policy: :turns,
+      limits: Limits { size: 1 },
+      fetch_width: 1,
+      issue_width: 1,
+      miss_penalty: 0,
+    },
+    outcome: Outcome {
+      served: requests,
+      latencies: Latencies { median: 1, p99, worst: 9999 },
+      answer: 0,
+      status: :halted(0),
+    },
+    cycles,
+    background: Share { issued: 1, cycles_alone, status: :running },
+  }
+}
+
+fn starving(p99: Int) -> Setting {
+  Setting {
+    ..setting(p99, 1, 1),
+    background: Share { issued: 0, cycles_alone: 1, status: :running },
+  }
+}
+
+fn best_of(settings: [Setting]) -> Int? {
+  best(Sweep { requests, alone: setting(1, 1, 1).outcome, settings }, target: 50)
+}
+
+test "the least slowdown wins, among those whose p99 is at most the target" {
+  expect best_of([setting(10, 3, 1), setting(51, 1, 1), setting(50, 2, 1), setting(9, 4, 1)]) == 2
+  expect best_of([setting(51, 1, 1)]) is none
+}
+
+test "slowdowns are compared exactly, even where floats would be equal" {
+  large = each(1000, 1 << 60)
+  expect best_of([setting(10, large + 1, large), setting(20, large + 2, large + 1)]) == 1
+}
+
+test "a tie goes to the lower p99, and then to the earlier row" {
+  expect best_of([setting(20, 3, 2), setting(10, 6, 4), setting(10, 9, 6)]) == 1
+  expect best_of([starving(20), starving(10), starving(10)]) == 1
+}
+
+test "a background job that issued nothing was slowed the most" {
+  expect best_of([starving(10), setting(20, 1000, 1), starving(10)]) == 1
+}
+
+test "an unserved request or a fault rules a setting out, whatever its p99" {
+  var cut_off = setting(10, 1, 1), faulted = setting(10, 1, 1)
+  (cut_off.outcome.served, cut_off.outcome.status) = (requests - 1, :running)
+  faulted.background.status = :faulted(0, :no_instruction)
+  expect best_of([cut_off, faulted]) is none
+  expect best_of([cut_off, faulted, setting(50, 9, 1)]) == 2
+}
