@@ -8,13 +8,14 @@ limits let a background job slow an urgent one.
     tmp/smt compare jobs/requests.s jobs/scan.s
     tmp/smt run jobs/requests.s jobs/scan.s --policy fewest-waiting --reserve-urgent 8
     tmp/smt timeline jobs/requests.s jobs/scan.s --reserve-urgent 8 --from 300000
+    tmp/smt serve jobs/handler.s jobs/scan.s jobs/arrivals.txt --target 100
     tmp/smt assemble jobs/transcode.s -o tmp/transcode.smt
     tmp/smt compare jobs/requests.s tmp/transcode.smt
 
 `compare` charts each job's slowdown against running alone, `run` reports on one setting in detail,
-and `timeline` draws the issue slots and the queue, cycle by cycle. Each takes the urgent job first,
-as a byte program or as assembly, and has a `--help`. The exit code is 1 if a job faulted, and 2 for
-a bad file or option.
+`timeline` draws the issue slots and the queue, cycle by cycle, and `serve` measures the latency of
+requests. Each takes the urgent job first, as a byte program or as assembly, and has a `--help`. The
+exit code is 1 if a job faulted, and 2 for a bad file or option.
 
 Here are some rows of the first chart:
 
@@ -28,6 +29,34 @@ Here are some rows of the first chart:
 The scan's cache misses fill the queue with instructions that can't issue. Priority at fetch can't
 take those entries back, but a reservation keeps some free. The transcoder teaches the opposite
 lesson. It hardly waits, so reservations do little, and fewest-waiting favors it over the urgent job.
+
+## Serving requests
+`serve` runs the urgent program once for each request in a file, which has an arrival cycle on each
+line, in order. Requests run one at a time, and a latency counts every cycle from arrival to finish.
+The background job starts again whenever it halts. Both keep their registers, memory and cache from
+run to run, so a program has to reset whatever it needs to start at 0.
+
+It serves the requests alone, and then under each of `compare`'s settings, unless `--policy` or
+`--reserve-urgent` narrows them. With `--target`, it names the setting that slows the background job
+least, among those that served every request, had no fault and kept the p99 within the target.
+
+The sample's 1,000 requests come in bursts. Here are some of its rows beside the scan, for a target
+of 100 cycles:
+
+    policy          reserved  served  median  p99  worst  background      answer
+    alone                  -   1,000      15   51    226           -  1602573824
+    turns                  0   1,000     149  482    620       1.00x  1602573824
+    turns                  4   1,000      15   59    226       1.12x  1602573824
+    turns                 28   1,000      15   51    226       4.11x  1602573824
+    fewest-waiting         0   1,000      50  239    286       1.00x  1602573824
+    priority               0   1,000      50  239    286       1.00x  1602573824
+
+    Best: turns, reserved 4
+
+With nothing reserved, a request finds the queue full of the scan, and the rest of its burst waits
+behind it. Priority brings the median within the target, but not the p99. Four entries are enough,
+and more mostly costs the scan, since they stay reserved between requests. A request that was cut off
+by `--cycles` or a fault ranks last, and a figure that falls on one shows `-`.
 
 ## The core
 The threads share a queue of 32 entries and 4 issue slots. In each cycle:
