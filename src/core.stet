@@ -85,7 +85,7 @@ pub data Activity { issued: [u8; 2], fetched: [u8; 2] }
 pub fn Core.new(config: Config, urgent: [Instruction], background: [Instruction]) -> Core {
   claim result.jobs[0].process.program == urgent and result.jobs[1].process.program == background
   claim result.queue.limits == config.limits and result.arbiter.policy == config.policy
-  claim result.has_hardware_of(config)
+  claim result.has_hardware_of(config) and result.is_new()
 
   with_jobs(config, [Job(config, Process(urgent)), Job(config, Process(background))])
 }
@@ -96,8 +96,20 @@ pub fn Core.alone(config: Config, program: [Instruction]) -> Core {
   claim result.queue.room(:urgent) == config.limits.size
   claim result.has_finished(:background) and result.cycles() == 0
   claim result.jobs[0].counters.issued == 0 and result.has_hardware_of(config)
+  claim result.is_new()
 
   with_jobs(config.unshared(), [Job(config, Process(program)), Job(config, Process.idle())])
+}
+
+// Whether no cycle has run, and both jobs are in their first runs.
+pub spec fn Core.is_new(self) -> Bool {
+  @cycles() == 0 and @is_at_start(:urgent) and every job in @jobs { job.process.run() == 0 }
+}
+
+// Whether the job's first instruction is next, and it has none in the queue.
+pub spec fn Core.is_at_start(self, thread: Thread) -> Bool {
+  machine = @jobs[Int(thread)].process.machine
+  machine.status is :running and machine.program_counter == 0 and @queue.backlogs[Int(thread)] == 0
 }
 
 spec fn Core.has_hardware_of(self, config: Config) -> Bool {
@@ -170,6 +182,7 @@ pub fn Core.tick(edit self) -> Activity {
   require @cycles() < max_cycle - 1
   claim never panics except [add_to]
   claim every at in 0..2 { @jobs[at].process.program == (old @jobs)[at].process.program }
+  claim every at in 0..2 { @jobs[at].process.run() == (old @jobs)[at].process.run() }
   claim @queue.limits == old @queue.limits and @arbiter.policy == old @arbiter.policy
   claim every config: Config {
     if (old self).has_hardware_of(config) { @has_hardware_of(config) }

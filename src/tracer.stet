@@ -48,9 +48,9 @@ pub spec fn Tracer.is_on_course(self, program: [Instruction]) -> Bool {
   }
 }
 
-// A tracer that's on course ends with the answer, registers and memory of any run on the Core.
+// A tracer that's on course ends with the answer, registers and memory of a first run on the Core.
 pub proof fn ends_as_on_the_core(tracer: Tracer, run: Process) {
-  require tracer.is_on_course(run.program)
+  require tracer.is_on_course(run.program), run.run() == 0
   require tracer.status is not :running, run.machine.status is not :running
   claim tracer.status == run.machine.status
   claim tracer.guest.registers == run.machine.registers
