@@ -169,12 +169,30 @@ pub fn Core.is_stalled(self) -> Bool {
 // If the job has finished by halting, it may be fetched from its first instruction in the next
 // cycle. All else carries over, including results that are still on their way.
 pub fn Core.restart_if_halted(edit self, thread: Thread) {
+  spec at = Int(thread)
+  claim if (old self).status(thread) is :halted(_) {
+    @is_at_start(thread) and @jobs[at].process.run() == (old @jobs)[at].process.run() + 1
+  } else {
+    self == old self
+  }
+
+  claim @jobs[at].process.program == (old @jobs)[at].process.program
+  claim @jobs[at].scoreboard == (old @jobs)[at].scoreboard
+  claim @jobs[at].counters == (old @jobs)[at].counters
+  claim @jobs[Int(thread.other())] == (old @jobs)[Int(thread.other())]
+  claim @queue == old @queue and @calendar == old @calendar and @arbiter == old @arbiter
+
   if @status(thread) is :halted(_) { @jobs[Int(thread)].process.restart() }
 }
 
 // The thread isn't eligible before the cycle `until`, but keeps its reservation.
 pub fn Core.hold(edit self, thread: Thread, until: Int) {
   @jobs[Int(thread)].scoreboard.hold_fetch(until)
+}
+
+// Whether the job is at its start, and can't be fetched before this cycle.
+pub spec fn Core.is_held(self, thread: Thread, until: Int) -> Bool {
+  @is_at_start(thread) and @jobs[Int(thread)].scoreboard.fetch_resumes >= until
 }
 
 // Runs one cycle.
@@ -192,6 +210,15 @@ pub fn Core.tick(edit self) -> Activity {
   spec contest = (old self).contest(old @cycles() + 1, result.issued)
   claim every t: Thread { (result.fetched[Int(t)] > 0) == (contest.winner() == t) }
   claim @arbiter.favorite() == contest.next_favorite()
+
+  // A job that's held fetches nothing, and one that fetches nothing stays as it is.
+  claim every at in 0..2 {
+    if (old @jobs)[at].scoreboard.fetch_resumes > @cycles() { result.fetched[at] == 0 }
+  }
+
+  claim every at in 0..2 {
+    if result.fetched[at] == 0 { @jobs[at].is_unchanged_from((old @jobs)[at]) }
+  }
 
   // Ties alternate: if a thread fetches in one, the other is the next one's favorite.
   claim if contest.is_tie() {
@@ -234,6 +261,10 @@ fn Core.choose_and_fetch(edit self) -> [u8; 2] {
     @queue.backlogs[at] == (old @queue).backlogs[at] + result[at]
   }
 
+  claim every at in 0..2 {
+    if result[at] == 0 { @jobs[at].is_unchanged_from((old @jobs)[at]) }
+  }
+
   // Exactly one thread fetches if any can, and it's one that can.
   claim result[0] == 0 or result[1] == 0
   claim every t: Thread {
@@ -271,6 +302,10 @@ spec fn Core.contest(self, cycle: Int, issued: [u8; 2]) -> Contest {
     wants_fetch: [@jobs[0].can_fetch_in(cycle), @jobs[1].can_fetch_in(cycle)],
     favorite: @arbiter.favorite(),
   }
+}
+
+spec fn Job.is_unchanged_from(self, earlier: Job) -> Bool {
+  @process == earlier.process and @scoreboard.fetch_resumes == earlier.scoreboard.fetch_resumes
 }
 
 spec fn Job.can_fetch_in(self, cycle: Int) -> Bool {
