@@ -1,21 +1,83 @@
 // Finds the setting that meets a latency target at the least cost to the background job.
 import ./workload { Setting, Sweep }
 
+spec fn is_candidate(setting: Setting, requests: Int, target: Int) -> Bool {
+  Setting { outcome, background, .. } = setting
+  p99 = outcome.latencies.p99 else return false
+  has_fault = outcome.status is :faulted(_, _) or background.status is :faulted(_, _)
+  outcome.served == requests and not has_fault and p99 <= target
+}
+
+// Whether the first slows the background job no more than the second does.
+spec fn is_as_gentle(a: Setting, b: Setting) -> Bool {
+  b.background.issued == 0
+    or (a.background.issued > 0
+      and a.cycles * b.background.cycles_alone <= b.cycles * a.background.cycles_alone)
+}
+
+// Whether the first is as gentle, and wins any tie by its p99 or else by its row.
+spec fn beats(settings: [Setting], first: Int, second: Int) -> Bool {
+  require 0 <= first < settings.size and 0 <= second < settings.size
+
+  (a, b) = (settings[first], settings[second])
+  (own, other) = (a.outcome.latencies.p99 else 0, b.outcome.latencies.p99 else 0)
+  is_as_gentle(a, b)
+    and (not is_as_gentle(b, a) or own < other or (own == other and first <= second))
+}
+
 // Returns the position of the best setting, or none if no setting qualifies.
 pub fn best(sweep: Sweep, target: Int) -> Int? {
+  claim if result is some(chosen) {
+    0 <= chosen < sweep.settings.size
+      and is_candidate(sweep.settings[chosen], sweep.requests, target)
+  }
+
+  claim every at, setting in sweep.settings {
+    if is_candidate(setting, sweep.requests, target) {
+      result is some(chosen) and beats(sweep.settings, chosen, at)
+    }
+  }
+
   var found: Int? = none
   for at, setting in sweep.settings {
+    invariant if found is some(chosen) {
+      0 <= chosen < at and is_candidate(sweep.settings[chosen], sweep.requests, target)
+    }
+
+    invariant every seen in 0..at {
+      if is_candidate(sweep.settings[seen], sweep.requests, target) {
+        found is some(chosen) and beats(sweep.settings, chosen, seen)
+      }
+    }
+
     if not qualifies(setting, sweep.requests, target) { continue }
     if found is some(earlier) and not is_better(setting, sweep.settings[earlier]) { continue }
+    proof if found is some(earlier) { takes_over(sweep.settings, at, earlier) }
     found = at
   }
 
   found
 }
 
-// An urgent job that faulted left a request unserved.
+// A setting that beats another beats all that the other did.
+proof fn takes_over(settings: [Setting], winner: Int, loser: Int) {
+  require 0 <= winner < settings.size, 0 <= loser < settings.size, beats(settings, winner, loser)
+  claim every at in 0..settings.size {
+    if beats(settings, loser, at) { beats(settings, winner, at) }
+  } by {
+    gentleness_carries(settings[winner], settings[loser], settings[at])
+    gentleness_carries(settings[at], settings[winner], settings[loser])
+    gentleness_carries(settings[loser], settings[at], settings[winner])
+  }
+}
+
+proof fn gentleness_carries(a: Setting, b: Setting, c: Setting) {
+  claim if is_as_gentle(a, b) and is_as_gentle(b, c) { is_as_gentle(a, c) }
+}
+
 fn qualifies(setting: Setting, requests: Int, target: Int) -> Bool {
   setting.outcome.served == requests
+    and setting.outcome.status is not :faulted(_, _)
     and setting.background.status is not :faulted(_, _)
     and setting.outcome.latencies.p99 is some(p99)
     and p99 <= target

@@ -23,6 +23,7 @@ pub data Outcome { served: Int, latencies: Latencies, answer: u32?, status: Stat
 
 // `cycles` is how long the background job ran: for the whole trial, or until a fault finished it.
 pub data Setting { config: Config, outcome: Outcome, cycles: Int, background: Share }
+  where background.issued == 0 or background.cycles_alone > 0
 
 pub data Sweep { requests: Int, alone: Outcome, settings: List<Setting> }
 
