@@ -98,6 +98,11 @@ pub fn Hardware.config(self, sharing: Sharing) -> Config? {
 
 // The settings that `compare` tries, or those that were asked for, if their reservations fit.
 pub fn Hardware.configs(self, search: Search) -> List<Config> {
+  claim every config in result {
+    config.unshared() == result[0].unshared()
+      and config.limits.reserved[Int(Thread.background)] == search.reserve_background
+  }
+
   policies = Policy.all.filter(policy => search.policy is none or search.policy == policy)
   reservations: List<Entries> = if search.reserve_urgent is some(only) {
     [only]

@@ -6,11 +6,11 @@ import ./core { Config, Core }
 import ./experiment { Cycles, Share }
 import ./latency { Latencies }
 import ./machine { Status }
+import ./process { is_answer }
 import ./service { Service }
-import ./solo { Work }
+import ./solo { Work, is_time_alone }
 import ./thread { Thread }
 
-// The configs may differ only in how the core is shared.
 pub data Workload {
   programs: [List<Instruction>; 2],
   arrivals: Arrivals,
@@ -20,6 +20,21 @@ pub data Workload {
 
 // How the requests fared in a trial. The answer is that of the last one that was served.
 pub data Outcome { served: Int, latencies: Latencies, answer: u32?, status: Status }
+
+pub spec fn Outcome.has_answer_of(self, program: [Instruction]) -> Bool {
+  answer = @answer else return @served == 0
+  @served > 0 and is_answer(program, @served - 1, answer)
+}
+
+// Trials that served as many requests have the same answer, whatever their settings.
+pub proof fn answers_agree(a: Outcome, b: Outcome, program: [Instruction]) {
+  require a.has_answer_of(program), b.has_answer_of(program), a.served == b.served
+  claim a.answer == b.answer
+
+  if (a.answer, b.answer) is (some(first), some(second)) {
+    process.a_run_has_one_answer(program, a.served - 1, first, second)
+  }
+}
 
 // `cycles` is how long the background job ran: for the whole trial, or until a fault finished it.
 pub data Setting { config: Config, outcome: Outcome, cycles: Int, background: Share }
@@ -35,7 +50,26 @@ pub fn Sweep.statuses(self, job: Thread) -> List<Status> {
   }
 }
 
+// The configs may differ only in how the core is shared, so one run of each job alone serves all.
 pub fn Workload.serve(self) -> Sweep {
+  proved require every config in @configs { config.unshared() == @configs[0].unshared() }
+  claim result.requests == @arrivals.cycles.size and result.alone.has_answer_of(@programs[0])
+  claim result.settings.size == @configs.size and every at, setting in result.settings {
+    setting.config == @configs[at] and setting.outcome.has_answer_of(@programs[0])
+  }
+
+  // The background job's slowdown compares the same work.
+  claim every setting in result.settings {
+    is_time_alone(
+      setting.config.unshared(),
+      @programs[1],
+      :repeatedly,
+      setting.background.issued,
+      setting.cycles,
+      setting.background.cycles_alone,
+    )
+  }
+
   (alone, trials) = parallel.both_complete(
     () => @serve_alone(),
     () => parallel.map(@configs, config => @serve_together(config)),
@@ -55,10 +89,15 @@ pub fn Workload.serve(self) -> Sweep {
 data Trial { outcome: Outcome, work: Work, status: Status }
 
 fn Workload.serve_alone(self) -> Outcome {
-  @finish(Service(Core.alone(@configs[0], @programs[0]), @arrivals))
+  claim result.has_answer_of(@programs[0])
+
+  var service = Service(Core.alone(@configs[0], @programs[0]), @arrivals)
+  @finish(edit service)
 }
 
 fn Workload.serve_together(self, config: Config) -> Trial {
+  claim result.outcome.has_answer_of(@programs[0])
+
   var service = Service(Core(config, @programs[0], @programs[1]), @arrivals)
 
   // The background job only stays finished after a fault. The requests then go on without it.
@@ -66,14 +105,22 @@ fn Workload.serve_together(self, config: Config) -> Trial {
 
   work = Work { issued: service.core.jobs[1].counters.issued, cycles: service.core.cycles() }
   status = service.core.status(:background)
-  Trial { outcome: @finish(service), work, status }
+  Trial { outcome: @finish(edit service), work, status }
 }
 
 fn Workload.goes_on(self, service: Service) -> Bool {
   service.core.cycles() < @max_cycles and not service.has_ended()
 }
 
-fn Workload.finish(self, take service: Service) -> Outcome {
+fn Workload.finish(self, edit service: Service) -> Outcome {
+  proved require service.arrivals == @arrivals
+  claim result.has_answer_of((old service).handler().program)
+  claim service.has_ended() or service.core.cycles() >= @max_cycles
+
+  // Every request in the file is ranked, whether or not it was served.
+  claim result.served == service.replies.size
+    and result.latencies.are_of(service.replies.map(reply => reply.latency), @arrivals.cycles.size)
+
   while @goes_on(service) { service.tick() }
 
   Outcome {
