@@ -34,21 +34,11 @@ fn percentile(sorted: [Int], requests: Size, percent: Int) -> Int? {
   proved require requests > 0 and 0 < percent <= 100 and is_in_order(sorted)
   claim is_percentile(sorted, requests, percent, result)
 
-  at = (requests * percent).ceil_div(100) - 1
-  proof if at < sorted.size { has_its_rank(sorted, at) }
-  sorted.get(at)
+  sorted.get((requests * percent).ceil_div(100) - 1)
 }
 
 spec fn is_in_order(latencies: [Int]) -> Bool {
   every later in 0..latencies.size {
     every earlier in 0..later { latencies[earlier] <= latencies[later] }
   }
-}
-
-proof fn has_its_rank(sorted: [Int], at: Int) {
-  require is_in_order(sorted), 0 <= at < sorted.size
-  claim sorted.count(each => each < sorted[at]) <= at < sorted.count(each => each <= sorted[at])
-
-  prove sorted[at..].count(each => each < sorted[at]) == 0
-  prove sorted[..at + 1].count(each => each <= sorted[at]) == at + 1
 }

@@ -101,13 +101,6 @@ spec fn halts_after(program: [Instruction], steps: Int, run: Int, answer: u32) -
 pub proof fn halts_with_its_answer(process: Process, answer: u32) {
   require process.machine.status == :halted(answer)
   claim is_answer(process.program, process.run(), answer)
-
-  is_answer_after(process.program, process.steps, process.run(), answer)
-}
-
-proof fn is_answer_after(program: [Instruction], steps: Steps, run: Int, answer: u32) {
-  require halts_after(program, steps.count, run, answer)
-  claim is_answer(program, run, answer)
 }
 
 pub proof fn a_run_has_one_answer(program: [Instruction], run: Int, a: u32, b: u32) {
@@ -121,6 +114,7 @@ pub proof fn a_run_has_one_answer(program: [Instruction], run: Int, a: u32, b: u
       }
     }
   } by {
+    // Nothing changes from a run's halt until the next run.
     stays_stopped(program, min(first.count, second.count), max(first.count, second.count))
   }
 }

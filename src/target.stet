@@ -44,6 +44,7 @@ pub fn best(sweep: Sweep, target: Int) -> Int? {
       0 <= chosen < at and is_candidate(sweep.settings[chosen], sweep.requests, target)
     }
 
+    // The best so far beats each candidate that has been seen.
     invariant every seen in 0..at {
       if is_candidate(sweep.settings[seen], sweep.requests, target) {
         found is some(chosen) and beats(sweep.settings, chosen, seen)
@@ -52,27 +53,10 @@ pub fn best(sweep: Sweep, target: Int) -> Int? {
 
     if not qualifies(setting, sweep.requests, target) { continue }
     if found is some(earlier) and not is_better(setting, sweep.settings[earlier]) { continue }
-    proof if found is some(earlier) { takes_over(sweep.settings, at, earlier) }
     found = at
   }
 
   found
-}
-
-// A setting that beats another beats all that the other did.
-proof fn takes_over(settings: [Setting], winner: Int, loser: Int) {
-  require 0 <= winner < settings.size, 0 <= loser < settings.size, beats(settings, winner, loser)
-  claim every at in 0..settings.size {
-    if beats(settings, loser, at) { beats(settings, winner, at) }
-  } by {
-    gentleness_carries(settings[winner], settings[loser], settings[at])
-    gentleness_carries(settings[at], settings[winner], settings[loser])
-    gentleness_carries(settings[loser], settings[at], settings[winner])
-  }
-}
-
-proof fn gentleness_carries(a: Setting, b: Setting, c: Setting) {
-  claim if is_as_gentle(a, b) and is_as_gentle(b, c) { is_as_gentle(a, c) }
 }
 
 fn qualifies(setting: Setting, requests: Int, target: Int) -> Bool {
