@@ -21,7 +21,7 @@ pub BadArrivals is Shown {
 
 pub fn parse(file: [u8]) -> Arrivals fails BadArrivals {
   var cycles = List<Arrival>()
-  for index, line in file.split('\n').list() {
+  for index, line in file.split('\n') {
     digits = line.trim()
     if digits.is_empty() { continue }
 
