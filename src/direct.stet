@@ -3,6 +3,7 @@ import parallel
 import ./bytecode { Instruction }
 import ./core { Config, Core }
 import ./experiment { Cycles, Ending, Overlap, Results, Share }
+import ./slots { Side }
 import ./solo { Solo, Work, is_time_alone }
 import ./thread { Thread, per_thread }
 
@@ -41,13 +42,25 @@ pub fn overlaps(
     run_overlap(edit together, max_cycles)
   })
 
-  alone = parallel.filled_by(2, job => {
-    works =
-      found.map(overlap => Work { issued: overlap.shares[job].issued, cycles: overlap.cycles })
-    solo.times_alone(configs[0], programs[job], :once, works)
-  })
-
+  alone = parallel.filled_by(2, job => times_alone(configs[0], programs[job], found, job))
   List.filled_by(found.size, at => with_times(found[at], [alone[0][at], alone[1][at]]))
+}
+
+// Returns the job's time alone for each overlap.
+fn times_alone(config: Config, program: [Instruction], found: [Overlap], job: Side) -> List<Int> {
+  claim result.size == found.size and every at, overlap in found {
+    is_time_alone(
+      config.unshared(),
+      program,
+      :once,
+      overlap.shares[job].issued,
+      overlap.cycles,
+      result[at],
+    )
+  }
+
+  works = found.map(overlap => Work { issued: overlap.shares[job].issued, cycles: overlap.cycles })
+  solo.times_alone(config, program, :once, works)
 }
 
 fn with_times(take overlap: Overlap, cycles_alone: [Int; 2]) -> Overlap {
