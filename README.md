@@ -100,8 +100,8 @@ format is at the top of src/bytecode.stet.
 A job faults if it divides by zero, uses an address outside its memory or runs past its program's end.
 
 ## How it's fast
-`timeline` runs the *Core* (src/core.stet), which emulates 10 to 60 million cycles a second. `run`
-and `compare` get the same answers by *replay*:
+`timeline` and `serve` run the *Core* (src/core.stet), which emulates 10 to 60 million cycles a
+second. `run` and `compare` get the same answers by *replay*:
 
 1. Each program is executed once, whatever the number of trials, into a trace of its branches and
    cache misses (src/tracer.stet). A hot loop runs 256 passes at a time, in vectors (src/kernel.stet).
@@ -120,14 +120,18 @@ transcoder, on four shared cores (test/load.sh):
 |-|-|-|
 | `run` | 0.09 s, 11 MB | 0.04 s, 7 MB |
 | `compare` | 0.65 s, 42 MB | 0.12 s, 16 MB |
+| `serve`, for 10,000 requests over 5 million cycles (test/serve.sh) | 0.6 s, 13 MB | 1.5 s, 13 MB |
+
+`serve` emulates every cycle of every row, so a lull between requests takes its time too.
 
 ## What's proved
 **Answers,** for every command:
 
-- Any two runs of a program that stop have the same answer, registers and memory, whether it ran
-  alone or beside another, under any policy and limits. That includes a replay's one execution, both
-  where it's interpreted and where a hot loop runs in vectors. So "answer together" and "answer
-  alone", which a replay prints from that execution, are both the Core's answer.
+- Any two runs of a program that stop, after as many restarts, have the same answer, registers and
+  memory, whether it ran alone or beside another, under any policy and limits. That includes a
+  replay's one execution, both where it's interpreted and where a hot loop runs in vectors. So
+  "answer together" and "answer alone", which a replay prints from that execution, are both the
+  Core's answer.
 - Executing an instruction can't panic, in any of those three ways. Nor can decoding any bytes.
 
 How a hot loop's vector work is planned isn't proved. Each plan is checked before it's used, and so
@@ -145,7 +149,7 @@ interpreted.
   was under way. So these rules also hold from one step to the next. A step that's looked up is one
   that was filed for the same state, token and returning misses.
 
-**On the Core alone,** which runs `timeline` and any trial whose replay gave up:
+**On the Core alone,** which runs `timeline`, `serve` and any trial whose replay gave up:
 
 - No instruction issues before the last write to each register that it reads is done, or before any
   earlier miss or store in its cache slot. It leaves the queue in just the cycle that it booked.
@@ -154,6 +158,21 @@ interpreted.
   the same hardware with the whole queue. Its time is when it has issued as many as it did in the
   overlap, plus any stall that follows before the overlap's end. Reading that count and the
   overlap's length from the right trial is only tested.
+
+**Serving requests:**
+
+- A request is counted once, in order, in the cycle in which it finishes by halting. Its latency is
+  every cycle from its arrival to that one.
+- Nothing of a request is executed before it arrives, or before the cycle after the one ahead
+  finished. That it's held no longer than that is only tested.
+- A served request has the same answer under every setting as it has alone. A row's answer is that of
+  the last request that it served.
+- A row's median, p99 and worst are the least latencies that 50%, 99% and all of the file's requests
+  were served within, or `-` if too few were served.
+- The best setting served every request, had no fault and has a p99 within the target. No other such
+  setting slows the background job less, ties go as NOTES.md says, and it's "none" only if none
+  qualifies. That's proved of the rows' figures. Putting each trial's figures and faults in its row
+  is only tested.
 
 "Can't panic" leaves out counts that no run could reach: 2^54 cycles, 2^61 misses and stores, a
 counter of 2^63, and a program of 2^32 instructions. Those are checked at run time.
@@ -181,6 +200,12 @@ What each instruction computes, which accesses miss, which branches are mispredi
 instruction issues as early as it may, are tested by hand-worked cases. They're also compared, cycle
 by cycle on random programs, with a plain core that searches its queue (src/plain_core.tests). The
 assembler, the cutoff, the exit codes and the reports' arithmetic and text are tested by examples.
+
+`serve`'s rows are compared with those of a plain service on that plain core, on random programs,
+arrivals and cores (src/service.tests, src/workload.tests). That covers when each job starts again,
+what carries over, when a trial ends and the background job's counts. Reading the arrivals and
+choosing the settings to try are tested by examples. `serve`'s own sums and indexes are checked at run
+time.
 
 The sums and indexes of the rest of the replay are checked at run time, as is that it takes no more
 from the queue than is there. So are those of the code that plans a hot loop. That a whole run ends
