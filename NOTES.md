@@ -1,8 +1,12 @@
 # Notes
 
 ## Open questions
-- **Do `serve`'s counts of requests have commas?** The ticket's cases stop at 120 requests. They do,
-  as in "Requests: 10,000", like every other count in a report.
+- **What is the background job's time alone after a warm-up?** The ticket doesn't say. It's the time
+  alone for the whole trial's work, less that for the warm-up's, so it covers the same instructions,
+  as warm. A stall at the warm-up's end goes to the warm-up, as one at a trial's end goes to the
+  trial. That can sway the figure if little more than one stall is measured. If the job issued
+  something and the difference is 0, it counts as 1: alone, that work shares a cycle with the
+  warm-up's last.
 
 ## Rules that must always hold
 1. A program computes the same answer beside another as it does alone.
@@ -18,6 +22,8 @@
    arrives, or before the one ahead has finished.
 10. The best setting meets the target, and no qualifying setting slows the background job less.
 11. A served request has the same answer under every setting as it has alone.
+12. A warm-up never changes when a request starts or finishes, or its answer.
+13. Every row ranks the same requests: just those that arrive after the warm-up.
 
 ## Other rules
 - A job finishes in the cycle in which the last of its instructions issues.
@@ -61,10 +67,16 @@
 - The row `alone` has the whole core, whatever is reserved. The settings are `compare`'s, narrowed by
   `--policy` and `--reserve-urgent`. Those whose reservations don't fit are left out, and the command
   is refused if none is left.
-- The median, p99 and worst have the ranks n/2, 99n/100 and n, rounded up, among all n requests.
-  Unserved requests rank last, and show "-". The answer is the last served request's.
-- The background job's slowdown covers the whole trial, or until it finishes by a fault. Alone it
-  repeats too, and waiting to start again is a stall.
-- A setting qualifies for `--target` if it served every request, neither job faulted, and its p99 is
-  at most the target. The best has the least exact slowdown, with "-" as the greatest, then the lower
-  p99, then the earlier row. "Best: none" isn't an error.
+- With `--warmup N`, cycles 1 to N are the warm-up, and a request is measured if it arrives after
+  them. N is 0 by default. It's refused if it's negative, isn't less than `--cycles` or leaves no
+  request to measure. If it's above 0, a third line of the heading gives it and the number measured.
+- The median, p99 and worst have the ranks n/2, 99n/100 and n, rounded up, among the n measured
+  requests. Unserved requests rank last, and show "-". The answer is the last served request's.
+- `served`, the answer, faults, the exit code and `--cycles` cover the warm-up too.
+- The background job's slowdown covers the trial from cycle N + 1 on, until its end or until the job
+  finishes by a fault. It's "-" if the job issued nothing in those cycles. Alone it repeats too, and
+  waiting to start again is a stall.
+- A setting qualifies for `--target` if it served every request in the file, neither job faulted, and
+  its p99 is at most the target. The best has the least exact slowdown, with "-" as the greatest, then
+  the lower p99, then the earlier row. "Best: none" isn't an error.
+- Counts of requests have commas, as in "Requests: 10,000".
