@@ -35,7 +35,8 @@ fn starving(p99: Int) -> Setting {
 }
 
 fn best_of(settings: [Setting]) -> Int? {
-  best(Sweep { requests, alone: setting(1, 1, 1).outcome, settings }, target: 50)
+  alone = setting(1, 1, 1).outcome
+  best(Sweep { requests, warmup: 0, measured: requests, alone, settings }, target: 50)
 }
 
 test "the least slowdown wins, among those whose p99 is at most the target" {

@@ -11,14 +11,19 @@ import ./service { Service }
 import ./solo { Work, is_time_alone }
 import ./thread { Thread }
 
+// Cycles 1 to this one run like any others, but are left out of the latencies and the slowdown.
+pub type Warmup = Int where it >= 0
+
 pub data Workload {
   programs: [List<Instruction>; 2],
   arrivals: Arrivals,
   configs: List<Config>,
   max_cycles: Cycles,
+  warmup: Warmup = 0,
 }
 
-// How the requests fared in a trial. The answer is that of the last one that was served.
+// How the requests fared in a trial. The answer is that of the last one that was served. Only the
+// latencies leave the warm-up out.
 pub data Outcome { served: Int, latencies: Latencies, answer: u32?, status: Status }
 
 pub spec fn Outcome.has_answer_of(self, program: [Instruction]) -> Bool {
@@ -40,7 +45,14 @@ pub proof fn answers_agree(a: Outcome, b: Outcome, program: [Instruction]) {
 pub data Setting { config: Config, outcome: Outcome, cycles: Int, background: Share }
   where background.issued == 0 or background.cycles_alone > 0
 
-pub data Sweep { requests: Int, alone: Outcome, settings: List<Setting> }
+// Of all the requests, `measured` arrive after the warm-up.
+pub data Sweep {
+  requests: Int,
+  warmup: Warmup,
+  measured: Int,
+  alone: Outcome,
+  settings: List<Setting>,
+}
 
 // A job's status at the end of each trial that it was in.
 pub fn Sweep.statuses(self, job: Thread) -> List<Status> {
@@ -82,7 +94,8 @@ pub fn Workload.serve(self) -> Sweep {
     Setting { config: @configs[at], outcome, cycles: work.cycles, background }
   })
 
-  Sweep { requests: @arrivals.cycles.size, alone, settings }
+  measured = @arrivals.count_after(@warmup)
+  Sweep { requests: @arrivals.cycles.size, warmup: @warmup, measured, alone, settings }
 }
 
 // The work and the status are the background job's.
@@ -117,16 +130,24 @@ fn Workload.finish(self, edit service: Service) -> Outcome {
   claim result.has_answer_of((old service).handler().program)
   claim service.has_ended() or service.core.cycles() >= @max_cycles
 
-  // Every request in the file is ranked, whether or not it was served.
+  // Every request that arrives after the warm-up is ranked, whether or not it was served.
   claim result.served == service.replies.size
-    and result.latencies.are_of(service.replies.map(reply => reply.latency), @arrivals.cycles.size)
+    and result.latencies.are_of(@measured_latencies(service), @arrivals.count_after(@warmup))
 
   while @goes_on(service) { service.tick() }
 
+  measured = @arrivals.count_after(@warmup)
+  first = min(@arrivals.cycles.size - measured, service.replies.size)
   Outcome {
     served: service.replies.size,
-    latencies: latency.rank(service.replies.map(reply => reply.latency), @arrivals.cycles.size),
+    latencies: latency.rank(service.replies[first..].map(reply => reply.latency), measured),
     answer: service.replies.last()?.answer,
     status: service.core.status(:urgent),
   }
+}
+
+spec fn Workload.measured_latencies(self, service: Service) -> [Int] {
+  range_list(0, service.replies.size)
+    .filter(n => service.arrivals.cycles[n] > @warmup)
+    .map(n => service.replies[n].latency)
 }

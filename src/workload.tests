@@ -13,11 +13,15 @@ fn Workload.plain_trial(self, config: Config, background: [Instruction]?) -> Pla
   plain
 }
 
-fn plain_outcome(plain: PlainService) -> Outcome {
-  (served, n) = (plain.served(), plain.arrivals.size)
+fn Workload.plain_outcome(self, plain: PlainService) -> Outcome {
+  served = plain.served()
   var ranked: List<Int?> = []
-  for (latency, _) in served.sorted() { ranked.push(latency) }
-  ranked.grow_to(n, none)
+  for at, arrival in plain.arrivals {
+    if arrival > @warmup { ranked.push(served.get(at)?.0) }
+  }
+
+  ranked.sort_by(cycles => cycles else Int.max_value())
+  n = ranked.size
 
   Outcome {
     served: served.size,
@@ -57,13 +61,14 @@ fn Workload.plain_setting(self, config: Config) -> Setting {
   }
 
   background = Share { issued, cycles_alone, status }
-  Setting { config, outcome: plain_outcome(together), cycles, background }
+  Setting { config, outcome: @plain_outcome(together), cycles, background }
 }
 
 fn expect_plain_sweep(workload: Workload) -> Sweep {
   sweep = workload.serve()
   expect sweep.requests == workload.arrivals.cycles.size
-  expect sweep.alone == plain_outcome(workload.plain_trial(whole_core(workload.configs[0]), none))
+  alone = workload.plain_trial(whole_core(workload.configs[0]), none)
+  expect sweep.alone == workload.plain_outcome(alone)
   expect sweep.settings == workload.configs.map(config => workload.plain_setting(config))
   sweep
 }
@@ -99,6 +104,34 @@ test "the same holds for 150 different sweeps, whose trials end in every way" {
   expect settings.any(setting => setting.outcome.status is :faulted(_, _))
   expect settings.any(setting => setting.background.status is :faulted(_, _))
   expect settings.any(setting => setting.background.issued == 0)
+}
+
+// The warm-up ends at or just before an arrival, or in any other cycle that it may.
+fn random_warmed_workload(seed: u64) -> Workload {
+  var rng = random.new(~seed), workload = random_workload(seed)
+  cycles = workload.arrivals.cycles
+  limit = min(workload.max_cycles, cycles[cycles.size - 1])
+  near_arrival = cycles[rng.below(cycles.size)] - rng.below(2)
+  is_near = near_arrival < limit and rng.below(2) == 0
+  workload.warmup = if is_near { near_arrival } else { rng.below(limit) }
+  workload
+}
+
+test "the same holds after a warm-up" (seed: u64) {
+  _ = expect_plain_sweep(random_warmed_workload(seed))
+}
+
+test "the same holds after 150 different warm-ups, which change nothing but the figures" {
+  set_time_limit(120s)
+  for seed in 0..150 {
+    workload = random_warmed_workload(u64(seed))
+    (warm, cold) = (expect_plain_sweep(workload), Workload { ..workload, warmup: 0 }.serve())
+    for job in Thread.all { expect warm.statuses(job) == cold.statuses(job) }
+    for at, setting in warm.settings {
+      whole = cold.settings[at].outcome
+      expect Outcome { ..setting.outcome, latencies: whole.latencies } == whole
+    }
+  }
 }
 
 test "the same holds on cores of every size" {
