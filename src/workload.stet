@@ -20,7 +20,7 @@ pub data Workload {
   configs: List<Config>,
   max_cycles: Cycles,
   warmup: Warmup = 0,
-}
+} where warmup < max_cycles
 
 // How the requests fared in a trial. The answer is that of the last one that was served. Only the
 // latencies leave the warm-up out.
@@ -41,7 +41,8 @@ pub proof fn answers_agree(a: Outcome, b: Outcome, program: [Instruction]) {
   }
 }
 
-// `cycles` is how long the background job ran: for the whole trial, or until a fault finished it.
+// `cycles` is how long the background job ran after the warm-up: until the trial ended, or until a
+// fault finished it. Its share is what it issued in those cycles, and its time alone for that.
 pub data Setting { config: Config, outcome: Outcome, cycles: Int, background: Share }
   where background.issued == 0 or background.cycles_alone > 0
 
@@ -87,19 +88,26 @@ pub fn Workload.serve(self) -> Sweep {
     () => parallel.map(@configs, config => @serve_together(config)),
   )
 
-  times = solo.times_alone(@configs[0], @programs[1], :repeatedly, trials.map(trial => trial.work))
+  works = trials.map(trial => trial.warm) + trials.map(trial => trial.whole)
+  times = solo.times_alone(@configs[0], @programs[1], :repeatedly, works)
   settings = List.filled_by(trials.size, at => {
-    Trial { outcome, work, status } = trials[at]
-    background = Share { issued: work.issued, cycles_alone: times[at], status }
-    Setting { config: @configs[at], outcome, cycles: work.cycles, background }
+    Trial { outcome, warm, whole, status } = trials[at]
+    issued = whole.issued - warm.issued
+    between = times[trials.size + at] - times[at]
+
+    // Alone, it may issue all of them in the same cycle as the warm-up's last. They need that
+    // cycle.
+    cycles_alone = if issued > 0 and between == 0 { 1 } else { between }
+    background = Share { issued, cycles_alone, status }
+    Setting { config: @configs[at], outcome, cycles: whole.cycles - warm.cycles, background }
   })
 
   measured = @arrivals.count_after(@warmup)
   Sweep { requests: @arrivals.cycles.size, warmup: @warmup, measured, alone, settings }
 }
 
-// The work and the status are the background job's.
-data Trial { outcome: Outcome, work: Work, status: Status }
+// The background job's work in the warm-up and in the whole trial, and its status.
+data Trial { outcome: Outcome, warm: Work, whole: Work, status: Status }
 
 fn Workload.serve_alone(self) -> Outcome {
   claim result.has_answer_of(@programs[0])
@@ -112,17 +120,23 @@ fn Workload.serve_together(self, config: Config) -> Trial {
   claim result.outcome.has_answer_of(@programs[0])
 
   var service = Service(Core(config, @programs[0], @programs[1]), @arrivals)
+  warm = run_overlap(edit service, through: @warmup)
+  whole = run_overlap(edit service, through: @max_cycles)
 
   // The background job only stays finished after a fault. The requests then go on without it.
-  while @goes_on(service) and not service.core.has_finished(:background) { service.tick() }
-
-  work = Work { issued: service.core.jobs[1].counters.issued, cycles: service.core.cycles() }
   status = service.core.status(:background)
-  Trial { outcome: @finish(edit service), work, status }
+  Trial { outcome: @finish(edit service), warm, whole, status }
 }
 
-fn Workload.goes_on(self, service: Service) -> Bool {
-  service.core.cycles() < @max_cycles and not service.has_ended()
+// Goes on for as long as both jobs do, and returns all of the background job's work so far.
+fn run_overlap(edit service: Service, through: Int) -> Work {
+  while goes_on(service, through) and not service.core.has_finished(:background) { service.tick() }
+
+  Work { issued: service.core.jobs[1].counters.issued, cycles: service.core.cycles() }
+}
+
+fn goes_on(service: Service, through: Int) -> Bool {
+  service.core.cycles() < through and not service.has_ended()
 }
 
 fn Workload.finish(self, edit service: Service) -> Outcome {
@@ -134,7 +148,7 @@ fn Workload.finish(self, edit service: Service) -> Outcome {
   claim result.served == service.replies.size
     and result.latencies.are_of(@measured_latencies(service), @arrivals.count_after(@warmup))
 
-  while @goes_on(service) { service.tick() }
+  while goes_on(service, @max_cycles) { service.tick() }
 
   measured = @arrivals.count_after(@warmup)
   first = min(@arrivals.cycles.size - measured, service.replies.size)

@@ -5,11 +5,16 @@ import ./samples {
   arriving, program, random_arrivals, random_config, random_handler, random_large_config,
   random_program, random_slow_config, random_wide_loop,
 }
-import ./waiting_queue { Limits }
+import ./waiting_queue { Entries, Limits }
 
-fn Workload.plain_trial(self, config: Config, background: [Instruction]?) -> PlainService {
+fn Workload.plain_trial(
+  self,
+  config: Config,
+  background: [Instruction]?,
+  through: Int,
+) -> PlainService {
   var plain = PlainService(config, @programs[0], background, @arrivals.cycles.map(at => Int(at)))
-  while not plain.has_ended() and plain.core.cycle < @max_cycles { plain.tick() }
+  while not plain.has_ended() and plain.core.cycle < through { plain.tick() }
   plain
 }
 
@@ -43,8 +48,8 @@ fn whole_core(config: Config) -> Config {
   Config { ..config, limits: Limits { size: config.limits.size } }
 }
 
-fn Workload.plain_setting(self, config: Config) -> Setting {
-  together = @plain_trial(config, @programs[1])
+// The background job's figures from cycle 1 on.
+fn Workload.plain_share(self, config: Config, together: PlainService) -> (Int, Share) {
   (cycles, status) = together.fault(1) else (together.core.cycle, :running)
   issued = together.core.threads[1].counters.issued
 
@@ -60,14 +65,25 @@ fn Workload.plain_setting(self, config: Config) -> Setting {
     cycles_alone += 1
   }
 
-  background = Share { issued, cycles_alone, status }
-  Setting { config, outcome: @plain_outcome(together), cycles, background }
+  (cycles, Share { issued, cycles_alone, status })
+}
+
+// The warm-up is a trial of its own, which is cut off early.
+fn Workload.plain_setting(self, config: Config) -> Setting {
+  together = @plain_trial(config, @programs[1], @max_cycles)
+  (cycles, whole) = @plain_share(config, together)
+  (warm_cycles, warm) = @plain_share(config, @plain_trial(config, @programs[1], @warmup))
+
+  issued = whole.issued - warm.issued
+  cycles_alone = max(whole.cycles_alone - warm.cycles_alone, min(issued, 1))
+  background = Share { issued, cycles_alone, status: whole.status }
+  Setting { config, outcome: @plain_outcome(together), cycles: cycles - warm_cycles, background }
 }
 
 fn expect_plain_sweep(workload: Workload) -> Sweep {
   sweep = workload.serve()
   expect sweep.requests == workload.arrivals.cycles.size
-  alone = workload.plain_trial(whole_core(workload.configs[0]), none)
+  alone = workload.plain_trial(whole_core(workload.configs[0]), none, workload.max_cycles)
   expect sweep.alone == workload.plain_outcome(alone)
   expect sweep.settings == workload.configs.map(config => workload.plain_setting(config))
   sweep
@@ -159,4 +175,52 @@ test "a request that finishes in the last cycle is served, and a later one isn't
 
   expect sweep.alone.served == Int(max_cycles >= 11)
   expect sweep.settings[0].cycles == max_cycles
+}
+
+// Returns the background job's cycles and its share, by turns on the default core.
+fn background_after(
+  warmup: Warmup,
+  source: Str,
+  cycles: Str,
+  max_cycles: Cycles,
+  reserved: Entries = 0,
+) -> (Int, Share) {
+  config = Config {
+    policy: :turns,
+    limits: Limits { size: 32, reserved: [reserved, 0] },
+    fetch_width: 4,
+    issue_width: 4,
+    miss_penalty: 200,
+  }
+
+  programs = [program("top: jump top"), program(source)]
+  workload = Workload {
+    programs,
+    arrivals: arriving(cycles),
+    configs: [config],
+    max_cycles,
+    warmup,
+  }
+
+  setting = expect_plain_sweep(workload).settings[0]
+  (setting.cycles, setting.background)
+}
+
+test "the time alone is that of the instructions after the warm-up, and not of the first ones" {
+  // It waits for a miss, and then issues a jump in each cycle, or every other once a request runs.
+  source = "load r1, r0, 0 / beq r1, r0, top / top: jump top"
+  expect background_after(500, source, "501", max_cycles: 601)
+    == (101, Share { issued: 51, cycles_alone: 51, status: :running })
+}
+
+test "a background job that faults in the warm-up has no share, but its fault counts" {
+  expect background_after(each(2, 3, 50), "div r1, r1, 0", "60", max_cycles: 100)
+    == (0, Share { issued: 0, cycles_alone: 0, status: :faulted(0, :division_by_zero) })
+}
+
+test "work takes a cycle alone, even if it shares that cycle with the warm-up's" {
+  // With one entry, it issues one in cycle 2 and one in cycle 3. Alone, both issue in cycle 2.
+  source = "top: set r1, 1 / set r2, 2 / jump top"
+  expect background_after(2, source, "3", max_cycles: 3, reserved: 31)
+    == (1, Share { issued: 1, cycles_alone: 1, status: :running })
 }
