@@ -73,9 +73,18 @@ fn serve(
   configs = hardware.configs(search)
   if configs.is_empty() { fail bad_reservations() }
 
+  warmup = requests.warmup
+  if warmup >= max_cycles {
+    fail Refusal { message: "--warmup has to be less than --cycles" }
+  }
+
   programs = [load(jobs.urgent), load(jobs.background)]
-  setup = Workload { programs, arrivals: load_arrivals(requests.arrivals), configs, max_cycles }
-  sweep = setup.serve()
+  arriving = load_arrivals(requests.arrivals)
+  if arriving.count_after(warmup) == 0 {
+    fail bad_file(requests.arrivals, "no request arrives after --warmup")
+  }
+
+  sweep = Workload { programs, arrivals: arriving, configs, max_cycles, warmup }.serve()
   io.with_stdout(print => print(report.sweep_text(configs[0], sweep, search.target)))
   report_faults(job => sweep.statuses(job))
 }

@@ -7,6 +7,7 @@ import ./experiment { Cycles }
 import ./scoreboard { MissPenalty }
 import ./thread { Thread }
 import ./waiting_queue { Entries, Limits, max_entries }
+import ./workload { Warmup }
 
 // Runs two programs on one emulated core, and measures how much each slows the other.
 pub type Command =
@@ -29,6 +30,7 @@ pub data Sharing {
 
 pub data Requests {
   arrivals: cli.File,  // the cycle in which each request arrives, one on each line
+  warmup: Warmup = 0,  // leave this many cycles out of the latencies and the slowdown
 }
 
 pub data Search {

@@ -69,9 +69,16 @@ pub fn sweep_text(config: Config, sweep: Sweep, max_p99: Int?) -> Text {
 
   "{hardware_line(config)}\n"
     + "Requests: {sweep.requests.with_commas()}. "
-    + "Reserved for the background job: {config.limits.reserved[1]}\n\n"
+    + "Reserved for the background job: {config.limits.reserved[1]}\n"
+    + "{warmup_line(sweep)}\n"
     + unicode.format_table(rows, [:left, :right, :right, :right, :right, :right, :right, :right])
     + if max_p99 is some(cycles) { "\nBest: {best_text(sweep, cycles)}\n" } else { "" }
+}
+
+fn warmup_line(sweep: Sweep) -> Text {
+  if sweep.warmup == 0 { return "" }
+  "Warm-up: through cycle {sweep.warmup.with_commas()}. "
+    + "Requests after it: {sweep.measured.with_commas()}\n"
 }
 
 fn best_text(sweep: Sweep, max_p99: Int) -> Text {
