@@ -7,7 +7,12 @@ pub type Arrivals { pub readonly cycles: List<Arrival> }
   claim @cycles.size > 0 and every at in 1..@cycles.size { @cycles[at - 1] <= @cycles[at] }
 
 // How many requests arrive after this cycle. They're the last ones.
-pub fn Arrivals.count_after(self, cycle: Int) -> Size { @cycles.count(arrival => arrival > cycle) }
+pub fn Arrivals.count_after(self, cycle: Int) -> Size {
+  claim result == @cycles.count(arrival => arrival > cycle)
+  claim every at, arrival in @cycles { (arrival > cycle) == (at >= @cycles.size - result) }
+
+  @cycles.size - @cycles.partition_point(arrival => arrival <= cycle)
+}
 
 // A case's number is that of the line, counted from 1.
 pub type BadArrivals = not_a_cycle(Int) | out_of_order(Int) | no_requests

@@ -86,6 +86,7 @@ pub fn Core.new(config: Config, urgent: [Instruction], background: [Instruction]
   claim result.jobs[0].process.program == urgent and result.jobs[1].process.program == background
   claim result.queue.limits == config.limits and result.arbiter.policy == config.policy
   claim result.has_hardware_of(config) and result.is_new()
+  claim every job in result.jobs { job.counters.issued == 0 }
 
   with_jobs(config, [Job(config, Process(urgent)), Job(config, Process(background))])
 }

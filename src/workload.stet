@@ -8,6 +8,9 @@ import ./latency { Latencies }
 import ./machine { Status }
 import ./process { is_answer }
 import ./service { Service }
+import ./service_rules {
+  latencies_after, overlap_through, run_through, start_alone, start_together,
+}
 import ./solo { Work, is_time_alone }
 import ./thread { Thread }
 
@@ -71,17 +74,17 @@ pub fn Workload.serve(self) -> Sweep {
     setting.config == @configs[at] and setting.outcome.has_answer_of(@programs[0])
   }
 
-  // The background job's slowdown compares the same work.
+  // Each row is of a trial that knows nothing of the warm-up, and ranks just the requests after it.
+  claim result.warmup == @warmup
+    and result.measured == @arrivals.cycles.count(arrival => arrival > @warmup)
+  claim @reports_on(start_alone(@configs[0], @programs[0], @arrivals), result.alone)
   claim every setting in result.settings {
-    is_time_alone(
-      setting.config.unshared(),
-      @programs[1],
-      :repeatedly,
-      setting.background.issued,
-      setting.cycles,
-      setting.background.cycles_alone,
-    )
+    @reports_on(start_together(setting.config, @programs, @arrivals), setting.outcome)
   }
+
+  // The background job's slowdown compares the same work.
+  claim every setting in result.settings { @compares_same_work(setting) }
+  claim every setting in result.settings { @warmup > 0 or @is_timed_from_the_start(setting) }
 
   (alone, trials) = parallel.both_complete(
     () => @serve_alone(),
@@ -91,15 +94,7 @@ pub fn Workload.serve(self) -> Sweep {
   works = trials.map(trial => trial.warm) + trials.map(trial => trial.whole)
   times = solo.times_alone(@configs[0], @programs[1], :repeatedly, works)
   settings = List.filled_by(trials.size, at => {
-    Trial { outcome, warm, whole, status } = trials[at]
-    issued = whole.issued - warm.issued
-    between = times[trials.size + at] - times[at]
-
-    // Alone, it may issue all of them in the same cycle as the warm-up's last. They need that
-    // cycle.
-    cycles_alone = if issued > 0 and between == 0 { 1 } else { between }
-    background = Share { issued, cycles_alone, status }
-    Setting { config: @configs[at], outcome, cycles: whole.cycles - warm.cycles, background }
+    @setting(@configs[at], trials[at], times[at], times[trials.size + at])
   })
 
   measured = @arrivals.count_after(@warmup)
@@ -109,8 +104,28 @@ pub fn Workload.serve(self) -> Sweep {
 // The background job's work in the warm-up and in the whole trial, and its status.
 data Trial { outcome: Outcome, warm: Work, whole: Work, status: Status }
 
+// Takes the background job's times alone for the warm-up's work and for the whole trial's.
+fn Workload.setting(self, config: Config, trial: Trial, from: Int, to: Int) -> Setting {
+  proved require @has_works(config, trial.warm, trial.whole)
+  proved require @takes_alone(config, trial.warm, from) and @takes_alone(config, trial.whole, to)
+  claim result.config == config and result.outcome == trial.outcome and @compares_same_work(result)
+  claim @warmup > 0 or @is_timed_from_the_start(result)
+
+  Trial { outcome, warm, whole, status } = trial
+  prove @warmup > 0 or (warm.issued == 0 and warm.cycles == 0)
+  proof solo.starts_from_nothing(config.unshared(), @programs[1], :repeatedly, warm, from)
+  proof solo.starts_from_nothing(config.unshared(), @programs[1], :repeatedly, whole, to)
+  issued = whole.issued - warm.issued
+
+  // Alone, it may issue all of those in one cycle with the warm-up's last. They still need a cycle.
+  cycles_alone = if issued > 0 and to == from { 1 } else { to - from }
+  background = Share { issued, cycles_alone, status }
+  Setting { config, outcome, cycles: whole.cycles - warm.cycles, background }
+}
+
 fn Workload.serve_alone(self) -> Outcome {
   claim result.has_answer_of(@programs[0])
+  claim @reports_on(start_alone(@configs[0], @programs[0], @arrivals), result)
 
   var service = Service(Core.alone(@configs[0], @programs[0]), @arrivals)
   @finish(edit service)
@@ -118,6 +133,8 @@ fn Workload.serve_alone(self) -> Outcome {
 
 fn Workload.serve_together(self, config: Config) -> Trial {
   claim result.outcome.has_answer_of(@programs[0])
+  claim @reports_on(start_together(config, @programs, @arrivals), result.outcome)
+  claim @has_works(config, result.warm, result.whole)
 
   var service = Service(Core(config, @programs[0], @programs[1]), @arrivals)
   warm = run_overlap(edit service, through: @warmup)
@@ -130,7 +147,30 @@ fn Workload.serve_together(self, config: Config) -> Trial {
 
 // Goes on for as long as both jobs do, and returns all of the background job's work so far.
 fn run_overlap(edit service: Service, through: Int) -> Work {
-  while goes_on(service, through) and not service.core.has_finished(:background) { service.tick() }
+  claim is_work_of(service, result) and overlap_through(old service, through) == service
+  claim every last: Int {
+    if last >= through {
+      overlap_through(service, last) == overlap_through(old service, last)
+    }
+  }
+
+  claim every last: Int {
+    if last >= through { run_through(service, last) == run_through(old service, last) }
+  }
+
+  while goes_on(service, through) and not service.core.has_finished(:background) {
+    invariant every last: Int {
+      if last >= through {
+        overlap_through(service, last) == overlap_through(old service, last)
+      }
+    }
+
+    invariant every last: Int {
+      if last >= through { run_through(service, last) == run_through(old service, last) }
+    }
+
+    service.tick()
+  }
 
   Work { issued: service.core.jobs[1].counters.issued, cycles: service.core.cycles() }
 }
@@ -143,15 +183,17 @@ fn Workload.finish(self, edit service: Service) -> Outcome {
   proved require service.arrivals == @arrivals
   claim result.has_answer_of((old service).handler().program)
   claim service.has_ended() or service.core.cycles() >= @max_cycles
+  claim @reports_on(old service, result)
 
-  // Every request that arrives after the warm-up is ranked, whether or not it was served.
-  claim result.served == service.replies.size
-    and result.latencies.are_of(@measured_latencies(service), @arrivals.count_after(@warmup))
+  while goes_on(service, @max_cycles) {
+    invariant run_through(service, @max_cycles) == run_through(old service, @max_cycles)
 
-  while goes_on(service, @max_cycles) { service.tick() }
+    service.tick()
+  }
 
   measured = @arrivals.count_after(@warmup)
   first = min(@arrivals.cycles.size - measured, service.replies.size)
+  proof service_rules.measured_are_last(service, @warmup, first, service.replies.size)
   Outcome {
     served: service.replies.size,
     latencies: latency.rank(service.replies[first..].map(reply => reply.latency), measured),
@@ -160,8 +202,53 @@ fn Workload.finish(self, edit service: Service) -> Outcome {
   }
 }
 
-spec fn Workload.measured_latencies(self, service: Service) -> [Int] {
-  range_list(0, service.replies.size)
-    .filter(n => service.arrivals.cycles[n] > @warmup)
-    .map(n => service.replies[n].latency)
+// Whether it's the outcome of the trial that starts so. Every request that arrives after the
+// warm-up is ranked, whether or not it was served, and nothing else depends on the warm-up.
+spec fn Workload.reports_on(self, start: Service?, outcome: Outcome) -> Bool {
+  first = start else return false
+  end = run_through(first, @max_cycles) else return false
+  measured = @arrivals.cycles.count(arrival => arrival > @warmup)
+  end.arrivals == @arrivals
+    and outcome.served == end.replies.size
+    and outcome.answer == end.replies.last()?.answer
+    and outcome.status == end.core.status(:urgent)
+    and outcome.latencies.are_of(latencies_after(end, @warmup, end.replies.size), measured)
+}
+
+// Whether the setting has what the background job did after the warm-up. Its time alone is from
+// where it would have done the warm-up's work to where it would have done it all.
+spec fn Workload.compares_same_work(self, setting: Setting) -> Bool {
+  Setting { config, cycles, background, .. } = setting
+  any warm: Work, whole: Work, from: Int, to: Int {
+    @has_works(config, warm, whole)
+      and @takes_alone(config, warm, from)
+      and @takes_alone(config, whole, to)
+      and cycles == whole.cycles - warm.cycles
+      and background.issued == whole.issued - warm.issued
+      and background.cycles_alone
+        == if background.issued > 0 { max(to - from, 1) } else { to - from }
+  }
+}
+
+// With no warm-up, that's its time alone from cycle 1.
+spec fn Workload.is_timed_from_the_start(self, setting: Setting) -> Bool {
+  Setting { config, cycles, background, .. } = setting
+  Share { issued, cycles_alone, .. } = background
+  is_time_alone(config.unshared(), @programs[1], :repeatedly, issued, cycles, cycles_alone)
+}
+
+spec fn Workload.takes_alone(self, config: Config, work: Work, cycles: Int) -> Bool {
+  is_time_alone(config.unshared(), @programs[1], :repeatedly, work.issued, work.cycles, cycles)
+}
+
+// Whether they're the background job's work in the warm-up and in the whole trial.
+spec fn Workload.has_works(self, config: Config, warm: Work, whole: Work) -> Bool {
+  start = start_together(config, @programs, @arrivals) else return false
+  warmed = overlap_through(start, @warmup) else return false
+  end = overlap_through(start, @max_cycles) else return false
+  is_work_of(warmed, warm) and is_work_of(end, whole)
+}
+
+spec fn is_work_of(service: Service, work: Work) -> Bool {
+  work.issued == service.core.jobs[1].counters.issued and work.cycles == service.core.cycles()
 }
