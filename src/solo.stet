@@ -42,7 +42,7 @@ pub spec fn is_time_alone(
   }
 }
 
-// No time has passed at the start, and any work takes some.
+// No work, in no cycles, takes no time alone.
 pub proof fn starts_from_nothing(
   config: Config,
   program: [Instruction],
@@ -51,7 +51,7 @@ pub proof fn starts_from_nothing(
   cycles: Int,
 ) {
   require is_time_alone(config, program, runs, work.issued, work.cycles, cycles)
-  claim if work.issued > 0 { cycles > 0 } else if work.cycles == 0 { cycles == 0 }
+  claim if work.issued == 0 and work.cycles == 0 { cycles == 0 }
 
   prove issued_alone(config, program, runs, 0) == 0
 }

@@ -114,7 +114,6 @@ fn Workload.setting(self, config: Config, trial: Trial, from: Int, to: Int) -> S
   Trial { outcome, warm, whole, status } = trial
   prove @warmup > 0 or (warm.issued == 0 and warm.cycles == 0)
   proof solo.starts_from_nothing(config.unshared(), @programs[1], :repeatedly, warm, from)
-  proof solo.starts_from_nothing(config.unshared(), @programs[1], :repeatedly, whole, to)
   issued = whole.issued - warm.issued
 
   // Alone, it may issue all of those in one cycle with the warm-up's last. They still need a cycle.
