@@ -58,6 +58,30 @@ behind it. Priority brings the median within the target, but not the p99. Four e
 and more mostly costs the scan, since they stay reserved between requests. A request that was cut off
 by `--cycles` or a fault ranks last, and a figure that falls on one shows `-`.
 
+### Leaving out a warm-up
+That `worst` of 226 comes from the first requests, which find the cache cold. `--warmup N` runs the
+same trials, but ranks only the requests that arrive after cycle N, and measures the background job's
+slowdown from cycle N + 1 on. `served`, `answer`, faults and `--cycles` still cover the whole trial.
+
+    tmp/smt serve jobs/handler.s jobs/scan.s jobs/arrivals.txt --target 100 --warmup 5000
+
+Here are the same rows:
+
+    Warm-up: through cycle 5,000. Requests after it: 984
+
+    policy          reserved  served  median  p99  worst  background      answer
+    alone                  -   1,000      15   49     56           -  1602573824
+    turns                  0   1,000     149  484    620       1.00x  1602573824
+    turns                  4   1,000      15   55     65       1.12x  1602573824
+    turns                 28   1,000      15   49     56       4.24x  1602573824
+    fewest-waiting         0   1,000      50  232    259       1.00x  1602573824
+    priority               0   1,000      50  232    259       1.00x  1602573824
+
+    Best: turns, reserved 4
+
+It matters more in a short file, whose p99 is its worst. With only the first 99 arrivals, no setting
+meets the target. With this warm-up, four reserved entries do.
+
 ## The core
 The threads share a queue of 32 entries and 4 issue slots. In each cycle:
 
@@ -157,7 +181,7 @@ interpreted.
 - A slowdown compares the same work. The job alone runs the same instructions in the same order, on
   the same hardware with the whole queue. Its time is when it has issued as many as it did in the
   overlap, plus any stall that follows before the overlap's end. Reading that count and the
-  overlap's length from the right trial is only tested.
+  overlap's length from the right trial is only tested, in `run` and `compare`.
 
 **Serving requests:**
 
@@ -167,12 +191,17 @@ interpreted.
   finished. That it's held no longer than that is only tested.
 - A served request has the same answer under every setting as it has alone. A row's answer is that of
   the last request that it served.
-- A row's median, p99 and worst are the least latencies that 50%, 99% and all of the file's requests
-  were served within, or `-` if too few were served.
+- A warm-up never changes when a request starts or finishes, or its answer. Each row reports on the
+  trial that runs without one.
+- Every row ranks just the requests that arrive after the warm-up. Its median, p99 and worst are the
+  least latencies that 50%, 99% and all of those were served within, or `-` if too few were served.
+- A row's slowdown covers just the background job's cycles and instructions after the warm-up. Its
+  time alone is that of the whole trial's work less that of the warm-up's, and at least one cycle if
+  it issued anything. That the difference is never negative then is checked at run time.
 - The best setting served every request, had no fault and has a p99 within the target. No other such
   setting slows the background job less, ties go as NOTES.md says, and it's "none" only if none
-  qualifies. That's proved of the rows' figures. Putting each trial's figures and faults in its row
-  is only tested.
+  qualifies. That's proved of the rows' figures. Putting the background job's fault in its row, and
+  printing the rows, are only tested.
 
 "Can't panic" leaves out counts that no run could reach: 2^54 cycles, 2^61 misses and stores, a
 counter of 2^63, and a program of 2^32 instructions. Those are checked at run time.
@@ -202,10 +231,10 @@ by cycle on random programs, with a plain core that searches its queue (src/plai
 assembler, the cutoff, the exit codes and the reports' arithmetic and text are tested by examples.
 
 `serve`'s rows are compared with those of a plain service on that plain core, on random programs,
-arrivals and cores (src/service.tests, src/workload.tests). That covers when each job starts again,
-what carries over, when a trial ends and the background job's counts. Reading the arrivals and
-choosing the settings to try are tested by examples. `serve`'s own sums and indexes are checked at run
-time.
+arrivals, cores and warm-ups (src/service.tests, src/workload.tests). That covers when each job starts
+again, what carries over, when a trial ends and the background job's counts. Reading the arrivals,
+choosing the settings to try and refusing a bad `--warmup` are tested by examples. `serve`'s own sums
+and indexes are checked at run time.
 
 The sums and indexes of the rest of the replay are checked at run time, as is that it takes no more
 from the queue than is there. So are those of the code that plans a hot loop. That a whole run ends

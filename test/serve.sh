@@ -4,11 +4,24 @@ set -e
 here=$(dirname "$0")
 jobs=$here/../jobs
 
-# README.md shows rows of this report.
-"$PROGRAM" serve "$jobs/handler.s" "$jobs/scan.s" "$jobs/arrivals.txt" --target 100 > out
-sed -n '/^    policy .* served/,/^    Best/s/^    //p' "$here/../README.md" > shown
-grep -q '^Best' shown
-if grep -vxFf out shown; then echo "README.md has those rows wrong"; exit 1; fi
+# Takes a heading of README.md, whose section shows rows of a report, and then serve's options.
+expect_rows_shown() {
+  sed -n "/^#* $1/,/^    Best/s/^    //p" "$here/../README.md" | grep -v '^tmp/smt' > shown
+  shift
+  "$PROGRAM" serve "$jobs/handler.s" "$jobs/scan.s" "$jobs/arrivals.txt" "$@" > out
+  grep -q '^Best' shown
+  if grep -vxFf out shown; then echo "README.md has those rows wrong"; exit 1; fi
+}
+
+expect_rows_shown "Serving requests" --target 100
+expect_rows_shown "Leaving out a warm-up" --target 100 --warmup 5000
+
+# It also says what a warm-up does for the first 99.
+head -n 99 "$jobs/arrivals.txt" > arrivals
+"$PROGRAM" serve "$jobs/handler.s" "$jobs/scan.s" arrivals --target 100 > out
+grep -qx 'Best: none' out
+"$PROGRAM" serve "$jobs/handler.s" "$jobs/scan.s" arrivals --target 100 --warmup 5000 > out
+grep -qx 'Best: fewest-waiting, reserved 4' out
 
 for lap in 0 1 2 3 4 5 6 7 8 9; do
   awk -v lap=$lap '{ print $1 + lap * 500000 }' "$jobs/arrivals.txt"
@@ -22,3 +35,8 @@ for background in scan.s transcode.s; do
 done
 
 STET_CORES=1 "$PROGRAM" serve "$jobs/handler.s" "$jobs/transcode.s" arrivals | diff out -
+
+# Half of them in a warm-up are served all the same.
+"$PROGRAM" serve "$jobs/handler.s" "$jobs/scan.s" arrivals --warmup 2500000 > out
+grep -qx 'Warm-up: through cycle 2,500,000. Requests after it: 5,000' out
+[ "$(grep -cE " 10,000 .* $answer\$" out)" = 19 ] || { cat out; exit 1; }
