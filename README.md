@@ -149,18 +149,20 @@ transcoder, on four shared cores (test/load.sh):
 `serve` emulates every cycle of every row, so a lull between requests takes its time too.
 
 ## What's proved
+These rules are about what the emulator works out. Reading the options, and turning its results into
+the printed reports, are only tested. So is most of a replay's timing, as the next section says.
+
 **Answers,** for every command:
 
-- Any two runs of a program that stop, after as many restarts, have the same answer, registers and
-  memory, whether it ran alone or beside another, under any policy and limits. That includes a
-  replay's one execution, both where it's interpreted and where a hot loop runs in vectors. So
-  "answer together" and "answer alone", which a replay prints from that execution, are both the
-  Core's answer.
-- Executing an instruction can't panic, in any of those three ways. Nor can decoding any bytes.
+- A program that stops has the same answer, registers and memory, alone or beside another, under any
+  policy and limits. If it's restarted, so does each of its later runs.
+- A replay's one execution ends with the same answer as the Core's, even where a hot loop runs in
+  vectors. A replay prints that as both "answer together" and "answer alone", so those two rows
+  aren't a check on each other.
+- Executing an instruction can't panic, on the Core or in a replay. Nor can decoding any bytes.
 
-How a hot loop's vector work is planned isn't proved. Each plan is checked before it's used, and so
-are its counters in each batch, and the proof rests on those checks. A loop that fails one is
-interpreted.
+A hot loop's vector plan is checked at run time, and so are its counters in each batch. The proof
+rests on those checks, and a loop that fails one is interpreted.
 
 **Each cycle,** on the Core and wherever a replay works one out:
 
@@ -169,19 +171,19 @@ interpreted.
 - A thread never holds queue entries that are reserved for the other, it always has room to fill its
   own reservation, and the queue has room for all that's fetched.
 - No cycle issues more instructions than there are slots.
-- A replay's saved state gives back the same backlogs, the same next turn or tie, and any fetch that
-  was under way. So these rules also hold from one step to the next. A step that's looked up is one
-  that was filed for the same state, token and returning misses.
+- These rules also hold from one step of a replay to the next, since a saved state keeps the
+  backlogs, the next turn or tie, and any fetch that's under way. A step is only reused for the same
+  state, the same piece of trace and the same returning misses.
 
-**On the Core alone,** which runs `timeline`, `serve` and any trial whose replay gave up:
+**Only on the Core,** which runs `timeline`, `serve` and any trial whose replay gave up:
 
 - No instruction issues before the last write to each register that it reads is done, or before any
-  earlier miss or store in its cache slot. It leaves the queue in just the cycle that it booked.
-- Every booking fits in the calendar, and a cycle can't panic.
+  earlier miss or store in its cache slot is done. It holds its queue entry until it issues.
+- A cycle can't panic, however long the queue's instructions wait.
 - A slowdown compares the same work. The job alone runs the same instructions in the same order, on
-  the same hardware with the whole queue. Its time is when it has issued as many as it did in the
-  overlap, plus any stall that follows before the overlap's end. Reading that count and the
-  overlap's length from the right trial is only tested, in `run` and `compare`.
+  the same hardware with the whole queue. Its time alone is how long it takes to issue as many as it
+  did while both ran. If it then stalls, that counts too, but only up to the time that both ran. In
+  `run` and `compare`, taking that count and that time from the right trial is only tested.
 
 **Serving requests:**
 
@@ -195,13 +197,16 @@ interpreted.
   trial that runs without one.
 - Every row ranks just the requests that arrive after the warm-up. Its median, p99 and worst are the
   least latencies that 50%, 99% and all of those were served within, or `-` if too few were served.
-- A row's slowdown covers just the background job's cycles and instructions after the warm-up. Its
-  time alone is that of the whole trial's work less that of the warm-up's, and at least one cycle if
-  it issued anything. That the difference is never negative then is checked at run time.
+- A row's slowdown counts just the background job's cycles and instructions after the warm-up. Its
+  time alone is that for the whole trial's work less that for the warm-up's. If it issued anything,
+  that's at least one cycle, which is checked at run time.
 - The best setting served every request, had no fault and has a p99 within the target. No other such
   setting slows the background job less, ties go as NOTES.md says, and it's "none" only if none
-  qualifies. That's proved of the rows' figures. Putting the background job's fault in its row, and
-  printing the rows, are only tested.
+  qualifies. Noticing that the background job faulted is only tested.
+
+Nothing is proved of how near a row's slowdown is to the job's usual one. Its time alone can gain or
+lose a whole stall, so a warm-up that leaves only a few hundred cycles can make it meaningless, and
+`--target` still goes by it. The sample shows 0.09x if just its last request is measured.
 
 "Can't panic" leaves out counts that no run could reach: 2^54 cycles, 2^61 misses and stores, a
 counter of 2^63, and a program of 2^32 instructions. Those are checked at run time.
