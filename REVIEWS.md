@@ -42,3 +42,42 @@ Each of these follows NOTES.md, but could mislead a user. The likeliest to do so
 4. **`compare` says nothing of a fault that comes after the other job's end.** Make the scan's `halt`
    a `div r1, r1, r0`. Beside jobs/handler.s, `run` reports the fault and exits with 1, and `compare`
    exits with 0. Is that wanted?
+
+## 2027-01-07, of d7d1c1d
+**No bug found.** The code is the same as in the review above, so I looked where that one didn't.
+
+### What I tried
+- Long replays, of which it had only four. I built a copy that runs every trial on the Core, and
+  compared whole reports and exit codes of `run` and `compare` with it, on 1 to 8 threads. All
+  matched. That checks a replay against the Core, and not the Core against the rules.
+  - 8,400 random pairs of jobs, cut off after 15,000 to 60 million cycles. They had several phases,
+    nested loops whose counts straddle a replay's groups and batches, early exits, rare branches,
+    pointer chasing and bursts of up to 270 accesses.
+  - 20,000 pairs of byte programs, with jumps up to 2^32 - 1, both rB and N, and flipped bits.
+  - One `run` of 4.4 billion cycles, whose counts pass 2^32.
+- Whether a replay can be much slower than the Core. The four worst of those pairs took at most 0.7 s
+  longer, at 1, 4 and 16 million cycles.
+- `serve` with 10 million requests, spread out or all in cycle 1. That took 8 to 14 s, and up to 1 GB.
+  On the sample, trying reservations between the usual ones saved the scan at most 0.02x.
+- `assemble` onto its source by `..`, a trailing slash or /dev/stdout, and onto a folder or a dangling
+  link. One pipe as both jobs, `-`, a closed output, a file name that isn't UTF-8, files in the wrong
+  order, lone CRs, odd numbers in assembly and options, and a `timeline` at its jobs' last cycle.
+- The README's tables for `compare` and `serve` match what the program prints.
+
+### For the owner to decide
+Both follow NOTES.md. The four questions above are still open.
+
+1. **`compare` doesn't say how little of the jobs its chart covers.** It prints neither the cycles in
+   which both ran, nor that `--cycles` cut them off. `run` shows both.
+
+       smt compare jobs/handler.s jobs/scan.s
+
+   The handler ends after 215 cycles, so every row shows 1.00x for it, as if the scan were harmless.
+   Under `turns 0`, `serve` shows the same pair's median going from 15 to 149. Likewise
+   `smt compare jobs/requests.s jobs/scan.s --cycles 10000` only sees the scan fill its log. It shows
+   1.44x in each `turns` row, where the whole chart goes from 10.90x to 1.04x, and exits with 0.
+   Should the chart give those cycles, or flag a cutoff?
+2. **`assemble` with its two files swapped destroys the assembly.** After
+   `smt assemble scan.s -o scan.smt`, the slip `smt assemble scan.smt -o scan.s` replaces scan.s with
+   the bytes, prints nothing and exits with 0. No command turns them back into text. Its help calls
+   SOURCE "the assembly text". Should it refuse a source that's already a byte program?
