@@ -1,6 +1,6 @@
 // These tests run the real main on a simulated machine.
 import random
-import server/scenarios { CommandResult, read_file_bytes, run_command, write_file }
+import server/scenarios { CommandResult, read_file, read_file_bytes, run_command, write_file }
 import ./arbiter { Policy }
 import ./samples { random_program }
 
@@ -129,6 +129,18 @@ test "assemble doesn't overwrite its source, or save a program with a mistake" w
     write_file("x", "jump y")
     expect run_command("assemble x -o x.smt") == refusal("x: line 1: there's no label 'y'")
     expect read_file_bytes("x.smt") is none
+  })
+}
+
+test "assemble refuses its two files swapped, and changes neither" with scenarios {
+  with_tool(() => {
+    source = "add r1, r1, 1\nhalt r1\n"
+    write_file("u.s", source)
+    expect run_command("assemble u.s -o u.smt") == CommandResult {}
+    bytes = read_file_bytes("u.smt")
+
+    expect run_command("assemble u.smt -o u.s") == refusal("u.smt: it's already a byte program")
+    expect read_file("u.s") == source and read_file_bytes("u.smt") == bytes
   })
 }
 
