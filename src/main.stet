@@ -14,6 +14,10 @@ import ./thread { Thread }
 import ./timeline
 import ./workload { Workload }
 
+// The only file that's ever written is one that text has been assembled for.
+claim never uses files except [files.read, io.save_or_print]
+claim before io.save_or_print(_, _) { assembler.assemble returned _ }
+
 const exit_job_faulted: u8 = 1
 const exit_refused: u8 = 2
 
@@ -96,6 +100,8 @@ fn draw_timeline(jobs: Jobs, config: Config, window: Window) -> u8 {
 }
 
 fn assemble(source: cli.File, out: Path) -> u8 {
+  claim if fails Refusal(_) { io.save_or_print never called }
+
   if io.is_same_file(source.path(), out) { fail bad_file(source, "--out would overwrite it") }
   bytes = bytecode.encode(load(source))
   io.save_or_print(out, add => add(bytes))
