@@ -24,6 +24,7 @@
 11. A served request has the same answer under every setting as it has alone.
 12. A warm-up never changes when a request starts or finishes, or its answer.
 13. Every row ranks the same requests: just those that arrive after the warm-up.
+14. `assemble` changes no file when it refuses.
 
 ## Other rules
 - A job finishes in the cycle in which the last of its instructions issues.
@@ -48,7 +49,8 @@
 - The queue has 1 to 256 entries, each width is 1 to 16, and a miss adds 0 to 1,000 cycles.
 - In assembly, a decimal number may be negative, down to -2^31, and wraps.
 - In a byte program, an arithmetic instruction may have both rB and N. Its operand is their sum.
-- `assemble` refuses to overwrite its source.
+- `assemble` refuses to overwrite its source. It also refuses a source that's already a byte program,
+  even a damaged one. It replaces any other output without asking.
 - A message about a mistake in assembly quotes at most 60 bytes of the word.
 
 ## Other rules of `serve`

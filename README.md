@@ -14,8 +14,8 @@ limits let a background job slow an urgent one.
 
 `compare` charts each job's slowdown against running alone, `run` reports on one setting in detail,
 `timeline` draws the issue slots and the queue, cycle by cycle, and `serve` measures the latency of
-requests. Each takes the urgent job first, as a byte program or as assembly, and has a `--help`. The
-exit code is 1 if a job faulted, and 2 for a bad file or option.
+requests. Each takes the urgent job first, as a byte program or as assembly, and has a `--help`.
+`assemble` takes only assembly. The exit code is 1 if a job faulted, and 2 for a bad file or option.
 
 Here are some rows of the first chart:
 
@@ -207,6 +207,9 @@ rests on those checks, and a loop that fails one is interpreted.
 Nothing is proved of how near a row's slowdown is to the job's usual one. Its time alone can gain or
 lose a whole stall, so a warm-up that leaves only a few hundred cycles can make it meaningless, and
 `--target` still goes by it. The sample shows 0.09x if just its last request is measured.
+
+**Files:** the program writes a file only after it has assembled some text, and `assemble` writes
+none when it refuses. Which bytes it writes is only tested.
 
 "Can't panic" leaves out counts that no run could reach: 2^54 cycles, 2^61 misses and stores, a
 counter of 2^63, and a program of 2^32 instructions. Those are checked at run time.

@@ -29,6 +29,10 @@ fn load(file: cli.File) -> List<Instruction> {
     return bytecode.decode(bytes) catch damage { fail bad_file(file, "{damage}") }
   }
 
+  assemble_text(file, bytes)
+}
+
+fn assemble_text(file: cli.File, bytes: [u8]) -> List<Instruction> {
   source = bytes.utf8() else fail bad_file(file, "it's neither a byte program nor UTF-8 text")
   assembler.assemble(source) catch mistake { fail bad_file(file, "{mistake}") }
 }
@@ -103,8 +107,11 @@ fn assemble(source: cli.File, out: Path) -> u8 {
   claim if fails Refusal(_) { io.save_or_print never called }
 
   if io.is_same_file(source.path(), out) { fail bad_file(source, "--out would overwrite it") }
-  bytes = bytecode.encode(load(source))
-  io.save_or_print(out, add => add(bytes))
+  bytes = io.reader(source.path()).read_all()
+  if bytes.starts_with(bytecode.magic) { fail bad_file(source, "it's already a byte program") }
+
+  encoded = bytecode.encode(assemble_text(source, bytes))
+  io.save_or_print(out, add => add(encoded))
   0
 }
 
