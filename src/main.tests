@@ -665,3 +665,42 @@ test "a fault in the warm-up still rules a setting out" with scenarios {
     expect result.exit_code == 1 and words_of(result).ends_with("turns 0 2 3 3 3 - 2 Best: none")
   })
 }
+
+test "a slowdown over too few cycles isn't shown, and leaves the best unknown" with scenarios {
+  // This penalty needs 300 cycles. Two of the trials end in cycle 1,302, and the other in 1,304.
+  short = """
+    Core: fetch width 4, issue width 4, queue 32, miss penalty 10
+    Requests: 3. Reserved for the background job: 0
+    Warm-up: through cycle 1,003. Requests after it: 2
+
+    policy          reserved  served  median  p99  worst  background  answer
+    alone                  -       3       3    6      6           -       3
+    turns                  0       3       3    6      6           -       3  too short to measure
+    fewest-waiting         0       3       4    8      8       1.01x       3
+    priority               0       3       3    6      6           -       3  too short to measure
+
+    Best: unknown
+
+    """
+  enough = """
+    Core: fetch width 4, issue width 4, queue 32, miss penalty 10
+    Requests: 3. Reserved for the background job: 0
+    Warm-up: through cycle 1,002. Requests after it: 2
+
+    policy          reserved  served  median  p99  worst  background  answer
+    alone                  -       3       3    6      6           -       3
+    turns                  0       3       3    6      6       1.01x       3
+    fewest-waiting         0       3       4    8      8       1.01x       3
+    priority               0       3       3    6      6       1.01x       3
+
+    Best: fewest-waiting, reserved 0
+
+    """
+  options = "--reserve-urgent 0 --miss-penalty 10 --target 100"
+  with_tool(() => {
+    expect run_serve(counter, spinner, "5 1297 1297", "{options} --warmup 1003")
+      == CommandResult { stdout: short }
+    expect run_serve(counter, spinner, "5 1297 1297", "{options} --warmup 1002")
+      == CommandResult { stdout: enough }
+  })
+}

@@ -23,6 +23,12 @@ grep -qx 'Best: none' out
 "$PROGRAM" serve "$jobs/handler.s" "$jobs/scan.s" arrivals --target 100 --warmup 5000 > out
 grep -qx 'Best: fewest-waiting, reserved 4' out
 
+# The last two requests are over too soon to give a slowdown.
+"$PROGRAM" serve "$jobs/handler.s" "$jobs/scan.s" "$jobs/arrivals.txt" --target 100 \
+  --warmup 472372 > out
+[ "$(grep -cE ' - +[0-9]+  too short to measure$' out)" = 18 ] || { cat out; exit 1; }
+grep -qx 'Best: unknown' out
+
 for lap in 0 1 2 3 4 5 6 7 8 9; do
   awk -v lap=$lap '{ print $1 + lap * 500000 }' "$jobs/arrivals.txt"
 done > arrivals
