@@ -8,6 +8,11 @@ spec fn is_candidate(setting: Setting, requests: Int, target: Int) -> Bool {
   outcome.served == requests and not has_fault and p99 <= target
 }
 
+// Whether a warm-up left the setting's slowdown too few cycles to go by.
+spec fn is_noise(sweep: Sweep, setting: Setting) -> Bool {
+  sweep.warmup > 0 and setting.cycles < 10 * setting.config.miss_penalty + 200
+}
+
 // Whether the first slows the background job no more than the second does.
 spec fn is_as_gentle(a: Setting, b: Setting) -> Bool {
   b.background.issued == 0
@@ -35,6 +40,13 @@ pub fn best(sweep: Sweep, target: Int) -> Int? {
   claim every at, setting in sweep.settings {
     if is_candidate(setting, sweep.requests, target) {
       result is some(chosen) and beats(sweep.settings, chosen, at)
+    }
+  }
+
+  // The best is never chosen by noise, whether that's its own slowdown or a rival's.
+  claim every setting in sweep.settings {
+    if result is some(_) and is_candidate(setting, sweep.requests, target) {
+      not is_noise(sweep, setting)
     }
   }
 

@@ -1,0 +1,58 @@
+// These tests read back the reports that are printed for random jobs.
+import random
+import ./arbiter { Policy }
+import ./samples { arriving, random_arrivals, random_config, random_handler }
+import ./workload { Workload }
+
+// Two or more spaces part the cells of a table's line.
+fn cells_of(line: Str) -> List<Text> {
+  line.split_text("  ").map(cell => "{cell.trim()}").filter(cell => not cell.is_empty())
+}
+
+data ServedRow { slowdown: Text, remarks: List<Text> }
+
+// The first row is `alone`.
+fn served_rows(report: Str) -> List<ServedRow> {
+  report.split_text("\n\n").list()[1].lines()[1..].map(line => {
+    cells = cells_of(line)
+    remarks = cells[8..].flat_map(cell => cell.split_text(", ").map(remark => "{remark}"))
+    ServedRow { slowdown: cells[6], remarks }
+  })
+}
+
+// The last request, and often the cutoff, come about as long after the warm-up as a slowdown needs.
+fn random_workload(seed: Int) -> Workload {
+  var rng = random.new(u64(seed))
+  config = random_config(edit rng, :turns)
+  warmup = rng.below(3) * rng.below(100)
+  enough = warmup + 10 * config.miss_penalty + 200
+  last = enough - rng.below(30)
+  earlier = random_arrivals(edit rng).cycles.filter(at => at <= last).map(at => "{at} ")
+  Workload {
+    programs: [random_handler(edit rng), random_handler(edit rng)],
+    arrivals: arriving("{earlier.join("")}{last}"),
+    configs: Policy.all.map(policy => Config { ..config, policy }),
+    max_cycles: [warmup + 1 + rng.below(200), enough - 2 + rng.below(5), 5000][rng.below(3)],
+    warmup,
+  }
+}
+
+test "a row is too short just if a warm-up leaves it too few cycles, and then has no slowdown" {
+  set_time_limit(120s)
+  var margins = Set<Int>()
+  for seed in 0..300 {
+    workload = random_workload(seed)
+    sweep = workload.serve()
+    rows = served_rows(sweep_text(workload.configs[0], sweep, none))
+    expect not rows[0].remarks.has("too short to measure")
+    for at, setting in sweep.settings {
+      margin = setting.cycles - 10 * setting.config.miss_penalty - 200
+      is_too_short = workload.warmup > 0 and margin < 0
+      expect rows[1 + at].remarks.has("too short to measure") == is_too_short
+      expect (rows[1 + at].slowdown == "-") == (is_too_short or setting.background.issued == 0)
+      if workload.warmup > 0 { margins.add(margin) }
+    }
+  }
+
+  expect margins.has(-1) and margins.has(0)
+}
