@@ -1,12 +1,7 @@
 # Notes
 
 ## Open questions
-- **What is the background job's time alone after a warm-up?** The ticket doesn't say. It's the time
-  alone for the whole trial's work, less that for the warm-up's, so it covers the same instructions,
-  as warm. A stall at the warm-up's end goes to the warm-up, as one at a trial's end goes to the
-  trial. That can sway the figure if little more than one stall is measured. If the job issued
-  something and the difference is 0, it counts as 1: alone, that work shares a cycle with the
-  warm-up's last.
+None.
 
 ## Rules that must always hold
 1. A program computes the same answer beside another as it does alone.
@@ -25,6 +20,7 @@
 12. A warm-up never changes when a request starts or finishes, or its answer.
 13. Every row ranks the same requests: just those that arrive after the warm-up.
 14. `assemble` changes no file when it refuses.
+15. A best setting is never named from a slowdown that's too short to measure.
 
 ## Other rules
 - A job finishes in the cycle in which the last of its instructions issues.
@@ -78,7 +74,12 @@
 - The background job's slowdown covers the trial from cycle N + 1 on, until its end or until the job
   finishes by a fault. It's "-" if the job issued nothing in those cycles. Alone it repeats too, and
   waiting to start again is a stall.
+- After a warm-up, its time alone is that for the whole trial's work, less that for the warm-up's. A
+  stall at the warm-up's end goes to the warm-up, as one at a trial's end goes to the trial. If the
+  job issued something and the difference is 0, it counts as 1.
+- Whether a row is too short goes by the cycles that its own slowdown covers, so a fault or `--cycles`
+  can make it so, and so can covering none. The row `alone` is never too short.
 - A setting qualifies for `--target` if it served every request in the file, neither job faulted, and
   its p99 is at most the target. The best has the least exact slowdown, with "-" as the greatest, then
-  the lower p99, then the earlier row. "Best: none" isn't an error.
+  the lower p99, then the earlier row. "Best: none" and "Best: unknown" aren't errors.
 - Counts of requests have commas, as in "Requests: 10,000".

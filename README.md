@@ -82,6 +82,11 @@ Here are the same rows:
 It matters more in a short file, whose p99 is its worst. With only the first 99 arrivals, no setting
 meets the target. With this warm-up, four reserved entries do.
 
+A slowdown needs enough cycles after the warm-up: ten times the miss penalty, plus 200, which is 2,200
+by default. A row whose slowdown covers fewer shows `-` for `background`, and has the remark `too short
+to measure`. If such a setting qualifies for `--target`, the report ends with `Best: unknown`. There's
+no such limit without a warm-up.
+
 ## The core
 The threads share a queue of 32 entries and 4 issue slots. In each cycle:
 
@@ -203,10 +208,10 @@ rests on those checks, and a loop that fails one is interpreted.
 - The best setting served every request, had no fault and has a p99 within the target. No other such
   setting slows the background job less, ties go as NOTES.md says, and it's "none" only if none
   qualifies. Noticing that the background job faulted is only tested.
+- The best is "unknown" just when a qualifying setting is too short to measure.
 
 Nothing is proved of how near a row's slowdown is to the job's usual one. Its time alone can gain or
-lose a whole stall, so a warm-up that leaves only a few hundred cycles can make it meaningless, and
-`--target` still goes by it. The sample shows 0.09x if just its last request is measured.
+lose a whole stall, so a figure that covers few cycles is rough, even if it isn't too short to show.
 
 **Files:** the program writes a file only after it has assembled some text, and `assemble` writes
 none when it refuses. Which bytes it writes is only tested.

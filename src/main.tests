@@ -616,7 +616,7 @@ test "a request that faults in the warm-up leaves no figures" with scenarios {
 
     policy  reserved  served  median  p99  worst  background  answer
     alone          -       3       -    -      -           -       3
-    turns          0       3       -    -      -           -       3
+    turns          0       3       -    -      -           -       3  too short to measure
 
     Best: none
 
@@ -662,7 +662,8 @@ test "a fault in the warm-up still rules a setting out" with scenarios {
   with_tool(() => {
     options = "--policy turns --reserve-urgent 0 --target 100 --warmup 50"
     result = run_serve(counter, "div r1, r1, 0", "1 60", options)
-    expect result.exit_code == 1 and words_of(result).ends_with("turns 0 2 3 3 3 - 2 Best: none")
+    expect result.exit_code == 1
+      and words_of(result).ends_with("turns 0 2 3 3 3 - 2 too short to measure Best: none")
   })
 }
 

@@ -63,8 +63,10 @@ pub fn sweep_text(config: Config, sweep: Sweep, max_p99: Int?) -> Text {
 
   for setting in sweep.settings {
     (policy, reserved) = (setting.config.policy, setting.config.limits.reserved[0])
-    slowdown = share_slowdown(setting.background, setting.cycles)
-    rows.push(outcome_row(policy.title, "{reserved}", setting.outcome, slowdown))
+    is_too_short = sweep.is_too_short(setting)
+    slowdown = if is_too_short { none } else { share_slowdown(setting.background, setting.cycles) }
+    remark = if is_too_short { "too short to measure" } else { "" }
+    rows.push(outcome_row(policy.title, "{reserved}", setting.outcome, slowdown) + [remark])
   }
 
   "{hardware_line(config)}\n"
@@ -82,9 +84,14 @@ fn warmup_line(sweep: Sweep) -> Text {
 }
 
 fn best_text(sweep: Sweep, max_p99: Int) -> Text {
-  at = target.best(sweep, max_p99) else return "none"
-  config = sweep.settings[at].config
-  "{config.policy.title}, reserved {config.limits.reserved[0]}"
+  match target.best(sweep, max_p99) {
+    :setting(at) => {
+      config = sweep.settings[at].config
+      "{config.policy.title}, reserved {config.limits.reserved[0]}"
+    }
+    :no_setting => "none"
+    :unknown => "unknown"
+  }
 }
 
 fn outcome_row(policy: Str, reserved: Str, outcome: Outcome, slowdown: F64?) -> List<Text> {

@@ -1,6 +1,9 @@
 // Finds the setting that meets a latency target at the least cost to the background job.
 import ./workload { Setting, Sweep }
 
+// It's :no_setting if none qualifies, and :unknown if the rows can't be fairly compared.
+pub type Best = setting(at: Int) | no_setting | unknown
+
 spec fn is_candidate(setting: Setting, requests: Int, target: Int) -> Bool {
   Setting { outcome, background, .. } = setting
   p99 = outcome.latencies.p99 else return false
@@ -30,25 +33,28 @@ spec fn beats(settings: [Setting], first: Int, second: Int) -> Bool {
     and (not is_as_gentle(b, a) or own < other or (own == other and first <= second))
 }
 
-// Returns the position of the best setting, or none if no setting qualifies.
-pub fn best(sweep: Sweep, target: Int) -> Int? {
-  claim if result is some(chosen) {
+pub fn best(sweep: Sweep, target: Int) -> Best {
+  claim if result is :setting(chosen) {
     0 <= chosen < sweep.settings.size
       and is_candidate(sweep.settings[chosen], sweep.requests, target)
   }
 
   claim every at, setting in sweep.settings {
-    if is_candidate(setting, sweep.requests, target) {
-      result is some(chosen) and beats(sweep.settings, chosen, at)
+    if is_candidate(setting, sweep.requests, target) and result is not :unknown {
+      result is :setting(chosen) and beats(sweep.settings, chosen, at)
     }
   }
 
   // The best is never chosen by noise, whether that's its own slowdown or a rival's.
-  claim every setting in sweep.settings {
-    if result is some(_) and is_candidate(setting, sweep.requests, target) {
-      not is_noise(sweep, setting)
-    }
+  claim (result is :unknown) == any setting in sweep.settings {
+    is_candidate(setting, sweep.requests, target) and is_noise(sweep, setting)
   }
+
+  is_unknown = sweep.settings.any(setting => {
+    qualifies(setting, sweep.requests, target) and sweep.is_too_short(setting)
+  })
+
+  if is_unknown { return :unknown }
 
   var found: Int? = none
   for at, setting in sweep.settings {
@@ -68,7 +74,7 @@ pub fn best(sweep: Sweep, target: Int) -> Int? {
     found = at
   }
 
-  found
+  if found is some(chosen) { :setting(chosen) } else { :no_setting }
 }
 
 fn qualifies(setting: Setting, requests: Int, target: Int) -> Bool {

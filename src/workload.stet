@@ -58,6 +58,12 @@ pub data Sweep {
   settings: List<Setting>,
 }
 
+// Whether the warm-up left too few cycles for the setting's slowdown to mean anything. A time alone
+// can gain or lose a whole stall at either end.
+pub fn Sweep.is_too_short(self, setting: Setting) -> Bool {
+  @warmup > 0 and setting.cycles < 10 * setting.config.miss_penalty + 200
+}
+
 // A job's status at the end of each trial that it was in.
 pub fn Sweep.statuses(self, job: Thread) -> List<Status> {
   match job {
