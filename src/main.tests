@@ -705,3 +705,28 @@ test "a slowdown over too few cycles isn't shown, and leaves the best unknown" w
       == CommandResult { stdout: enough }
   })
 }
+
+test "rows whose background job faulted say so, and leave the best unknown" with scenarios {
+  // The last setting only slows the background job too much for it to get to its fault.
+  stdout = """
+    Core: fetch width 4, issue width 4, queue 4, miss penalty 200
+    Requests: 3. Reserved for the background job: 0
+
+    policy    reserved  served  median  p99  worst  background  answer
+    alone            -       3       3    3      3           -       3
+    priority         0       3       3    3      3       1.02x       3  background faulted
+    priority         1       3       3    3      3       1.02x       3  background faulted
+    priority         2       3       3    3      3       1.48x       3  background faulted
+    priority         3       3       3    3      3       2.52x       3
+
+    Best: unknown
+
+    """
+  stderr = "smt: the background job faulted at instruction 6: it divided by zero\n"
+  background = "set r2, 60 / top: add r3, r3, 1 / add r4, r4, 1 / add r5, r5, 1 / "
+    + "sub r2, r2, 1 / bne r2, r0, top / div r1, r1, r0"
+  with_tool(() => {
+    expect run_serve(counter, background, "1 50 200", "--queue 4 --policy priority --target 100")
+      == CommandResult { exit_code: 1, stdout, stderr }
+  })
+}
