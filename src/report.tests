@@ -1,6 +1,7 @@
 // These tests read back the reports that are printed for random jobs.
 import random
 import ./arbiter { Policy }
+import ./plain_service { PlainService }
 import ./samples { arriving, random_arrivals, random_config, random_handler }
 import ./workload { Workload }
 
@@ -55,4 +56,28 @@ test "a row is too short just if a warm-up leaves it too few cycles, and then ha
   }
 
   expect margins.has(-1) and margins.has(0)
+}
+
+// The trial of a row that has a background job, on the plain service.
+fn plain_trial(workload: Workload, config: Config) -> PlainService {
+  arrivals = workload.arrivals.cycles.map(at => Int(at))
+  var plain = PlainService(config, workload.programs[0], workload.programs[1], arrivals)
+  while not plain.has_ended() and plain.core.cycle < workload.max_cycles { plain.tick() }
+  plain
+}
+
+test "just the rows whose background job faulted say so, and any of them leaves the best unknown" {
+  set_time_limit(120s)
+  var counts = Set<Int>()
+  for seed in 0..300 {
+    workload = random_workload(seed)
+    report = sweep_text(workload.configs[0], workload.serve(), max_p99: 1000)
+    faults = workload.configs.map(config => plain_trial(workload, config).fault(1) is not none)
+    expect served_rows(report).map(row => row.remarks.has("background faulted")) == [false] + faults
+    if faults.has(true) { expect report.ends_with("\nBest: unknown\n") }
+    counts.add(faults.count(has_fault => has_fault))
+  }
+
+  // It has faulted in no row, in all three and in only some.
+  expect counts.has(0) and counts.has(3) and counts.size > 2
 }

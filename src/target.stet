@@ -50,6 +50,11 @@ pub fn best(sweep: Sweep, target: Int) -> Best {
     is_candidate(setting, sweep.requests, target) and is_noise(sweep, setting)
   }
 
+  // A setting may only have escaped a fault by slowing the background job more than the others did.
+  claim if result is :setting(_) {
+    every setting in sweep.settings { setting.background.status is not :faulted(_, _) }
+  }
+
   is_unknown = sweep.settings.any(setting => {
     qualifies(setting, sweep.requests, target) and sweep.is_too_short(setting)
   })

@@ -88,6 +88,9 @@ pub fn Workload.serve(self) -> Sweep {
     @reports_on(start_together(setting.config, @programs, @arrivals), setting.outcome)
   }
 
+  // Each row has the background job's status at the end of its overlap, which a fault would end.
+  claim every setting in result.settings { @ends_as(setting.config, setting.background.status) }
+
   // The background job's slowdown compares the same work.
   claim every setting in result.settings { @compares_same_work(setting) }
   claim every setting in result.settings { @warmup > 0 or @is_timed_from_the_start(setting) }
@@ -116,6 +119,7 @@ fn Workload.setting(self, config: Config, trial: Trial, from: Int, to: Int) -> S
   proved require @takes_alone(config, trial.warm, from) and @takes_alone(config, trial.whole, to)
   claim result.config == config and result.outcome == trial.outcome and @compares_same_work(result)
   claim @warmup > 0 or @is_timed_from_the_start(result)
+  claim result.background.status == trial.status
 
   Trial { outcome, warm, whole, status } = trial
   prove @warmup > 0 or (warm.issued == 0 and warm.cycles == 0)
@@ -139,7 +143,7 @@ fn Workload.serve_alone(self) -> Outcome {
 fn Workload.serve_together(self, config: Config) -> Trial {
   claim result.outcome.has_answer_of(@programs[0])
   claim @reports_on(start_together(config, @programs, @arrivals), result.outcome)
-  claim @has_works(config, result.warm, result.whole)
+  claim @has_works(config, result.warm, result.whole) and @ends_as(config, result.status)
 
   var service = Service(Core(config, @programs[0], @programs[1]), @arrivals)
   warm = run_overlap(edit service, through: @warmup)
@@ -252,6 +256,13 @@ spec fn Workload.has_works(self, config: Config, warm: Work, whole: Work) -> Boo
   warmed = overlap_through(start, @warmup) else return false
   end = overlap_through(start, @max_cycles) else return false
   is_work_of(warmed, warm) and is_work_of(end, whole)
+}
+
+// Whether it's the background job's status once either job has ended, or the cycles have run out.
+spec fn Workload.ends_as(self, config: Config, status: Status) -> Bool {
+  start = start_together(config, @programs, @arrivals) else return false
+  end = overlap_through(start, @max_cycles) else return false
+  status == end.core.status(:background)
 }
 
 spec fn is_work_of(service: Service, work: Work) -> Bool {
