@@ -20,7 +20,8 @@ None.
 12. A warm-up never changes when a request starts or finishes, or its answer.
 13. Every row ranks the same requests: just those that arrive after the warm-up.
 14. `assemble` changes no file when it refuses.
-15. A best setting is never named from a slowdown that's too short to measure.
+15. A best setting is never named from a slowdown that's too short to measure, or beside a
+    background job that faulted in any row.
 
 ## Other rules
 - A job finishes in the cycle in which the last of its instructions issues.
@@ -61,7 +62,7 @@ None.
 - Registers, memory, the cache, results on their way, turns and ties carry over from run to run.
 - A trial ends when the last request, or one that faults, finishes, or after `--cycles`.
 - A fault ends its job for good, and is reported from any row. As in `compare`, it only counts once
-  the job has finished, so a trial that ends before then has no fault.
+  the job has finished, so a trial that ends before then has no fault, and no remark about one.
 - The row `alone` has the whole core, whatever is reserved. The settings are `compare`'s, narrowed by
   `--policy` and `--reserve-urgent`. Those whose reservations don't fit are left out, and the command
   is refused if none is left.

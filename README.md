@@ -58,6 +58,13 @@ behind it. Priority brings the median within the target, but not the p99. Four e
 and more mostly costs the scan, since they stay reserved between requests. A request that was cut off
 by `--cycles` or a fault ranks last, and a figure that falls on one shows `-`.
 
+A row may have remarks after its answer, joined by commas in this order. They change no exit code.
+
+| Remark | What it means |
+|-|-|
+| `background faulted` | Later requests had no neighbor, so the latencies may look too good. Other rows may only have slowed the job too much to reach its fault, so `--target` prints `Best: unknown`. |
+| `too short to measure` | A warm-up left too few cycles for a slowdown, as the next section says. |
+
 ### Leaving out a warm-up
 That `worst` of 226 comes from the first requests, which find the cache cold. `--warmup N` runs the
 same trials, but ranks only the requests that arrive after cycle N, and measures the background job's
@@ -207,8 +214,9 @@ rests on those checks, and a loop that fails one is interpreted.
   that's at least one cycle, which is checked at run time.
 - The best setting served every request, had no fault and has a p99 within the target. No other such
   setting slows the background job less, ties go as NOTES.md says, and it's "none" only if none
-  qualifies. Noticing that the background job faulted is only tested.
-- The best is "unknown" just when a qualifying setting is too short to measure.
+  qualifies.
+- The best is "unknown" just when the background job faulted in some row's trial, or a qualifying
+  setting is too short to measure.
 
 Nothing is proved of how near a row's slowdown is to the job's usual one. Its time alone can gain or
 lose a whole stall, so a figure that covers few cycles is rough, even if it isn't too short to show.

@@ -497,9 +497,9 @@ test "the requests go on after the background job faults, but no setting is best
 
     policy  reserved  served  median  p99  worst  background  answer
     alone          -       3       3    3      3           -       3
-    turns          0       3       3    3      3       1.25x       3
+    turns          0       3       3    3      3       1.25x       3  background faulted
 
-    Best: none
+    Best: unknown
 
     """
   background = "add r1, r1, 1 / sub r2, r1, 2 / div r3, r1, r2 / halt r0"
@@ -663,7 +663,8 @@ test "a fault in the warm-up still rules a setting out" with scenarios {
     options = "--policy turns --reserve-urgent 0 --target 100 --warmup 50"
     result = run_serve(counter, "div r1, r1, 0", "1 60", options)
     expect result.exit_code == 1
-      and words_of(result).ends_with("turns 0 2 3 3 3 - 2 too short to measure Best: none")
+      and words_of(result)
+        .ends_with("turns 0 2 3 3 3 - 2 background faulted, too short to measure Best: unknown")
   })
 }
 

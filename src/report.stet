@@ -65,8 +65,8 @@ pub fn sweep_text(config: Config, sweep: Sweep, max_p99: Int?) -> Text {
     (policy, reserved) = (setting.config.policy, setting.config.limits.reserved[0])
     is_too_short = sweep.is_too_short(setting)
     slowdown = if is_too_short { none } else { share_slowdown(setting.background, setting.cycles) }
-    remark = if is_too_short { "too short to measure" } else { "" }
-    rows.push(outcome_row(policy.title, "{reserved}", setting.outcome, slowdown) + [remark])
+    remarks = remarks_text(setting.has_background_fault(), is_too_short)
+    rows.push(outcome_row(policy.title, "{reserved}", setting.outcome, slowdown) + [remarks])
   }
 
   "{hardware_line(config)}\n"
@@ -106,6 +106,13 @@ fn outcome_row(policy: Str, reserved: Str, outcome: Outcome, slowdown: F64?) -> 
     factor_text(slowdown),
     outcome.answer.map(answer => "{answer}") else "-",
   ]
+}
+
+fn remarks_text(has_background_fault: Bool, is_too_short: Bool) -> Text {
+  var remarks = List<Text>()
+  if has_background_fault { remarks.push("background faulted") }
+  if is_too_short { remarks.push("too short to measure") }
+  remarks.join(", ")
 }
 
 fn latency_text(latency: Int?) -> Text { latency.map(cycles => cycles.with_commas()) else "-" }

@@ -45,18 +45,16 @@ pub fn best(sweep: Sweep, target: Int) -> Best {
     }
   }
 
-  // The best is never chosen by noise, whether that's its own slowdown or a rival's.
+  // The best is never chosen by noise, whether that's its own slowdown or a rival's. Nor is it
+  // chosen beside a background fault, which it may only have escaped by slowing that job more.
   claim (result is :unknown) == any setting in sweep.settings {
-    is_candidate(setting, sweep.requests, target) and is_noise(sweep, setting)
-  }
-
-  // A setting may only have escaped a fault by slowing the background job more than the others did.
-  claim if result is :setting(_) {
-    every setting in sweep.settings { setting.background.status is not :faulted(_, _) }
+    setting.background.status is :faulted(_, _)
+      or (is_candidate(setting, sweep.requests, target) and is_noise(sweep, setting))
   }
 
   is_unknown = sweep.settings.any(setting => {
-    qualifies(setting, sweep.requests, target) and sweep.is_too_short(setting)
+    setting.has_background_fault()
+      or (qualifies(setting, sweep.requests, target) and sweep.is_too_short(setting))
   })
 
   if is_unknown { return :unknown }
@@ -85,7 +83,7 @@ pub fn best(sweep: Sweep, target: Int) -> Best {
 fn qualifies(setting: Setting, requests: Int, target: Int) -> Bool {
   setting.outcome.served == requests
     and setting.outcome.status is not :faulted(_, _)
-    and setting.background.status is not :faulted(_, _)
+    and not setting.has_background_fault()
     and setting.outcome.latencies.p99 is some(p99)
     and p99 <= target
 }

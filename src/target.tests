@@ -59,12 +59,19 @@ test "a background job that issued nothing was slowed the most" {
   expect best_of([starving(10), setting(20, 1000, 1), starving(10)]) == :setting(1)
 }
 
-test "an unserved request or a fault rules a setting out, whatever its p99" {
+test "an unserved request or one that faults rules a setting out, whatever its p99" {
   var cut_off = setting(10, 1, 1), faulted = setting(10, 1, 1)
   (cut_off.outcome.served, cut_off.outcome.status) = (requests - 1, :running)
-  faulted.background.status = :faulted(0, :no_instruction)
+  faulted.outcome.status = :faulted(0, :no_instruction)
   expect best_of([cut_off, faulted]) == :no_setting
   expect best_of([cut_off, faulted, setting(50, 9, 1)]) == :setting(2)
+}
+
+test "a background fault leaves the best unknown, whether or not its row meets the target" {
+  var faulted = setting(each(10, 51), 1, 1)
+  faulted.background.status = :faulted(0, :no_instruction)
+  expect best_of([faulted]) == :unknown
+  expect best_of([setting(50, 9, 1), faulted]) == :unknown
 }
 
 test "after a warm-up, a qualifying setting that's too short leaves the best unknown" {

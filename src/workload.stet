@@ -49,6 +49,8 @@ pub proof fn answers_agree(a: Outcome, b: Outcome, program: [Instruction]) {
 pub data Setting { config: Config, outcome: Outcome, cycles: Int, background: Share }
   where background.issued == 0 or background.cycles_alone > 0
 
+pub fn Setting.has_background_fault(self) -> Bool { @background.status is :faulted(_, _) }
+
 // Of all the requests, `measured` arrive after the warm-up.
 pub data Sweep {
   requests: Int,

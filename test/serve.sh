@@ -29,6 +29,15 @@ grep -qx 'Best: fewest-waiting, reserved 4' out
 [ "$(grep -cE ' - +[0-9]+  too short to measure$' out)" = 18 ] || { cat out; exit 1; }
 grep -qx 'Best: unknown' out
 
+# A scan of one pass that ends in a fault only gets there in some rows.
+sed 's/r3, 12 /r3, 1 /; s/halt  r15/div r1, r1, r0/' "$jobs/scan.s" > faulty.s
+code=0
+"$PROGRAM" serve "$jobs/handler.s" faulty.s "$jobs/arrivals.txt" --target 100 > out 2> err || code=$?
+[ $code = 1 ]
+grep -qE '^turns +0 .*  background faulted$' out
+grep -qE '^turns +24 .*[0-9]$' out
+grep -qx 'Best: unknown' out
+
 for lap in 0 1 2 3 4 5 6 7 8 9; do
   awk -v lap=$lap '{ print $1 + lap * 500000 }' "$jobs/arrivals.txt"
 done > arrivals
