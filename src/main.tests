@@ -80,6 +80,52 @@ test "compare prints a chart" with scenarios {
   })
 }
 
+test "compare gives each row's cycles, and marks the rows that were cut off" with scenarios {
+  whole = """
+    Core: fetch width 4, issue width 4, queue 2, miss penalty 200
+    Slowdown while both ran, by the queue entries reserved for the urgent job
+    (#### is a doubling)
+
+    policy          reserved  cycles  urgent        background
+
+    turns                  0     808   1.33x  ##         1.99x  ####
+    turns                  1     808   1.33x  ##         1.99x  ####
+
+    fewest-waiting         0   1,208   1.99x  ####       1.50x  ##
+    fewest-waiting         1   1,208   1.99x  ####       1.50x  ##
+
+    priority               0     607   1.00x           121.40x  ################>
+    priority               1     607   1.00x           121.40x  ################>
+
+    """
+  cut_off = """
+    Core: fetch width 4, issue width 4, queue 2, miss penalty 200
+    Slowdown while both ran, by the queue entries reserved for the urgent job
+    (#### is a doubling)
+
+    policy          reserved    cycles  urgent        background
+
+    turns                  0  over 607   1.33x  ##         2.00x  ####
+    turns                  1  over 607   1.33x  ##         2.00x  ####
+
+    fewest-waiting         0  over 607   2.00x  ####       1.50x  ##
+    fewest-waiting         1  over 607   2.00x  ####       1.50x  ##
+
+    priority               0       607   1.00x           121.40x  ################>
+    priority               1       607   1.00x           121.40x  ################>
+
+    Rows marked "over" were cut off by --cycles.
+
+    """
+  with_tool(() => {
+    write_file("u.s", "set r2, 400\nloop: sub r2, r2, 1\nbne r2, r0, loop\nhalt r2")
+    write_file("b.s", "top: jump top")
+    expect run_command("compare u.s b.s --queue 2") == CommandResult { stdout: whole }
+    expect run_command("compare u.s b.s --queue 2 --cycles 607")
+      == CommandResult { stdout: cut_off }
+  })
+}
+
 test "compare says if a fault ended its trials" with scenarios {
   with_tool(() => {
     write_file("empty.s", "")
