@@ -22,6 +22,7 @@ None.
 14. `assemble` changes no file when it refuses.
 15. A best setting is never named from a slowdown that's too short to measure, or beside a
     background job that faulted in any row.
+16. Every row of `compare` that `--cycles` cut off says so, and no other does.
 
 ## Other rules
 - A job finishes in the cycle in which the last of its instructions issues.
@@ -40,7 +41,7 @@ None.
   time alone for the overlap's work is measured past the cutoff.
 - A slowdown can be below 1, since the other job may shake a loop out of a poor rhythm of fetch.
 - A fault ends only the job that caused it, and the report is still printed. `run` also reports one
-  that a job only gets to alone.
+  that a job only gets to alone. `compare` reports only faults that finish a job while both ran.
 - Reservations have to fit in the queue together, and leave each thread at least one entry to use.
 - `compare` reserves 0, 1, 2, 4, 6 and 7 eighths of the queue for the urgent job, rounded down.
 - The queue has 1 to 256 entries, each width is 1 to 16, and a miss adds 0 to 1,000 cycles.

@@ -19,16 +19,21 @@ requests. Each takes the urgent job first, as a byte program or as assembly, and
 
 Here are some rows of the first chart:
 
-    policy          reserved  urgent                  background
-    turns                  0  10.90x  ##############       1.01x
-    turns                  8   1.44x  ##                   1.30x  ##
-    fewest-waiting         0   1.89x  ####                 1.23x  #
-    priority               0   1.88x  ####                 1.24x  #
-    priority              28   1.00x                       4.69x  #########
+    policy          reserved     cycles  urgent                  background
+    turns                  0  2,324,743  10.90x  ##############       1.01x
+    turns                  8  1,810,249   1.44x  ##                   1.30x  ##
+    fewest-waiting         0  2,368,519   1.89x  ####                 1.23x  #
+    priority               0  2,355,514   1.88x  ####                 1.24x  #
+    priority              28  1,257,466   1.00x                       4.69x  #########
 
 The scan's cache misses fill the queue with instructions that can't issue. Priority at fetch can't
 take those entries back, but a reservation keeps some free. The transcoder teaches the opposite
 lesson. It hardly waits, so reservations do little, and fewest-waiting favors it over the urgent job.
+
+A row's slowdowns cover only its `cycles`, in which both jobs ran. If neither had finished by the end
+of cycle `--cycles`, that reads like `over 10,000`, and a line below the chart says so. A job as short
+as jobs/handler.s belongs in `serve`. It ends after 215 cycles, before the scan has clogged the queue,
+so `compare` shows 1.00x for it in every row.
 
 ## Serving requests
 `serve` runs the urgent program once for each request in a file, which has an arrival cycle on each

@@ -24,6 +24,9 @@ pub data Experiment {
 // The cycles until the first job finished. After that, the other has nobody to slow it down.
 pub data Overlap { cycles: Int, shares: [Share; 2] }
 
+// Whether the cycles ran out before either job had finished.
+pub fn Overlap.is_cut_off(self) -> Bool { @shares.all(share => share.status is :running) }
+
 // What a job did during the overlap, and how long it takes to get as far alone.
 pub data Share { issued: Size, cycles_alone: Int, status: Status }
 

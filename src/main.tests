@@ -66,13 +66,13 @@ test "compare prints a chart" with scenarios {
     Slowdown while both ran, by the queue entries reserved for the urgent job
     (#### is a doubling)
 
-    policy          reserved  urgent      background
+    policy          reserved  cycles  urgent      background
 
-    turns                  0   1.50x  ##       2.00x  ####
+    turns                  0       6   1.50x  ##       2.00x  ####
 
-    fewest-waiting         0   1.50x  ##       2.00x  ####
+    fewest-waiting         0       6   1.50x  ##       2.00x  ####
 
-    priority               0   1.00x               -  issued nothing
+    priority               0       4   1.00x               -  issued nothing
 
     """
   with_tool(() => {

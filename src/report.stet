@@ -24,8 +24,8 @@ pub fn run_text(config: Config, results: Results) -> Text {
     ["", "", ""],
     ["The whole job", "", ""],
     row("slowdown", at => factor_text(whole_slowdown(together[at], alone[at]))),
-    row("cycles together", at => cycles_text(together[at])),
-    row("cycles alone", at => cycles_text(alone[at])),
+    row("cycles together", at => ending_text(together[at])),
+    row("cycles alone", at => ending_text(alone[at])),
     row("answer together", at => answer_text(together[at])),
     row("answer alone", at => answer_text(alone[at])),
   ]
@@ -35,12 +35,13 @@ pub fn run_text(config: Config, results: Results) -> Text {
 }
 
 pub fn comparison_text(config: Config, trials: [Trial]) -> Text {
-  var rows: List<List<Text>> = [["policy", "reserved", "urgent", "", "background", ""]]
+  var rows: List<List<Text>> = [["policy", "reserved", "cycles", "urgent", "", "background", ""]]
   for trial in trials {
     reserved = trial.config.limits.reserved[0]
     if reserved == 0 { rows.push([]) }
 
-    var cells: List<Text> = [trial.config.policy.title, "{reserved}"]
+    cycles = cycles_text(trial.overlap.cycles, trial.overlap.is_cut_off())
+    var cells: List<Text> = [trial.config.policy.title, "{reserved}", cycles]
     for at in 0..2 {
       factor = share_slowdown(trial.overlap.shares[at], trial.overlap.cycles)
       cells.extend([factor_text(factor), bar(factor)])
@@ -49,10 +50,12 @@ pub fn comparison_text(config: Config, trials: [Trial]) -> Text {
     rows.push(cells)
   }
 
+  has_cutoff = trials.any(trial => trial.overlap.is_cut_off())
   "{hardware_line(config)}\n"
     + "Slowdown while both ran, by the queue entries reserved for the urgent job\n"
     + "({"#".repeat(marks_per_doubling)} is a doubling)\n\n"
-    + unicode.format_table(rows, [:left, :right, :right, :left, :right, :left])
+    + unicode.format_table(rows, [:left, :right, :right, :right, :left, :right, :left])
+    + if has_cutoff { "\nRows marked \"over\" were cut off by --cycles.\n" } else { "" }
 }
 
 pub fn sweep_text(config: Config, sweep: Sweep, max_p99: Int?) -> Text {
@@ -168,9 +171,11 @@ fn whole_slowdown(together: Ending, alone: Ending) -> F64? {
 
 fn factor_text(factor: F64?) -> Text { factor.map(known => "{known.to_fixed(2)}x") else "-" }
 
-fn cycles_text(ending: Ending) -> Text {
-  count = ending.cycle.with_commas()
-  if ending.status is :running { "over {count}" } else { count }
+fn ending_text(ending: Ending) -> Text { cycles_text(ending.cycle, ending.status is :running) }
+
+fn cycles_text(cycles: Int, is_cut_off: Bool) -> Text {
+  count = cycles.with_commas()
+  if is_cut_off { "over {count}" } else { count }
 }
 
 fn answer_text(ending: Ending) -> Text {

@@ -1,7 +1,7 @@
 #!/bin/sh
 set -e
 # Runs the built program on the largest cores, and on jobs that make a replay give up at its real
-# limits. limits.expected was printed by an earlier version, which ran every cycle on the Core.
+# limits. limits.expected was printed by a version that ran every cycle on the Core.
 here=$(dirname "$0")
 jobs=$here/../jobs
 sed 's/r1, 200000 /r1, 200000000 /' "$jobs/requests.s" > requests.s

@@ -20,28 +20,28 @@ Core: fetch width 4, issue width 4, queue 32, miss penalty 200
 Slowdown while both ran, by the queue entries reserved for the urgent job
 (#### is a doubling)
 
-policy          reserved  urgent                  background
+policy          reserved      cycles  urgent                  background
 
-turns                  0  11.40x  ##############       1.01x
-turns                  4   2.26x  #####                1.14x  #
-turns                  8   1.45x  ##                   1.30x  ##
-turns                 16   1.14x  #                    1.82x  ###
-turns                 24   1.06x                       3.03x  ######
-turns                 28   1.03x                       4.54x  #########
+turns                  0  28,877,933  11.40x  ##############       1.01x
+turns                  4  28,318,155   2.26x  #####                1.14x  #
+turns                  8  18,148,075   1.45x  ##                   1.30x  ##
+turns                 16  14,342,987   1.14x  #                    1.82x  ###
+turns                 24  13,248,209   1.06x                       3.03x  ######
+turns                 28  12,958,483   1.03x                       4.54x  #########
 
-fewest-waiting         0   1.89x  ####                 1.23x  #
-fewest-waiting         4   1.57x  ###                  1.27x  #
-fewest-waiting         8   1.28x  #                    1.39x  ##
-fewest-waiting        16   1.10x  #                    1.85x  ####
-fewest-waiting        24   1.06x                       3.02x  ######
-fewest-waiting        28   1.04x                       4.50x  #########
+fewest-waiting         0  23,691,925   1.89x  ####                 1.23x  #
+fewest-waiting         4  19,677,311   1.57x  ###                  1.27x  #
+fewest-waiting         8  16,048,001   1.28x  #                    1.39x  ##
+fewest-waiting        16  13,805,379   1.10x  #                    1.85x  ####
+fewest-waiting        24  13,335,966   1.06x                       3.02x  ######
+fewest-waiting        28  13,098,589   1.04x                       4.50x  #########
 
-priority               0   1.89x  ####                 1.23x  #
-priority               4   1.56x  ###                  1.28x  #
-priority               8   1.27x  #                    1.41x  ##
-priority              16   1.06x                       1.93x  ####
-priority              24   1.01x                       3.18x  #######
-priority              28   1.00x                       4.77x  #########
+priority               0  23,707,579   1.89x  ####                 1.23x  #
+priority               4  19,621,480   1.56x  ###                  1.28x  #
+priority               8  15,874,593   1.27x  #                    1.41x  ##
+priority              16  13,358,447   1.06x                       1.93x  ####
+priority              24  12,646,285   1.01x                       3.18x  #######
+priority              28  12,562,523   1.00x                       4.77x  #########
 Core: fetch width 4, issue width 4, queue 32, miss penalty 200
 Policy: turns. Reserved entries: 0 urgent, 0 background
 
@@ -64,25 +64,25 @@ Core: fetch width 4, issue width 4, queue 32, miss penalty 200
 Slowdown while both ran, by the queue entries reserved for the urgent job
 (#### is a doubling)
 
-policy          reserved  urgent         background
+policy          reserved      cycles  urgent         background
 
-turns                  0   1.56x  ###         1.77x  ###
-turns                  4   1.56x  ###         1.77x  ###
-turns                  8   1.56x  ###         1.77x  ###
-turns                 16   1.56x  ###         1.77x  ###
-turns                 24   1.55x  ###         1.85x  ####
-turns                 28   1.54x  ##          2.20x  #####
+turns                  0  19,596,573   1.56x  ###         1.77x  ###
+turns                  4  19,596,573   1.56x  ###         1.77x  ###
+turns                  8  19,596,573   1.56x  ###         1.77x  ###
+turns                 16  19,596,571   1.56x  ###         1.77x  ###
+turns                 24  19,440,349   1.55x  ###         1.85x  ####
+turns                 28  19,323,489   1.54x  ##          2.20x  #####
 
-fewest-waiting         0   2.21x  #####       1.44x  ##
-fewest-waiting         4   2.21x  #####       1.44x  ##
-fewest-waiting         8   2.21x  #####       1.44x  ##
-fewest-waiting        16   2.21x  #####       1.44x  ##
-fewest-waiting        24   2.31x  #####       1.44x  ##
-fewest-waiting        28   2.47x  #####       1.72x  ###
+fewest-waiting         0  27,693,088   2.21x  #####       1.44x  ##
+fewest-waiting         4  27,693,088   2.21x  #####       1.44x  ##
+fewest-waiting         8  27,693,088   2.21x  #####       1.44x  ##
+fewest-waiting        16  27,693,088   2.21x  #####       1.44x  ##
+fewest-waiting        24  28,724,276   2.31x  #####       1.44x  ##
+fewest-waiting        28  31,008,469   2.47x  #####       1.72x  ###
 
-priority               0   1.15x  #           2.60x  ######
-priority               4   1.15x  #           2.63x  ######
-priority               8   1.12x  #           2.80x  ######
-priority              16   1.04x              3.35x  #######
-priority              24   1.00x              4.76x  #########
-priority              28   1.00x              6.27x  ###########
+priority               0  14,462,438   1.15x  #           2.60x  ######
+priority               4  14,412,318   1.15x  #           2.63x  ######
+priority               8  14,014,771   1.12x  #           2.80x  ######
+priority              16  13,023,920   1.04x              3.35x  #######
+priority              24  12,553,369   1.00x              4.76x  #########
+priority              28  12,544,859   1.00x              6.27x  ###########

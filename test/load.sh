@@ -1,7 +1,7 @@
 #!/bin/sh
 set -e
-# Runs the built program on jobs of tens of millions of cycles. load.expected was printed by an
-# earlier version, which ran every cycle of every trial on the Core.
+# Runs the built program on jobs of tens of millions of cycles. load.expected was printed by a
+# version that ran every cycle of every trial on the Core.
 here=$(dirname "$0")
 sed 's/r1, 200000 /r1, 2000000 /' "$here/../jobs/requests.s" > requests.s
 sed 's/r3, 12 /r3, 150 /' "$here/../jobs/scan.s" > scan.s
