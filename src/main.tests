@@ -777,3 +777,22 @@ test "rows whose background job faulted say so, and leave the best unknown" with
       == CommandResult { exit_code: 1, stdout, stderr }
   })
 }
+
+test "rows that ran out of cycles say so, between the other remarks" with scenarios {
+  stdout = """
+    Core: fetch width 4, issue width 4, queue 32, miss penalty 200
+    Requests: 3. Reserved for the background job: 0
+    Warm-up: through cycle 10. Requests after it: 2
+
+    policy  reserved  served  median  p99  worst  background  answer
+    alone          -       2       3    -      -           -       2  cut off by --cycles
+    turns          0       2       3    -      -           -       2  background faulted, cut off by --cycles, too short to measure
+
+    """
+  stderr = "smt: the background job faulted at instruction 0: it divided by zero\n"
+  options = "--policy turns --reserve-urgent 0 --cycles 500 --warmup 10"
+  with_tool(() => {
+    expect run_serve(counter, "div r1, r1, r0", "1 20 1700000000000", options)
+      == CommandResult { exit_code: 1, stdout, stderr }
+  })
+}
