@@ -61,12 +61,17 @@ test "a row is too short just if a warm-up leaves it too few cycles, and then ha
   expect margins.has(-1) and margins.has(0)
 }
 
-// The trial of a row that has a background job, on the plain service.
-fn plain_trial(workload: Workload, config: Config) -> PlainService {
+// Each row's trial on the plain service, with `alone` first.
+fn plain_trials(workload: Workload) -> List<PlainService> {
+  [urgent, background] = workload.programs
   arrivals = workload.arrivals.cycles.map(at => Int(at))
-  var plain = PlainService(config, workload.programs[0], workload.programs[1], arrivals)
-  while not plain.has_ended() and plain.core.cycle < workload.max_cycles { plain.tick() }
-  plain
+  var trials = [PlainService(workload.configs[0].unshared(), urgent, none, arrivals)]
+    + workload.configs.map(config => PlainService(config, urgent, background, arrivals))
+  for edit plain in trials {
+    while not plain.has_ended() and plain.core.cycle < workload.max_cycles { plain.tick() }
+  }
+
+  trials
 }
 
 test "just the rows whose background job faulted say so, and any of them leaves the best unknown" {
@@ -75,14 +80,37 @@ test "just the rows whose background job faulted say so, and any of them leaves 
   for seed in 0..300 {
     workload = random_workload(seed)
     report = sweep_text(workload.configs[0], workload.serve(), max_p99: 1000)
-    faults = workload.configs.map(config => plain_trial(workload, config).fault(1) is not none)
-    expect served_rows(report).map(row => row.remarks.has("background faulted")) == [false] + faults
+    faults = plain_trials(workload).map(plain => plain.fault(1) is not none)
+    expect served_rows(report).map(row => row.remarks.has("background faulted")) == faults
     if faults.has(true) { expect report.ends_with("\nBest: unknown\n") }
     counts.add(faults.count(has_fault => has_fault))
   }
 
   // It has faulted in no row, in all three and in only some.
   expect counts.has(0) and counts.has(3) and counts.size > 2
+}
+
+test "just the rows that would have run on, given more cycles, say that they were cut off" {
+  set_time_limit(120s)
+  var has_mixed_report = false, has_last_cycle_fault = false
+  for seed in 0..300 {
+    var rng = random.new(u64(seed)), workload = Workload { ..random_workload(seed), warmup: 0 }
+    uncut = plain_trials(Workload { ..workload, max_cycles: Int.max_value() })
+
+    // The limit is often the last cycle of one of the rows, or next to it.
+    chosen = uncut[rng.below(uncut.size)]
+    if seed % 4 != 0 {
+      workload.max_cycles = max(chosen.core.cycle - 1 + rng.below(3), 1)
+    }
+
+    rows = served_rows(sweep_text(workload.configs[0], workload.serve(), none))
+    expected = uncut.map(plain => plain.core.cycle > workload.max_cycles)
+    expect rows.map(row => row.remarks.has("cut off by --cycles")) == expected
+    if expected.has(true) and expected.has(false) { has_mixed_report = true }
+    if chosen.fault(0)?.0 == workload.max_cycles { has_last_cycle_fault = true }
+  }
+
+  expect has_mixed_report and has_last_cycle_fault
 }
 
 // A row was cut off just if both jobs would have run on, given more cycles.
