@@ -22,7 +22,7 @@ None.
 14. `assemble` changes no file when it refuses.
 15. A best setting is never named from a slowdown that's too short to measure, or beside a
     background job that faulted in any row.
-16. Every row of `compare` that `--cycles` cut off says so, and no other does.
+16. Every row of `compare` or `serve` that `--cycles` cut off says so, and no other does.
 
 ## Other rules
 - A job finishes in the cycle in which the last of its instructions issues.

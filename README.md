@@ -68,6 +68,7 @@ A row may have remarks after its answer, joined by commas in this order. They ch
 | Remark | What it means |
 |-|-|
 | `background faulted` | Later requests had no neighbor, so the latencies may look too good. Other rows may only have slowed the job too much to reach its fault, so `--target` prints `Best: unknown`. |
+| `cut off by --cycles` | The trial reached that limit before the last request, or one that faults, finished. It doesn't qualify for `--target`, so `Best: none` may only mean that the limit is too low. |
 | `too short to measure` | A warm-up left too few cycles for a slowdown, as the next section says. |
 
 ### Leaving out a warm-up
@@ -261,6 +262,9 @@ arrivals, cores and warm-ups (src/service.tests, src/workload.tests). That cover
 again, what carries over, when a trial ends and the background job's counts. Reading the arrivals,
 choosing the settings to try and refusing a bad `--warmup` are tested by examples. `serve`'s own sums
 and indexes are checked at run time.
+
+What's printed of each row's remarks in `serve`, of a slowdown that's too short to show, and of
+`compare`'s cycles and cutoffs, is tested by reading back the reports of random jobs (src/report.tests).
 
 The sums and indexes of the rest of the replay are checked at run time, as is that it takes no more
 from the queue than is there. So are those of the code that plans a hot loop. That a whole run ends

@@ -376,7 +376,8 @@ test "serve reports a fault that only some rows get to" with scenarios {
 
     // Priority keeps the background job from ever being fetched.
     starved = run_serve(spinner, "div r1, r1, 0", "1", "--policy priority --cycles 9")
-    expect starved.exit_code == 0 and words_of(starved).ends_with("priority 28 0 - - - - -")
+    expect starved.exit_code == 0
+      and words_of(starved).ends_with("priority 28 0 - - - - - cut off by --cycles")
     expect run_serve(spinner, "div r1, r1, 0", "1", "--cycles 9").stderr
       == "smt: the background job faulted at instruction 0: it divided by zero\n"
   })
@@ -520,11 +521,11 @@ test "requests that are cut off rank last" with scenarios {
     Requests: 5. Reserved for the background job: 3
 
     policy          reserved  served  median  p99  worst  background  answer
-    alone                  -       4       3    -      -           -       4
-    fewest-waiting         0       3       4    -      -       1.14x       3
-    fewest-waiting         1       3       4    -      -       1.14x       3
-    fewest-waiting         2       3       4    -      -       1.14x       3
-    fewest-waiting         4       3       4    -      -       1.14x       3
+    alone                  -       4       3    -      -           -       4  cut off by --cycles
+    fewest-waiting         0       3       4    -      -       1.14x       3  cut off by --cycles
+    fewest-waiting         1       3       4    -      -       1.14x       3  cut off by --cycles
+    fewest-waiting         2       3       4    -      -       1.14x       3  cut off by --cycles
+    fewest-waiting         4       3       4    -      -       1.14x       3  cut off by --cycles
 
     Best: none
 
@@ -642,8 +643,8 @@ test "measured requests that are cut off rank last" with scenarios {
     Warm-up: through cycle 1,000. Requests after it: 3
 
     policy  reserved  served  median  p99  worst  background  answer
-    alone          -       5       6    -      -           -       5
-    turns          0       5       6    -      -       1.00x       5
+    alone          -       5       6    -      -           -       5  cut off by --cycles
+    turns          0       5       6    -      -       1.00x       5  cut off by --cycles
 
     Best: none
 

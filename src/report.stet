@@ -61,14 +61,14 @@ pub fn comparison_text(config: Config, trials: [Trial]) -> Text {
 pub fn sweep_text(config: Config, sweep: Sweep, max_p99: Int?) -> Text {
   var rows: List<List<Text>> = [
     ["policy", "reserved", "served", "median", "p99", "worst", "background", "answer"],
-    outcome_row("alone", "-", sweep.alone, none),
+    outcome_row("alone", "-", sweep.alone, none) + [remarks_text(sweep.alone)],
   ]
 
   for setting in sweep.settings {
     (policy, reserved) = (setting.config.policy, setting.config.limits.reserved[0])
     is_too_short = sweep.is_too_short(setting)
     slowdown = if is_too_short { none } else { share_slowdown(setting.background, setting.cycles) }
-    remarks = remarks_text(setting.has_background_fault(), is_too_short)
+    remarks = remarks_text(setting.outcome, setting.has_background_fault(), is_too_short)
     rows.push(outcome_row(policy.title, "{reserved}", setting.outcome, slowdown) + [remarks])
   }
 
@@ -111,9 +111,14 @@ fn outcome_row(policy: Str, reserved: Str, outcome: Outcome, slowdown: F64?) -> 
   ]
 }
 
-fn remarks_text(has_background_fault: Bool, is_too_short: Bool) -> Text {
+fn remarks_text(
+  outcome: Outcome,
+  has_background_fault: Bool = false,
+  is_too_short: Bool = false,
+) -> Text {
   var remarks = List<Text>()
   if has_background_fault { remarks.push("background faulted") }
+  if outcome.is_cut_off() { remarks.push("cut off by --cycles") }
   if is_too_short { remarks.push("too short to measure") }
   remarks.join(", ")
 }

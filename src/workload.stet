@@ -29,6 +29,9 @@ pub data Workload {
 // latencies leave the warm-up out.
 pub data Outcome { served: Int, latencies: Latencies, answer: u32?, status: Status }
 
+// Whether the cycles ran out before the last request, or one that faults, had finished.
+pub fn Outcome.is_cut_off(self) -> Bool { @status is :running }
+
 pub spec fn Outcome.has_answer_of(self, program: [Instruction]) -> Bool {
   answer = @answer else return @served == 0
   @served > 0 and is_answer(program, @served - 1, answer)
