@@ -106,9 +106,9 @@ fn draw_timeline(jobs: Jobs, config: Config, window: Window) -> u8 {
 fn assemble(source: cli.File, out: Path) -> u8 {
   claim if fails Refusal(_) { io.save_or_print never called }
 
-  if io.is_same_file(source.path(), out) { fail bad_file(source, "--out would overwrite it") }
   bytes = io.reader(source.path()).read_all()
   if bytes.starts_with(bytecode.magic) { fail bad_file(source, "it's already a byte program") }
+  if io.is_same_file(source.path(), out) { fail bad_file(source, "--out would overwrite it") }
 
   encoded = bytecode.encode(assemble_text(source, bytes))
   io.save_or_print(out, add => add(encoded))

@@ -188,6 +188,9 @@ test "assemble refuses its two files swapped, and changes neither" with scenario
     expect run_command("assemble u.smt -o u.s") == refusal("u.smt: it's already a byte program")
     expect read_file("u.s") == source and read_file_bytes("u.smt") == bytes
 
+    // Another output wouldn't help, so that isn't given as the reason.
+    expect run_command("assemble u.smt -o u.smt") == refusal("u.smt: it's already a byte program")
+
     // A damaged byte program isn't text either.
     write_file("u.smt", concat([bytecode.magic, "a"]))
     expect run_command("assemble u.smt -o u.s") == refusal("u.smt: it's already a byte program")
