@@ -228,7 +228,8 @@ Nothing is proved of how near a row's slowdown is to the job's usual one. Its ti
 lose a whole stall, so a figure that covers few cycles is rough, even if it isn't too short to show.
 
 **Files:** the program writes a file only after it has assembled some text, and `assemble` writes
-none when it refuses. Which bytes it writes is only tested.
+none when it refuses its source. Which bytes it writes is only tested, and that a failed save leaves
+the old file is up to Stet's library.
 
 "Can't panic" leaves out counts that no run could reach: 2^54 cycles, 2^61 misses and stores, a
 counter of 2^63, and a program of 2^32 instructions. Those are checked at run time.
@@ -263,8 +264,8 @@ again, what carries over, when a trial ends and the background job's counts. Rea
 choosing the settings to try and refusing a bad `--warmup` are tested by examples. `serve`'s own sums
 and indexes are checked at run time.
 
-What's printed of each row's remarks in `serve`, of a slowdown that's too short to show, and of
-`compare`'s cycles and cutoffs, is tested by reading back the reports of random jobs (src/report.tests).
+That just the right rows have each remark, hide their slowdown or are marked `over` is only tested, by
+reading back the reports of random jobs (src/report.tests).
 
 The sums and indexes of the rest of the replay are checked at run time, as is that it takes no more
 from the queue than is there. So are those of the code that plans a hot loop. That a whole run ends
