@@ -1,10 +1,7 @@
 // These tests run the real main on a simulated machine.
-import random
 import server/scenarios { CommandResult, read_file, read_file_bytes, run_command, write_file }
-import ./arbiter { Policy }
-import ./samples { random_program }
 
-fn with_tool(scene: fn()) {
+pub fn with_tool(scene: fn()) {
   scenarios.run(main, autostart: false, () => {
     write_file("hop.s", "jump a\na: jump b\nb: halt r0")
     write_file("clog.s", "load r1, r0, 0\n" + "or r2, r1, 7\n".repeat(3) + "halt r1")
@@ -12,52 +9,14 @@ fn with_tool(scene: fn()) {
   })
 }
 
-fn refusal(message: Str) -> CommandResult {
+pub fn refusal(message: Str) -> CommandResult {
   CommandResult { exit_code: 2, stderr: "smt: {message}\n" }
 }
 
+pub fn words_of(result: CommandResult) -> Text { result.stdout.words().list().join(" ") }
+
 // The core whose timing core.tests works out by hand.
-const small = "--queue 4 --issue-width 2 --miss-penalty 2"
-
-test "run prints a report" with scenarios {
-  expected = """
-    Core: fetch width 4, issue width 2, queue 4, miss penalty 2
-    Policy: turns. Reserved entries: 0 urgent, 0 background
-
-    While both ran                urgent  background
-      slowdown                     1.00x       4.00x
-      cycles                           8           8
-      cycles for that work alone       8           2
-      instructions issued              5           1
-      average queue entries          3.1         0.5
-      had no room in the queue      0.0%       37.5%
-      lost fetch to the other      12.5%       25.0%
-
-    The whole job
-      slowdown                     1.00x       2.25x
-      cycles together                  8           9
-      cycles alone                     8           4
-      answer together                  0           0
-      answer alone                     0           0
-
-    """
-  with_tool(() => {
-    expect run_command("run clog.s hop.s {small}") == CommandResult { stdout: expected }
-  })
-}
-
-test "a job that's cut off or faults has no answer" with scenarios {
-  with_tool(() => {
-    write_file("spin.s", "top: jump top")
-    write_file("zero.s", "set r1, 1\ndiv r1, r1, 0")
-    result = run_command("run spin.s zero.s --cycles 1000")
-    expect result.exit_code == 1
-    expect result.stderr == "smt: the background job faulted at instruction 1: it divided by zero\n"
-    words = result.stdout.words().list().join(" ")
-    expect words.contains("slowdown - 1.33x cycles together over 1,000 4")
-    expect words.contains("answer together unfinished fault at 1")
-  })
-}
+pub const small = "--queue 4 --issue-width 2 --miss-penalty 2"
 
 test "compare prints a chart" with scenarios {
   // With one entry, the jobs either take turns or one is shut out.
@@ -219,29 +178,6 @@ test "bad files and options are refused" with scenarios {
   })
 }
 
-fn words_of(result: CommandResult) -> Text { result.stdout.words().list().join(" ") }
-
-test "each option reaches the core" with scenarios {
-  policy = each("turns", "fewest-waiting", "priority")
-  options = "--policy {policy} --reserve-urgent 5 --reserve-background 6 --queue 20 "
-    + "--fetch-width 2 --issue-width 3 --miss-penalty 7"
-  with_tool(() => {
-    expect run_command("run hop.s hop.s {options}").stdout.lines()[..2] == [
-      "Core: fetch width 2, issue width 3, queue 20, miss penalty 7",
-      "Policy: {policy}. Reserved entries: 5 urgent, 6 background",
-    ]
-  })
-}
-
-test "a job may be cut off beside the other, and yet finish alone" with scenarios {
-  with_tool(() => {
-    write_file("spin.s", "top: jump top")
-    report = words_of(run_command("run spin.s hop.s --policy priority --cycles 50"))
-    expect report.contains("The whole job slowdown - - cycles together over 50 over 50")
-    expect report.ends_with("answer together unfinished unfinished answer alone unfinished 0")
-  })
-}
-
 test "compare reports a fault that only its later trials get to" with scenarios {
   with_tool(() => {
     // By turns, the background job ends first.
@@ -269,48 +205,6 @@ test "the largest --cycles, and a jump to the last address, crash nothing" with 
     result = run_command("{each("run", "compare")} far.smt clog.s --cycles {Int.max_value()}")
     expect result.exit_code == 1
     expect result.stderr.contains("at instruction 4294967295: that's past the end of its program")
-  })
-}
-
-test "run reports a fault that a job only gets to alone" with scenarios {
-  with_tool(() => {
-    write_file("spin.s", "top: jump top")
-    write_file("zero.s", "set r1, 1\ndiv r1, r1, 0")
-    result = run_command("run spin.s zero.s --policy priority --cycles 1000")
-    expect words_of(result).ends_with("unfinished unfinished answer alone unfinished fault at 1")
-    expect result.exit_code == 1
-    expect result.stderr == "smt: the background job faulted at instruction 1: it divided by zero\n"
-  })
-}
-
-// Returns the index of the fault that any of a report's answers shows for the job.
-fn fault_shown(report: Str, job: Thread) -> Text? {
-  for line in report.lines().filter(line => line.starts_with("  answer")) {
-    cells = line.split_text("  ").map(cell => cell.trim()).filter(cell => not cell.is_empty())
-    if cells[1 + Int(job)].strip_prefix("fault at ") is some(index) { return index }
-  }
-
-  none
-}
-
-test "run explains each fault that it shows, once, and exits with 1 just then" with scenarios {
-  set_time_limit(120s)
-  with_tool(() => {
-    for seed in 0..150 {
-      var rng = random.new(u64(seed))
-      for job in Thread.all {
-        write_file("{job.name}", bytecode.encode(random_program(edit rng)))
-      }
-
-      options = "--policy {Policy.all[seed % 3].title} --cycles {1 + rng.below(40)} {small}"
-      result = run_command("run urgent background {options}")
-      expected = Thread.all.filter_map(job => {
-        "smt: the {job.name} job faulted at instruction {try fault_shown(result.stdout, job)}"
-      })
-
-      expect result.stderr.lines().map(line => "{line.cut_last(':').0}") == expected
-      expect result.exit_code == u8(Int(not expected.is_empty()))
-    }
   })
 }
 

@@ -9,7 +9,7 @@ import ./thread { per_thread }
 import ./workload { Workload }
 
 // Two or more spaces part the cells of a table's line.
-fn cells_of(line: Str) -> List<Text> {
+pub fn cells_of(line: Str) -> List<Text> {
   line.split_text("  ").map(cell => "{cell.trim()}").filter(cell => not cell.is_empty())
 }
 
