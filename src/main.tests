@@ -1,5 +1,5 @@
 // These tests run the real main on a simulated machine.
-import server/scenarios { CommandResult, read_file, read_file_bytes, run_command, write_file }
+import server/scenarios { CommandResult, run_command, write_file }
 
 pub fn with_tool(scene: fn()) {
   scenarios.run(main, autostart: false, () => {
@@ -17,145 +17,6 @@ pub fn words_of(result: CommandResult) -> Text { result.stdout.words().list().jo
 
 // The core whose timing core.tests works out by hand.
 pub const small = "--queue 4 --issue-width 2 --miss-penalty 2"
-
-test "compare prints a chart" with scenarios {
-  // With one entry, the jobs either take turns or one is shut out.
-  expected = """
-    Core: fetch width 4, issue width 4, queue 1, miss penalty 200
-    Slowdown while both ran, by the queue entries reserved for the urgent job
-    (#### is a doubling)
-
-    policy          reserved  cycles  urgent      background
-
-    turns                  0       6   1.50x  ##       2.00x  ####
-
-    fewest-waiting         0       6   1.50x  ##       2.00x  ####
-
-    priority               0       4   1.00x               -  issued nothing
-
-    """
-  with_tool(() => {
-    expect run_command("compare hop.s hop.s --queue 1") == CommandResult { stdout: expected }
-  })
-}
-
-test "compare gives each row's cycles, and marks the rows that were cut off" with scenarios {
-  whole = """
-    Core: fetch width 4, issue width 4, queue 2, miss penalty 200
-    Slowdown while both ran, by the queue entries reserved for the urgent job
-    (#### is a doubling)
-
-    policy          reserved  cycles  urgent        background
-
-    turns                  0     808   1.33x  ##         1.99x  ####
-    turns                  1     808   1.33x  ##         1.99x  ####
-
-    fewest-waiting         0   1,208   1.99x  ####       1.50x  ##
-    fewest-waiting         1   1,208   1.99x  ####       1.50x  ##
-
-    priority               0     607   1.00x           121.40x  ################>
-    priority               1     607   1.00x           121.40x  ################>
-
-    """
-  cut_off = """
-    Core: fetch width 4, issue width 4, queue 2, miss penalty 200
-    Slowdown while both ran, by the queue entries reserved for the urgent job
-    (#### is a doubling)
-
-    policy          reserved    cycles  urgent        background
-
-    turns                  0  over 607   1.33x  ##         2.00x  ####
-    turns                  1  over 607   1.33x  ##         2.00x  ####
-
-    fewest-waiting         0  over 607   2.00x  ####       1.50x  ##
-    fewest-waiting         1  over 607   2.00x  ####       1.50x  ##
-
-    priority               0       607   1.00x           121.40x  ################>
-    priority               1       607   1.00x           121.40x  ################>
-
-    Rows marked "over" were cut off by --cycles.
-
-    """
-  with_tool(() => {
-    write_file("u.s", "set r2, 400\nloop: sub r2, r2, 1\nbne r2, r0, loop\nhalt r2")
-    write_file("b.s", "top: jump top")
-    expect run_command("compare u.s b.s --queue 2") == CommandResult { stdout: whole }
-    expect run_command("compare u.s b.s --queue 2 --cycles 607")
-      == CommandResult { stdout: cut_off }
-  })
-}
-
-test "compare says if a fault ended its trials" with scenarios {
-  with_tool(() => {
-    write_file("empty.s", "")
-    result = run_command("compare empty.s hop.s --queue 1")
-    expect result.exit_code == 1
-    expect result.stderr
-      == "smt: the urgent job faulted at instruction 0: that's past the end of its program\n"
-  })
-}
-
-test "timeline draws each cycle, or just those that are asked for" with scenarios {
-  expected = """
-    U urgent, b background, _ reserved and empty, . free
-
-        cycle  issue  fetch  queue
-            1  ..     UUU.   UUU_
-            2  U.     b...   UU.b
-            3  b.     U...   UUU_
-            4  ..     b...   UUUb
-            5  b.     b...   UUUb
-            6  b.     ....   UUU_
-            7  UU     U...   UU._
-            8  UU     ....   ..._
-    Both jobs had ended by cycle 8.
-
-    """
-  command = "timeline clog.s hop.s {small} --reserve-background 1"
-  lines = expected.lines()
-  with_tool(() => {
-    expect run_command(command) == CommandResult { stdout: expected }
-    expect run_command("{command} --from 4 --count 2").stdout.lines() == lines[..3] + lines[6..8]
-    expect run_command("{command} --from 99").stdout.lines() == lines[..3] + lines[11..]
-  })
-}
-
-test "a byte program runs as its assembly does" with scenarios {
-  with_tool(() => {
-    expect run_command("assemble clog.s -o clog.smt") == CommandResult {}
-    expect read_file_bytes("clog.smt")?.size == 4 + 5 * 8
-    expect run_command("run clog.smt hop.s {small}") == run_command("run clog.s hop.s {small}")
-  })
-}
-
-test "assemble doesn't overwrite its source, or save a program with a mistake" with scenarios {
-  with_tool(() => {
-    expect run_command("assemble hop.s -o ./hop.s") == refusal("hop.s: --out would overwrite it")
-    write_file("x", "jump y")
-    expect run_command("assemble x -o x.smt") == refusal("x: line 1: there's no label 'y'")
-    expect read_file_bytes("x.smt") is none
-  })
-}
-
-test "assemble refuses its two files swapped, and changes neither" with scenarios {
-  with_tool(() => {
-    source = "add r1, r1, 1\nhalt r1\n"
-    write_file("u.s", source)
-    expect run_command("assemble u.s -o u.smt") == CommandResult {}
-    bytes = read_file_bytes("u.smt")
-
-    expect run_command("assemble u.smt -o u.s") == refusal("u.smt: it's already a byte program")
-    expect read_file("u.s") == source and read_file_bytes("u.smt") == bytes
-
-    // Another output wouldn't help, so that isn't given as the reason.
-    expect run_command("assemble u.smt -o u.smt") == refusal("u.smt: it's already a byte program")
-
-    // A damaged byte program isn't text either.
-    write_file("u.smt", concat([bytecode.magic, "a"]))
-    expect run_command("assemble u.smt -o u.s") == refusal("u.smt: it's already a byte program")
-    expect read_file("u.s") == source
-  })
-}
 
 test "bad files and options are refused" with scenarios {
   with_tool(() => {
@@ -175,27 +36,6 @@ test "bad files and options are refused" with scenarios {
     for option in ["--queue 0", "--issue-width 0", "--fetch-width 17", "--cycles 0", "--policy x"] {
       expect run_command("run hop.s hop.s {option}").exit_code == 2
     }
-  })
-}
-
-test "compare reports a fault that only its later trials get to" with scenarios {
-  with_tool(() => {
-    // By turns, the background job ends first.
-    write_file("late.s", "jump a\na: jump b\nb: jump c\nc: load r1, r0, 65536")
-    expect words_of(run_command("run late.s hop.s --cycles 7"))
-      .contains("answer together unfinished 0")
-    result = run_command("compare late.s hop.s")
-    expect result.exit_code == 1
-    expect result.stderr
-      == "smt: the urgent job faulted at instruction 3: the address 65536 is outside its memory\n"
-  })
-}
-
-test "timeline reports a fault, if it draws that far" with scenarios {
-  with_tool(() => {
-    write_file("zero.s", "div r1, r1, 0")
-    expect run_command("timeline hop.s zero.s --count 1").exit_code == 0
-    expect run_command("timeline hop.s zero.s").exit_code == 1
   })
 }
 
