@@ -1,6 +1,7 @@
 // The option `--warmup` of `serve`, through the real main.
 import server/scenarios { CommandResult, run_command }
-import ./main { counter, refusal, run_serve, spinner, with_tool, words_of }
+import ./main { refusal, with_tool, words_of }
+import ./main_serve { counter, run_serve, spinner }
 
 test "a warm-up leaves out the request that finds the cache cold, unless it's 0" with scenarios {
   warm = """
