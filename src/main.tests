@@ -5,6 +5,9 @@ import server/scenarios { CommandResult, run_command, write_file }
 // The core whose timing core.tests works out by hand.
 pub const small = "--queue 4 --issue-width 2 --miss-penalty 2"
 
+pub const three_hops = "jump a / a: jump b / b: jump c / c: halt r0"
+pub const late_fault = "set r1, 30 / loop: sub r1, r1, 1 / bne r1, r0, loop / div r2, r2, r1"
+
 // Runs the scene on a new machine, which has the programs hop.s and clog.s.
 pub fn with_tool(scene: fn()) {
   scenarios.run(main, autostart: false, () => {
@@ -12,6 +15,12 @@ pub fn with_tool(scene: fn()) {
     write_file("clog.s", "load r1, r0, 0\n" + "or r2, r1, 7\n".repeat(3) + "halt r1")
     scene()
   })
+}
+
+// Takes assembly whose lines are separated by slashes, and saves it as u.s and b.s.
+pub fn write_jobs(urgent: Str, background: Str) {
+  write_file("u.s", urgent.replace("/", "\n"))
+  write_file("b.s", background.replace("/", "\n"))
 }
 
 pub fn refusal(message: Str) -> CommandResult {
@@ -25,6 +34,8 @@ test "bad files and options are refused" with scenarios {
     expect run_command("run hop.s x") == refusal("\"x\": no such file or folder")
     write_file("x", "\nfly")
     expect run_command("run hop.s x") == refusal("x: line 2: there's no instruction 'fly'")
+    write_file("x", "set r1, 1\njump nowhere\n")
+    expect run_command("run hop.s x") == refusal("x: line 2: there's no label 'nowhere'")
     write_file("x", concat([bytecode.magic, "a"]))
     expect run_command("run hop.s x") == refusal("x: the instruction at byte 4 is incomplete")
     write_file("x", [0xFF])

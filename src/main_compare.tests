@@ -1,6 +1,6 @@
 // The command `compare`, through the real main.
 import server/scenarios { CommandResult, run_command, write_file }
-import ./main { with_tool, words_of }
+import ./main { late_fault, three_hops, with_tool, words_of, write_jobs }
 
 test "compare prints a chart" with scenarios {
   // With one entry, the jobs either take turns or one is shut out.
@@ -89,5 +89,29 @@ test "compare reports a fault that only its later trials get to" with scenarios 
     expect result.exit_code == 1
     expect result.stderr
       == "smt: the urgent job faulted at instruction 3: the address 65536 is outside its memory\n"
+  })
+}
+
+test "compare says nothing of a fault that comes after the other job's end" with scenarios {
+  stdout = """
+    Core: fetch width 4, issue width 4, queue 2, miss penalty 200
+    Slowdown while both ran, by the queue entries reserved for the urgent job
+    (#### is a doubling)
+
+    policy          reserved  cycles  urgent       background
+
+    turns                  0       8   1.60x  ###       1.60x  ###
+    turns                  1       8   1.60x  ###       2.00x  ####
+
+    fewest-waiting         0       7   1.40x  ##        1.75x  ###
+    fewest-waiting         1       8   1.60x  ###       2.00x  ####
+
+    priority               0       5   1.00x                -  issued nothing
+    priority               1       5   1.00x                -  issued nothing
+
+    """
+  with_tool(() => {
+    write_jobs(three_hops, late_fault)
+    expect run_command("compare u.s b.s --queue 2") == CommandResult { stdout }
   })
 }

@@ -1,14 +1,13 @@
 // The command `serve`, through the real main.
 import server/scenarios { CommandResult, run_command, write_file }
-import ./main { refusal, with_tool, words_of }
+import ./main { refusal, with_tool, words_of, write_jobs }
 
 pub const counter = "add r1, r1, 1 / halt r1"
 pub const spinner = "top: jump top"
 
 // Takes assembly whose lines are separated by slashes, and arrivals that are separated by spaces.
 pub fn run_serve(urgent: Str, background: Str, cycles: Str, options: Str) -> CommandResult {
-  write_file("u.s", urgent.replace("/", "\n"))
-  write_file("b.s", background.replace("/", "\n"))
+  write_jobs(urgent, background)
   write_file("arrivals", cycles.replace(" ", "\n"))
   run_command("serve u.s b.s arrivals {options}")
 }

@@ -1,6 +1,6 @@
 // The command `timeline`, through the real main.
 import server/scenarios { CommandResult, run_command, write_file }
-import ./main { small, with_tool }
+import ./main { small, three_hops, with_tool, write_jobs }
 
 test "timeline draws each cycle, or just those that are asked for" with scenarios {
   expected = """
@@ -24,6 +24,56 @@ test "timeline draws each cycle, or just those that are asked for" with scenario
     expect run_command(command) == CommandResult { stdout: expected }
     expect run_command("{command} --from 4 --count 2").stdout.lines() == lines[..3] + lines[6..8]
     expect run_command("{command} --from 99").stdout.lines() == lines[..3] + lines[11..]
+  })
+}
+
+test "timeline shows ties alternating under fewest-waiting" with scenarios {
+  stdout = """
+    U urgent, b background, _ reserved and empty, . free
+
+        cycle  issue  fetch  queue
+            1  ....   U...   U...
+            2  U...   b...   ...b
+            3  b...   U...   U...
+            4  U...   b...   ...b
+            5  b...   U...   U...
+            6  U...   b...   ...b
+            7  b...   U...   U...
+            8  U...   b...   ...b
+            9  b...   ....   ....
+    Both jobs had ended by cycle 9.
+
+    """
+  with_tool(() => {
+    write_jobs(three_hops, three_hops)
+    expect run_command("timeline u.s b.s --policy fewest-waiting --queue 4")
+      == CommandResult { stdout }
+  })
+}
+
+test "timeline shows a miss filling the queue up to the other's reservation" with scenarios {
+  stdout = """
+    U urgent, b background, _ reserved and empty, . free
+
+        cycle  issue  fetch  queue
+            3  b.     U...   U__..bbb
+            4  U.     bb..   ___bbbbb
+            5  ..     U...   U__bbbbb
+            6  U.     U...   U__bbbbb
+            7  U.     ....   ___bbbbb
+            8  ..     ....   ___bbbbb
+            9  ..     ....   ___bbbbb
+           10  ..     ....   ___bbbbb
+           11  ..     ....   ___bbbbb
+           12  bb     b...   ___.bbbb
+
+    """
+  background = "load r1, r0, 0 / add r2, r1, 1 / add r3, r1, 2 / add r4, r1, 3 / "
+    + "add r5, r1, 4 / add r6, r1, 5 / halt r6"
+  options = "--queue 8 --reserve-urgent 3 --reserve-background 1 --miss-penalty 6 --issue-width 2"
+  with_tool(() => {
+    write_jobs(three_hops, background)
+    expect run_command("timeline u.s b.s {options} --from 3 --count 10") == CommandResult { stdout }
   })
 }
 
