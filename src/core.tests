@@ -1,11 +1,12 @@
 import random
 import ./plain_core { PlainCore, PlainThread }
-import ./samples { program, random_config, random_large_config, random_program, random_wide_loop }
+import ./samples {
+  default_config, program, random_config, random_large_config, random_program, random_wide_loop,
+}
 
 const small = Config {
-  policy: :turns,
+  ..default_config,
   limits: Limits { size: 4 },
-  fetch_width: 4,
   issue_width: 2,
   miss_penalty: 2,
 }

@@ -1,25 +1,26 @@
 import random
 import ./arbiter { Policy }
-import ./assembler
 import ./core { Core }
 import ./plain_experiment { plain_overlap, plain_run }
 import ./samples {
-  program, random_large_config, random_loop, random_program, random_slow_config, random_wide_loop,
+  default_config, program, random_large_config, random_loop, random_program, random_slow_config,
+  random_wide_loop,
 }
 import ./thread { per_thread }
 import ./waiting_queue { Limits }
 
+const small = Config {
+  ..default_config,
+  limits: Limits { size: 8 },
+  issue_width: 2,
+  miss_penalty: 100,
+}
+
 // This core fetches one instruction a cycle, so fetch is all that the jobs compete for.
 fn narrow(policy: Policy, urgent: Str, background: Str, max_cycles: Cycles = 1000) -> Experiment {
   Experiment {
-    programs: [assembler.assemble(urgent), assembler.assemble(background)],
-    config: Config {
-      policy,
-      limits: Limits { size: 8 },
-      fetch_width: 1,
-      issue_width: 2,
-      miss_penalty: 100,
-    },
+    programs: [program(urgent), program(background)],
+    config: Config { ..small, policy, fetch_width: 1 },
     max_cycles,
   }
 }
@@ -120,7 +121,7 @@ test "the core takes over if the survey gives up" {
     + "top: store r0, r0, 8 / sub r1, r1, 1 / bne r1, r0, top / load r3, r0, 0 / halt r3"
   experiment = Experiment {
     programs: [program(source), program("top: div r1, r1, 1 / jump top")],
-    config: Config { ..narrow(:turns, "", "").config, fetch_width: 4, miss_penalty: 1000 },
+    config: Config { ..small, miss_penalty: 1000 },
     max_cycles: 2500,
   }
 
@@ -178,7 +179,7 @@ const counter = "set r1, 1500 / top: and r2, r1, 63 / load r3, r2, 0 / add r3, r
 fn mixed(tuning: Tuning) -> Experiment {
   Experiment {
     programs: [program(counter), program(roamer)],
-    config: Config { ..narrow(:fewest_waiting, "", "").config, fetch_width: 4, miss_penalty: 20 },
+    config: Config { ..small, policy: :fewest_waiting, miss_penalty: 20 },
     max_cycles: 8000,
     tuning,
   }
@@ -270,7 +271,7 @@ test "a job that's faster beside the other is still cut off in time alone" {
       program("top: add r3, r3, 1 / div r1, r2, 3 / add r3, r1, 1 / jump top"),
       program("top: jump top"),
     ],
-    config: Config { ..narrow(:turns, "", "").config, fetch_width: 4 },
+    config: small,
     max_cycles: 1000,
   }
 

@@ -1,10 +1,9 @@
-import ./assembler
+import ./samples { program }
 
-// Runs assembly whose lines are separated by slashes.
 fn run(source: Str) -> Status {
-  program = assembler.assemble(source.replace("/", "\n"))
+  code = program(source)
   var machine = Machine()
-  while machine.status is :running { _ = machine.step(program) }
+  while machine.status is :running { _ = machine.step(code) }
   machine.status
 }
 

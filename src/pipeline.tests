@@ -1,8 +1,19 @@
 import random
 import ./arbiter { Policy }
 import ./core { Core, Counters }
-import ./samples { random_large_config, random_program, random_slow_config, random_wide_loop }
+import ./samples {
+  program, random_large_config, random_program, random_slow_config, random_wide_loop,
+}
+import ./trace
 import ./tracer { Tracer }
+
+const largest = Config {
+  policy: :turns,
+  limits: Limits { size: 256 },
+  fetch_width: 16,
+  issue_width: 16,
+  miss_penalty: 1000,
+}
 
 // Runs segments of random lengths, and compares the core's counters after each whole cycle.
 fn expect_core_timing(
@@ -13,9 +24,7 @@ fn expect_core_timing(
 ) {
   var tokens = programs.map(code => {
     var tracer = Tracer()
-    tracer.run(code, 5000)
-      .flat_map(s => s.tokens + List.filled(s.repeats, s.final_token()))
-      .reversed()
+    trace.expand(tracer.run(code, 5000)).reversed()
   })
 
   var core = Core(config, programs[0], programs[1])
@@ -76,16 +85,10 @@ test "the same holds for cores of every size" {
 
 test "the same holds with a miss away for every cache slot of both threads" {
   source = List.filled_by(300, n => "load r{1 + n % 15}, r0, {8 * n} /").join("") + "halt r1"
-  config = Config {
-    policy: each(Policy.all),
-    limits: Limits { size: 256 },
-    fetch_width: 16,
-    issue_width: each(1, 16),
-    miss_penalty: 1000,
-  }
+  config = Config { ..largest, policy: each(Policy.all), issue_width: each(1, 16) }
 
   var rng = random.new(1)
-  expect_core_timing(config, [samples.program(source), samples.program(source)], 4000, edit rng)
+  expect_core_timing(config, [program(source), program(source)], 4000, edit rng)
 }
 
 // The urgent thread first fills most of the queue behind a miss. Then 16 divisions pass through the
@@ -94,16 +97,10 @@ test "the same holds with the most ops that a lane and a segment can have" {
   source = "load r1, r0, 0 /"
     + "add r2, r1, 1 /".repeat(230)
     + each("div r3, r0, 1 /", "set r3, 1 /").repeat(900)
-  config = Config {
-    policy: :priority,
-    limits: Limits { size: 256 },
-    fetch_width: 16,
-    issue_width: 16,
-    miss_penalty: 1000,
-  }
+  config = Config { ..largest, policy: :priority }
 
   for seed in 0..10 {
     var rng = random.new(u64(seed))
-    expect_core_timing(config, [samples.program(source + "halt r2"), []], 1100, edit rng)
+    expect_core_timing(config, [program(source + "halt r2"), []], 1100, edit rng)
   }
 }

@@ -3,6 +3,8 @@ import ./bytecode { Instruction }
 import ./core { Config }
 import ./machine { Status }
 import ./plain_core { PlainCore, PlainThread }
+import ./waiting_queue { Limits }
+import ./workload { Workload }
 
 // `finished` has the cycle in which each of a thread's runs finished, and how.
 pub data PlainService {
@@ -61,4 +63,26 @@ pub fn PlainService.served(self) -> List<(Int, u32)> {
   }
 
   served
+}
+
+// A workload's trial, once it has ended or run the cycle `through`.
+pub fn plain_trial(
+  workload: Workload,
+  config: Config,
+  background: [Instruction]?,
+  through: Int,
+) -> PlainService {
+  arrivals = workload.arrivals.cycles.map(at => Int(at))
+  var plain = PlainService(config, workload.programs[0], background, arrivals)
+  while not plain.has_ended() and plain.core.cycle < through { plain.tick() }
+  plain
+}
+
+// The trial of the row `alone`.
+pub fn plain_trial_alone(workload: Workload) -> PlainService {
+  plain_trial(workload, whole_core(workload.configs[0]), none, workload.max_cycles)
+}
+
+pub fn whole_core(config: Config) -> Config {
+  Config { ..config, limits: Limits { size: config.limits.size } }
 }

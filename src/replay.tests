@@ -1,9 +1,10 @@
 import random
 import ./arbiter { Policy }
 import ./core { Core }
-import ./samples { program, random_loop, random_slow_config }
+import ./samples { default_config, program, random_loop, random_slow_config }
 import ./tracer { Tracer }
-import ./waiting_queue { Limits }
+
+const wide = Config { ..default_config, miss_penalty: 1000 }
 
 // A replay, with traces that are made in small pieces as it needs them.
 data Rig {
@@ -60,14 +61,6 @@ fn expect_same_stops(config: Config, programs: [List<Instruction>; 2], edit rng:
 test "a replay stops where the core does, with the same counters" {
   set_time_limit(120s)
   for seed in 0..150 { expect_core_timing(seed) }
-}
-
-const wide = Config {
-  policy: :turns,
-  limits: Limits { size: 32 },
-  fetch_width: 4,
-  issue_width: 4,
-  miss_penalty: 1000,
 }
 
 test "an edge is counted rightly however often it's taken" {

@@ -3,7 +3,7 @@ import random
 import ./arbiter { Policy }
 import ./experiment { Experiment }
 import ./plain_experiment { plain_overlap }
-import ./plain_service { PlainService }
+import ./plain_service { PlainService, plain_trial, plain_trial_alone }
 import ./samples { arriving, random_arrivals, random_config, random_handler, random_loop }
 import ./thread { per_thread }
 import ./workload { Workload }
@@ -41,6 +41,13 @@ fn random_workload(seed: Int) -> Workload {
   }
 }
 
+// Each row's trial on the plain service, with `alone` first.
+fn plain_rows(workload: Workload) -> List<PlainService> {
+  Workload { programs, configs, max_cycles, .. } = workload
+  [plain_trial_alone(workload)]
+    + configs.map(config => plain_trial(workload, config, programs[1], max_cycles))
+}
+
 test "a row is too short just if a warm-up leaves it too few cycles, and then has no slowdown" {
   set_time_limit(120s)
   var margins = Set<Int>()
@@ -61,26 +68,13 @@ test "a row is too short just if a warm-up leaves it too few cycles, and then ha
   expect margins.has(-1) and margins.has(0)
 }
 
-// Each row's trial on the plain service, with `alone` first.
-fn plain_trials(workload: Workload) -> List<PlainService> {
-  [urgent, background] = workload.programs
-  arrivals = workload.arrivals.cycles.map(at => Int(at))
-  var trials = [PlainService(workload.configs[0].unshared(), urgent, none, arrivals)]
-    + workload.configs.map(config => PlainService(config, urgent, background, arrivals))
-  for edit plain in trials {
-    while not plain.has_ended() and plain.core.cycle < workload.max_cycles { plain.tick() }
-  }
-
-  trials
-}
-
 test "just the rows whose background job faulted say so, and any of them leaves the best unknown" {
   set_time_limit(120s)
   var counts = Set<Int>()
   for seed in 0..300 {
     workload = random_workload(seed)
     report = sweep_text(workload.configs[0], workload.serve(), max_p99: 1000)
-    faults = plain_trials(workload).map(plain => plain.fault(1) is not none)
+    faults = plain_rows(workload).map(plain => plain.fault(1) is not none)
     expect served_rows(report).map(row => row.remarks.has("background faulted")) == faults
     if faults.has(true) { expect report.ends_with("\nBest: unknown\n") }
     counts.add(faults.count(has_fault => has_fault))
@@ -95,7 +89,7 @@ test "just the rows that would have run on, given more cycles, say that they wer
   var has_mixed_report = false, has_last_cycle_fault = false
   for seed in 0..300 {
     var rng = random.new(u64(seed)), workload = Workload { ..random_workload(seed), warmup: 0 }
-    uncut = plain_trials(Workload { ..workload, max_cycles: Int.max_value() })
+    uncut = plain_rows(Workload { ..workload, max_cycles: Int.max_value() })
 
     // The limit is often the last cycle of one of the rows, or next to it.
     chosen = uncut[rng.below(uncut.size)]

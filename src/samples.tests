@@ -10,6 +10,15 @@ import ./waiting_queue { Limits }
 // Takes assembly whose lines are separated by slashes.
 pub fn program(source: Str) -> List<Instruction> { assembler.assemble(source.replace("/", "\n")) }
 
+// The core that a command has unless its options change it.
+pub const default_config = Config {
+  policy: :turns,
+  limits: Limits { size: 32 },
+  fetch_width: 4,
+  issue_width: 4,
+  miss_penalty: 200,
+}
+
 // As addresses, these collide in the cache and reach the memory's edge.
 const numbers: [u32] = [0, 1, 2, 7, 8, 33, 512, 1024, 1025, 2048, 65535]
 

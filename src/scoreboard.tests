@@ -1,13 +1,13 @@
-import ./assembler
 import ./machine { Machine }
+import ./samples { program }
 
 // Issues each instruction as soon as its inputs are ready, from cycle 0. Returns the cycle of the
 // last issue, and the cycle in which fetch resumes.
 fn timing(source: Str) -> (Int, Int) {
-  program = assembler.assemble(source.replace("/", "\n"))
+  code = program(source)
   var state = Machine(), scoreboard = Scoreboard(miss_penalty: 100), issue = 0
   while state.status is :running {
-    executed = state.step(program)
+    executed = state.step(code)
     issue = scoreboard.inputs_ready(executed)
     scoreboard.record(executed, issue)
   }

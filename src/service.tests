@@ -1,20 +1,12 @@
 import random
 import ./arbiter { Policy }
-import ./core { Config }
 import ./plain_service { PlainService }
-import ./samples { arriving, program, random_arrivals, random_handler, random_slow_config }
-import ./waiting_queue { Limits }
-
-const config = Config {
-  policy: :turns,
-  limits: Limits { size: 32 },
-  fetch_width: 4,
-  issue_width: 4,
-  miss_penalty: 200,
+import ./samples {
+  arriving, default_config, program, random_arrivals, random_handler, random_slow_config,
 }
 
 fn serve_alone(source: Str, cycles: Str) -> Service {
-  var service = Service(Core.alone(config, program(source)), arriving(cycles))
+  var service = Service(Core.alone(default_config, program(source)), arriving(cycles))
   while not service.has_ended() { service.tick() }
   service
 }

@@ -1,13 +1,7 @@
-import ./samples { program }
+import ./samples { default_config, program }
 import ./waiting_queue { Limits }
 
-const config = Config {
-  policy: :turns,
-  limits: Limits { size: 8 },
-  fetch_width: 4,
-  issue_width: 4,
-  miss_penalty: 0,
-}
+const config = Config { ..default_config, limits: Limits { size: 8 }, miss_penalty: 0 }
 
 fn time_alone(source: Str, runs: Runs, issued: Size) -> Int {
   times_alone(config, program(source), runs, [Work { issued, cycles: 100 }])[0]

@@ -1,7 +1,7 @@
 import ./core { Config }
 import ./experiment { Share }
 import ./latency { Latencies }
-import ./waiting_queue { Limits }
+import ./samples { default_config }
 import ./workload { Outcome, Warmup }
 
 const requests = 100
@@ -9,13 +9,7 @@ const requests = 100
 // It served every request, and slowed the background job by `cycles / cycles_alone`.
 fn setting(p99: Int, cycles: Int, cycles_alone: Int) -> Setting {
   Setting {
-    config: Config {
-      policy: :turns,
-      limits: Limits { size: 1 },
-      fetch_width: 1,
-      issue_width: 1,
-      miss_penalty: 0,
-    },
+    config: Config { ..default_config, miss_penalty: 0 },
     outcome: Outcome {
       served: requests,
       latencies: Latencies { median: 1, p99, worst: 9999 },

@@ -1,22 +1,11 @@
 import random
 import ./arbiter { Policy }
-import ./plain_service { PlainService }
+import ./plain_service { PlainService, plain_trial, plain_trial_alone, whole_core }
 import ./samples {
-  arriving, program, random_arrivals, random_config, random_handler, random_large_config,
-  random_program, random_slow_config, random_wide_loop,
+  arriving, default_config, program, random_arrivals, random_config, random_handler,
+  random_large_config, random_program, random_slow_config, random_wide_loop,
 }
 import ./waiting_queue { Entries, Limits }
-
-fn Workload.plain_trial(
-  self,
-  config: Config,
-  background: [Instruction]?,
-  through: Int,
-) -> PlainService {
-  var plain = PlainService(config, @programs[0], background, @arrivals.cycles.map(at => Int(at)))
-  while not plain.has_ended() and plain.core.cycle < through { plain.tick() }
-  plain
-}
 
 fn Workload.plain_outcome(self, plain: PlainService) -> Outcome {
   served = plain.served()
@@ -44,10 +33,6 @@ fn Workload.plain_outcome(self, plain: PlainService) -> Outcome {
   }
 }
 
-fn whole_core(config: Config) -> Config {
-  Config { ..config, limits: Limits { size: config.limits.size } }
-}
-
 // The background job's figures from cycle 1 on.
 fn Workload.plain_share(self, config: Config, together: PlainService) -> (Int, Share) {
   (cycles, status) = together.fault(1) else (together.core.cycle, :running)
@@ -70,9 +55,9 @@ fn Workload.plain_share(self, config: Config, together: PlainService) -> (Int, S
 
 // The warm-up is a trial of its own, which is cut off early.
 fn Workload.plain_setting(self, config: Config) -> Setting {
-  together = @plain_trial(config, @programs[1], @max_cycles)
+  together = plain_trial(self, config, @programs[1], @max_cycles)
   (cycles, whole) = @plain_share(config, together)
-  (warm_cycles, warm) = @plain_share(config, @plain_trial(config, @programs[1], @warmup))
+  (warm_cycles, warm) = @plain_share(config, plain_trial(self, config, @programs[1], @warmup))
 
   issued = whole.issued - warm.issued
   cycles_alone = max(whole.cycles_alone - warm.cycles_alone, min(issued, 1))
@@ -83,8 +68,7 @@ fn Workload.plain_setting(self, config: Config) -> Setting {
 fn expect_plain_sweep(workload: Workload) -> Sweep {
   sweep = workload.serve()
   expect sweep.requests == workload.arrivals.cycles.size
-  alone = workload.plain_trial(whole_core(workload.configs[0]), none, workload.max_cycles)
-  expect sweep.alone == workload.plain_outcome(alone)
+  expect sweep.alone == workload.plain_outcome(plain_trial_alone(workload))
   expect sweep.settings == workload.configs.map(config => workload.plain_setting(config))
   sweep
 }
@@ -185,13 +169,7 @@ fn background_after(
   max_cycles: Cycles,
   reserved: Entries = 0,
 ) -> (Int, Share) {
-  config = Config {
-    policy: :turns,
-    limits: Limits { size: 32, reserved: [reserved, 0] },
-    fetch_width: 4,
-    issue_width: 4,
-    miss_penalty: 200,
-  }
+  config = Config { ..default_config, limits: Limits { size: 32, reserved: [reserved, 0] } }
 
   programs = [program("top: jump top"), program(source)]
   workload = Workload {
