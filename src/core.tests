@@ -125,11 +125,11 @@ test "every cycle matches the plain core, and a job ends as it does alone" (seed
 }
 
 // Generated seeds often repeat.
-test "the same holds for 300 different pairs of programs" {
+test "every cycle matches the plain core for 300 different pairs of programs" {
   for seed in 0..300 { expect_plain_behavior(u64(seed), Policy.all[seed % 3]) }
 }
 
-test "the same holds for cores of every size, for longer than two misses take" {
+test "every cycle matches the plain core at every size, for longer than two misses take" {
   set_time_limit(120s)
   for seed in 0..24 {
     var rng = random.new(u64(seed))

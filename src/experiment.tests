@@ -109,7 +109,7 @@ test "the survey and the direct runs find what the plain experiment does" (seed:
 }
 
 // Generated seeds often repeat.
-test "the same holds for 200 different runs, and 20 comparisons" {
+test "the survey and the direct runs match the plain experiment in 200 runs and 20 comparisons" {
   set_time_limit(120s)
   for seed in 0..200 { expect_plain_results(random_experiment(u64(seed))) }
   for seed in 0..20 { expect_plain_overlaps(random_experiment(u64(seed))) }
@@ -132,7 +132,7 @@ test "the core takes over if the survey gives up" {
   }
 }
 
-test "it holds for loops that are long enough for a kernel, too" {
+test "loops that are long enough for a kernel give the plain report" {
   set_time_limit(120s)
   for seed in 0..30 {
     var rng = random.new(u64(seed))
@@ -162,9 +162,11 @@ fn expect_plain_on_large_core(seed: u64) -> Bool {
   found is not none
 }
 
-test "it holds on cores of every size" (seed: u64) { _ = expect_plain_on_large_core(seed) }
+test "a core of any size gives the plain report" (seed: u64) {
+  _ = expect_plain_on_large_core(seed)
+}
 
-test "it holds on 100 different cores of every size, and the survey seldom gives up" {
+test "100 cores of every size give the plain report, and the survey seldom gives up" {
   set_time_limit(120s)
   expect List.filled_by(100, seed => u64(seed)).count(expect_plain_on_large_core) > 80
 }
@@ -255,7 +257,7 @@ test "any two programs that decode give the plain report" (
   expect experiment.run() == plain_run(experiment)
 }
 
-test "so do 150 pairs of loops of any shape" {
+test "150 pairs of loops of any shape give the plain report" {
   set_time_limit(120s)
   for seed in 0..150 {
     var rng = random.new(u64(seed))

@@ -73,7 +73,7 @@ test "the timing is the core's, wherever the state is saved" {
   }
 }
 
-test "the same holds for cores of every size" {
+test "the timing is the core's on cores of every size" {
   set_time_limit(120s)
   for seed in 0..60 {
     var rng = random.new(u64(seed))
@@ -83,7 +83,7 @@ test "the same holds for cores of every size" {
   }
 }
 
-test "the same holds with a miss away for every cache slot of both threads" {
+test "the timing is the core's with a miss away for every cache slot of both threads" {
   source = List.filled_by(300, n => "load r{1 + n % 15}, r0, {8 * n} /").join("") + "halt r1"
   config = Config { ..largest, policy: each(Policy.all), issue_width: each(1, 16) }
 
@@ -93,7 +93,7 @@ test "the same holds with a miss away for every cache slot of both threads" {
 
 // The urgent thread first fills most of the queue behind a miss. Then 16 divisions pass through the
 // rest of it in each cycle, and each stays in the lane for 20.
-test "the same holds with the most ops that a lane and a segment can have" {
+test "the timing is the core's with the most ops that a lane and a segment can have" {
   source = "load r1, r0, 0 /"
     + "add r2, r1, 1 /".repeat(230)
     + each("div r3, r0, 1 /", "set r3, 1 /").repeat(900)

@@ -63,23 +63,7 @@ test "a replay stops where the core does, with the same counters" {
   for seed in 0..150 { expect_core_timing(seed) }
 }
 
-test "an edge is counted rightly however often it's taken" {
-  spin = program("top: jump top")
-  var rig = Rig(wide, [spin, spin])
-  expect rig.advance(Goal { cycle: 5_000_000 }) == :arrived
-  expect rig.replay.memo.size < 10
-  expect rig.replay.counters()[1]
-    == Counters { issued: 2_499_999, entries_held: 2_500_000, passed_over: 2_500_000 }
-}
-
-test "it gives up if a miss is in flight for more writers than a token can name" {
-  source = "load r2, r0, 8 / beq r2, r0, on / on: load r3, r0, 0 / set r1, 300 /"
-    + "top: store r0, r0, 8 / sub r1, r1, 1 / bne r1, r0, top / load r3, r0, 0 / halt r3"
-  var rig = Rig(wide, [program(source), []])
-  expect rig.advance(Goal { finished: [true, false] }) == :gave_up
-}
-
-test "the same holds where both threads' runs of one token end together" {
+test "a replay stops where the core does if both threads' runs of one token end together" {
   set_time_limit(120s)
   for seed in 0..200 {
     var rng = random.new(u64(seed))
@@ -95,7 +79,23 @@ test "the same holds where both threads' runs of one token end together" {
   }
 }
 
-test "it's full once its edges, its states or its switches pass the limit" {
+test "an edge is counted rightly however often it's taken" {
+  spin = program("top: jump top")
+  var rig = Rig(wide, [spin, spin])
+  expect rig.advance(Goal { cycle: 5_000_000 }) == :arrived
+  expect rig.replay.memo.size < 10
+  expect rig.replay.counters()[1]
+    == Counters { issued: 2_499_999, entries_held: 2_500_000, passed_over: 2_500_000 }
+}
+
+test "a replay gives up if a miss is in flight for more writers than a token can name" {
+  source = "load r2, r0, 8 / beq r2, r0, on / on: load r3, r0, 0 / set r1, 300 /"
+    + "top: store r0, r0, 8 / sub r1, r1, 1 / bne r1, r0, top / load r3, r0, 0 / halt r3"
+  var rig = Rig(wide, [program(source), []])
+  expect rig.advance(Goal { finished: [true, false] }) == :gave_up
+}
+
+test "a replay is full once its edges, its states or its switches pass the limit" {
   var replay = Replay(wide, [true, true], keeps_tallies: false, Tuning { max_edges: 10 })
   growing = each(0..3)
   for n in 1..=11 {

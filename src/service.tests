@@ -51,7 +51,7 @@ fn expect_plain_service(seed: u64) {
 test "every cycle matches the plain service" (seed: u64) { expect_plain_service(seed) }
 
 // Generated seeds often repeat.
-test "the same holds for 200 different services" {
+test "every cycle of 200 different services matches the plain service" {
   set_time_limit(120s)
   for seed in 0..200 { expect_plain_service(u64(seed)) }
 }

@@ -76,7 +76,7 @@ test "the order of the turns has no effect on the answers" (seed: u64) {
 }
 
 // Generated seeds often repeat.
-test "the same holds for 150 different orders" {
+test "150 different orders of the turns all give the plain answers" {
   set_time_limit(120s)
   for seed in 0..150 { expect_plain_in_any_order(u64(seed)) }
 }

@@ -112,7 +112,7 @@ test "a loop of any shape has the machine's tokens, registers and memory" (seed:
 }
 
 // Generated seeds often repeat.
-test "the same holds for 2,000 different loops, many of which run in a kernel" {
+test "2,000 different loops are traced as the machine runs them, many in a kernel" {
   set_time_limit(120s)
   with_kernels = List.filled_by(2000, seed => u64(seed)).count(seed => {
     var rng = random.new(seed)
@@ -122,7 +122,10 @@ test "the same holds for 2,000 different loops, many of which run in a kernel" {
   expect with_kernels > 800
 }
 
-test "the same holds for any program that decodes" (instructions: List<Instruction>, seed: u64) {
+test "any program that decodes is traced as the machine runs it" (
+  instructions: List<Instruction>,
+  seed: u64,
+) {
   var rng = random.new(seed)
   _ = expect_true_trace(instructions.map(samples.without_unused_fields), edit rng)
 }

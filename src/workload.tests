@@ -93,7 +93,7 @@ test "a sweep is the one that the plain service finds" (seed: u64) {
   _ = expect_plain_sweep(random_workload(seed))
 }
 
-test "the same holds for 150 different sweeps, whose trials end in every way" {
+test "150 different sweeps match the plain service, and their trials end in every way" {
   set_time_limit(120s)
   settings = List
     .filled_by(150, seed => u64(seed))
@@ -117,11 +117,11 @@ fn random_warmed_workload(seed: u64) -> Workload {
   workload
 }
 
-test "the same holds after a warm-up" (seed: u64) {
+test "a sweep matches the plain service after a warm-up" (seed: u64) {
   _ = expect_plain_sweep(random_warmed_workload(seed))
 }
 
-test "the same holds after 150 different warm-ups, which change nothing but the figures" {
+test "150 different warm-ups match the plain service, and change nothing but the figures" {
   set_time_limit(120s)
   for seed in 0..150 {
     workload = random_warmed_workload(u64(seed))
@@ -134,7 +134,7 @@ test "the same holds after 150 different warm-ups, which change nothing but the 
   }
 }
 
-test "the same holds on cores of every size" {
+test "a sweep matches the plain service on cores of every size" {
   set_time_limit(120s)
   for seed in 0..10 {
     var rng = random.new(u64(seed))
