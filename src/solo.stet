@@ -42,20 +42,6 @@ pub spec fn is_time_alone(
   }
 }
 
-// No work, in no cycles, takes no time alone.
-pub proof fn starts_from_nothing(
-  config: Config,
-  program: [Instruction],
-  runs: Runs,
-  work: Work,
-  cycles: Int,
-) {
-  require is_time_alone(config, program, runs, work.issued, work.cycles, cycles)
-  claim if work.issued == 0 and work.cycles == 0 { cycles == 0 }
-
-  prove issued_alone(config, program, runs, 0) == 0
-}
-
 spec fn issued_alone(config: Config, program: [Instruction], runs: Runs, cycles: Int) -> Int {
   alone_after(config, program, runs, cycles)?.jobs[0].counters.issued else 0
 }

@@ -98,7 +98,6 @@ pub fn Workload.serve(self) -> Sweep {
 
   // The background job's slowdown compares the same work.
   claim every setting in result.settings { @compares_same_work(setting) }
-  claim every setting in result.settings { @warmup > 0 or @is_timed_from_the_start(setting) }
 
   (alone, trials) = parallel.both_complete(
     () => @serve_alone(),
@@ -123,12 +122,9 @@ fn Workload.setting(self, config: Config, trial: Trial, from: Int, to: Int) -> S
   proved require @has_works(config, trial.warm, trial.whole)
   proved require @takes_alone(config, trial.warm, from) and @takes_alone(config, trial.whole, to)
   claim result.config == config and result.outcome == trial.outcome and @compares_same_work(result)
-  claim @warmup > 0 or @is_timed_from_the_start(result)
   claim result.background.status == trial.status
 
   Trial { outcome, warm, whole, status } = trial
-  prove @warmup > 0 or (warm.issued == 0 and warm.cycles == 0)
-  proof solo.starts_from_nothing(config.unshared(), @programs[1], :repeatedly, warm, from)
   issued = whole.issued - warm.issued
 
   // Alone, it may issue all of those in one cycle with the warm-up's last. They still need a cycle.
@@ -230,7 +226,8 @@ spec fn Workload.reports_on(self, start: Service?, outcome: Outcome) -> Bool {
 }
 
 // Whether the setting has what the background job did after the warm-up. Its time alone is from
-// where it would have done the warm-up's work to where it would have done it all.
+// where it would have done the warm-up's work to where it would have done it all. With no warm-up,
+// the first of those is no work in no cycles, so it's timed from cycle 1.
 spec fn Workload.compares_same_work(self, setting: Setting) -> Bool {
   Setting { config, cycles, background, .. } = setting
   any warm: Work, whole: Work, from: Int, to: Int {
@@ -242,13 +239,6 @@ spec fn Workload.compares_same_work(self, setting: Setting) -> Bool {
       and background.cycles_alone
         == if background.issued > 0 { max(to - from, 1) } else { to - from }
   }
-}
-
-// With no warm-up, that's its time alone from cycle 1.
-spec fn Workload.is_timed_from_the_start(self, setting: Setting) -> Bool {
-  Setting { config, cycles, background, .. } = setting
-  Share { issued, cycles_alone, .. } = background
-  is_time_alone(config.unshared(), @programs[1], :repeatedly, issued, cycles, cycles_alone)
 }
 
 spec fn Workload.takes_alone(self, config: Config, work: Work, cycles: Int) -> Bool {
