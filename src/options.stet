@@ -5,9 +5,9 @@ import ./calendar { Width }
 import ./core { Config }
 import ./experiment { Cycles }
 import ./scoreboard { MissPenalty }
+import ./sweep { Warmup }
 import ./thread { Thread }
 import ./waiting_queue { Entries, Limits, max_entries }
-import ./workload { Warmup }
 
 // Runs two programs on one emulated core, and measures how much each slows the other.
 pub type Command =

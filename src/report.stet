@@ -4,8 +4,8 @@ import ./core { Config }
 import ./experiment { Ending, Results, Share, Trial }
 import ./latency { Latencies }
 import ./machine { Fault }
+import ./sweep { Outcome, Sweep }
 import ./target
-import ./workload { Outcome, Sweep }
 
 pub fn run_text(config: Config, results: Results) -> Text {
   Results { overlap, counters, together, alone } = results

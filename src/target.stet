@@ -1,5 +1,5 @@
 // Finds the setting that meets a latency target at the least cost to the background job.
-import ./workload { Setting, Sweep }
+import ./sweep { Setting, Sweep }
 
 // It's :no_setting if none qualifies, and :unknown if the rows can't be fairly compared.
 pub type Best = setting(at: Int) | no_setting | unknown

@@ -2,7 +2,7 @@ import ./core { Config }
 import ./experiment { Share }
 import ./latency { Latencies }
 import ./samples { default_config }
-import ./workload { Outcome, Warmup }
+import ./sweep { Outcome, Warmup }
 
 const requests = 100
 

@@ -1,10 +1,12 @@
 import random
 import ./arbiter { Policy }
+import ./latency { Latencies }
 import ./plain_service { PlainService, plain_trial, plain_trial_alone, whole_core }
 import ./samples {
   arriving, default_config, program, random_arrivals, random_config, random_handler,
   random_large_config, random_program, random_slow_config, random_wide_loop,
 }
+import ./thread { Thread }
 import ./waiting_queue { Entries, Limits }
 
 fn Workload.plain_outcome(self, plain: PlainService) -> Outcome {
