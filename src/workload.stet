@@ -1,4 +1,5 @@
 // Serves the same requests alone, and then beside the background job under each setting.
+// The terms in its claims are defined in service_rules.stet.
 import parallel
 import ./arrivals { Arrivals }
 import ./bytecode { Instruction }
@@ -8,9 +9,10 @@ import ./latency
 import ./machine { Status }
 import ./service { Service }
 import ./service_rules {
-  latencies_after, overlap_through, run_through, start_alone, start_together,
+  compares_same_work, ends_as, has_works, is_work_of, overlap_through, reports_on, run_through,
+  start_alone, start_together, takes_alone,
 }
-import ./solo { Work, is_time_alone }
+import ./solo { Work }
 import ./sweep { Outcome, Setting, Sweep, Warmup }
 
 pub data Workload {
@@ -32,16 +34,18 @@ pub fn Workload.serve(self) -> Sweep {
   // Each row is of a trial that knows nothing of the warm-up, and ranks just the requests after it.
   claim result.warmup == @warmup
     and result.measured == @arrivals.cycles.count(arrival => arrival > @warmup)
-  claim @reports_on(start_alone(@configs[0], @programs[0], @arrivals), result.alone)
+  claim reports_on(self, start_alone(@configs[0], @programs[0], @arrivals), result.alone)
   claim every setting in result.settings {
-    @reports_on(start_together(setting.config, @programs, @arrivals), setting.outcome)
+    reports_on(self, start_together(setting.config, @programs, @arrivals), setting.outcome)
   }
 
   // Each row has the background job's status at the end of its overlap, which a fault would end.
-  claim every setting in result.settings { @ends_as(setting.config, setting.background.status) }
+  claim every setting in result.settings {
+    ends_as(self, setting.config, setting.background.status)
+  }
 
   // The background job's slowdown compares the same work.
-  claim every setting in result.settings { @compares_same_work(setting) }
+  claim every setting in result.settings { compares_same_work(self, setting) }
 
   (alone, trials) = parallel.both_complete(
     () => @serve_alone(),
@@ -63,9 +67,12 @@ data Trial { outcome: Outcome, warm: Work, whole: Work, status: Status }
 
 // Takes the background job's times alone for the warm-up's work and for the whole trial's.
 fn Workload.setting(self, config: Config, trial: Trial, from: Int, to: Int) -> Setting {
-  proved require @has_works(config, trial.warm, trial.whole)
-  proved require @takes_alone(config, trial.warm, from) and @takes_alone(config, trial.whole, to)
-  claim result.config == config and result.outcome == trial.outcome and @compares_same_work(result)
+  proved require has_works(self, config, trial.warm, trial.whole)
+  proved require takes_alone(self, config, trial.warm, from)
+    and takes_alone(self, config, trial.whole, to)
+  claim result.config == config
+    and result.outcome == trial.outcome
+    and compares_same_work(self, result)
   claim result.background.status == trial.status
 
   Trial { outcome, warm, whole, status } = trial
@@ -79,7 +86,7 @@ fn Workload.setting(self, config: Config, trial: Trial, from: Int, to: Int) -> S
 
 fn Workload.serve_alone(self) -> Outcome {
   claim result.has_answer_of(@programs[0])
-  claim @reports_on(start_alone(@configs[0], @programs[0], @arrivals), result)
+  claim reports_on(self, start_alone(@configs[0], @programs[0], @arrivals), result)
 
   var service = Service(Core.alone(@configs[0], @programs[0]), @arrivals)
   @finish(edit service)
@@ -87,8 +94,8 @@ fn Workload.serve_alone(self) -> Outcome {
 
 fn Workload.serve_together(self, config: Config) -> Trial {
   claim result.outcome.has_answer_of(@programs[0])
-  claim @reports_on(start_together(config, @programs, @arrivals), result.outcome)
-  claim @has_works(config, result.warm, result.whole) and @ends_as(config, result.status)
+  claim reports_on(self, start_together(config, @programs, @arrivals), result.outcome)
+  claim has_works(self, config, result.warm, result.whole) and ends_as(self, config, result.status)
 
   var service = Service(Core(config, @programs[0], @programs[1]), @arrivals)
   warm = run_overlap(edit service, through: @warmup)
@@ -137,7 +144,7 @@ fn Workload.finish(self, edit service: Service) -> Outcome {
   proved require service.arrivals == @arrivals
   claim result.has_answer_of((old service).handler().program)
   claim service.has_ended() or service.core.cycles() >= @max_cycles
-  claim @reports_on(old service, result)
+  claim reports_on(self, old service, result)
 
   while goes_on(service, @max_cycles) {
     invariant run_through(service, @max_cycles) == run_through(old service, @max_cycles)
@@ -154,56 +161,4 @@ fn Workload.finish(self, edit service: Service) -> Outcome {
     answer: service.replies.last()?.answer,
     status: service.core.status(:urgent),
   }
-}
-
-// Whether it's the outcome of the trial that starts so. Every request that arrives after the
-// warm-up is ranked, whether or not it was served, and nothing else depends on the warm-up.
-spec fn Workload.reports_on(self, start: Service?, outcome: Outcome) -> Bool {
-  first = start else return false
-  end = run_through(first, @max_cycles) else return false
-  measured = @arrivals.cycles.count(arrival => arrival > @warmup)
-  end.arrivals == @arrivals
-    and outcome.served == end.replies.size
-    and outcome.answer == end.replies.last()?.answer
-    and outcome.status == end.core.status(:urgent)
-    and outcome.latencies.are_of(latencies_after(end, @warmup, end.replies.size), measured)
-}
-
-// Whether the setting has what the background job did after the warm-up. Its time alone is from
-// where it would have done the warm-up's work to where it would have done it all. With no warm-up,
-// the first of those is no work in no cycles, so it's timed from cycle 1.
-spec fn Workload.compares_same_work(self, setting: Setting) -> Bool {
-  Setting { config, cycles, background, .. } = setting
-  any warm: Work, whole: Work, from: Int, to: Int {
-    @has_works(config, warm, whole)
-      and @takes_alone(config, warm, from)
-      and @takes_alone(config, whole, to)
-      and cycles == whole.cycles - warm.cycles
-      and background.issued == whole.issued - warm.issued
-      and background.cycles_alone
-        == if background.issued > 0 { max(to - from, 1) } else { to - from }
-  }
-}
-
-spec fn Workload.takes_alone(self, config: Config, work: Work, cycles: Int) -> Bool {
-  is_time_alone(config.unshared(), @programs[1], :repeatedly, work.issued, work.cycles, cycles)
-}
-
-// Whether they're the background job's work in the warm-up and in the whole trial.
-spec fn Workload.has_works(self, config: Config, warm: Work, whole: Work) -> Bool {
-  start = start_together(config, @programs, @arrivals) else return false
-  warmed = overlap_through(start, @warmup) else return false
-  end = overlap_through(start, @max_cycles) else return false
-  is_work_of(warmed, warm) and is_work_of(end, whole)
-}
-
-// Whether it's the background job's status once either job has ended, or the cycles have run out.
-spec fn Workload.ends_as(self, config: Config, status: Status) -> Bool {
-  start = start_together(config, @programs, @arrivals) else return false
-  end = overlap_through(start, @max_cycles) else return false
-  status == end.core.status(:background)
-}
-
-spec fn is_work_of(service: Service, work: Work) -> Bool {
-  work.issued == service.core.jobs[1].counters.issued and work.cycles == service.core.cycles()
 }
