@@ -64,12 +64,12 @@ pub fn sweep_text(config: Config, sweep: Sweep, max_p99: Int?) -> Text {
     outcome_row("alone", "-", sweep.alone, none) + [remarks_text(sweep.alone)],
   ]
 
-  for setting in sweep.settings {
-    (policy, reserved) = (setting.config.policy, setting.config.limits.reserved[0])
-    is_too_short = sweep.is_too_short(setting)
-    slowdown = if is_too_short { none } else { share_slowdown(setting.background, setting.cycles) }
-    remarks = remarks_text(setting.outcome, setting.has_background_fault(), is_too_short)
-    rows.push(outcome_row(policy.title, "{reserved}", setting.outcome, slowdown) + [remarks])
+  for trial in sweep.trials {
+    (policy, reserved) = (trial.config.policy, trial.config.limits.reserved[0])
+    is_too_short = sweep.is_too_short(trial)
+    slowdown = if is_too_short { none } else { share_slowdown(trial.background, trial.cycles) }
+    remarks = remarks_text(trial.outcome, trial.has_background_fault(), is_too_short)
+    rows.push(outcome_row(policy.title, "{reserved}", trial.outcome, slowdown) + [remarks])
   }
 
   "{hardware_line(config)}\n"
@@ -89,7 +89,7 @@ fn warmup_line(sweep: Sweep) -> Text {
 fn best_text(sweep: Sweep, max_p99: Int) -> Text {
   match target.best(sweep, max_p99) {
     :setting(at) => {
-      config = sweep.settings[at].config
+      config = sweep.trials[at].config
       "{config.policy.title}, reserved {config.limits.reserved[0]}"
     }
     :no_setting => "none"

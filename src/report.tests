@@ -56,11 +56,11 @@ test "a row is too short just if a warm-up leaves it too few cycles, and then ha
     sweep = workload.serve()
     rows = served_rows(sweep_text(workload.configs[0], sweep, none))
     expect not rows[0].remarks.has("too short to measure")
-    for at, setting in sweep.settings {
-      margin = setting.cycles - 10 * setting.config.miss_penalty - 200
+    for at, trial in sweep.trials {
+      margin = trial.cycles - 10 * trial.config.miss_penalty - 200
       is_too_short = workload.warmup > 0 and margin < 0
       expect rows[1 + at].remarks.has("too short to measure") == is_too_short
-      expect (rows[1 + at].slowdown == "-") == (is_too_short or setting.background.issued == 0)
+      expect (rows[1 + at].slowdown == "-") == (is_too_short or trial.background.issued == 0)
       if workload.warmup > 0 { margins.add(margin) }
     }
   }

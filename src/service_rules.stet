@@ -6,7 +6,7 @@ import ./core { Config, Core }
 import ./machine { Status }
 import ./service { Service }
 import ./solo { Work, is_time_alone }
-import ./sweep { Outcome, Setting }
+import ./sweep { Outcome, ServiceTrial }
 import ./workload { Workload }
 
 // Whether it's the outcome of the trial that starts so. Every request that arrives after the
@@ -22,11 +22,11 @@ pub spec fn reports_on(workload: Workload, start: Service?, outcome: Outcome) ->
     and outcome.latencies.are_of(latencies_after(end, workload.warmup, end.replies.size), measured)
 }
 
-// Whether the setting has what the background job did after the warm-up. Its time alone is from
+// Whether the trial has what the background job did after the warm-up. Its time alone is from
 // where it would have done the warm-up's work to where it would have done it all. With no warm-up,
 // the first of those is no work in no cycles, so it's timed from cycle 1.
-pub spec fn compares_same_work(workload: Workload, setting: Setting) -> Bool {
-  Setting { config, cycles, background, .. } = setting
+pub spec fn compares_same_work(workload: Workload, trial: ServiceTrial) -> Bool {
+  ServiceTrial { config, cycles, background, .. } = trial
   any warm: Work, whole: Work, from: Int, to: Int {
     has_works(workload, config, warm, whole)
       and takes_alone(workload, config, warm, from)

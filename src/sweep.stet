@@ -32,12 +32,13 @@ pub proof fn answers_agree(a: Outcome, b: Outcome, program: [Instruction]) {
   }
 }
 
-// `cycles` is how long the background job ran after the warm-up: until the trial ended, or until a
-// fault finished it. Its share is what it issued in those cycles, and its time alone for that.
-pub data Setting { config: Config, outcome: Outcome, cycles: Int, background: Share }
+// One setting's row, as an experiment's Trial is for `compare`. `cycles` is how long the background
+// job ran after the warm-up: until the trial ended, or until a fault finished it. Its share is what
+// it issued in those cycles, and its time alone for that.
+pub data ServiceTrial { config: Config, outcome: Outcome, cycles: Int, background: Share }
   where background.issued == 0 or background.cycles_alone > 0
 
-pub fn Setting.has_background_fault(self) -> Bool { @background.status is :faulted(_, _) }
+pub fn ServiceTrial.has_background_fault(self) -> Bool { @background.status is :faulted(_, _) }
 
 // Of all the requests, `measured` arrive after the warm-up.
 pub data Sweep {
@@ -45,19 +46,19 @@ pub data Sweep {
   warmup: Warmup,
   measured: Int,
   alone: Outcome,
-  settings: List<Setting>,
+  trials: List<ServiceTrial>,
 }
 
-// Whether the warm-up left too few cycles for the setting's slowdown to mean anything. A time alone
+// Whether the warm-up left too few cycles for the trial's slowdown to mean anything. A time alone
 // can gain or lose a whole stall at either end.
-pub fn Sweep.is_too_short(self, setting: Setting) -> Bool {
-  @warmup > 0 and setting.cycles < 10 * setting.config.miss_penalty + 200
+pub fn Sweep.is_too_short(self, trial: ServiceTrial) -> Bool {
+  @warmup > 0 and trial.cycles < 10 * trial.config.miss_penalty + 200
 }
 
 // A job's status at the end of each trial that it was in.
 pub fn Sweep.statuses(self, job: Thread) -> List<Status> {
   match job {
-    :urgent => [@alone.status] + @settings.map(setting => setting.outcome.status)
-    :background => @settings.map(setting => setting.background.status)
+    :urgent => [@alone.status] + @trials.map(trial => trial.outcome.status)
+    :background => @trials.map(trial => trial.background.status)
   }
 }

@@ -13,7 +13,7 @@ import ./service_rules {
   start_alone, start_together, takes_alone,
 }
 import ./solo { Work }
-import ./sweep { Outcome, Setting, Sweep, Warmup }
+import ./sweep { Outcome, ServiceTrial, Sweep, Warmup }
 
 pub data Workload {
   programs: [List<Instruction>; 2],
@@ -27,46 +27,45 @@ pub data Workload {
 pub fn Workload.serve(self) -> Sweep {
   proved require every config in @configs { config.unshared() == @configs[0].unshared() }
   claim result.requests == @arrivals.cycles.size and result.alone.has_answer_of(@programs[0])
-  claim result.settings.size == @configs.size and every at, setting in result.settings {
-    setting.config == @configs[at] and setting.outcome.has_answer_of(@programs[0])
+  claim result.trials.size == @configs.size and every at, trial in result.trials {
+    trial.config == @configs[at] and trial.outcome.has_answer_of(@programs[0])
   }
 
   // Each row is of a trial that knows nothing of the warm-up, and ranks just the requests after it.
   claim result.warmup == @warmup
     and result.measured == @arrivals.cycles.count(arrival => arrival > @warmup)
   claim reports_on(self, start_alone(@configs[0], @programs[0], @arrivals), result.alone)
-  claim every setting in result.settings {
-    reports_on(self, start_together(setting.config, @programs, @arrivals), setting.outcome)
+  claim every trial in result.trials {
+    reports_on(self, start_together(trial.config, @programs, @arrivals), trial.outcome)
   }
 
   // Each row has the background job's status at the end of its overlap, which a fault would end.
-  claim every setting in result.settings {
-    ends_as(self, setting.config, setting.background.status)
-  }
+  claim every trial in result.trials { ends_as(self, trial.config, trial.background.status) }
 
   // The background job's slowdown compares the same work.
-  claim every setting in result.settings { compares_same_work(self, setting) }
+  claim every trial in result.trials { compares_same_work(self, trial) }
 
-  (alone, trials) = parallel.both_complete(
+  (alone, untimed) = parallel.both_complete(
     () => @serve_alone(),
     () => parallel.map(@configs, config => @serve_together(config)),
   )
 
-  works = trials.map(trial => trial.warm) + trials.map(trial => trial.whole)
+  works = untimed.map(trial => trial.warm) + untimed.map(trial => trial.whole)
   times = solo.times_alone(@configs[0], @programs[1], :repeatedly, works)
-  settings = List.filled_by(trials.size, at => {
-    @setting(@configs[at], trials[at], times[at], times[trials.size + at])
+  trials = List.filled_by(untimed.size, at => {
+    @timed(@configs[at], untimed[at], times[at], times[untimed.size + at])
   })
 
   measured = @arrivals.count_after(@warmup)
-  Sweep { requests: @arrivals.cycles.size, warmup: @warmup, measured, alone, settings }
+  Sweep { requests: @arrivals.cycles.size, warmup: @warmup, measured, alone, trials }
 }
 
-// The background job's work in the warm-up and in the whole trial, and its status.
-data Trial { outcome: Outcome, warm: Work, whole: Work, status: Status }
+// A trial whose background job has yet to be timed alone. It has that job's work in the warm-up and
+// in the whole trial, and its status.
+data UntimedTrial { outcome: Outcome, warm: Work, whole: Work, status: Status }
 
 // Takes the background job's times alone for the warm-up's work and for the whole trial's.
-fn Workload.setting(self, config: Config, trial: Trial, from: Int, to: Int) -> Setting {
+fn Workload.timed(self, config: Config, trial: UntimedTrial, from: Int, to: Int) -> ServiceTrial {
   proved require has_works(self, config, trial.warm, trial.whole)
   proved require takes_alone(self, config, trial.warm, from)
     and takes_alone(self, config, trial.whole, to)
@@ -75,13 +74,13 @@ fn Workload.setting(self, config: Config, trial: Trial, from: Int, to: Int) -> S
     and compares_same_work(self, result)
   claim result.background.status == trial.status
 
-  Trial { outcome, warm, whole, status } = trial
+  UntimedTrial { outcome, warm, whole, status } = trial
   issued = whole.issued - warm.issued
 
   // Alone, it may issue all of those in one cycle with the warm-up's last. They still need a cycle.
   cycles_alone = if issued > 0 and to == from { 1 } else { to - from }
   background = Share { issued, cycles_alone, status }
-  Setting { config, outcome, cycles: whole.cycles - warm.cycles, background }
+  ServiceTrial { config, outcome, cycles: whole.cycles - warm.cycles, background }
 }
 
 fn Workload.serve_alone(self) -> Outcome {
@@ -92,7 +91,7 @@ fn Workload.serve_alone(self) -> Outcome {
   @finish(edit service)
 }
 
-fn Workload.serve_together(self, config: Config) -> Trial {
+fn Workload.serve_together(self, config: Config) -> UntimedTrial {
   claim result.outcome.has_answer_of(@programs[0])
   claim reports_on(self, start_together(config, @programs, @arrivals), result.outcome)
   claim has_works(self, config, result.warm, result.whole) and ends_as(self, config, result.status)
@@ -103,7 +102,7 @@ fn Workload.serve_together(self, config: Config) -> Trial {
 
   // The background job only stays finished after a fault. The requests then go on without it.
   status = service.core.status(:background)
-  Trial { outcome: @finish(edit service), warm, whole, status }
+  UntimedTrial { outcome: @finish(edit service), warm, whole, status }
 }
 
 // Goes on for as long as both jobs do, and returns all of the background job's work so far.

@@ -56,7 +56,7 @@ fn Workload.plain_share(self, config: Config, together: PlainService) -> (Int, S
 }
 
 // The warm-up is a trial of its own, which is cut off early.
-fn Workload.plain_setting(self, config: Config) -> Setting {
+fn Workload.plain_row(self, config: Config) -> ServiceTrial {
   together = plain_trial(self, config, @programs[1], @max_cycles)
   (cycles, whole) = @plain_share(config, together)
   (warm_cycles, warm) = @plain_share(config, plain_trial(self, config, @programs[1], @warmup))
@@ -64,14 +64,19 @@ fn Workload.plain_setting(self, config: Config) -> Setting {
   issued = whole.issued - warm.issued
   cycles_alone = max(whole.cycles_alone - warm.cycles_alone, min(issued, 1))
   background = Share { issued, cycles_alone, status: whole.status }
-  Setting { config, outcome: @plain_outcome(together), cycles: cycles - warm_cycles, background }
+  ServiceTrial {
+    config,
+    outcome: @plain_outcome(together),
+    cycles: cycles - warm_cycles,
+    background,
+  }
 }
 
 fn expect_plain_sweep(workload: Workload) -> Sweep {
   sweep = workload.serve()
   expect sweep.requests == workload.arrivals.cycles.size
   expect sweep.alone == workload.plain_outcome(plain_trial_alone(workload))
-  expect sweep.settings == workload.configs.map(config => workload.plain_setting(config))
+  expect sweep.trials == workload.configs.map(config => workload.plain_row(config))
   sweep
 }
 
@@ -97,15 +102,15 @@ test "a sweep is the one that the plain service finds" (seed: u64) {
 
 test "150 different sweeps match the plain service, and their trials end in every way" {
   set_time_limit(120s)
-  settings = List
+  trials = List
     .filled_by(150, seed => u64(seed))
-    .flat_map(seed => expect_plain_sweep(random_workload(seed)).settings)
+    .flat_map(seed => expect_plain_sweep(random_workload(seed)).trials)
 
-  expect settings.any(setting => setting.outcome.status is :running)
-  expect settings.any(setting => setting.outcome.status is :halted(_))
-  expect settings.any(setting => setting.outcome.status is :faulted(_, _))
-  expect settings.any(setting => setting.background.status is :faulted(_, _))
-  expect settings.any(setting => setting.background.issued == 0)
+  expect trials.any(trial => trial.outcome.status is :running)
+  expect trials.any(trial => trial.outcome.status is :halted(_))
+  expect trials.any(trial => trial.outcome.status is :faulted(_, _))
+  expect trials.any(trial => trial.background.status is :faulted(_, _))
+  expect trials.any(trial => trial.background.issued == 0)
 }
 
 // The warm-up ends at or just before an arrival, or in any other cycle that it may.
@@ -129,9 +134,9 @@ test "150 different warm-ups match the plain service, and change nothing but the
     workload = random_warmed_workload(u64(seed))
     (warm, cold) = (expect_plain_sweep(workload), Workload { ..workload, warmup: 0 }.serve())
     for job in Thread.all { expect warm.statuses(job) == cold.statuses(job) }
-    for at, setting in warm.settings {
-      whole = cold.settings[at].outcome
-      expect Outcome { ..setting.outcome, latencies: whole.latencies } == whole
+    for at, trial in warm.trials {
+      whole = cold.trials[at].outcome
+      expect Outcome { ..trial.outcome, latencies: whole.latencies } == whole
     }
   }
 }
@@ -160,7 +165,7 @@ test "a request that finishes in the last cycle is served, and a later one isn't
   }.serve()
 
   expect sweep.alone.served == Int(max_cycles >= 11)
-  expect sweep.settings[0].cycles == max_cycles
+  expect sweep.trials[0].cycles == max_cycles
 }
 
 // Returns the background job's cycles and its share, by turns on the default core.
@@ -182,8 +187,8 @@ fn background_after(
     warmup,
   }
 
-  setting = expect_plain_sweep(workload).settings[0]
-  (setting.cycles, setting.background)
+  trial = expect_plain_sweep(workload).trials[0]
+  (trial.cycles, trial.background)
 }
 
 test "the time alone is that of the instructions after the warm-up, and not of the first ones" {
