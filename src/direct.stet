@@ -60,7 +60,8 @@ fn times_alone(config: Config, program: [Instruction], found: [Overlap], job: Si
   }
 
   works = found.map(overlap => Work { issued: overlap.shares[job].issued, cycles: overlap.cycles })
-  solo.times_alone(config, program, :once, works)
+  times = solo.times_alone(config, program, :once, works)
+  works.map(work => times[work])
 }
 
 fn with_times(take overlap: Overlap, cycles_alone: [Int; 2]) -> Overlap {

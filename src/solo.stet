@@ -8,18 +8,28 @@ pub type Runs = once | repeatedly
 // Beside the other, a job issued this many instructions in this many cycles.
 pub data Work { issued: Size, cycles: Int }
 
-// Returns the job's time alone for each amount of work.
-pub fn times_alone(config: Config, program: [Instruction], runs: Runs, works: [Work]) -> List<Int> {
-  claim result.size == works.size and every at, work in works {
-    is_time_alone(config.unshared(), program, runs, work.issued, work.cycles, result[at])
+// Returns the job's time alone for each amount of work. One run of the job serves them all.
+pub fn times_alone(
+  config: Config,
+  program: [Instruction],
+  runs: Runs,
+  works: [Work],
+) -> Map<Work, Int> {
+  claim every work in works { result.has(work) }
+  claim every work, cycles in result {
+    is_time_alone(config.unshared(), program, runs, work.issued, work.cycles, cycles)
   }
 
-  var alone = Solo(config, program, runs), cycles = List.filled(works.size, 0)
-  for at in List.filled_by(works.size, at => at).sorted_by(at => works[at].issued) {
-    cycles[at] = alone.catch_up(works[at].issued, works[at].cycles)
+  var alone = Solo(config, program, runs), times = Map<Work, Int>()
+  for work in works.sorted_by(work => work.issued) {
+    invariant every done, cycles in times {
+      is_time_alone(config.unshared(), program, runs, done.issued, done.cycles, cycles)
+    }
+
+    times[work] = alone.catch_up(work.issued, work.cycles)
   }
 
-  cycles
+  times
 }
 
 // Whether `cycles` is the job's time alone for this many instructions, if they took `together`

@@ -4,7 +4,8 @@ import ./waiting_queue { Limits }
 const config = Config { ..default_config, limits: Limits { size: 8 }, miss_penalty: 0 }
 
 fn time_alone(source: Str, runs: Runs, issued: Size) -> Int {
-  times_alone(config, program(source), runs, [Work { issued, cycles: 100 }])[0]
+  work = Work { issued, cycles: 100 }
+  times_alone(config, program(source), runs, [work])[work]
 }
 
 // The first job issues in cycles 2, 4, 6 and so on, and the second faults in cycle 2.

@@ -50,11 +50,9 @@ pub fn Workload.serve(self) -> Sweep {
     () => parallel.map(@configs, config => @serve_together(config)),
   )
 
-  works = untimed.map(trial => trial.warm) + untimed.map(trial => trial.whole)
+  works = untimed.flat_map(trial => [trial.warm, trial.whole])
   times = solo.times_alone(@configs[0], @programs[1], :repeatedly, works)
-  trials = List.filled_by(untimed.size, at => {
-    @timed(@configs[at], untimed[at], times[at], times[untimed.size + at])
-  })
+  trials = untimed.map(trial => @timed(trial, from: times[trial.warm], to: times[trial.whole]))
 
   measured = @arrivals.count_after(@warmup)
   Sweep { requests: @arrivals.cycles.size, warmup: @warmup, measured, alone, trials }
@@ -62,19 +60,17 @@ pub fn Workload.serve(self) -> Sweep {
 
 // A trial whose background job has yet to be timed alone. It has that job's work in the warm-up and
 // in the whole trial, and its status.
-data UntimedTrial { outcome: Outcome, warm: Work, whole: Work, status: Status }
+data UntimedTrial { config: Config, outcome: Outcome, warm: Work, whole: Work, status: Status }
 
 // Takes the background job's times alone for the warm-up's work and for the whole trial's.
-fn Workload.timed(self, config: Config, trial: UntimedTrial, from: Int, to: Int) -> ServiceTrial {
-  proved require has_works(self, config, trial.warm, trial.whole)
-  proved require takes_alone(self, config, trial.warm, from)
-    and takes_alone(self, config, trial.whole, to)
-  claim result.config == config
-    and result.outcome == trial.outcome
-    and compares_same_work(self, result)
-  claim result.background.status == trial.status
+fn Workload.timed(self, trial: UntimedTrial, from: Int, to: Int) -> ServiceTrial {
+  proved require has_works(self, trial.config, trial.warm, trial.whole)
+  proved require takes_alone(self, trial.config, trial.warm, from)
+  proved require takes_alone(self, trial.config, trial.whole, to)
+  claim result.config == trial.config and result.outcome == trial.outcome
+  claim compares_same_work(self, result) and result.background.status == trial.status
 
-  UntimedTrial { outcome, warm, whole, status } = trial
+  UntimedTrial { config, outcome, warm, whole, status } = trial
   issued = whole.issued - warm.issued
 
   // Alone, it may issue all of those in one cycle with the warm-up's last. They still need a cycle.
@@ -92,7 +88,7 @@ fn Workload.serve_alone(self) -> Outcome {
 }
 
 fn Workload.serve_together(self, config: Config) -> UntimedTrial {
-  claim result.outcome.has_answer_of(@programs[0])
+  claim result.config == config and result.outcome.has_answer_of(@programs[0])
   claim reports_on(self, start_together(config, @programs, @arrivals), result.outcome)
   claim has_works(self, config, result.warm, result.whole) and ends_as(self, config, result.status)
 
@@ -102,7 +98,7 @@ fn Workload.serve_together(self, config: Config) -> UntimedTrial {
 
   // The background job only stays finished after a fault. The requests then go on without it.
   status = service.core.status(:background)
-  UntimedTrial { outcome: @finish(edit service), warm, whole, status }
+  UntimedTrial { config, outcome: @finish(edit service), warm, whole, status }
 }
 
 // Goes on for as long as both jobs do, and returns all of the background job's work so far.
