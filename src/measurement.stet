@@ -27,32 +27,24 @@ pub type Measurement {
   pub readonly has_ended: Bool = false,
 }
 
-// Returns one for each job alone, and then one for each trial.
-pub fn for_trials(configs: [Config], scope: Scope) -> List<Measurement> {
-  claim result.size == 2 + configs.size
-  claim every at, config in configs { result[2 + at].replay.config == config }
+pub fn Measurement.together(config: Config, scope: Scope) -> Measurement {
+  replay = Replay(config, [true, true], keeps_tallies: scope.runs_to_the_end, scope.tuning)
+  Measurement { scope, lone_job: none, replay }
+}
 
-  // A job alone has the same hardware and the whole queue, and the other thread has no job.
-  claim every job: Thread {
-    alone = result[Int(job)]
-    alone.lone_job == job
-      and alone.replay.config == configs[0].unshared()
-      and alone.replay.cursor.has_finished(job.other())
-      and not alone.replay.cursor.has_finished(job)
-  }
+pub fn Measurement.alone(job: Thread, config: Config, scope: Scope) -> Measurement {
+  claim result.has_alone(job, config)
 
-  var measurements = Thread.all.map(job => Measurement {
-    scope,
-    lone_job: job,
-    replay: Replay(configs[0].unshared(), only(job), keeps_tallies: false, scope.tuning),
-  })
+  replay = Replay(config.unshared(), only(job), keeps_tallies: false, scope.tuning)
+  Measurement { scope, lone_job: job, replay }
+}
 
-  for config in configs {
-    replay = Replay(config, [true, true], keeps_tallies: scope.runs_to_the_end, scope.tuning)
-    measurements.push(Measurement { scope, lone_job: none, replay })
-  }
-
-  measurements
+// A job alone has the same hardware and the whole queue, and the other thread has no job.
+pub spec fn Measurement.has_alone(self, job: Thread, config: Config) -> Bool {
+  @lone_job == job
+    and @replay.config == config.unshared()
+    and @replay.cursor.has_finished(job.other())
+    and not @replay.cursor.has_finished(job)
 }
 
 // A trial whose overlap ended in `cycle`, when the job had issued this many.

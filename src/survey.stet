@@ -11,7 +11,6 @@ import ./experiment { Cycles, Ending, Overlap, Results, Share }
 import ./machine { Status }
 import ./measurement { Agenda, Mark, Measurement, Scope, Target }
 import ./replay { Inputs, Progress }
-import ./slots { Side }
 import ./thread { Thread, per_thread }
 import ./trace { Stretch, Trace }
 import ./tracer { Tracer }
@@ -39,28 +38,14 @@ pub fn results(
   carry_out(programs, [config], Scope { max_cycles, runs_to_the_end: true, tuning }).results()
 }
 
-fn Survey.results(self) -> Results? {
-  together = @trials()[0].findings
-  (first, last) = (try together.overlap_end, try together.run_end)
-  early: Thread = if first.finished[0] { :urgent } else { :background }
-  Results {
-    overlap: try @overlap(0),
-    counters: together.counters,
-    together: per_thread(job => @ending(job, if job == early { first } else { last })),
-    alone: [
-      @ending(:urgent, try @readers[0].findings.run_end).cut_off(@max_cycles),
-      @ending(:background, try @readers[1].findings.run_end).cut_off(@max_cycles),
-    ],
-  }
-}
-
 // The work in a tracer's turn starts small, for a short job's sake, and grows each time.
 const first_budget = 1 << 10
 
 // How many turns a tracer may be ahead of its fastest reader.
 const max_lead = 4
 
-// The tracer is none during its turn. `starts` has the first stretch of each of its last turns.
+// The tracer is none during its turn. `starts` has the first stretch of each of its last turns,
+// oldest first.
 data Source {
   tracer: Tracer? = Tracer(),
   status: Status = :running,
@@ -78,36 +63,51 @@ data Reader {
   findings: measurement.Findings = measurement.Findings {},
 }
 
-// The readers are the two jobs alone, and then the trials.
+type ReaderId = alone(Thread) | trial(Int)
+
+// `order` has every reader, in the order in which they're offered a turn.
 data Survey {
   max_cycles: Cycles,
   tuning: Tuning,
   sources: [Source; 2] = [Source {}, Source {}],
   traces: [Trace; 2] = [Trace(), Trace()],
-  readers: List<Reader>,
-  order: List<Int>,
+  alone: [Reader; 2],
+  trials: List<Reader>,
+  order: List<ReaderId>,
   is_abandoned: Bool = false,
 }
 
-fn Survey.trials(self) -> [Reader] { @readers[2..] }
+fn Survey.reader(self, id: ReaderId) -> edit Reader {
+  match id {
+    :alone(job) => @alone[Int(job)]
+    :trial(number) => @trials[number]
+  }
+}
 
 type Turn =
-  | tracing(at: Int, Tracer, budget: Int)
-  | reading(at: Int, Measurement, Agenda, [Trace; 2])
+  | tracing(Thread, Tracer, budget: Int)
+  | reading(ReaderId, Measurement, Agenda, [Trace; 2])
 
-type Outcome = traced(at: Int, Tracer, List<Stretch>) | read_on(at: Int, Measurement, Progress)
+type Outcome = traced(Thread, Tracer, List<Stretch>) | read_on(ReaderId, Measurement, Progress)
 
 fn Survey.new(configs: [Config], scope: Scope) -> Survey {
-  measurements = measurement.for_trials(configs, scope)
+  claim result.trials.size == configs.size
+  claim every at, config in configs { result.trials[at].measurement?.replay.config == config }
+  claim every job: Thread {
+    result.alone[Int(job)].measurement is some(alone) and alone.has_alone(job, configs[0])
+  }
 
   // A small reservation lets the jobs mix in more ways, so those trials take longest and go first.
-  order = List.filled_by(measurements.size, at => at).sorted_by(at => {
-    if at < 2 { Int.max_value() } else { Int(configs[at - 2].limits.reserved[0]) }
-  })
-
-  var readers = List<Reader>()
-  for measurement in take measurements { readers.push(Reader { measurement }) }
-  Survey { max_cycles: scope.max_cycles, tuning: scope.tuning, readers, order }
+  numbers = List.filled_by(configs.size, number => number)
+  longest_first = numbers.sorted_by(number => configs[number].limits.reserved[0])
+  Survey {
+    max_cycles: scope.max_cycles,
+    tuning: scope.tuning,
+    alone: per_thread(job => Reader { measurement: Measurement.alone(job, configs[0], scope) }),
+    trials: configs.map(config => Reader { measurement: Measurement.together(config, scope) }),
+    order: longest_first.map(number => ReaderId.trial(number))
+      + Thread.all.map(job => ReaderId.alone(job)),
+  }
 }
 
 fn carry_out(programs: [List<Instruction>; 2], configs: [Config], scope: Scope) -> Survey {
@@ -122,15 +122,15 @@ fn carry_out(programs: [List<Instruction>; 2], configs: [Config], scope: Scope) 
 
 fn take_turn(take turn: Turn, programs: [List<Instruction>; 2]) -> Outcome {
   match take turn {
-    :tracing(at, given, budget) => {
+    :tracing(job, given, budget) => {
       var tracer = given
-      stretches = tracer.run(programs[at], budget)
-      :traced(at, tracer, stretches)
+      stretches = tracer.run(programs[Int(job)], budget)
+      :traced(job, tracer, stretches)
     }
-    :reading(at, given, agenda, traces) => {
+    :reading(id, given, agenda, traces) => {
       var measurement = given
       progress = measurement.go_on(agenda, Inputs { programs, traces })
-      :read_on(at, measurement, progress)
+      :read_on(id, measurement, progress)
     }
   }
 }
@@ -143,78 +143,83 @@ fn Survey.next_turn(edit self) -> Turn? {
 
 fn Survey.tracing_turn(edit self, max_bytes: Int) -> Turn? {
   if @traces.sum(trace => trace.bytes) > max_bytes { return none }
-  for at in 0..2 {
-    edit source = @sources[at]
-    is_wanted =
-      @readers.any(reader => not reader.has_ended and source.is_wanted_by(reader, at, @traces[at]))
+  for job in Thread.all {
+    is_wanted = @order.any(id => @wants_more(@reader(id), job))
+    edit source = @sources[Int(job)]
     if is_wanted and source.status is :running and source.tracer.take() is some(tracer) {
-      return :tracing(at, tracer, source.budget)
+      return :tracing(job, tracer, source.budget)
     }
   }
 
   none
 }
 
-// A loop with no outcomes makes no stretches, so its tracer can't get ahead, and waits to be asked.
-fn Source.is_wanted_by(self, reader: Reader, at: Int, made: Trace) -> Bool {
-  if @starts[max_lead - 1] < made.end() { return reader.reach(at) >= @starts[0] }
-  reader.progress == :needs_trace(Thread.all[at], made.end())
+// Whether the job's tracer should go on for the reader's sake. A loop with no outcomes makes no
+// stretches, so its tracer can't get ahead, and waits to be asked.
+fn Survey.wants_more(self, reader: Reader, job: Thread) -> Bool {
+  if reader.has_ended { return false }
+  (starts, end) = (@sources[Int(job)].starts, @traces[Int(job)].end())
+  if starts[max_lead - 1] < end { return reader.reach(job) >= starts[0] }
+  reader.progress == :needs_trace(job, end)
 }
 
-// The last stretch of a trace that the reader has asked for.
-fn Reader.reach(self, at: Int) -> Int {
+// The last stretch of a job's trace that the reader has asked for.
+fn Reader.reach(self, job: Thread) -> Int {
   match @progress {
-    some(:needs_trace(thread, stretch)) if Int(thread) == at => stretch
-    else => @stretches[at]
+    some(:needs_trace(thread, stretch)) if thread == job => stretch
+    else => @stretches[Int(job)]
   }
 }
 
 fn Survey.reading_turn(edit self) -> Turn? {
-  for at in @order {
-    reader = @readers[at]
+  for id in @order {
+    reader = @reader(id)
     if reader.measurement is none { continue }
-    agenda = if at < 2 { @agenda(at) } else { Agenda {} }
+    agenda = if id is :alone(job) { @agenda(job) } else { Agenda {} }
+
+    // A trial has ended once it arrives, but a job alone may be given more to do.
     can_go_on = match reader.progress {
       none => true
-      some(:needs_trace(thread, stretch)) => stretch < @traces[Int(thread)].end()
-      some(:arrived) => agenda.has_work(reader.issued[at])
+      some(:needs_trace(job, stretch)) => stretch < @traces[Int(job)].end()
+      some(:arrived) => id is :alone(job) and agenda.has_work(reader.issued[Int(job)])
       some(:gave_up) => false
     }
 
     if not can_go_on { continue }
     traces = per_thread(job => {
-      @traces[Int(job)].part(reader.stretches[Int(job)], reader.reach(Int(job)), @tuning.turn_bytes)
+      @traces[Int(job)].part(reader.stretches[Int(job)], reader.reach(job), @tuning.turn_bytes)
     })
 
-    return :reading(at, try @readers[at].measurement.take(), agenda, traces)
+    return :reading(id, try @reader(id).measurement.take(), agenda, traces)
   }
 
   none
 }
 
 // What there is for a job alone to do.
-fn Survey.agenda(self, job: Side) -> Agenda {
+fn Survey.agenda(self, job: Thread) -> Agenda {
   // It's timed on just as many instructions as it issued in that trial's overlap.
   claim every target in result.targets {
-    @trials().get(target.trial) is some(trial)
-      and target.issued == trial.findings.counters[job].issued
+    @trials.get(target.trial) is some(trial)
+      and target.issued == trial.findings.counters[Int(job)].issued
       and trial.findings.overlap_end?.cycle == target.cycle
   }
 
-  floor = @trials()
+  floor = @trials
     .filter_map(trial => {
       if trial.has_ended or trial.findings.overlap_end is not none {
         none
       } else {
-        trial.issued[job]
+        trial.issued[Int(job)]
       }
     })
     .min()
 
   var targets = List<Target>()
-  for number, trial in @trials() {
-    issued = trial.findings.counters[job].issued
-    is_due = not @readers[job].findings.cycles_alone.has(number) and issued <= (floor else issued)
+  for number, trial in @trials {
+    issued = trial.findings.counters[Int(job)].issued
+    is_due =
+      not @alone[Int(job)].findings.cycles_alone.has(number) and issued <= (floor else issued)
     if is_due and trial.findings.overlap_end is some(end) {
       targets.push(Target { trial: number, issued, cycle: end.cycle })
     }
@@ -225,16 +230,18 @@ fn Survey.agenda(self, job: Side) -> Agenda {
 
 fn Survey.record(edit self, take outcome: Outcome) {
   match take outcome {
-    :traced(at, tracer, stretches) => {
-      budget = min(@sources[at].budget * 4, @tuning.max_budget)
-      [_, second, third, fourth] = @sources[at].starts
-      starts = [second, third, fourth, @traces[at].end()]
-      @sources[at] = Source { status: tracer.status, tracer, budget, starts }
-      @traces[at].extend(stretches)
+    :traced(job, tracer, stretches) => {
+      edit source = @sources[Int(job)]
+      source.budget = min(source.budget * 4, @tuning.max_budget)
+      source.starts.rotate_left(1)
+      source.starts[max_lead - 1] = @traces[Int(job)].end()
+      source.status = tracer.status
+      source.tracer = tracer
+      @traces[Int(job)].extend(stretches)
     }
-    :read_on(at, measurement, progress) => {
+    :read_on(id, measurement, progress) => {
       cursor = measurement.replay.cursor
-      @readers[at] = Reader {
+      @reader(id) = Reader {
         has_ended: measurement.has_ended,
         progress,
         stretches: per_thread(job => cursor.stretch(job)),
@@ -244,25 +251,43 @@ fn Survey.record(edit self, take outcome: Outcome) {
       }
 
       // No trial can be finished without both jobs alone, and those are no use without a trial.
-      is_lost = @readers.map(reader => reader.progress == :gave_up)
-      @is_abandoned = is_lost[..2].has(true) or not is_lost[2..].has(false)
-      for job in 0..2 { @traces[job].forget_before(@first_needed(job)) }
+      @is_abandoned = @alone.any(reader => reader.progress == :gave_up)
+        or @trials.all(reader => reader.progress == :gave_up)
+      for job in Thread.all { @traces[Int(job)].forget_before(@first_needed(job)) }
     }
   }
 }
 
 // The other job alone doesn't read this job's trace.
-fn Survey.first_needed(self, job: Int) -> Int {
-  var first = @traces[job].end()
-  for at, reader in @readers {
-    if not reader.has_ended and at != 1 - job { first = min(first, reader.stretches[job]) }
+fn Survey.first_needed(self, job: Thread) -> Int {
+  var first = @traces[Int(job)].end()
+  for id in @order {
+    reader = @reader(id)
+    if not reader.has_ended and id != :alone(job.other()) {
+      first = min(first, reader.stretches[Int(job)])
+    }
   }
 
   first
 }
 
+fn Survey.results(self) -> Results? {
+  together = @trials[0].findings
+  (first, last) = (try together.overlap_end, try together.run_end)
+  early: Thread = if first.finished[0] { :urgent } else { :background }
+  Results {
+    overlap: try @overlap(0),
+    counters: together.counters,
+    together: per_thread(job => @ending(job, if job == early { first } else { last })),
+    alone: [
+      @ending(:urgent, try @alone[0].findings.run_end).cut_off(@max_cycles),
+      @ending(:background, try @alone[1].findings.run_end).cut_off(@max_cycles),
+    ],
+  }
+}
+
 fn Survey.overlap(self, trial: Int) -> Overlap? {
-  findings = @trials()[trial].findings
+  findings = @trials[trial].findings
   end = try findings.overlap_end
   Overlap {
     cycles: end.cycle,
@@ -272,8 +297,8 @@ fn Survey.overlap(self, trial: Int) -> Overlap? {
 
 fn Survey.share(self, trial: Int, job: Thread, end: Mark) -> Share? {
   Share {
-    issued: @trials()[trial].findings.counters[Int(job)].issued,
-    cycles_alone: try @readers[Int(job)].findings.cycles_alone.get(trial),
+    issued: @trials[trial].findings.counters[Int(job)].issued,
+    cycles_alone: try @alone[Int(job)].findings.cycles_alone.get(trial),
     status: @status(job, end),
   }
 }

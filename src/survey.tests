@@ -68,7 +68,9 @@ fn expect_plain_in_any_order(seed: u64) {
     expect survey.overlap(trial) == plain_overlap(Experiment { ..experiment, config })
   }
 
-  expect survey.readers.all(reader => reader.has_ended and reader.measurement is none)
+  for readers in [survey.alone[..], survey.trials[..]] {
+    expect readers.all(reader => reader.has_ended and reader.measurement is none)
+  }
 }
 
 test "the order of the turns has no effect on the answers" (seed: u64) {
