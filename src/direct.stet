@@ -88,7 +88,7 @@ pub fn results(programs: [List<Instruction>; 2], config: Config, max_cycles: Cyc
       var alone = Solo(config, programs[job], :once)
       cycles_alone = alone.catch_up(overlap.shares[job].issued, overlap.cycles)
       var core = alone.into_core()
-      (cycles_alone, finish(edit core, :urgent, max_cycles).cut_off(max_cycles))
+      (cycles_alone, finish(edit core, :urgent, max_cycles).limited_to(max_cycles))
     }),
   )
 

@@ -30,12 +30,14 @@ pub fn Overlap.is_cut_off(self) -> Bool { @shares.all(share => share.status is :
 // What a job did during the overlap, and how long it takes to get as far alone.
 pub data Share { issued: Size, cycles_alone: Int, status: Status }
 
-// The status is :running if the job ran out of cycles.
 pub data Ending { cycle: Int, status: Status }
+
+// Whether the cycles ran out before the job had finished.
+pub fn Ending.is_cut_off(self) -> Bool { @status is :running }
 
 // A job may be faster beside the other. Alone, it may then have to run past the cutoff to catch up
 // with the overlap, and that doesn't count towards the whole job.
-pub fn Ending.cut_off(self, max_cycles: Cycles) -> Ending {
+pub fn Ending.limited_to(self, max_cycles: Cycles) -> Ending {
   if @cycle > max_cycles { Ending { cycle: max_cycles, status: :running } } else { self }
 }
 

@@ -4,7 +4,7 @@ import ./core { Config }
 import ./experiment { Ending, Results, Share, Trial }
 import ./latency { Latencies }
 import ./machine { Fault }
-import ./sweep { Outcome, Sweep }
+import ./sweep { Outcome, ServiceTrial, Sweep }
 import ./target
 
 pub fn run_text(config: Config, results: Results) -> Text {
@@ -36,18 +36,9 @@ pub fn run_text(config: Config, results: Results) -> Text {
 
 pub fn comparison_text(config: Config, trials: [Trial]) -> Text {
   var rows: List<List<Text>> = [["policy", "reserved", "cycles", "urgent", "", "background", ""]]
-  for trial in trials {
-    reserved = trial.config.limits.reserved[0]
-    if reserved == 0 { rows.push([]) }
-
-    cycles = cycles_text(trial.overlap.cycles, trial.overlap.is_cut_off())
-    var cells: List<Text> = [trial.config.policy.title, "{reserved}", cycles]
-    for at in 0..2 {
-      factor = share_slowdown(trial.overlap.shares[at], trial.overlap.cycles)
-      cells.extend([factor_text(factor), bar(factor)])
-    }
-
-    rows.push(cells)
+  for of_one_policy in trials.chunks_by(trial => trial.config.policy) {
+    rows.push([])
+    for trial in of_one_policy { rows.push(chart_row(trial)) }
   }
 
   has_cutoff = trials.any(trial => trial.overlap.is_cut_off())
@@ -58,19 +49,34 @@ pub fn comparison_text(config: Config, trials: [Trial]) -> Text {
     + if has_cutoff { "\nRows marked \"over\" were cut off by --cycles.\n" } else { "" }
 }
 
+fn chart_row(trial: Trial) -> List<Text> {
+  Trial { config, overlap } = trial
+  cycles = cycles_text(overlap.cycles, overlap.is_cut_off())
+  var cells: List<Text> = [config.policy.title, "{config.limits.reserved[0]}", cycles]
+  for share in overlap.shares {
+    factor = share_slowdown(share, overlap.cycles)
+    cells.extend([factor_text(factor), bar(factor)])
+  }
+
+  cells
+}
+
+// A row's remarks are printed in this order.
+table Remark         | text: Str {
+  background_faulted | "background faulted"
+  cut_off            | "cut off by --cycles"
+  too_short          | "too short to measure"
+}
+
+data Row { policy: Text, reserved: Text, outcome: Outcome, slowdown: F64?, remarks: List<Remark> }
+
 pub fn sweep_text(config: Config, sweep: Sweep, max_p99: Int?) -> Text {
   var rows: List<List<Text>> = [
     ["policy", "reserved", "served", "median", "p99", "worst", "background", "answer"],
-    outcome_row("alone", "-", sweep.alone, none) + [remarks_text(sweep.alone)],
+    alone_row(sweep.alone).cells(),
   ]
 
-  for trial in sweep.trials {
-    (policy, reserved) = (trial.config.policy, trial.config.limits.reserved[0])
-    is_too_short = sweep.is_too_short(trial)
-    slowdown = if is_too_short { none } else { share_slowdown(trial.background, trial.cycles) }
-    remarks = remarks_text(trial.outcome, trial.has_background_fault(), is_too_short)
-    rows.push(outcome_row(policy.title, "{reserved}", trial.outcome, slowdown) + [remarks])
-  }
+  for trial in sweep.trials { rows.push(trial_row(sweep, trial).cells()) }
 
   "{hardware_line(config)}\n"
     + "Requests: {sweep.requests.with_commas()}. "
@@ -97,30 +103,40 @@ fn best_text(sweep: Sweep, max_p99: Int) -> Text {
   }
 }
 
-fn outcome_row(policy: Str, reserved: Str, outcome: Outcome, slowdown: F64?) -> List<Text> {
-  Latencies { median, p99, worst } = outcome.latencies
+// There's no background job, so there's no slowdown or fault of one to remark on.
+fn alone_row(outcome: Outcome) -> Row {
+  remarks: List<Remark> = if outcome.is_cut_off() { [:cut_off] } else { [] }
+  Row { policy: "alone", reserved: "-", outcome, slowdown: none, remarks }
+}
+
+fn trial_row(sweep: Sweep, trial: ServiceTrial) -> Row {
+  ServiceTrial { config, outcome, cycles, background } = trial
+  Row {
+    policy: config.policy.title,
+    reserved: "{config.limits.reserved[0]}",
+    outcome,
+    slowdown: if sweep.is_too_short(trial) { none } else { share_slowdown(background, cycles) },
+    remarks: Remark.all.filter(remark => match remark {
+      :background_faulted => trial.has_background_fault()
+      :cut_off => outcome.is_cut_off()
+      :too_short => sweep.is_too_short(trial)
+    }),
+  }
+}
+
+fn Row.cells(self) -> List<Text> {
+  Latencies { median, p99, worst } = @outcome.latencies
   [
-    policy,
-    reserved,
-    outcome.served.with_commas(),
+    @policy,
+    @reserved,
+    @outcome.served.with_commas(),
     latency_text(median),
     latency_text(p99),
     latency_text(worst),
-    factor_text(slowdown),
-    outcome.answer.map(answer => "{answer}") else "-",
+    factor_text(@slowdown),
+    @outcome.answer.map(answer => "{answer}") else "-",
+    @remarks.map(remark => remark.text).join(", "),
   ]
-}
-
-fn remarks_text(
-  outcome: Outcome,
-  has_background_fault: Bool = false,
-  is_too_short: Bool = false,
-) -> Text {
-  var remarks = List<Text>()
-  if has_background_fault { remarks.push("background faulted") }
-  if outcome.is_cut_off() { remarks.push("cut off by --cycles") }
-  if is_too_short { remarks.push("too short to measure") }
-  remarks.join(", ")
 }
 
 fn latency_text(latency: Int?) -> Text { latency.map(cycles => cycles.with_commas()) else "-" }
@@ -170,13 +186,13 @@ fn share_slowdown(share: Share, cycles: Int) -> F64? {
 }
 
 fn whole_slowdown(together: Ending, alone: Ending) -> F64? {
-  if together.status is :running or alone.status is :running { return none }
+  if together.is_cut_off() or alone.is_cut_off() { return none }
   ratio(together.cycle, alone.cycle)
 }
 
 fn factor_text(factor: F64?) -> Text { factor.map(known => "{known.to_fixed(2)}x") else "-" }
 
-fn ending_text(ending: Ending) -> Text { cycles_text(ending.cycle, ending.status is :running) }
+fn ending_text(ending: Ending) -> Text { cycles_text(ending.cycle, ending.is_cut_off()) }
 
 fn cycles_text(cycles: Int, is_cut_off: Bool) -> Text {
   count = cycles.with_commas()

@@ -280,8 +280,8 @@ fn Survey.results(self) -> Results? {
     counters: together.counters,
     together: per_thread(job => @ending(job, if job == early { first } else { last })),
     alone: [
-      @ending(:urgent, try @alone[0].findings.run_end).cut_off(@max_cycles),
-      @ending(:background, try @alone[1].findings.run_end).cut_off(@max_cycles),
+      @ending(:urgent, try @alone[0].findings.run_end).limited_to(@max_cycles),
+      @ending(:background, try @alone[1].findings.run_end).limited_to(@max_cycles),
     ],
   }
 }
