@@ -265,7 +265,7 @@ choosing the settings to try and refusing a bad `--warmup` are tested by example
 and indexes are checked at run time.
 
 That just the right rows have each remark, hide their slowdown or are marked `over` is only tested, by
-reading back the reports of random jobs (src/report.tests).
+reading back the reports of random jobs (src/serve_report.tests, src/compare_report.tests).
 
 The sums and indexes of the rest of the replay are checked at run time, as is that it takes no more
 from the queue than is there. So are those of the code that plans a hot loop. That a whole run ends

@@ -5,11 +5,14 @@ import system
 import ./arrivals { Arrivals }
 import ./assembler
 import ./bytecode { Instruction }
+import ./compare_report
 import ./core { Config, Core }
 import ./experiment { Cycles, Experiment }
 import ./machine { Status }
 import ./options { Command, Hardware, Jobs, Requests, Search, Sharing, Window }
 import ./report
+import ./run_report
+import ./serve_report
 import ./thread { Thread }
 import ./timeline
 import ./workload { Workload }
@@ -61,13 +64,13 @@ fn prepare(jobs: Jobs, sharing: Sharing, hardware: Hardware, max_cycles: Cycles)
 
 fn run(setup: Experiment) -> u8 {
   results = setup.run()
-  io.with_stdout(print => print(report.run_text(setup.config, results)))
+  io.with_stdout(print => print(run_report.run_text(setup.config, results)))
   report_faults(job => [results.together[Int(job)].status, results.alone[Int(job)].status])
 }
 
 fn compare(setup: Experiment) -> u8 {
   trials = setup.compare()
-  io.with_stdout(print => print(report.comparison_text(setup.config, trials)))
+  io.with_stdout(print => print(compare_report.comparison_text(setup.config, trials)))
   report_faults(job => trials.map(trial => trial.overlap.shares[Int(job)].status))
 }
 
@@ -93,7 +96,7 @@ fn serve(
   }
 
   sweep = Workload { programs, arrivals: arriving, configs, max_cycles, warmup }.serve()
-  io.with_stdout(print => print(report.sweep_text(configs[0], sweep, search.target)))
+  io.with_stdout(print => print(serve_report.sweep_text(configs[0], sweep, search.target)))
   report_faults(job => sweep.statuses(job))
 }
 
