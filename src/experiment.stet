@@ -2,14 +2,13 @@
 //
 // The survey does that quickly, if the jobs keep getting into the same situations. If it gives up,
 // they're run directly on the Core.
-import ./arbiter { Policy }
 import ./bytecode { Instruction }
 import ./core { Config, Counters }
 import ./direct
 import ./machine { Status }
+import ./search { Search }
 import ./survey
 import ./tuning { Tuning }
-import ./waiting_queue { Entries, Limits }
 
 pub type Cycles = Int where it >= 1
 
@@ -51,23 +50,9 @@ pub data Results {
 
 pub data Trial { config: Config, overlap: Overlap }
 
-// More and more of a queue, to reserve for the urgent job.
-pub fn reservations(size: Entries) -> List<Entries> {
-  var entries: List<Entries> = [0, 1, 2, 4, 6, 7].map(eighths => size * eighths / 8)
-  entries.dedup()
-  entries
-}
-
 // Tries each policy with each reservation.
 pub fn Experiment.compare(self) -> List<Trial> {
-  size = @config.limits.size
-  var configs = List<Config>()
-  for policy in Policy.all {
-    for entries in reservations(size) {
-      configs.push(Config { ..@config, policy, limits: Limits { size, reserved: [entries, 0] } })
-    }
-  }
-
+  configs = Search {}.configs(@config)
   var overlaps = survey.overlaps(@programs, configs, @max_cycles, @tuning)
   missing = List.filled_by(configs.size, at => at).filter(at => overlaps[at] is none)
   if not missing.is_empty() {

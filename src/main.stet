@@ -9,9 +9,10 @@ import ./compare_report
 import ./core { Config, Core }
 import ./experiment { Cycles, Experiment }
 import ./machine { Status }
-import ./options { Command, Hardware, Jobs, Requests, Search, Sharing, Window }
+import ./options { Command, Hardware, Jobs, Objective, Requests, Sharing, Window }
 import ./report
 import ./run_report
+import ./search { Search }
 import ./serve_report
 import ./thread { Thread }
 import ./timeline
@@ -78,10 +79,11 @@ fn serve(
   jobs: Jobs,
   requests: Requests,
   search: Search,
+  objective: Objective,
   hardware: Hardware,
   max_cycles: Cycles,
 ) -> u8 {
-  configs = hardware.configs(search)
+  configs = search.configs(configure(Sharing {}, hardware))
   if configs.is_empty() { fail bad_reservations() }
 
   warmup = requests.warmup
@@ -96,7 +98,7 @@ fn serve(
   }
 
   sweep = Workload { programs, arrivals: arriving, configs, max_cycles, warmup }.serve()
-  io.with_stdout(print => print(serve_report.sweep_text(configs[0], sweep, search.target)))
+  io.with_stdout(print => print(serve_report.sweep_text(configs[0], sweep, objective.target)))
   report_faults(job => sweep.statuses(job))
 }
 
@@ -138,8 +140,8 @@ fn dispatch(command: Command) -> u8 {
     :assemble(assembly) => assemble(assembly.source, assembly.out.path())
     :run(jobs, sharing, hardware, budget) => run(prepare(jobs, sharing, hardware, budget.cycles))
     :compare(jobs, hardware, budget) => compare(prepare(jobs, Sharing {}, hardware, budget.cycles))
-    :serve(jobs, requests, search, hardware, budget) => {
-      serve(jobs, requests, search, hardware, budget.cycles)
+    :serve(jobs, requests, search, objective, hardware, budget) => {
+      serve(jobs, requests, search, objective, hardware, budget.cycles)
     }
     :timeline(jobs, sharing, hardware, window) => {
       draw_timeline(jobs, configure(sharing, hardware), window)

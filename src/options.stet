@@ -5,6 +5,7 @@ import ./calendar { Width }
 import ./core { Config }
 import ./experiment { Cycles }
 import ./scoreboard { MissPenalty }
+import ./search { Search }
 import ./sweep { Warmup }
 import ./thread { Thread }
 import ./waiting_queue { Entries, Limits, max_entries }
@@ -13,7 +14,7 @@ import ./waiting_queue { Entries, Limits, max_entries }
 pub type Command =
   | run(Jobs, Sharing, Hardware, Budget)  // report on one way to share the core
   | compare(Jobs, Hardware, Budget)  // chart each policy against a range of reservations
-  | serve(Jobs, Requests, Search, Hardware, Budget)  // serve requests under each setting
+  | serve(Jobs, Requests, Search, Objective, Hardware, Budget)  // serve requests under each setting
   | timeline(Jobs, Sharing, Hardware, Window)  // draw the slots and the queue, cycle by cycle
   | assemble(Assembly)  // save assembly as a byte program
 
@@ -33,10 +34,7 @@ pub data Requests {
   warmup: Warmup = 0,  // leave this many cycles out of the latencies and the slowdown
 }
 
-pub data Search {
-  policy: Policy?,  // try only this way to choose the thread that fetches
-  reserve_urgent: Entries?,  // try only this many queue entries for the urgent job
-  reserve_background: Entries = 0,  // queue entries that only the background job may use
+pub data Objective {
   target: Cycles?,  // name the best setting whose p99 latency is at most this many cycles
 }
 
@@ -67,7 +65,7 @@ pub Command is cli.Cli
 pub Jobs is cli.Cli { urgent as "URGENT", background as "BACKGROUND" }
 pub Sharing is cli.Cli { policy as "--policy" }
 pub Requests is cli.Cli { arrivals as "ARRIVALS" }
-pub Search is cli.Cli { policy as "--policy" }
+pub Objective is cli.Cli
 pub Hardware is cli.Cli
 pub Budget is cli.Cli
 pub Window is cli.Cli
@@ -96,23 +94,4 @@ pub fn Hardware.config(self, sharing: Sharing) -> Config? {
     issue_width: @issue_width,
     miss_penalty: @miss_penalty,
   }
-}
-
-// The settings that `compare` tries, or those that were asked for, if their reservations fit.
-pub fn Hardware.configs(self, search: Search) -> List<Config> {
-  claim every config in result {
-    config.unshared() == result[0].unshared()
-      and config.limits.reserved[Int(Thread.background)] == search.reserve_background
-  }
-
-  policies = Policy.all.filter(policy => search.policy is none or search.policy == policy)
-  reservations: List<Entries> = if search.reserve_urgent is some(only) {
-    [only]
-  } else {
-    experiment.reservations(@queue)
-  }
-
-  policies.flat_map(policy => reservations.filter_map(reserve_urgent => {
-    @config(Sharing { policy, reserve_urgent, reserve_background: search.reserve_background })
-  }))
 }
