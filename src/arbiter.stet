@@ -10,28 +10,17 @@ pub table Policy | title: Str {
 // A thread is eligible if it could fetch at least one instruction in this cycle.
 pub data Bid { is_eligible: Bool, backlog: Int }
 
-pub type Arbiter {
-  pub readonly policy: Policy,
-  pub readonly next_turn: Thread = :urgent,
-  pub readonly next_tie: Thread = :urgent,
-}
+// The favorite is the thread that would win if both bid with the same backlog.
+pub type Arbiter { pub readonly policy: Policy, pub readonly favorite: Thread = :urgent }
+  claim @policy is not :priority or @favorite is :urgent
 
 pub fn Arbiter.new(policy: Policy) -> Arbiter { Arbiter { policy } }
 
-// The thread that would win if both bid with the same backlog. An arbiter remembers nothing else
-// that its policy uses.
-pub fn Arbiter.favorite(self) -> Thread {
-  match @policy {
-    :turns => @next_turn
-    :fewest_waiting => @next_tie
-    :priority => :urgent
-  }
-}
-
 pub fn Arbiter.favoring(policy: Policy, favorite: Thread) -> Arbiter {
-  claim result.policy == policy and (policy is :priority or result.favorite() == favorite)
+  proved require policy is not :priority or favorite is :urgent
+  claim result.policy == policy and result.favorite == favorite
 
-  Arbiter { policy, next_turn: favorite, next_tie: favorite }
+  Arbiter { policy, favorite }
 }
 
 pub fn Arbiter.choose(edit self, urgent: Bid, background: Bid) -> Thread? {
@@ -47,15 +36,19 @@ pub fn Arbiter.choose(edit self, urgent: Bid, background: Bid) -> Thread? {
   }
 
   // Ties alternate: a tie's winner loses the next one, and nothing else changes who wins that.
-  claim if @policy is :fewest_waiting and is_tie(urgent, background) {
-    result == old @next_tie and result != @next_tie
-  } else {
-    @next_tie == old @next_tie
+  claim if @policy is :fewest_waiting {
+    if is_tie(urgent, background) {
+      result == old @favorite and result != @favorite
+    } else {
+      @favorite == old @favorite
+    }
   }
 
   // By turns, a contest goes to the thread that didn't fetch last.
-  claim if result is some(winner) { @next_turn != winner } else { @next_turn == old @next_turn }
-  claim if @policy is :turns and is_contest(urgent, background) { result == old @next_turn }
+  claim if @policy is :turns {
+    (if result is some(winner) { @favorite != winner } else { @favorite == old @favorite })
+      and (if is_contest(urgent, background) { result == old @favorite })
+  }
 
   claim if @policy is :priority and urgent.is_eligible { result == :urgent }
   claim @policy == old @policy
@@ -67,7 +60,7 @@ pub fn Arbiter.choose(edit self, urgent: Bid, background: Bid) -> Thread? {
     (true, true) => @settle_contest(urgent.backlog, background.backlog)
   }
 
-  @next_turn = chosen.other()
+  if @policy is :turns { @favorite = chosen.other() }
   chosen
 }
 
@@ -76,10 +69,9 @@ spec fn is_tie(a: Bid, b: Bid) -> Bool { is_contest(a, b) and a.backlog == b.bac
 
 fn Arbiter.settle_contest(edit self, urgent_backlog: Int, background_backlog: Int) -> Thread {
   match @policy {
-    :turns => @next_turn
-    :priority => :urgent
+    :turns | :priority => @favorite
     :fewest_waiting if urgent_backlog < background_backlog => :urgent
     :fewest_waiting if background_backlog < urgent_backlog => :background
-    :fewest_waiting => replace(edit @next_tie, @next_tie.other())
+    :fewest_waiting => replace(edit @favorite, @favorite.other())
   }
 }

@@ -210,7 +210,7 @@ pub fn Core.tick(edit self) -> Activity {
   // The thread that the policy names fetches something, and the other fetches nothing.
   spec contest = (old self).contest(old @cycles() + 1, result.issued)
   claim every t: Thread { (result.fetched[Int(t)] > 0) == (contest.winner() == t) }
-  claim @arbiter.favorite() == contest.next_favorite()
+  claim @arbiter.favorite == contest.next_favorite()
 
   // A job that's held fetches nothing, and one that fetches nothing stays as it is.
   claim every at in 0..2 {
@@ -223,7 +223,7 @@ pub fn Core.tick(edit self) -> Activity {
 
   // Ties alternate: if a thread fetches in one, the other is the next one's favorite.
   claim if contest.is_tie() {
-    result.fetched[Int(contest.favorite)] > 0 and @arbiter.favorite() != contest.favorite
+    result.fetched[Int(contest.favorite)] > 0 and @arbiter.favorite != contest.favorite
   }
 
   // The queue gains what was fetched and loses what issued, which is at most the width.
@@ -282,7 +282,7 @@ fn Core.choose_and_fetch(edit self) -> [u8; 2] {
 
   spec contest = (old self).contest(old @cycles(), [0, 0])
   claim every t: Thread { (result[Int(t)] > 0) == (contest.winner() == t) }
-  claim @arbiter.favorite() == contest.next_favorite()
+  claim @arbiter.favorite == contest.next_favorite()
 
   var fetched = [u8(0); 2]
   bids = [@bid(:urgent), @bid(:background)]
@@ -301,7 +301,7 @@ spec fn Core.contest(self, cycle: Int, issued: [u8; 2]) -> Contest {
     limits: @queue.limits,
     backlogs: [@queue.backlogs[0] - issued[0], @queue.backlogs[1] - issued[1]],
     wants_fetch: [@jobs[0].can_fetch_in(cycle), @jobs[1].can_fetch_in(cycle)],
-    favorite: @arbiter.favorite(),
+    favorite: @arbiter.favorite,
   }
 }
 

@@ -31,7 +31,7 @@ pub spec fn FrontEnd.contest(self, issued: [u8; 2], wants_fetch: [Bool; 2]) -> C
     limits: @queue.limits,
     backlogs: [@queue.backlogs[0] - issued[0], @queue.backlogs[1] - issued[1]],
     wants_fetch,
-    favorite: @arbiter.favorite(),
+    favorite: @arbiter.favorite,
   }
 }
 
@@ -39,7 +39,7 @@ pub spec fn FrontEnd.contest(self, issued: [u8; 2], wants_fetch: [Bool; 2]) -> C
 pub spec fn FrontEnd.has_settled(self, contest: Contest) -> Bool {
   @runs(contest.policy, contest.limits)
     and (every at in 0..2 { @queue.backlogs[at] == contest.backlogs[at] })
-    and @arbiter.favorite() == contest.next_favorite()
+    and @arbiter.favorite == contest.next_favorite()
     and if contest.winner() is some(winner) {
       @fetcher == winner and @fetch_slots > 0
     } else {
@@ -88,13 +88,13 @@ pub inline fn FrontEnd.end_fetch(edit self) { @fetch_slots = 0 }
 // for each backlog.
 pub inline fn FrontEnd.saved(self) -> u64 {
   claim is_saved_from(result, @arbiter.policy, @queue.limits)
-  claim favorite_in(result) == @arbiter.favorite() and fetch_slots_in(result) == @fetch_slots
+  claim favorite_in(result) == @arbiter.favorite and fetch_slots_in(result) == @fetch_slots
   claim backlog_in(result, 0) == @queue.backlogs[0] and backlog_in(result, 1) == @queue.backlogs[1]
   claim @fetch_slots == 0 or fetcher_in(result) == @fetcher
 
   fetcher = if @fetch_slots > 0 { Int(@fetcher) } else { 0 }
   backlogs = @queue.backlogs[0] + 512 * @queue.backlogs[1]
-  u64(Int(@arbiter.favorite()) + 2 * fetcher + 4 * @fetch_slots + 128 * backlogs)
+  u64(Int(@arbiter.favorite) + 2 * fetcher + 4 * @fetch_slots + 128 * backlogs)
 }
 
 pub inline fn favorite_in(word: u64) -> Thread { Thread.all[word % 2] }
@@ -144,7 +144,7 @@ pub inline fn FrontEnd.restored(word: u64, policy: Policy, limits: Limits) -> Fr
 pub proof fn survives_saving(before: FrontEnd) {
   spec after = FrontEnd.restored(before.saved(), before.arbiter.policy, before.queue.limits)
   claim after.queue == before.queue and after.arbiter.policy == before.arbiter.policy
-  claim after.arbiter.favorite() == before.arbiter.favorite()
+  claim after.arbiter.favorite == before.arbiter.favorite
   claim after.fetch_slots == before.fetch_slots
   claim before.fetch_slots == 0 or after.fetcher == before.fetcher
 }

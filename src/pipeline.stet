@@ -116,7 +116,7 @@ pub type Pipeline {
 
 // Whether the ties have alternated from `first`, and the next one would too.
 spec fn Pipeline.ties_alternate(self, first: Thread) -> Bool {
-  turns = @tie_winners + [@front.arbiter.favorite()]
+  turns = @tie_winners + [@front.arbiter.favorite]
   turns[0] == first and every n in 1..turns.size { turns[n] != turns[n - 1] }
 }
 
@@ -172,7 +172,7 @@ pub simd fn Pipeline.run(
   }
 
   @load(states, question.from, question.returning)
-  spec first = @front.arbiter.favorite()
+  spec first = @front.arbiter.favorite
   if question.token != 0 { @lanes[Int(@front.fetcher)].accept(question.token) }
 
   var segment = Segment {}, is_mid_cycle = @front.fetch_slots > 0
