@@ -266,20 +266,7 @@ fn Core.choose_and_fetch(edit self) -> [u8; 2] {
     if result[at] == 0 { @jobs[at].is_unchanged_from((old @jobs)[at]) }
   }
 
-  // Exactly one thread fetches if any can, and it's one that can.
-  claim result[0] == 0 or result[1] == 0
-  claim every t: Thread {
-    if (old self).is_eligible(t) { result != [0, 0] } else { result[Int(t)] == 0 }
-  }
-
-  // Under fewest-waiting, an eligible thread never loses to one with a longer backlog.
-  claim every t: Thread {
-    is_shorter = (old @queue).backlogs[Int(t)] < (old @queue).backlogs[Int(t.other())]
-    if @arbiter.policy is :fewest_waiting and (old self).is_eligible(t) and is_shorter {
-      result[Int(t)] > 0
-    }
-  }
-
+  // The thread that the policy names fetches something, and the other fetches nothing.
   spec contest = (old self).contest(old @cycles(), [0, 0])
   claim every t: Thread { (result[Int(t)] > 0) == (contest.winner() == t) }
   claim @arbiter.favorite == contest.next_favorite()
@@ -311,10 +298,6 @@ spec fn Job.is_unchanged_from(self, earlier: Job) -> Bool {
 
 spec fn Job.can_fetch_in(self, cycle: Int) -> Bool {
   @process.machine.status is :running and @scoreboard.fetch_resumes <= cycle
-}
-
-spec fn Core.is_eligible(self, thread: Thread) -> Bool {
-  @jobs[Int(thread)].can_fetch_in(@calendar.now) and @queue.room(thread) > 0
 }
 
 fn Job.wants_fetch(self, now: Int) -> Bool {

@@ -50,3 +50,30 @@ pub spec fn Contest.next_favorite(self) -> Thread {
     @favorite
   }
 }
+
+// The proofs below say in SPEC.md's terms what those rules come to.
+
+// Fetch only goes to an eligible thread, and is never wasted while there is one.
+pub proof fn fetch_is_never_wasted(contest: Contest) {
+  claim if contest.winner() is some(winner) { contest.is_eligible(winner) }
+  claim every thread: Thread {
+    if contest.is_eligible(thread) { contest.winner() is not none }
+  }
+}
+
+// Under fewest-waiting, an eligible thread never loses to one with a longer backlog.
+pub proof fn shorter_backlog_wins(contest: Contest, thread: Thread) {
+  require contest.policy is :fewest_waiting and contest.is_eligible(thread)
+  require contest.backlogs[Int(thread)] < contest.backlogs[Int(thread.other())]
+  claim contest.winner() == thread
+}
+
+// Under fewest-waiting, a tie's winner loses the next tie, whatever is fetched in between.
+pub proof fn ties_alternate(contest: Contest) {
+  require contest.policy is :fewest_waiting
+  claim if contest.is_tie() {
+    contest.winner() == contest.favorite and contest.next_favorite() != contest.favorite
+  } else {
+    contest.next_favorite() == contest.favorite
+  }
+}
