@@ -1,7 +1,8 @@
 // The segments that a core has run, so that it needn't run them again.
 import ./core { Counters }
-import ./pipeline { Question, Segment, State, Tally }
+import ./pipeline { Question, Segment, Tally }
 import ./spent { Spent }
+import ./state { State, no_state }
 import ./token { Token }
 
 // A segment from a state, given a token. It's right if the batches of misses that return in its
@@ -9,7 +10,7 @@ import ./token { Token }
 pub data Edge {
   key: u64 = 0,  // the token above the state, or 0 in an empty slot
   spent: Spent = Spent {},
-  to: State = 0,
+  to: State = no_state,
   misses: u32 = 0,  // `sent` above `returning`
 }
 
@@ -33,11 +34,13 @@ pub fn Edge.of(question: Question, segment: Segment) -> Edge {
 // Whether it leaves the same state, with the same token, and the same misses return in its cycles.
 pub spec fn Edge.answers(self, question: Question) -> Bool {
   @key >> 32 == question.token
-    and @key % (1 << 32) == question.from
+    and @key % (1 << 32) == question.from.bits
     and @returning() == within(question.returning, @spent.cycles())
 }
 
-inline fn key_of(question: Question) -> u64 { (u64(question.token) << 32) | u64(question.from) }
+inline fn key_of(question: Question) -> u64 {
+  (u64(question.token) << 32) | u64(question.from.bits)
+}
 
 inline fn within(returning: u16, cycles: Int) -> u16 {
   u16.wrap(u32(returning) & ((u32(1) << (cycles % 32)) - 1))

@@ -11,27 +11,17 @@ import ./interner { Interner }
 import ./lane { Batches, Fetched, Lane, Position, Returns }
 import ./scoreboard { MissPenalty }
 import ./slots { Cycle, Side, Slots, horizon }
+import ./state { Phase, State, Summary, Threads, no_state }
 import ./thread { Thread, per_thread }
 import ./token { Token }
 import ./waiting_queue { Limits, max_entries }
-
-// A state's number, above what a replay has to know of it: 8 bits for the asker's least nearness, 2
-// for the threads that have finished, and 2 for its phase.
-pub type State = u32
-
-// A thread asks for a token in the middle of its fetch. One that's repeating a token needn't ask.
-pub type Phase = cycle_ended | urgent_asks | background_asks | repeater_fetches
-
-pub inline fn phase(state: State) -> Phase { Phase.all[state % 4] }
-pub fn finished_bit(thread: Thread) -> State { 4 << Int(thread) }
-pub fn least_nearness(state: State) -> u8 { u8.wrap(state >> 4) }
 
 // A thread's Counters for a segment, apart from `issued`.
 pub data Tally { entries_held: u16 = 0, shut_out: u8 = 0, passed_over: u8 = 0 }
 
 // What happened between two states.
 pub data Segment {
-  to: State = 0,
+  to: State = no_state,
   cycles: u8 = 0,  // how many began
   sent: u16 = 0,   // bit n is set if a batch of misses left in cycle n + 1
   issued: [u16; 2] = [0, 0],
@@ -49,7 +39,7 @@ pub type States { config: Config, lanes: Interner = Interner(), states: Interner
   }
 
 spec fn States.front_end(self, state: State) -> u64? {
-  if state >> 12 < @states.size() { @states.get(state >> 12).get(1) } else { none }
+  if state.number() < @states.size() { @states.get(state.number()).get(1) } else { none }
 }
 
 // Whether all the earlier states are still as they were.
@@ -59,17 +49,16 @@ spec fn States.extends(self, earlier: States) -> Bool {
   }
 }
 
-// Returns the state's number, in its place in a State.
-inline fn States.add(edit self, words: [u64]) -> State {
+inline fn States.add(edit self, words: [u64], summary: Summary) -> State {
   proved require words.size >= 2
     and front_end.is_saved_from(words[1], @config.policy, @config.limits)
-  claim result % 4096 == 0 and @front_end(result) == words[1] and @extends(old self)
+  claim @front_end(result) == words[1] and @extends(old self) and result.summary() == summary
 
-  u32(@states.add(words)) << 12
+  State(u32(@states.add(words)), summary)
 }
 
 pub fn States.new(config: Config) -> States {
-  // This takes the number 0, so that no State is 0.
+  // This takes the number 0, so that none is `no_state`.
   var states = States { config }
   _ = states.states.add([])
   states
@@ -81,22 +70,16 @@ pub fn States.bytes(self) -> Int { 8 * (@lanes.word_count() + @states.word_count
 // Returns the state before the first cycle. A thread that has no job has finished already.
 pub fn States.first(edit self, has_job: [Bool; 2]) -> State {
   claim @front_end(result) == FrontEnd(@config.policy, @config.limits).saved()
-  claim result % 4096 == finished_bits([not has_job[0], not has_job[1]])
+  claim result.summary() == Summary { finished: Threads([not has_job[0], not has_job[1]]) }
 
   numbers = per_thread(job => u64(@lanes.add(lane.first_words(is_stopped: not has_job[Int(job)]))))
-  finished = finished_bits([not has_job[0], not has_job[1]])
+  finished = Threads([not has_job[0], not has_job[1]])
   front = FrontEnd(@config.policy, @config.limits)
-  @add([numbers[0] | (numbers[1] << 32), front.saved(), 0]) + finished
-}
-
-pub inline fn finished_bits(finished: [Bool; 2]) -> State {
-  u32(4 * Int(finished[0]) + 8 * Int(finished[1]))
+  @add([numbers[0] | (numbers[1] << 32), front.saved(), 0], Summary { finished })
 }
 
 // An entry of the queue is the position of its op, doubled, plus its thread's index.
 const max_entries_booked = max_entries + (horizon + 1) * calendar.max_width
-
-type Finished = State where it < 16
 
 // Room to run a state in.
 pub type Pipeline {
@@ -107,7 +90,7 @@ pub type Pipeline {
   entry_count: Size = 0,
 
   front: FrontEnd = FrontEnd(:priority, Limits { size: 1 }),
-  finished: Finished = 0,
+  finished: Threads = Threads([false, false]),
   now: Cycle = 0,
 
   // The thread that fetched in each tie since the state was loaded.
@@ -176,7 +159,7 @@ pub simd fn Pipeline.run(
   if question.token != 0 { @lanes[Int(@front.fetcher)].accept(question.token) }
 
   var segment = Segment {}, is_mid_cycle = @front.fetch_slots > 0
-  while is_mid_cycle or (@now < max_cycles and @finished == question.from & 0b1100) {
+  while is_mid_cycle or (@now < max_cycles and @finished == question.from.finished()) {
     invariant if states.config.policy is :fewest_waiting { @ties_alternate(first) }
     invariant is_mid_cycle or @front.fetch_slots == 0
 
@@ -191,7 +174,7 @@ pub simd fn Pipeline.run(
 
     for at, backlog in @front.queue.backlogs { segment.tallies[at].entries_held += u16(backlog) }
     if @lanes[0].is_stopped | @lanes[1].is_stopped {
-      @finished = finished_bits(per_thread(thread => @has_finished(thread)))
+      @finished = Threads(per_thread(thread => @has_finished(thread)))
     }
 
     is_mid_cycle = false
@@ -291,13 +274,13 @@ inline fn Pipeline.load(edit self, states: States, state: State, returning: u16)
 
   @returns.set(returning)
   @tie_winners = proof_only([])
-  words = states.states.get(state >> 12)
+  words = states.states.get(state.number())
   for at in 0..2 {
     @lanes[at].load(states.lanes.get(u32.wrap(words[0] >> (32 * at))), @returns)
   }
 
   @front = FrontEnd.restored(words[1], states.config.policy, states.config.limits)
-  (@finished, @slots, @now) = (state & 0b1100, Slots(states.config.issue_width), 0)
+  (@finished, @slots, @now) = (state.finished(), Slots(states.config.issue_width), 0)
 
   @entry_count = @lanes[0].waiting_count + @lanes[1].waiting_count
   var urgent = 0
@@ -345,15 +328,20 @@ inline fn Pipeline.save(edit self, edit states: States, returning: u16) -> State
   }
 
   (words[1], words[size]) = (@front.saved(), owners)
-  states.add(words[..=size]) + @state_bits()
+  states.add(words[..=size], @summary())
 }
 
-// What a State has below its number.
-inline fn Pipeline.state_bits(self) -> u32 {
-  claim result < 1 << 12
+inline fn Pipeline.summary(self) -> Summary {
+  if @front.fetch_slots == 0 { return Summary { finished: @finished } }
 
-  fetcher = Int(@front.fetcher)
-  if @front.fetch_slots == 0 { return @finished }
-  if @lanes[fetcher].repeated != 0 { return @finished | u32(Int(Phase.repeater_fetches)) }
-  @finished | (u32(@lanes[fetcher].least_nearness()) << 4) | u32(Int(Phase.urgent_asks) + fetcher)
+  fetching = @lanes[Int(@front.fetcher)]
+  if fetching.repeated != 0 {
+    return Summary { finished: @finished, phase: :repeater_fetches }
+  }
+
+  Summary {
+    finished: @finished,
+    phase: Phase.asking(@front.fetcher),
+    least_nearness: fetching.least_nearness(),
+  }
 }

@@ -31,7 +31,7 @@ fn expect_core_timing(
   var pipeline = Pipeline(), states = States(config), counters = [Counters {}; 2]
   var state = states.first([true, true]), now = 0, returning = Set<Int>()
   while now < cycles and not core.is_idle() {
-    asker = [Phase.urgent_asks, :background_asks].find(phase(state))
+    asker = [Phase.urgent_asks, :background_asks].find(state.phase())
     token = if asker is some(at) { tokens[at].pop() else 0 } else { 0 }
     window = List.filled_by(horizon, n => Int(returning.has(now + n + 1)) << n).sum()
     question = Question { from: state, token, returning: u16(window) }
@@ -56,11 +56,11 @@ fn expect_core_timing(
     restored.load(states, state, returning: 0)
     expect [0, 1].all(at => restored.front.queue.backlogs[at] == restored.lanes[at].waiting_count)
 
-    if phase(state) is not :cycle_ended { continue }
+    if state.phase() is not :cycle_ended { continue }
     while core.cycles() < now { _ = core.tick() }
     for thread in Thread.all {
       expect counters[Int(thread)] == core.jobs[Int(thread)].counters
-      expect (state & finished_bit(thread) != 0) == core.has_finished(thread)
+      expect state.has_finished(thread) == core.has_finished(thread)
     }
   }
 }

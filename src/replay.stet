@@ -4,9 +4,10 @@ import ./away { Away }
 import ./bytecode { Instruction }
 import ./core { Config, Counters }
 import ./memo { Edge, Memo, Visits }
-import ./pipeline { Pipeline, Question, State, States, finished_bits }
+import ./pipeline { Pipeline, Question, States }
 import ./slots { horizon }
 import ./spent { Budget, Spent }
+import ./state { State, Threads }
 import ./thread { Thread, per_thread }
 import ./token { Token }
 import ./trace { Trace }
@@ -38,9 +39,7 @@ pub type Cursor {
   away: Away = Away(),
 }
 
-pub fn Cursor.has_finished(self, thread: Thread) -> Bool {
-  @state & pipeline.finished_bit(thread) != 0
-}
+pub fn Cursor.has_finished(self, thread: Thread) -> Bool { @state.has_finished(thread) }
 
 pub fn Cursor.stretch(self, thread: Thread) -> Int { @places[Int(thread)].stretch }
 
@@ -88,7 +87,7 @@ pub fn Replay.advance(edit self, goal: Goal, inputs: Inputs, edit pipe: Pipeline
 
   loop {
     @follow_known_edges(goal, inputs)
-    if pipeline.phase(@cursor.state) is :cycle_ended and @has_reached(goal) { return :arrived }
+    if @cursor.state.phase() is :cycle_ended and @has_reached(goal) { return :arrived }
     if @step(goal, inputs, edit pipe) is some(progress) { return progress }
   }
 }
@@ -101,7 +100,7 @@ spec fn Cursor.meets(self, goal: Goal) -> Bool {
 
 fn Replay.has_reached(self, goal: Goal) -> Bool {
   @cursor.now >= goal.cycle
-    or @cursor.state & finished_bits(goal.finished) != 0
+    or @cursor.state.has_finished_any(Threads(goal.finished))
     or @has_issued(goal)
 }
 
@@ -124,7 +123,7 @@ fn Replay.follow_known_edges(edit self, goal: Goal, inputs: Inputs) {
     offset,
     last_offset: goal.cycle - @cursor.away.base,
     budget,
-    finished: finished_bits(goal.finished),
+    finished: Threads(goal.finished),
     miss_penalty: @config.miss_penalty,
     is_quiet: @cursor.away.is_empty(offset),
   }
@@ -161,7 +160,7 @@ fn Replay.repeats_left(self, thread: Thread, inputs: Inputs) -> Int {
 fn Replay.step(edit self, goal: Goal, inputs: Inputs, edit pipe: Pipeline) -> Progress? {
   if @is_too_slow() or @is_full() { return :gave_up }
 
-  asker: Thread = match pipeline.phase(@cursor.state) {
+  asker: Thread = match @cursor.state.phase() {
     :urgent_asks => :urgent
     :background_asks => :background
     :cycle_ended | :repeater_fetches => {

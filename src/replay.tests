@@ -2,6 +2,7 @@ import random
 import ./arbiter { Policy }
 import ./core { Core }
 import ./samples { default_config, program, random_loop, random_slow_config }
+import ./state { numbered }
 import ./tracer { Tracer }
 
 const wide = Config { ..default_config, miss_penalty: 1000 }
@@ -101,7 +102,7 @@ test "a replay is full once its edges, its states or its switches pass the limit
   for n in 1..=11 {
     match growing {
       0 => _ = replay.memo.add(Edge { key: u64(n) }, [pipeline.Tally {}; 2])
-      1 => replay.switches[(u32(n), :urgent, 0)] = 0
+      1 => replay.switches[(numbered(n), :urgent, 0)] = numbered(0)
       else => if n > 2 {
         // It began with two states.
         var pipe = Pipeline()

@@ -1,9 +1,10 @@
 // The hot loop of a replay, which follows edges that are in the memo.
 import ./away { Away, max_offset }
 import ./memo { Edge, Memo, Visits }
-import ./pipeline { Phase, Question, State }
+import ./pipeline { Question }
 import ./scoreboard { MissPenalty }
 import ./spent { Budget }
+import ./state { Phase, State, Threads }
 import ./token { Token }
 
 // The offsets are cycles, counted as Away counts them. A walk is quiet if no miss is away.
@@ -12,7 +13,7 @@ pub data Walk {
   offset: Int,
   last_offset: Int,
   budget: Budget,
-  finished: State,  // it stops at a state that has any of these bits
+  finished: Threads,  // it stops once any of these has finished
   miss_penalty: MissPenalty,
   is_quiet: Bool,
 }
@@ -27,7 +28,7 @@ pub fn Walk.go(
 ) -> [Int; 2] {
   var counts = [0, 0]
   loop {
-    is_urgent = pipeline.phase(@state) is not :background_asks
+    is_urgent = @state.phase() is not :background_asks
     (asking, other): (Phase, Phase) = if is_urgent {
       (:urgent_asks, :background_asks)
     } else {
@@ -43,7 +44,7 @@ pub fn Walk.go(
       @quietly_with_visits(asking, tokens, known.edges, edit known.visits)
     }
 
-    if pipeline.phase(@state) != other or @state & @finished != 0 { return counts }
+    if @state.phase() != other or @state.has_finished_any(@finished) { return counts }
   }
 }
 
@@ -121,18 +122,17 @@ inline fn Walk.follow_quietly(
 inline fn follow(
   edit last_state: State,
   asking: Phase,
-  finished: State,
+  finished: Threads,
   tokens: [Token],
   step: fn(State, Token) -> State?,
 ) -> Int {
-  (wanted, watched) = (u32(Int(asking)), finished | 3)
   var state = last_state, count: Size = 0
   loop {
-    if state & watched == wanted {
+    if state.is_in(asking, finished) {
       token = tokens.get(count) else break
       state = step(state, as_seen_from(state, token)) else break
       count += 1
-    } else if state & watched == 0 or state & watched == 3 {
+    } else if state.is_in(:cycle_ended, finished) or state.is_in(:repeater_fetches, finished) {
       state = step(state, 0) else break
     } else {
       break
@@ -145,5 +145,5 @@ inline fn follow(
 
 // Tokens that differ only in writers that are done share an edge.
 pub inline fn as_seen_from(state: State, whole: Token) -> Token {
-  token.without_far_writers(whole, pipeline.least_nearness(state))
+  token.without_far_writers(whole, state.least_nearness())
 }
