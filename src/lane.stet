@@ -48,9 +48,29 @@ inline fn with_inputs(a: Position, b: Position, c: Position) -> u64 {
 // A mispredicted branch writes this register, and fetch waits for it.
 const fetch_register = register_count
 
-// A saved lane starts with three words of its fields, and four that hold `last_writes`.
-const header_words = 7
+// A saved lane has these fields first. Then come `last_writes`, five positions to a word, and then
+// the ops.
+table Header      | word: u8 | shift: u8 | bits: u8 {
+  program_counter | 0        | 0         | 32
+  rest            | 0        | 32        | 32
+  repeated        | 1        | 0         | 32
+  is_stopped      | 1        | 32        | 1
+  token_writers   | 1        | 33        | 31  // how many writers the token in use has had so far
+  last_batch      | 2        | 0         | 16
+  writers_back    | 2        | 16        | 48  // how many writers there are from the oldest in flight on
+}
+
+const field_words = 3
+const register_words = 4
 const per_word = 5
+const header_words = field_words + register_words
+
+inline fn Header.of(self, words: [u64]) -> Int {
+  Int((words[@word] >> @shift) & ((u64(1) << @bits) - 1))
+}
+
+// The field has to be 0 before.
+inline fn Header.put(self, edit words: [u64], value: Int) { words[@word] |= u64(value) << @shift }
 
 // The cycle in which each batch returns, by its place in line. An op that isn't away has place 0.
 pub type Returns { cycles: [Cycle; 512] }
@@ -81,7 +101,8 @@ pub type Lane {
   pub readonly waiting: [Position; positions] = [0; positions],
   pub readonly waiting_count: Position = 0,
 
-  last_writes: [Position; 4 * per_word] = [0; 4 * per_word],  // by register
+  // by register
+  last_writes: [Position; register_words * per_word] = [0; register_words * per_word],
   program_counter: u32 = 0,
   pub readonly is_stopped: Bool = false,
 
@@ -104,7 +125,7 @@ pub fn Lane.new() -> Lane { Lane {} }
 // What `save` would write before the first cycle.
 pub fn first_words(is_stopped: Bool) -> [u64; header_words] {
   var words = [u64(0); header_words]
-  words[1] = u64(Int(is_stopped)) << 32
+  Header.is_stopped.put(edit words, Int(is_stopped))
   words
 }
 
@@ -219,12 +240,15 @@ pub fn Lane.least_nearness(self) -> u8 { token.nearness(@oldest_writer, @writers
 pub inline fn Lane.load(edit self, words: [u64], returns: Returns) {
   require header_words <= words.size < header_words + positions
 
-  (@program_counter, @rest) = (u32.wrap(words[0]), u32(words[0] >> 32))
-  (@repeated, @is_stopped) = (u32.wrap(words[1]), (words[1] >> 32) % 2 == 1)
-  (@writers, @token_start, @repeats_used) = (0, -Int(words[1] >> 33), 0)
-  (@last_batch, @oldest_writer) = (u16.wrap(words[2]), 1 - Int(words[2] >> 16))
+  @program_counter = u32(Header.program_counter.of(words))
+  @is_stopped = Header.is_stopped.of(words) == 1
+  (@rest, @repeated) = (u32(Header.rest.of(words)), u32(Header.repeated.of(words)))
+  (@writers, @repeats_used) = (0, 0)
+  @token_start = -Header.token_writers.of(words)
+  @oldest_writer = 1 - Header.writers_back.of(words)
+  @last_batch = Header.last_batch.of(words)
   for register in 0..=fetch_register {
-    @last_writes[register] = input_of(words[3 + register / per_word], register % per_word)
+    @last_writes[register] = input_of(words[field_words + register / per_word], register % per_word)
   }
 
   var waiting_count = 0
@@ -283,18 +307,24 @@ pub inline fn Lane.save(edit self, now: Cycle, batches: Batches) -> edit [u64] {
     @moved_to[at] = kept
   }
 
-  writers_in_token = if @rest == 0 { 0 } else { @writers - @token_start }
   @oldest_writer = @writers + newest - oldest_age
-  @saved[0] = u64(@program_counter) | (u64(@rest) << 32)
-  @saved[1] = u64(@repeated) | (u64(writers_in_token * 2 + Int(@is_stopped)) << 32)
-  @saved[2] = u64(last_batch) | (u64(oldest_age + 1 - newest) << 16)
-  for word in 0..4 {
+  var fields = [u64(0); field_words]
+  Header.program_counter.put(edit fields, @program_counter)
+  Header.rest.put(edit fields, @rest)
+  Header.repeated.put(edit fields, @repeated)
+  Header.is_stopped.put(edit fields, Int(@is_stopped))
+  Header.token_writers.put(edit fields, if @rest == 0 { 0 } else { @writers - @token_start })
+  Header.last_batch.put(edit fields, last_batch)
+  Header.writers_back.put(edit fields, oldest_age + 1 - newest)
+  for word in 0..field_words { @saved[word] = fields[word] }
+
+  for word in 0..register_words {
     var packed = u64(0)
     for n in 0..per_word {
       packed |= u64(@moved_to[@last_writes[word * per_word + n]]) << (n * position_bits)
     }
 
-    @saved[3 + word] = packed
+    @saved[field_words + word] = packed
   }
 
   @saved[..header_words + kept]
