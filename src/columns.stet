@@ -430,6 +430,8 @@ simd fn Kernel.run_update(
   proved require @is_truth(truth) and @can_step(0, memory, columns, truth) and @update == update
   claim @has_stepped(count, memory, old columns, columns, truth)
 
+  // The arms differ once they're inlined. Counting in memory is the usual update, so it gets a loop
+  // in which the operator is a constant, and isn't chosen again in each pass.
   match update.operator {
     :add => @update_with(:add, update, count, edit memory, edit columns, truth)
     else => @update_with(update.operator, update, count, edit memory, edit columns, truth)

@@ -5,8 +5,9 @@
 // that's only scaled and offset, or only folded into, has a vector form too. The rest are
 // interpreted a pass at a time, between the columns that they need and those that need them.
 //
-// Nothing is proved of how this file plans that work. Each plan is checked before it's used.
-part columns, schedule, truth
+// Nothing is proved of how this file plans that work. Each plan is checked before it's used, in
+// plan_check.stet.
+part columns, plan_check, truth
 
 import ./bytecode { Instruction, Register, register_count }
 import ./dataflow { Graph, Id, Node, Operator, max_nodes }
