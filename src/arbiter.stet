@@ -53,25 +53,28 @@ pub fn Arbiter.choose(edit self, urgent: Bid, background: Bid) -> Thread? {
   claim if @policy is :priority and urgent.is_eligible { result == :urgent }
   claim @policy == old @policy
 
-  chosen: Thread = match (urgent.is_eligible, background.is_eligible) {
-    (false, false) => return none
-    (true, false) => :urgent
-    (false, true) => :background
+  match (urgent.is_eligible, background.is_eligible) {
+    (false, false) => none
+    (true, false) => @grant_unopposed(:urgent)
+    (false, true) => @grant_unopposed(:background)
     (true, true) => @settle_contest(urgent.backlog, background.backlog)
   }
-
-  if @policy is :turns { @favorite = chosen.other() }
-  chosen
 }
 
 spec fn is_contest(a: Bid, b: Bid) -> Bool { a.is_eligible and b.is_eligible }
 spec fn is_tie(a: Bid, b: Bid) -> Bool { is_contest(a, b) and a.backlog == b.backlog }
 
+// That uses up the thread's turn, but it isn't a tie.
+fn Arbiter.grant_unopposed(edit self, thread: Thread) -> Thread {
+  if @policy is :turns { @favorite = thread.other() }
+  thread
+}
+
 fn Arbiter.settle_contest(edit self, urgent_backlog: Int, background_backlog: Int) -> Thread {
   match @policy {
-    :turns | :priority => @favorite
+    :priority => :urgent
     :fewest_waiting if urgent_backlog < background_backlog => :urgent
     :fewest_waiting if background_backlog < urgent_backlog => :background
-    :fewest_waiting => replace(edit @favorite, @favorite.other())
+    :fewest_waiting | :turns => replace(edit @favorite, @favorite.other())
   }
 }
