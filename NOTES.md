@@ -64,7 +64,7 @@
 - The median, p99 and worst have the ranks n/2, 99n/100 and n, rounded up, among the n measured
   requests.
 - The background job's slowdown covers the cycles after the warm-up, until the trial ends or the job
-  finishes by a fault. Those are the cycles by which a row is too short to measure, even if there are
+  finishes by a fault. Whether a row is too short to measure goes by those cycles, even if there are
   none. The row `alone` is never too short.
 - The best setting has the least exact slowdown, with "-" as the greatest, then the lower p99, then
   the earlier row. "Best: none" and "Best: unknown" aren't errors.

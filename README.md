@@ -1,39 +1,78 @@
 # Two Threads, One Core
 
-`smt` emulates a core that two hardware threads share. It measures how fetch policies and queue
-limits let a background job slow an urgent one.
+`smt` shows how much bulk work slows urgent work when the two share one processor core, and what the
+core can do about it. It emulates an invented core with two hardware threads, and runs a small program
+on each. The threads take their instructions into one shared queue, so either can crowd the other out.
 
-    stet build -o tmp/smt
+- The **urgent job** is the program whose speed matters, such as one that handles requests.
+- The **background job** is the bulk work that runs beside it, such as a scan of a log.
+- A **policy** chooses which job may fetch instructions into the queue in each cycle.
+- A **reservation** sets some of the queue's entries aside for one job. The other can't use them, even
+  while they're empty. A **setting** is a policy together with the reservations.
+- A job's **slowdown** is the cycles that its work took beside the other job, divided by the cycles
+  that the same work takes with the whole core to itself. So 2.00x is half speed.
 
-    tmp/smt compare jobs/requests.s jobs/scan.s
+## Comparing the settings
+Build the program in this folder with `stet build -o tmp/smt`. Then give `compare` an urgent job and a
+background job, in that order, and it charts both slowdowns under each setting.
+
+```console
+$ tmp/smt compare jobs/requests.s jobs/scan.s
+Core: fetch width 4, issue width 4, queue 32, miss penalty 200
+Slowdown while both ran, by the queue entries reserved for the urgent job
+(#### is a doubling)
+
+policy          reserved     cycles  urgent                  background
+
+turns                  0  2,324,743  10.90x  ##############       1.01x
+turns                  4  2,622,579   2.25x  #####                1.14x  #
+turns                  8  1,810,249   1.44x  ##                   1.30x  ##
+turns                 16  1,439,968   1.15x  #                    1.81x  ###
+turns                 24  1,329,519   1.06x                       2.98x  ######
+turns                 28  1,301,239   1.04x                       4.41x  #########
+
+fewest-waiting         0  2,368,519   1.89x  ####                 1.23x  #
+fewest-waiting         4  1,971,604   1.57x  ###                  1.27x  #
+fewest-waiting         8  1,609,217   1.28x  #                    1.39x  ##
+fewest-waiting        16  1,387,026   1.10x  #                    1.83x  ###
+fewest-waiting        24  1,340,824   1.07x                       2.97x  ######
+fewest-waiting        28  1,317,395   1.05x                       4.37x  #########
+
+priority               0  2,355,514   1.88x  ####                 1.24x  #
+priority               4  1,955,296   1.56x  ###                  1.28x  #
+priority               8  1,584,234   1.26x  #                    1.42x  ##
+priority              16  1,336,874   1.06x                       1.93x  ####
+priority              24  1,265,947   1.01x                       3.17x  #######
+priority              28  1,257,466   1.00x                       4.69x  #########
+```
+
+The scan's cache misses fill the queue with instructions that have to wait, so in the first row the
+urgent job takes nearly 11 times as long. Priority at fetch helps, but it can't take those entries
+back. A reservation keeps some free, at the scan's expense. For the opposite lesson, put
+jobs/transcode.s in the background. It hardly waits, so reservations do little, and fewest-waiting
+favors it over the urgent job.
+
+A row's slowdowns cover only its `cycles`, in which both jobs ran. A job as short as jobs/handler.s
+ends after 215 cycles, before the scan has clogged the queue, so it shows 1.00x in every row. Measure
+such a job with `serve`. Jobs are cut off after `--cycles`, which is 100 million by default. If neither
+had finished by then, the row's cycles read like `over 10,000`, and a line below the chart says so.
+
+## The other commands
+Use `run` to see why one setting behaves as it does. It reports how much of the queue each job held,
+how often it couldn't fetch, and its slowdown and its answer over the whole job.
+
     tmp/smt run jobs/requests.s jobs/scan.s --policy fewest-waiting --reserve-urgent 8
+
+Use `timeline` to watch the core, with a line for each cycle.
+
     tmp/smt timeline jobs/requests.s jobs/scan.s --reserve-urgent 8 --from 300000
-    tmp/smt serve jobs/handler.s jobs/scan.s jobs/arrivals.txt --target 100
+
+Use `assemble` to save assembly as a byte program. The other commands take a job in either form.
+
     tmp/smt assemble jobs/transcode.s -o tmp/transcode.smt
-    tmp/smt compare jobs/requests.s tmp/transcode.smt
 
-`compare` charts each job's slowdown against running alone, `run` reports on one setting in detail,
-`timeline` draws the issue slots and the queue, cycle by cycle, and `serve` measures the latency of
-requests. Each takes the urgent job first, as a byte program or as assembly, and has a `--help`.
-`assemble` takes only assembly. The exit code is 1 if a job faulted, and 2 for a bad file or option.
-
-Here are some rows of the first chart:
-
-    policy          reserved     cycles  urgent                  background
-    turns                  0  2,324,743  10.90x  ##############       1.01x
-    turns                  8  1,810,249   1.44x  ##                   1.30x  ##
-    fewest-waiting         0  2,368,519   1.89x  ####                 1.23x  #
-    priority               0  2,355,514   1.88x  ####                 1.24x  #
-    priority              28  1,257,466   1.00x                       4.69x  #########
-
-The scan's cache misses fill the queue with instructions that can't issue. Priority at fetch can't
-take those entries back, but a reservation keeps some free. The transcoder teaches the opposite
-lesson. It hardly waits, so reservations do little, and fewest-waiting favors it over the urgent job.
-
-A row's slowdowns cover only its `cycles`, in which both jobs ran. If neither had finished by the end
-of cycle `--cycles`, that reads like `over 10,000`, and a line below the chart says so. A job as short
-as jobs/handler.s belongs in `serve`. It ends after 215 cycles, before the scan has clogged the queue,
-so `compare` shows 1.00x for it in every row.
+Use `serve` when the urgent work is many short requests, as the next section shows. Each command has a
+`--help`. The exit code is 1 if a job faulted, and 2 for a bad file or option.
 
 ## Serving requests
 `serve` runs the urgent program once for each request in a file, which has an arrival cycle on each
@@ -41,64 +80,46 @@ line, in order. Requests run one at a time, and a latency counts every cycle fro
 The background job starts again whenever it halts. Both keep their registers, memory and cache from
 run to run, so a program has to reset whatever it needs to start at 0.
 
-It serves the requests alone, and then under each of `compare`'s settings, unless `--policy` or
-`--reserve-urgent` narrows them. With `--target`, it names the setting that slows the background job
-least, among those that served every request, had no fault and kept the p99 within the target.
+It serves the requests alone, and then in a trial of each of `compare`'s settings, unless `--policy` or
+`--reserve-urgent` narrows them. A setting qualifies for `--target` if it served every request, had no
+fault and kept the p99 latency within that many cycles. The best one slows the background job least.
 
-The sample's 1,000 requests come in bursts. Here are some of its rows beside the scan, for a target
-of 100 cycles:
+```console
+$ tmp/smt serve jobs/handler.s jobs/scan.s jobs/arrivals.txt --policy turns --target 100
+Core: fetch width 4, issue width 4, queue 32, miss penalty 200
+Requests: 1,000. Reserved for the background job: 0
 
-    policy          reserved  served  median  p99  worst  background      answer
-    alone                  -   1,000      15   51    226           -  1602573824
-    turns                  0   1,000     149  482    620       1.00x  1602573824
-    turns                  4   1,000      15   59    226       1.12x  1602573824
-    turns                 28   1,000      15   51    226       4.11x  1602573824
-    fewest-waiting         0   1,000      50  239    286       1.00x  1602573824
-    priority               0   1,000      50  239    286       1.00x  1602573824
+policy  reserved  served  median  p99  worst  background      answer
+alone          -   1,000      15   51    226           -  1602573824
+turns          0   1,000     149  482    620       1.00x  1602573824
+turns          4   1,000      15   59    226       1.12x  1602573824
+turns          8   1,000      15   51    226       1.28x  1602573824
+turns         16   1,000      15   51    226       1.76x  1602573824
+turns         24   1,000      15   51    226       2.84x  1602573824
+turns         28   1,000      15   51    226       4.11x  1602573824
 
-    Best: turns, reserved 4
+Best: turns, reserved 4
+```
 
 With nothing reserved, a request finds the queue full of the scan, and the rest of its burst waits
-behind it. Priority brings the median within the target, but not the p99. Four entries are enough,
-and more mostly costs the scan, since they stay reserved between requests. A request that was cut off
-by `--cycles` or a fault ranks last, and a figure that falls on one shows `-`.
+behind it. Four entries are enough, and more mostly costs the scan. A request that wasn't served,
+because of `--cycles` or a fault, ranks last, and a figure that falls on one shows `-`.
 
-A row may have remarks after its answer, joined by commas in this order. They change no exit code.
+That `worst` of 226 comes from the first requests, which find the cache cold, and `--warmup 5000` brings
+it down to 65 in the best row. `--warmup N` runs the same trials, but ranks only the requests that
+arrive after cycle N, and measures the background job's slowdown from cycle N + 1 on. `served`,
+`answer`, faults and `--cycles` still cover the whole trial.
+
+A row may have these remarks after its answer, joined by commas in this order.
 
 | Remark | What it means |
 |-|-|
 | `background faulted` | Later requests had no neighbor, so the latencies may look too good. Other rows may only have slowed the job too much to reach its fault, so `--target` prints `Best: unknown`. |
-| `cut off by --cycles` | The trial reached that limit before the last request, or one that faults, finished. It doesn't qualify for `--target`, so `Best: none` may only mean that the limit is too low. |
-| `too short to measure` | A warm-up left too few cycles for a slowdown, as the next section says. |
+| `cut off by --cycles` | The trial reached that limit before the last request, or one that faults, finished. It doesn't qualify, so `Best: none` may only mean that the limit is too low. |
+| `too short to measure` | The slowdown covers too few cycles after a warm-up, and shows `-`. It needs ten times the miss penalty, plus 200, which is 2,200 by default. If such a setting qualifies, `--target` prints `Best: unknown`. There's no such limit without a warm-up. |
 
-### Leaving out a warm-up
-That `worst` of 226 comes from the first requests, which find the cache cold. `--warmup N` runs the
-same trials, but ranks only the requests that arrive after cycle N, and measures the background job's
-slowdown from cycle N + 1 on. `served`, `answer`, faults and `--cycles` still cover the whole trial.
-
-    tmp/smt serve jobs/handler.s jobs/scan.s jobs/arrivals.txt --target 100 --warmup 5000
-
-Here are the same rows:
-
-    Warm-up: through cycle 5,000. Requests after it: 984
-
-    policy          reserved  served  median  p99  worst  background      answer
-    alone                  -   1,000      15   49     56           -  1602573824
-    turns                  0   1,000     149  484    620       1.00x  1602573824
-    turns                  4   1,000      15   55     65       1.12x  1602573824
-    turns                 28   1,000      15   49     56       4.24x  1602573824
-    fewest-waiting         0   1,000      50  232    259       1.00x  1602573824
-    priority               0   1,000      50  232    259       1.00x  1602573824
-
-    Best: turns, reserved 4
-
-It matters more in a short file, whose p99 is its worst. With only the first 99 arrivals, no setting
-meets the target. With this warm-up, four reserved entries do.
-
-A slowdown needs enough cycles after the warm-up: ten times the miss penalty, plus 200, which is 2,200
-by default. A row whose slowdown covers fewer shows `-` for `background`, and has the remark `too short
-to measure`. If such a setting qualifies for `--target`, the report ends with `Best: unknown`. There's
-no such limit without a warm-up.
+A time alone can gain or lose a whole stall, so a slowdown that covers few cycles is rough, even if it
+isn't too short to show.
 
 ## The core
 The threads share a queue of 32 entries and 4 issue slots. In each cycle:
@@ -141,132 +162,70 @@ format is at the top of src/bytecode.stet.
 
 A job faults if it divides by zero, uses an address outside its memory or runs past its program's end.
 
-## How it's fast
-`timeline` and `serve` run the *Core* (src/core.stet), which emulates 10 to 60 million cycles a
-second. `run` and `compare` get the same answers by *replay*:
-
-1. Each program is executed once, whatever the number of trials, into a trace of its branches and
-   cache misses (src/tracer.stet). A hot loop runs 256 passes at a time, in vectors (src/kernel.stet).
-2. The core's timing is a function from one state to the next, up to 16 cycles later
-   (src/pipeline.stet). A state holds no absolute times, so loops keep coming back to the same ones.
-3. Each step is worked out once, and after that it's looked up (src/replay.stet).
-4. The tracers and the trials share the processors (src/survey.stet).
-
-Some jobs seldom repeat a state, such as those that miss the cache at random. A replay then gives
-up, and its trial runs on the Core (src/direct.stet). That only changes how long it takes.
-
-These are for 2 million requests beside 150 passes of the scan, or 5 million blocks of the
-transcoder, on four shared cores (test/load.sh):
-
-| | scan | transcoder |
-|-|-|-|
-| `run` | 0.09 s, 11 MB | 0.04 s, 7 MB |
-| `compare` | 0.65 s, 42 MB | 0.12 s, 16 MB |
-| `serve`, for 10,000 requests over 5 million cycles (test/serve.sh) | 0.6 s, 13 MB | 1.5 s, 13 MB |
-
-`serve` emulates every cycle of every row, so a lull between requests takes its time too.
-
 ## What's proved
-These rules are about what the emulator works out. Reading the options, and turning its results into
-the printed reports, are only tested. So is most of a replay's timing, as the next section says.
+`timeline` and `serve` emulate every cycle, at 10 to 60 million a second. `run` and `compare` usually
+take a faster way, a **replay**, which works out each stretch of timing once and reuses it. They only
+emulate every cycle for jobs that repeat too little. Less is proved of a replay, and
+[src/REPLAY.md](src/REPLAY.md) has the details.
 
-**Answers,** for every command:
+The proofs are about what the emulator works out, and not about the text that it prints.
+
+**These hold for every command:**
 
 - A program that stops has the same answer, registers and memory, alone or beside another, under any
-  policy and limits. If it's restarted, so does each of its later runs.
-- A replay's one execution ends with the same answer as the Core's, even where a hot loop runs in
-  vectors. A replay prints that as both "answer together" and "answer alone", so those two rows
-  aren't a check on each other.
-- Executing an instruction can't panic, on the Core or in a replay. Nor can decoding any bytes.
+  setting. If it's restarted, so does each of its later runs.
+- Executing an instruction can't crash the emulator, and nor can decoding a damaged byte program.
+- In each cycle that's worked out, exactly one thread fetches if any is eligible, and it's the one that
+  the table of policies names. So under fewest-waiting the shorter backlog wins, and ties alternate.
+- In each such cycle, no more instructions issue than there are slots, and the queue doesn't overflow.
+  A thread never holds entries that are reserved for the other, and has room to fill its own.
+- A file is written only after some text has been assembled, and never if `assemble` refuses its source.
 
-A hot loop's vector plan is checked at run time, and so are its counters in each batch. The proof
-rests on those checks, and a loop that fails one is interpreted.
-
-**Each cycle,** on the Core and wherever a replay works one out:
-
-- If any thread is eligible, exactly one fetches, and it's the one that the table of policies names.
-  So under fewest-waiting the shorter backlog wins, and ties alternate.
-- A thread never holds queue entries that are reserved for the other, it always has room to fill its
-  own reservation, and the queue has room for all that's fetched.
-- No cycle issues more instructions than there are slots.
-- These rules also hold from one step of a replay to the next, since a saved state keeps the
-  backlogs, the next turn or tie, and any fetch that's under way. A step is only reused for the same
-  state, the same piece of trace and the same returning misses.
-
-**Only on the Core,** which runs `timeline`, `serve` and any trial whose replay gave up:
+**These hold when every cycle is emulated:**
 
 - No instruction issues before the last write to each register that it reads is done, or before any
   earlier miss or store in its cache slot is done. It holds its queue entry until it issues.
-- A cycle can't panic, however long the queue's instructions wait.
-- A slowdown compares the same work. The job alone runs the same instructions in the same order, on
-  the same hardware with the whole queue. Its time alone is how long it takes to issue as many as it
-  did while both ran. If it then stalls, that counts too, but only up to the time that both ran. In
-  `run` and `compare`, taking that count and that time from the right trial is only tested.
+- A cycle can't crash the emulator, however long the queue's instructions wait.
+- A slowdown compares the same work. The job alone runs the same program on the same core, with the
+  whole queue, until it has issued as many instructions as it did while both ran. If it then stalls,
+  that counts too, but only up to the time that both ran.
 
-**Serving requests:**
+**These hold for `serve`:**
 
-- A request is counted once, in order, in the cycle in which it finishes by halting. Its latency is
-  every cycle from its arrival to that one.
-- Nothing of a request is executed before it arrives, or before the cycle after the one ahead
-  finished. That it's held no longer than that is only tested.
-- A served request has the same answer under every setting as it has alone. A row's answer is that of
-  the last request that it served.
-- A warm-up never changes when a request starts or finishes, or its answer. Each row reports on the
-  trial that runs without one.
-- Every row ranks just the requests that arrive after the warm-up. Its median, p99 and worst are the
-  least latencies that 50%, 99% and all of those were served within, or `-` if too few were served.
-- A row's slowdown counts just the background job's cycles and instructions after the warm-up. Its
-  time alone is that for the whole trial's work less that for the warm-up's. If it issued anything,
-  that's at least one cycle, which is checked at run time.
-- The best setting served every request, had no fault and has a p99 within the target. No other such
-  setting slows the background job less, ties go as NOTES.md says, and it's "none" only if none
-  qualifies.
-- The best is "unknown" just when the background job faulted in some row's trial, or a qualifying
-  setting is too short to measure.
+- A request is counted once, in order, and its latency is every cycle from its arrival to its finish.
+  None of it is executed before it arrives, or before the cycle after the one ahead finished.
+- A served request has the same answer under every setting as it has alone, and a row's answer is that
+  of the last request that it served.
+- A warm-up never changes when a request starts or finishes, or its answer.
+- A row's median, p99 and worst are the least latencies within which 50%, 99% and all of the requests
+  after the warm-up were served, or are missing if too few were.
+- A row's slowdown counts just the background job's cycles and instructions after the warm-up.
+- The best setting qualifies, no other that qualifies slows the background job less, and ties go as
+  NOTES.md says. It's "none" only if none qualifies. It's "unknown" just when the background job
+  faulted in some row, or a qualifying setting is too short to measure.
 
-Nothing is proved of how near a row's slowdown is to the job's usual one. Its time alone can gain or
-lose a whole stall, so a figure that covers few cycles is rough, even if it isn't too short to show.
+"Can't crash" leaves out counts that no run could reach, such as 2^54 cycles or a program of 2^32
+instructions. Those are checked at run time.
 
-**Files:** the program writes a file only after it has assembled some text, and `assemble` writes
-none when it refuses its source. Which bytes it writes is only tested, and that a failed save leaves
-the old file is up to Stet's library.
+## What's only tested
+- **A replay's timing is only tested, and most reports of `run` and `compare` come from a replay.** That
+  includes when its instructions are ready, whether a thread has halted or is recovering, and adding up
+  the cycles. Whole reports are compared with those from emulating every cycle, on random programs and
+  cores up to the limit of every option, and on large jobs.
+- In `run` and `compare`, it's only tested that each figure and answer is taken from the right job and
+  setting. A replay executes each program once, and prints that result as both "answer together" and
+  "answer alone", so those two rows aren't a check on each other.
+- What each instruction computes, which accesses miss, which branches are mispredicted, and that an
+  instruction issues as early as it may, are tested by hand-worked cases. They're also compared, cycle
+  by cycle, with a slow and obvious core.
+- `serve`'s rows are compared with those of a slow and obvious service, on random programs, arrivals
+  and warm-ups. That covers when each job starts again, that a request is held no longer than it has to
+  be, what carries over and when a trial ends.
+- The options, the arrivals file, the choice of settings, the cutoff, the exit codes, the assembler
+  and the bytes that it saves, and the reports' arithmetic and text are tested by examples. Which rows
+  have each remark, hide their slowdown or are marked `over` is tested on random jobs.
+- That a whole run ends is only tested.
 
-"Can't panic" leaves out counts that no run could reach: 2^54 cycles, 2^61 misses and stores, a
-counter of 2^63, and a program of 2^32 instructions. Those are checked at run time.
-
-## What's only tested, or checked at run time
-**That a replay's timing is the Core's is only tested,** and most reports come from a replay. The
-proofs above stop at these, in a replay:
-
-- The tokens, which say which branches were taken and which accesses missed. They're checked one by
-  one against the proved machine, on loops of any shape (src/plain_trace.tests).
-- Which instructions are waiting, and when their inputs are ready. It's proved that one is booked
-  after the inputs that it has recorded, but not that those are the right ones, or survive saving.
-  The same goes for whether a thread has halted or is recovering from a misprediction.
-- Following the steps that are looked up, adding up their cycles and counters, and where it stops.
-  It's proved that a job alone has the whole queue, and is given its trial's count of instructions to
-  issue, but not that the time found is right.
-- Giving each tracer its own program, and passing its answer on to the report.
-
-Whole reports are compared with the Core's on random programs and cores, up to the limit of every
-option (src/experiment.tests), with the turns ending in any order (src/survey.tests), and on large
-jobs (test/). Each way of giving up is tested with a small limit. A full memo is also tested at its
-real size, and so is 128 MB of trace, by slow/long_trace.sh, which the gate doesn't run.
-
-What each instruction computes, which accesses miss, which branches are mispredicted, and that an
-instruction issues as early as it may, are tested by hand-worked cases. They're also compared, cycle
-by cycle on random programs, with a plain core that searches its queue (src/plain_core.tests). The
-assembler, the cutoff, the exit codes and the reports' arithmetic and text are tested by examples.
-
-`serve`'s rows are compared with those of a plain service on that plain core, on random programs,
-arrivals, cores and warm-ups (src/service.tests, src/workload.tests). That covers when each job starts
-again, what carries over, when a trial ends and the background job's counts. Reading the arrivals,
-choosing the settings to try and refusing a bad `--warmup` are tested by examples. `serve`'s own sums
-and indexes are checked at run time.
-
-That just the right rows have each remark, hide their slowdown or are marked `over` is only tested, by
-reading back the reports of random jobs (src/serve_report.tests, src/compare_report.tests).
-
-The sums and indexes of the rest of the replay are checked at run time, as is that it takes no more
-from the queue than is there. So are those of the code that plans a hot loop. That a whole run ends
-is only tested.
+The sums and indexes of `serve` and of most of a replay are checked at run time, as is that a time
+alone in `serve` is at least one cycle if the job issued anything. That a failed save leaves the old
+file is up to Stet's library. Nothing is proved of how near a row's slowdown is to the job's usual one.

@@ -1,7 +1,7 @@
 // Measures how much two jobs slow each other, by running them together and then each alone.
 //
 // The survey does that quickly, if the jobs keep getting into the same situations. If it gives up,
-// they're run directly on the Core.
+// they're run directly on the Core. REPLAY.md says how the parts fit together.
 import ./bytecode { Instruction }
 import ./core { Config, Counters }
 import ./direct

@@ -4,19 +4,39 @@ set -e
 here=$(dirname "$0")
 jobs=$here/../jobs
 
-# Takes a heading of README.md, whose section shows rows of a report, and then serve's options.
-expect_rows_shown() {
-  sed -n "/^#* $1/,/^    Best/s/^    //p" "$here/../README.md" | grep -v '^tmp/smt' > shown
-  shift
-  "$PROGRAM" serve "$jobs/handler.s" "$jobs/scan.s" "$jobs/arrivals.txt" "$@" > out
-  grep -q '^Best' shown
-  if grep -vxFf out shown; then echo "README.md has those rows wrong"; exit 1; fi
+# Takes serve's options, and reads some of the lines that it has to print for the sample.
+expect_lines() {
+  "$PROGRAM" serve "$jobs/handler.s" "$jobs/scan.s" "$jobs/arrivals.txt" "$@" > out < /dev/null
+  if grep -vxFf out; then echo "serve $* didn't print those lines"; exit 1; fi
 }
 
-expect_rows_shown "Serving requests" --target 100
-expect_rows_shown "Leaving out a warm-up" --target 100 --warmup 5000
+expect_lines --target 100 <<'END'
+policy          reserved  served  median  p99  worst  background      answer
+alone                  -   1,000      15   51    226           -  1602573824
+turns                  0   1,000     149  482    620       1.00x  1602573824
+turns                  4   1,000      15   59    226       1.12x  1602573824
+turns                 28   1,000      15   51    226       4.11x  1602573824
+fewest-waiting         0   1,000      50  239    286       1.00x  1602573824
+priority               0   1,000      50  239    286       1.00x  1602573824
 
-# It also says what a warm-up does for the first 99.
+Best: turns, reserved 4
+END
+
+expect_lines --target 100 --warmup 5000 <<'END'
+Warm-up: through cycle 5,000. Requests after it: 984
+
+policy          reserved  served  median  p99  worst  background      answer
+alone                  -   1,000      15   49     56           -  1602573824
+turns                  0   1,000     149  484    620       1.00x  1602573824
+turns                  4   1,000      15   55     65       1.12x  1602573824
+turns                 28   1,000      15   49     56       4.24x  1602573824
+fewest-waiting         0   1,000      50  232    259       1.00x  1602573824
+priority               0   1,000      50  232    259       1.00x  1602573824
+
+Best: turns, reserved 4
+END
+
+# The p99 of a short file is its worst, so only a warm-up lets a setting meet the target.
 head -n 99 "$jobs/arrivals.txt" > arrivals
 "$PROGRAM" serve "$jobs/handler.s" "$jobs/scan.s" arrivals --target 100 > out
 grep -qx 'Best: none' out
