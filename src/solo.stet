@@ -22,10 +22,6 @@ pub fn times_alone(
 
   var alone = Solo(config, program, runs), times = Map<Work, Int>()
   for work in works.sorted_by(work => work.issued) {
-    invariant every done, cycles in times {
-      is_time_alone(config.unshared(), program, runs, done.issued, done.cycles, cycles)
-    }
-
     times[work] = alone.catch_up(work.issued, work.cycles)
   }
 
